@@ -1,0 +1,39 @@
+# Notes
+
+## Open questions for the owner
+The brief is silent on each of these. The app does what follows the question.
+
+- **May a jeweler who is overdue take another parcel?** No. A rung only drops at a settlement, so otherwise a jeweler who never settled could keep borrowing.
+- **Does any purchase earn a rung, however small?** Yes, as the brief says. So a run of tiny parcels, each settled at once, can take a jeweler to the top. A least purchase would stop that.
+- **May a rep date a settlement in the past?** No, since that could make a late one look on time. A manager may. A parcel is always lent on the day that it's recorded, so older history can't be entered.
+- **What does a new ladder do to rungs already earned?** Each history is counted again on it. So a new top rung goes at once to those who kept climbing at the old top.
+- **Which currency and calendar?** Whole rupees, and days as they fall in India.
+
+## Rules that always hold
+### Lending and settling
+- No parcel is lent that takes a jeweler over their limit, counting what they hold from every rep.
+- Nothing is lent to a jeweler who has an overdue parcel.
+- What was bought and what was returned add up to the parcel.
+- A jeweler starts on the first rung. Settling on time with a purchase climbs one rung. Settling late drops one, even with a purchase. Returning everything on time does neither. Nobody goes off either end of the ladder.
+- Nobody sets a rung by hand. It's worked out from the history.
+- Each rung's limit is higher than the one below it.
+- No jeweler is in the book twice under one name and city, which would double their limit.
+- A parcel is never deleted. Its jeweler, rep, stones, value and day of lending never change.
+- Every correction to a parcel is kept, with who made it and why.
+
+### Who may see and do what
+- **A visitor** sees nothing, and can't join without an invitation. Jewelers don't sign in.
+- **A rep** sees every jeweler and parcel, and the ladder. They add jewelers, edit their details, and lend to any of them in their own name. They settle their own parcels, and may void one on the day that they lent it.
+- **A manager** may also set the ladder, settle or void anyone's parcel, move a due date, reopen a settlement, change the name or city of a jeweler who has had a parcel, and invite or disable reps.
+- **An admin** may also give out roles.
+- A note about a jeweler is seen and changed only by whoever wrote it.
+
+## Other rules that a user would notice
+- A parcel is on time until midnight in India at the end of its due date.
+- A due date is from today to 90 days ahead, so that a mistyped year can't keep a parcel from ever being late.
+- A parcel is settled all at once, and not in parts.
+- Settlements count in the order of their dates, and those of one day in the order that they were recorded.
+- A jeweler is ready for a larger parcel when nothing of theirs is overdue, they've settled on time with a purchase and haven't settled late since, and they have room for more than their latest parcel.
+- A jeweler can end up over their limit by dropping a rung, by a lower ladder or by a reopened settlement. They keep what they hold, are marked, and get no more until there's room.
+- A voided parcel counts for nothing, and can't be brought back.
+- A new book has a ladder of five rungs, from ₹1,00,000 to ₹25,00,000. A ladder has 1 to 10 rungs, and no amount is over ₹100 crore.
