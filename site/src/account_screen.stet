@@ -1,20 +1,15 @@
 // A user's own account.
 import ../../src/account
 import ./forms { Field }
-import ./layout { Layout }
+import ./layout { Shell }
 
-view AccountScreen() at "/account" in Layout {
-  live is_staff = await Server.account.is_staff()
+view AccountScreen() at "/account" in Shell {
   var is_changed = false
 
   <title>"Your account"</title>
-  <nav class="row">
-    <a href="/">"Back"</a>
-    if @is_staff { <a href="/people">"People"</a> }
-  </nav>
   <h1>"Your account"</h1>
   <form
-    class="card"
+    class="card password-form"
     on.submit={
       @is_changed = false
       await Server.account.change_password(form)

@@ -3,9 +3,9 @@ import icons { Icon }
 import extra/data_table { DataTable }
 import ../../src/jewelers
 import ./jeweler_forms { NewJewelerDialog }
-import ./layout { Layout }
+import ./layout { Shell }
 
-view JewelersScreen() at "/" in Layout {
+view JewelersScreen() at "/" in Shell {
   live rows = await Server.jewelers.list()
   live columns = [
     data_table.column("details.name", "Jeweler"),
@@ -20,7 +20,6 @@ view JewelersScreen() at "/" in Layout {
     <button class="primary" on.click={@is_adding = true}>
       <Icon name={icons.plus}/>"Add a jeweler"
     </button>
-    <button on.click={Server.sign_out("/")}>"Sign out"</button>
   </header>
   <DataTable
     table={@table}
