@@ -1,7 +1,7 @@
 @import "stet/look";
 
 /* The blue is that of the paper that lines a diamond parcel. */
-@palette { color: #24479b; gray: cool }
+@palette { color: #24479b }
 
 :root { --font-heading: "Iowan Old Style", "Palatino Linotype", Palatino, Georgia, serif }
 

@@ -8,7 +8,7 @@ import ../../src/account
 import ./sign_in { SignInAgain }
 
 // Goes around every screen.
-view Layout(children: view()) {
+pub view Layout(children: view()) {
   <title>"Diamonds Out on Approval"</title>
   if Server.session_ended { <SignInAgain/> }
 
@@ -24,7 +24,9 @@ view Layout(children: view()) {
 }
 
 // Goes around the screens that a visitor can open.
-pub view Entrance(children: view()) in Layout {
+pub view VisitorLayout(children: view()) in Layout { <Entrance>children()</Entrance> }
+
+pub view Entrance(children: view()) {
   <div class="entrance">
     <aside>
       <Icon name={icons.gem}/>
