@@ -1,0 +1,80 @@
+// Works out where a jeweler stands, from their parcels alone.
+import time { Date }
+import ../share/ladder { Ladder, Outcome }
+import ./parcel { Parcel }
+
+// A settlement, as the ladder counts it.
+pub data Event { number: Int, day: Date, recorded_at: Moment, outcome: Outcome }
+
+// A settlement, and the rung that it left the jeweler on.
+pub data Move { event: Event, rung: Int }
+
+pub data Standing { rung: Int, limit: Int, held: Int, overdue_count: Int }
+
+fn event_of(parcel: Parcel) -> Event? {
+  settlement = try parcel.settlement()
+  Event {
+    number: parcel.number,
+    day: settlement.day,
+    recorded_at: settlement.recorded_at,
+    outcome: try parcel.outcome(),
+  }
+}
+
+// The order matters, since a step off either end of the ladder is lost.
+fn events(parcels: [Parcel]) -> List<Event> {
+  claim is_permutation(result, parcels.filter_map(event_of))
+  claim every i in 1..result.size { result[i - 1].day <= result[i].day }
+
+  parcels.filter_map(event_of).sorted_by(event => (event.day, event.recorded_at))
+}
+
+fn climb(ladder: Ladder, settled: [Event]) -> List<Move> {
+  claim result.size == settled.size
+  claim every move in result { 1 <= move.rung <= ladder.top() }
+  claim every i in 0..result.size {
+    result[i].rung == ladder.step(if i == 0 { 1 } else { result[i - 1].rung }, settled[i].outcome)
+  }
+
+  var moves = List<Move>(), rung = 1
+  for event in settled {
+    rung = ladder.step(rung, event.outcome)
+    moves.push(Move { event, rung })
+  }
+
+  moves
+}
+
+// Gives the oldest first.
+pub fn history(ladder: Ladder, parcels: [Parcel]) -> List<Move> { climb(ladder, events(parcels)) }
+
+pub fn Standing.new(ladder: Ladder, parcels: [Parcel], today: Date) -> Standing {
+  claim 1 <= result.rung <= ladder.rungs.size
+    and result.limit == ladder.rungs[result.rung - 1].limit
+  claim result.held == parcels.sum(parcel => if parcel.status is :out { parcel.value } else { 0 })
+  claim (result.overdue_count > 0)
+    == any parcel in parcels { parcel.status is :out and today > parcel.due }
+
+  rung = history(ladder, parcels).last()?.rung else 1
+  Standing {
+    rung,
+    limit: ladder.rung(rung).limit,
+    held: parcels.sum(parcel => parcel.held()),
+    overdue_count: parcels.count(parcel => parcel.is_overdue(today)),
+  }
+}
+
+// The largest parcel that they may be lent now.
+pub fn Standing.room(self) -> Int {
+  if @overdue_count > 0 { 0 } else { max(0, @limit - @held) }
+}
+
+// Whether they've earned a larger parcel than their latest, and have room for it.
+pub fn Standing.is_ready(self, parcels: [Parcel]) -> Bool {
+  // A rep is never sent to offer a parcel that would be refused.
+  claim if result { @overdue_count <= 0 and @held < @limit }
+
+  latest = parcels.max_by(parcel => parcel.number) else return false
+  deciding = events(parcels).last_where(event => event.outcome != :all_returned)?.outcome
+  deciding == :bought and @room() > latest.value
+}
