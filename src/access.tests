@@ -2,7 +2,9 @@ import server/access_test { Customer }
 import server/scenarios { anonymous }
 import server/two_worlds
 import ./account { joined, signed_in }
+import ./jewelers { add_jeweler }
 import ./main { play }
+import ./parcels { lend_parcel }
 import ./people { invited }
 
 // This fails if a user can see or change what's another's, or use what's only for staff. It finds
@@ -14,6 +16,7 @@ test "each route keeps users apart" with scenarios {
     :shared("/_calls/account/join"),
     :shared("/_calls/reset/*"),
     :shared("/_calls/jewelers/*"),
+    :shared("/_calls/parcels/*"),
   ])
 }
 
@@ -46,6 +49,7 @@ fn set_up_users(name: Str) -> Customer {
   expect signed_out.post("/_calls/sign_out", "").status() == 204
   ((clerk, _), (leaver, leaver_id)) =
     (invited("clerk-{name}", :manager), invited("left-{name}", :manager))
+  _ = lend_parcel(user, add_jeweler(user, "Gems of {name}"), 1_000)
   Customer {
     people: [user],
     staff: [copy admin, copy clerk],  // They may see every user's data.

@@ -9,7 +9,7 @@ pub data Event { number: Int, day: Date, recorded_at: Moment, outcome: Outcome }
 // A settlement, and the rung that it left the jeweler on.
 pub data Move { event: Event, rung: Int }
 
-pub data Standing { rung: Int, limit: Int, held: Int, overdue_count: Int }
+pub data Standing { rung: Int, limit: Int, held: Int, overdue_count: Size }
 
 fn event_of(parcel: Parcel) -> Event? {
   settlement = try parcel.settlement()
@@ -72,7 +72,7 @@ pub fn Standing.room(self) -> Int {
 // Whether they've earned a larger parcel than their latest, and have room for it.
 pub fn Standing.is_ready(self, parcels: [Parcel]) -> Bool {
   // A rep is never sent to offer a parcel that would be refused.
-  claim if result { @overdue_count <= 0 and @held < @limit }
+  claim if result { @overdue_count == 0 and @held < @limit }
 
   latest = parcels.max_by(parcel => parcel.number) else return false
   deciding = events(parcels).last_where(event => event.outcome != :all_returned)?.outcome

@@ -1,10 +1,15 @@
 // What the server saves, and the rules that it follows. Rows are held in memory, and each change is
 // synced to a log on disk before the reply is sent.
+import time { Date }
 import server/members
 import server/saved_state
 import server/store
+import ../share/ladder { Ladder, Rung }
 import ./jeweler { Jeweler }
+import ./parcel { Parcel }
 import ./roles { Role }
+import ./rules
+import ./standing { Standing }
 
 // A form shows the message that follows each `where`.
 pub type UserName = Text
@@ -19,14 +24,43 @@ pub JewelerIndexes is store.Indexes<Text, Jeweler> {
   }
 }
 
+pub data ParcelIndexes { jeweler: store.Index<Text> }
+
+pub ParcelIndexes is store.Indexes<Int, Parcel> {
+  fn add_keys(edit self, _number: Int, saved: Parcel) { @jeweler.add(saved.jeweler_id) }
+}
+
+// A new book has this ladder until a manager sets their own.
+const first_ladder = Ladder {
+  rungs: [
+    Rung { name: "First look", limit: 100_000 },
+    Rung { name: "Trial", limit: 250_000 },
+    Rung { name: "Regular", limit: 500_000 },
+    Rung { name: "Trusted", limit: 1_200_000 },
+    Rung { name: "Partner", limit: 2_500_000 },
+  ],
+}
+
 pub type State {
   // By user id. Show these to others, and not email addresses.
   pub names: store.Table<Text, UserName> = store.Table(),
-  // by id
+
   pub jewelers: store.Table<Text, Jeweler, store.InMemory, JewelerIndexes> = store.Table(),
+  pub parcels: store.Table<Int, Parcel, store.InMemory, ParcelIndexes> = store.Table(),
+  pub next_number: Int = 1,
+  pub ladder: Ladder = first_ladder,
 }
 
 pub State is store.Tables
+
+// These are from every rep.
+pub fn State.parcels_of(self, jeweler_id: Str) -> List<Parcel> {
+  @parcels.all_with_key(it => it.jeweler, jeweler_id).values()
+}
+
+pub fn State.standing_of(self, jeweler_id: Str, today: Date) -> Standing {
+  Standing(@ladder, @parcels_of(jeweler_id), today)
+}
 
 pub const database = saved_state.Database<State>.new()
 
@@ -47,15 +81,27 @@ pub State is saved_state.Stored {
   staff_role = Role.manager.rank()  // The lowest rank for an export that takes `Staff`.
 
   // This runs after every change, whichever mutation, job or sign-up made it. If a rule is broken,
-  // nothing is saved. To add a rule, copy one of these, and test it in state.tests.
+  // nothing is saved.
   fn rules(before: State, after: State, edit tx: saved_state.Tx) {
     // A new table won't compile until it's listed here. Give it a rule, or write `name: _`.
-    State { names, jewelers: _ } = after
+    State { names, jewelers: _, parcels: _, next_number: _, ladder: _ } = after
 
     only_own_name = names.all_changes(before.names, (member_id, _, _) => member_id == tx.user_id)
     tx.guard_rule(
       "only a manager can set someone else's name",
       only_own_name or tx.role >= Role.manager.rank(),
     )
+
+    kept_genuine = tx.keeps_rule(
+      "a parcel is lent today, by whoever records it",
+      rules.loans_are_genuine(before, after, tx),
+    )
+    proved require kept_genuine
+
+    kept_limit = tx.keeps_rule(
+      "nothing is lent over the limit, or to someone overdue",
+      rules.loans_fit(before, after, tx),
+    )
+    proved require kept_limit
   }
 }

@@ -1,17 +1,53 @@
-// These tests break each rule in `State.rules` on purpose. The mutations never do, so nothing else
-// would notice if a rule were weakened or removed. The same works for a rule that you add.
+// These tests break each rule on purpose. The mutations never do, so nothing else would notice if a
+// rule were weakened or removed.
+import ./jeweler { Details }
+import ./standing { lent, march }
 
-// Returns whether the rules let `user_id` make this edit.
-fn is_allowed(user_id: Str, role: Int = 0, make_edit: fn(edit State)) -> Bool {
-  before = State {}
-  var after = copy before, tx = saved_state.fake_tx(user_id, Moment.epoch(), role)
+// Shah is on the first rung, and holds this parcel of Asha's, which is due on 10 March.
+fn first_parcel() -> Parcel { lent(1, 60_000) }
+
+fn shah() -> Jeweler {
+  Jeweler { details: Details { name: "Shah", city: "Pune" }, added_by: "asha" }
+}
+
+// Returns whether the rules let someone make this edit on a day in March. Meera is the manager.
+fn is_allowed(user_id: Str, day: Int = 1, make_edit: fn(edit State)) -> Bool {
+  var before = State { next_number: 2 }
+  before.jewelers.insert("shah", shah())
+  before.parcels.insert(1, first_parcel())
+  role = if user_id == "meera" { Role.manager } else { Role.rep }
+  var after = copy before, tx = saved_state.fake_tx(user_id, march(day).start_of_day(), role.rank())
   make_edit(edit after)
   saved_state.run_rules(before, after, edit tx)
-  tx.broken_rule is none  // It's an Error, whose text() is the rule's message, or else its name.
+  tx.broken_rule is none
+}
+
+fn may_save(user_id: Str, parcel: Parcel, day: Int = 1) -> Bool {
+  is_allowed(user_id, day, current => current.parcels.put(parcel.number, parcel))
 }
 
 test "only a manager can set someone else's name" {
-  expect is_allowed("ann", current => current.names.put("ann", "Ann"))
-  expect not is_allowed("bo", current => current.names.put("ann", "Ann"))
-  expect is_allowed("bo", Role.manager.rank(), current => current.names.put("ann", "Ann"))
+  expect is_allowed(each("asha", "meera"), current => current.names.put("asha", "Asha"))
+  expect not is_allowed("vikram", current => current.names.put("asha", "Asha"))
+}
+
+test "a parcel is lent today, by whoever records it, to a jeweler in the book" {
+  expect may_save("asha", lent(2, 100))
+  expect not may_save(each("vikram", "meera"), lent(2, 100))
+  expect not may_save("asha", lent(2, 100), day: 2)
+  expect not may_save("asha", Parcel { ..lent(2, 100), jeweler_id: "nobody" })
+}
+
+test "nothing is lent over the limit, even as two parcels that each fit" {
+  expect may_save("vikram", Parcel { ..lent(2, 40_000), rep_id: "vikram" })
+  expect not may_save("vikram", Parcel { ..lent(2, 40_001), rep_id: "vikram" })
+  expect not is_allowed("asha", current => {
+    for number in [2, 3] { current.parcels.put(number, lent(number, 30_000)) }
+  })
+}
+
+test "nothing is lent to someone overdue" {
+  day = each(10, 11)
+  expect may_save("asha", Parcel { ..lent(2, 100), lent_on: march(day), due: march(20) }, day)
+    == (day == 10)
 }

@@ -1,0 +1,79 @@
+// These call the server directly, as anyone could. A scene starts on 1 March, at 14:30 in India.
+import tasks
+import server/scenarios { TestClient, anonymous, kill, start, wait }
+import ./account { joined }
+import ./jewelers { add_jeweler }
+import ./main { play }
+import ./standing { march }
+
+// `due` is a day in March. Returns the parcel's number.
+pub fn lend_parcel(rep: TestClient, jeweler_id: Str, value: Int, due: Int = 10) -> Int {
+  rep.send(Server.parcels.lend(jeweler_id, "Rounds", value, march(due)))
+}
+
+test "parcels from different reps can fill a limit, but can't pass it" with scenarios {
+  play(() => {
+    (asha, vikram) = (joined("Asha"), joined("Vikram"))
+    (shah, mehta) = (add_jeweler(asha, "Shah"), add_jeweler(asha, "Mehta"))
+    expect lend_parcel(asha, shah, 60_000) == 1 and lend_parcel(asha, mehta, 100_000) == 2
+    expect lend_parcel(vikram, shah, 40_001) fails e
+      and e.message
+        == "There's room for only ₹40,000. Shah holds ₹60,000 against a limit of ₹1,00,000."
+    expect lend_parcel(vikram, shah, 40_000) == 3
+  })
+}
+
+test "four reps lend at once to a jeweler with room for two parcels" with scenarios {
+  play(() => {
+    reps = ["Asha", "Vikram", "Neha", "Imran"].map(name => joined(name))
+    lending = Server.parcels.lend(add_jeweler(reps[0], "Shah"), "Rounds", 40_000, march(10))
+    simulate(only: [], () => {
+      replies = tasks.map_index(reps.size, i => reps[i].post_call(lending))
+      expect replies.count(reply => reply.status() == 200) == 2
+      expect replies.count(reply => reply.contains("room for only ₹20,000")) == 2
+    })
+  })
+}
+
+test "lending stops at midnight in India, once a parcel is overdue" with scenarios {
+  play(() => {
+    asha = joined("Asha")
+    shah = add_jeweler(asha, "Shah")
+    _ = lend_parcel(asha, shah, 1_000, due: 1)
+    wait(9h + 29m)
+    _ = lend_parcel(asha, shah, 1_000)
+    wait(2m)
+    expect lend_parcel(asha, shah, 1_000) fails e
+      and e.message.starts_with("Shah has an overdue parcel")
+  })
+}
+
+test "a parcel needs a sensible due date, a jeweler and a rep" with scenarios {
+  play(() => {
+    asha = joined("Asha")
+    shah = add_jeweler(asha, "Shah")
+    expect asha.send(lending_for(shah, days: -1)) fails e
+      and e.message == "That due date has already passed."
+    expect asha.send(lending_for(shah, days: 91)) fails e
+      and e.message == "Choose a due date within 90 days."
+    expect asha.send(lending_for("nobody")) fails e and e.kind is :not_found
+    expect anonymous().send(lending_for(shah)) fails e and e.kind is :signed_out
+    expect asha.send(lending_for(shah, days: 90)) == 1
+  })
+}
+
+fn lending_for(jeweler_id: Str, days: Int = 7) -> calls.ExportCall<Int> {
+  Server.parcels.lend(jeweler_id, "Rounds", 30_000, march(1).plus_days(days) else never)
+}
+
+test "a parcel is lent once, through a crash, a failing disk and a restart" with scenarios {
+  play(() => {
+    asha = joined("Asha")
+    (shah, same_call) = (add_jeweler(asha, "Shah"), asha.with_header("idempotency-key", "first"))
+    _ = simulate(() => same_call.post_call(lending_for(shah)))
+    expect same_call.send(lending_for(shah)) == 1
+    kill()
+    start([])
+    expect lend_parcel(asha, shah, 70_001) fails e and e.message.contains("only ₹70,000")
+  })
+}
