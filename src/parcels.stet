@@ -1,16 +1,21 @@
 // Lending a parcel, and settling it.
-import calls
+import calls { Seen }
 import time { Date }
-import server/backend { Tx, User }
+import server/backend { Now, Tx, User }
 import ../share/india
-import ../share/rupees { Value, rupees }
+import ../share/rupees { Share, Value, rupees }
 import ../share/terms
 import ./access
-import ./parcel { Parcel }
+import ./parcel { Parcel, Settlement }
+import ./parcel_row { ParcelRow, Version }
 import ./standing { Standing }
 import ./state { State }
 
 pub type Stones = parcel.Stones
+
+export query one(user: User, now: Now, db: State, number: Int) -> ParcelRow {
+  ParcelRow(db, user, access.parcel(db, user, number, :read), india.date(now))
+}
 
 // Returns the parcel's number.
 export mutation lend(
@@ -56,5 +61,50 @@ fn check_room(name: Str, standing: Standing, value: Value) {
       "There's room for only {rupees(standing.room())}. {holding}.",
       field: "value",
     )
+  }
+}
+
+// Where a settlement has left its jeweler.
+pub data Settled { old_rung: Int, rung: Int, rung_name: Text, limit: Int }
+
+export mutation settle(
+  user: User,
+  edit db: State,
+  edit tx: Tx,
+  seen: Seen<Version>,
+  bought: Share,
+  returned: Share,
+  day: Date,
+) -> Settled {
+  (number, today) = (seen.value.number, india.date(tx.now))
+  saved = access.parcel(db, user, number, if day < today { :backdate } else { :settle })
+  seen.check_unchanged(Version(saved))
+  settlement = Settlement { day, bought, returned, recorded_by: tx.user_id, recorded_at: tx.now }
+  check_settlement(saved, settlement, today)
+
+  old_rung = db.standing_of(saved.jeweler_id, today).rung
+  db.parcels.put(number, Parcel { ..saved, status: :settled(settlement) })
+  Standing { rung, limit, .. } = db.standing_of(saved.jeweler_id, today)
+  Settled { old_rung, rung, rung_name: db.ladder.rung(rung).name, limit }
+}
+
+fn check_settlement(saved: Parcel, settlement: Settlement, today: Date) {
+  claim succeeds
+    == (settlement.bought + settlement.returned == saved.value
+      and saved.lent_on <= settlement.day <= today)
+
+  total = Int(settlement.bought) + settlement.returned
+  if total != saved.value {
+    fail calls.invalid(
+      "Bought and returned come to {rupees(total)}, but the parcel is worth {rupees(saved.value)}."
+    )
+  }
+
+  if settlement.day > today {
+    fail calls.invalid("That day hasn't come yet.", field: "day")
+  }
+
+  if settlement.day < saved.lent_on {
+    fail calls.invalid("That's before the parcel was lent.", field: "day")
   }
 }

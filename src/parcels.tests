@@ -4,11 +4,22 @@ import server/scenarios { TestClient, anonymous, kill, start, wait }
 import ./account { joined }
 import ./jewelers { add_jeweler }
 import ./main { play }
+import ./people { invited }
 import ./standing { march }
 
 // `due` is a day in March. Returns the parcel's number.
 pub fn lend_parcel(rep: TestClient, jeweler_id: Str, value: Int, due: Int = 10) -> Int {
   rep.send(Server.parcels.lend(jeweler_id, "Rounds", value, march(due)))
+}
+
+pub fn as_it_is(client: TestClient, number: Int) -> Seen<Version> {
+  Seen.of(client.send(Server.parcels.one(number)).version)
+}
+
+// Whatever isn't bought is returned. `day` is in March.
+pub fn settle_parcel(rep: TestClient, number: Int, bought: Int, day: Int = 1) -> Settled {
+  shown = rep.send(Server.parcels.one(number))
+  rep.send(Server.parcels.settle(Seen.of(shown.version), bought, shown.value - bought, march(day)))
 }
 
 test "parcels from different reps can fill a limit, but can't pass it" with scenarios {
@@ -75,5 +86,70 @@ test "a parcel is lent once, through a crash, a failing disk and a restart" with
     kill()
     start([])
     expect lend_parcel(asha, shah, 70_001) fails e and e.message.contains("only ₹70,000")
+  })
+}
+
+// ## Settling
+
+test "a purchase on the due date raises the limit, and one a day late lowers it" with scenarios {
+  play(() => {
+    asha = joined("Asha")
+    shah = add_jeweler(asha, "Shah")
+    (first, second) =
+      (lend_parcel(asha, shah, 50_000, due: 1), lend_parcel(asha, shah, 50_000, due: 1))
+    expect settle_parcel(asha, first, 1)
+      == Settled { old_rung: 1, rung: 2, rung_name: "Trial", limit: 250_000 }
+    _ = lend_parcel(asha, shah, 200_000)
+
+    wait(24h)
+    expect settle_parcel(asha, second, 50_000, day: 2).limit == 100_000
+    expect lend_parcel(asha, shah, 1) fails e
+      and e.message.ends_with("Shah holds ₹2,00,000 against a limit of ₹1,00,000.")
+  })
+}
+
+test "bought and returned have to add up to the parcel" with scenarios {
+  play(() => {
+    asha = joined("Asha")
+    seen = as_it_is(asha, lend_parcel(asha, add_jeweler(asha, "Shah"), 900))
+    for returned in [599, 601] {
+      expect asha.send(Server.parcels.settle(seen, 300, returned, march(1))) fails e
+        and e.message
+          == "Bought and returned come to ₹{300 + returned}, but the parcel is worth ₹900."
+    }
+  })
+}
+
+test "a rep settles only their own parcels, and only a manager can backdate" with scenarios {
+  play(() => {
+    (asha, vikram, (meera, _)) = (joined("Asha"), joined("Vikram"), invited("Meera", :manager))
+    shah = add_jeweler(asha, "Shah")
+    wait(24h)
+    number = lend_parcel(asha, shah, 900, due: 2)
+    wait(24h)
+    expect settle_parcel(vikram, number, 900, day: 3) fails e
+      and e.message.starts_with("Only the rep who lent")
+    expect settle_parcel(asha, number, 900, day: 2) fails e
+      and e.message.starts_with("Only a manager can date")
+    expect settle_parcel(meera, number, 900, day: 4) fails e
+      and e.message == "That day hasn't come yet."
+    expect settle_parcel(meera, number, 900, day: 1) fails e
+      and e.message == "That's before the parcel was lent."
+    expect settle_parcel(meera, number, 900, day: 2).rung == 2
+  })
+}
+
+test "a parcel that two people settle at once climbs one rung" with scenarios {
+  play(() => {
+    team = [joined("Asha"), invited("Meera", :manager).0]
+    shah = add_jeweler(team[0], "Shah")
+    settling =
+      Server.parcels.settle(as_it_is(team[0], lend_parcel(team[0], shah, 900)), 900, 0, march(1))
+    simulate(only: [], () => {
+      replies = tasks.map_index(team.size, i => team[i].post_call(settling))
+      expect replies.count(reply => reply.contains("already been settled")) == 1
+    })
+
+    expect lend_parcel(team[0], shah, 250_001) fails e and e.message.contains("only ₹2,50,000")
   })
 }

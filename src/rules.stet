@@ -1,6 +1,8 @@
 // The tests behind `State.rules`. Each compares the book before a change with the book after it.
 import server/saved_state { Tx }
 import ../share/india
+import ./parcel { Parcel }
+import ./roles { Role }
 import ./state { State }
 
 // A new parcel has to take the next number, so a change adds at most one, and `loans_fit` can't be
@@ -24,3 +26,33 @@ pub fn loans_fit(before: State, after: State, tx: Tx) -> Bool {
     standing.overdue_count == 0 and standing.held + parcel.value <= standing.limit
   })
 }
+
+pub fn loans_are_permanent(before: State, after: State) -> Bool {
+  after.parcels.all_changes(before.parcels, (_, old_parcel, new_parcel) => {
+    was = old_parcel else return true
+    now = new_parcel else return false
+    now.number == was.number
+      and now.jeweler_id == was.jeweler_id
+      and now.rep_id == was.rep_id
+      and now.stones == was.stones
+      and now.value == was.value
+      and now.lent_on == was.lent_on
+  })
+}
+
+pub fn parcel_edits_are_allowed(before: State, after: State, tx: Tx) -> Bool {
+  after.parcels.all_changes(before.parcels, (_, old_parcel, new_parcel) => {
+    (some(was), some(now)) = (old_parcel, new_parcel) else return true
+    is_manager(tx) or (was.rep_id == tx.user_id and lender_may_make(was, now, tx))
+  })
+}
+
+fn lender_may_make(was: Parcel, now: Parcel, tx: Tx) -> Bool {
+  if was.status is not :out or now.due != was.due { return false }
+  match now.status {
+    :settled(settlement) => settlement.day == india.date(tx.now)
+    :out => false
+  }
+}
+
+pub fn is_manager(tx: Tx) -> Bool { tx.role >= Role.manager.rank() }

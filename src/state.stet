@@ -89,7 +89,7 @@ pub State is saved_state.Stored {
     only_own_name = names.all_changes(before.names, (member_id, _, _) => member_id == tx.user_id)
     tx.guard_rule(
       "only a manager can set someone else's name",
-      only_own_name or tx.role >= Role.manager.rank(),
+      only_own_name or rules.is_manager(tx),
     )
 
     kept_genuine = tx.keeps_rule(
@@ -103,5 +103,15 @@ pub State is saved_state.Stored {
       rules.loans_fit(before, after, tx),
     )
     proved require kept_limit
+
+    kept_permanent =
+      tx.keeps_rule("what was lent is never rewritten", rules.loans_are_permanent(before, after))
+    proved require kept_permanent
+
+    kept_allowed = tx.keeps_rule(
+      "a rep only closes their own parcels, as of today",
+      rules.parcel_edits_are_allowed(before, after, tx),
+    )
+    proved require kept_allowed
   }
 }

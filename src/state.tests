@@ -1,7 +1,7 @@
 // These tests break each rule on purpose. The mutations never do, so nothing else would notice if a
 // rule were weakened or removed.
 import ./jeweler { Details }
-import ./standing { lent, march }
+import ./standing { lent, march, settled }
 
 // Shah is on the first rung, and holds this parcel of Asha's, which is due on 10 March.
 fn first_parcel() -> Parcel { lent(1, 60_000) }
@@ -50,4 +50,19 @@ test "nothing is lent to someone overdue" {
   day = each(10, 11)
   expect may_save("asha", Parcel { ..lent(2, 100), lent_on: march(day), due: march(20) }, day)
     == (day == 10)
+}
+
+test "what was lent is never rewritten, even by a manager" {
+  expect not is_allowed("meera", current => current.parcels.remove(1))
+  expect not may_save("meera", Parcel { ..first_parcel(), value: 1 })
+  expect not may_save("meera", Parcel { ..first_parcel(), rep_id: "vikram" })
+  expect not may_save("meera", Parcel { ..first_parcel(), jeweler_id: "mehta" })
+}
+
+test "a rep only settles their own parcels, as of today" {
+  on_time = settled(first_parcel(), 10, 500)
+  expect may_save("asha", on_time, day: 10)
+  expect not may_save("asha", on_time, day: 11)
+  expect not may_save("vikram", on_time, day: 10)
+  expect not may_save("asha", Parcel { ..on_time, due: march(20) }, day: 10)
 }

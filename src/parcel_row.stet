@@ -1,0 +1,71 @@
+// A parcel as the page shows it.
+import fields
+import time { Date }
+import server/backend { User }
+import ./access
+import ./account
+import ./parcel { Parcel }
+import ./state { State }
+
+pub type Stage = overdue | out | bought | all_returned | late
+
+// The page passes this back in place of a number, so that nobody acts on a parcel that has changed
+// since they saw it.
+pub data Version { number: Int, is_out: Bool }
+
+pub data ParcelRow {
+  key number: Int,
+  version: Version,
+  jeweler_id: Text,
+  jeweler: Text,
+  rep: Text,
+  stones: Text,
+  value: Int,
+  lent_on: Date,
+  due: Date,
+  stage: Stage,
+  // This counts up to the day it was settled, or else to today. It's negative before the due date.
+  days_late: Int,
+  settled_on: Date?,
+  bought: Int?,
+  returned: Int?,
+  may_settle: Bool,
+  may_backdate: Bool,
+}
+
+pub ParcelRow is fields.Fields
+
+pub fn Version.new(saved: Parcel) -> Version {
+  Version { number: saved.number, is_out: saved.status is :out }
+}
+
+pub fn stage_of(saved: Parcel, today: Date) -> Stage {
+  match saved.outcome() {
+    some(:bought) => :bought
+    some(:all_returned) => :all_returned
+    some(:late) => :late
+    none => if saved.is_overdue(today) { :overdue } else { :out }
+  }
+}
+
+pub fn ParcelRow.new(db: State, user: User, saved: Parcel, today: Date) -> ParcelRow {
+  settlement = saved.settlement()
+  ParcelRow {
+    number: saved.number,
+    version: Version(saved),
+    jeweler_id: saved.jeweler_id,
+    jeweler: access.jeweler(db, user, saved.jeweler_id).details.name,
+    rep: account.name_of(db, saved.rep_id),
+    stones: saved.stones,
+    value: saved.value,
+    lent_on: saved.lent_on,
+    due: saved.due,
+    stage: stage_of(saved, today),
+    days_late: time.days_between(saved.due, settlement?.day else today),
+    settled_on: settlement?.day,
+    bought: settlement?.bought,
+    returned: settlement?.returned,
+    may_settle: access.may(user, saved, :settle),
+    may_backdate: access.may(user, saved, :backdate),
+  }
+}
