@@ -14,6 +14,10 @@ pub fn jeweler(db: State, _user: User, id: Str) -> Jeweler {
   db.jewelers.get(id) else fail calls.not_found("That jeweler isn't in the book.")
 }
 
+pub fn parcels_of(db: State, _user: User, jeweler_id: Str) -> List<Parcel> {
+  db.parcels_of(jeweler_id)
+}
+
 fn is_manager(user: User) -> Bool { user.role >= Role.manager.rank() }
 
 pub type ParcelAction = read | settle | backdate

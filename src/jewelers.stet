@@ -1,19 +1,23 @@
 // The prospect book. The page calls these as Server.jewelers.list and so on.
 import calls
-import fields
-import server/backend { Tx, User }
+import server/backend { Now, Tx, User }
+import ../share/india
 import ./access
 import ./jeweler { Jeweler }
+import ./jeweler_row { JewelerRow }
 import ./state { State }
 
 pub type Details = jeweler.Details
 
-pub data JewelerRow { key id: Text, details: Details }
+export query list(user: User, now: Now, db: State) -> List<JewelerRow> {
+  jeweler_row.all(db, user, india.date(now))
+}
 
-pub JewelerRow is fields.Fields
+pub data JewelerRecord { jeweler: JewelerRow }
 
-export query list(user: User, db: State) -> List<JewelerRow> {
-  access.jewelers(db, user).map(((id, saved)) => JewelerRow { id, details: saved.details })
+export query one(user: User, now: Now, db: State, id: Text) -> JewelerRecord {
+  (saved, today) = (access.jeweler(db, user, id), india.date(now))
+  JewelerRecord { jeweler: JewelerRow(db, user, id, saved, today) }
 }
 
 // Returns the new jeweler's id.

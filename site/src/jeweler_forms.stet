@@ -1,5 +1,6 @@
 // The forms for a jeweler's details.
 import editing { Draft }
+import router
 import widgets/dialog { Dialog }
 import ../../src/jewelers { Details }
 import ./forms { Buttons, Field }
@@ -12,8 +13,8 @@ pub view NewJewelerDialog(on.close) {
       edits={edit @draft}
       key={1}
       on.submit={
-        _ = await Server.jewelers.add(form)
-        on.close()
+        id = await Server.jewelers.add(form)
+        router.push("/jewelers/{id}")
       }
     >
       <h2>"New jeweler"</h2>

@@ -1,0 +1,33 @@
+// The small signs that say how a jeweler or a parcel is doing.
+import ../../src/jeweler_row { JewelerRow, Mark }
+
+pub table mark_label(mark: Mark) -> Str {
+  :overdue     => "Overdue"
+  :over_limit  => "Over limit"
+  :ready       => "Ready for more"
+  :holding     => "Holding"
+  :nothing_out => "Nothing out"
+  :prospect    => "Prospect"
+}
+
+pub view MarkBadge(mark: Mark) {
+  <span
+    class="badge"
+    class.danger={mark is :overdue}
+    class.warning={mark is :over_limit}
+    class.success={mark is :ready}
+    class.primary={mark is :holding}
+  >
+    {mark_label(mark)}
+  </span>
+}
+
+// A diamond for each rung of the ladder, filled up to the jeweler's own, and then its name.
+pub view RungMark(jeweler: JewelerRow) {
+  <span class="rung-mark">
+    <span class="pips" role="img" aria-label="Rung {jeweler.rung} of {jeweler.top_rung}">
+      for rung in 1..=jeweler.top_rung { <i class.reached={rung <= jeweler.rung}></i> }
+    </span>
+    {jeweler.rung_name}
+  </span>
+}

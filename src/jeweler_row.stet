@@ -1,0 +1,56 @@
+// A jeweler and their standing, as the page shows them.
+import fields
+import time { Date }
+import server/backend { User }
+import ./access
+import ./jeweler { Details, Jeweler }
+import ./parcel { Parcel }
+import ./standing { Standing }
+import ./state { State }
+
+// The first of these that fits is the one that's shown.
+pub type Mark = overdue | over_limit | ready | holding | nothing_out | prospect
+
+pub data JewelerRow {
+  key id: Text,
+  details: Details,
+  mark: Mark,
+  rung: Int,
+  top_rung: Int,
+  rung_name: Text,
+  limit: Int,
+  held: Int,
+  room: Int,
+  bought: Int,
+}
+
+pub JewelerRow is fields.Fields
+
+pub fn JewelerRow.new(db: State, user: User, id: Str, saved: Jeweler, today: Date) -> JewelerRow {
+  parcels = access.parcels_of(db, user, id)
+  standing = Standing(db.ladder, parcels, today)
+  JewelerRow {
+    id,
+    details: saved.details,
+    mark: mark_of(standing, parcels),
+    rung: standing.rung,
+    top_rung: db.ladder.top(),
+    rung_name: db.ladder.rung(standing.rung).name,
+    limit: standing.limit,
+    held: standing.held,
+    room: standing.room(),
+    bought: parcels.sum(parcel => Int(parcel.settlement()?.bought else 0)),
+  }
+}
+
+pub fn all(db: State, user: User, today: Date) -> List<JewelerRow> {
+  access.jewelers(db, user).map(((id, saved)) => JewelerRow(db, user, id, saved, today))
+}
+
+fn mark_of(standing: Standing, parcels: [Parcel]) -> Mark {
+  if standing.overdue_count > 0 { return :overdue }
+  if standing.held > standing.limit { return :over_limit }
+  if standing.is_ready(parcels) { return :ready }
+  if standing.held > 0 { return :holding }
+  if parcels.is_empty() { :prospect } else { :nothing_out }
+}
