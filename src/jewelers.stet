@@ -1,10 +1,12 @@
 // The prospect book. The page calls these as Server.jewelers.list and so on.
 import calls
+import time { Date }
 import server/backend { Now, Tx, User }
 import ../share/india
 import ./access
 import ./jeweler { Jeweler }
 import ./jeweler_row { JewelerRow }
+import ./parcel_row { ParcelRow }
 import ./state { State }
 
 pub type Details = jeweler.Details
@@ -13,11 +15,18 @@ export query list(user: User, now: Now, db: State) -> List<JewelerRow> {
   jeweler_row.all(db, user, india.date(now))
 }
 
-pub data JewelerRecord { jeweler: JewelerRow }
+// What falls due soonest comes first in `out`.
+pub data JewelerRecord { jeweler: JewelerRow, out: List<ParcelRow>, today: Date }
 
 export query one(user: User, now: Now, db: State, id: Text) -> JewelerRecord {
   (saved, today) = (access.jeweler(db, user, id), india.date(now))
-  JewelerRecord { jeweler: JewelerRow(db, user, id, saved, today) }
+  parcels = access.parcels_of(db, user, id)
+  rows = parcels.map(parcel => ParcelRow(db, user, parcel, today))
+  JewelerRecord {
+    jeweler: JewelerRow(db, user, id, saved, today),
+    out: rows.filter(row => row.version.is_out).sorted_by(row => row.due),
+    today,
+  }
 }
 
 // Returns the new jeweler's id.

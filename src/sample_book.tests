@@ -1,4 +1,5 @@
 // A small book with a jeweler in each kind of standing, for the page's tests to read back.
+import test_tabs { BrowserTab }
 import server/scenarios { TestClient, wait }
 import ./account { joined }
 import ./jewelers { add_jeweler }
@@ -32,4 +33,10 @@ pub fn fill_book() -> Team {
   _ = settle_parcel(asha, kept_too_long, 8_000, day: 4)
 
   Team { asha, vikram, meera: invited("Meera", :manager).0 }
+}
+
+pub fn open_jeweler(client: TestClient, name: Str) -> BrowserTab {
+  tab = client.open_tab("/")
+  tab.click(name)
+  tab
 }

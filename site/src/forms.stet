@@ -4,6 +4,12 @@
 // the div.
 pub view Field(label: Str, ...input) {<div><label>{label} <input .../></label></div>}
 
+pub view RupeeField(label: Str, ...input) {
+  <div>
+    <label>"{label} (₹)" <input inputmode="numeric" autocomplete="off" required .../></label>
+  </div>
+}
+
 pub view Buttons(accept: Str, on.cancel) {
   <footer>
     <button type="button" on.click={on.cancel()}>"Cancel"</button>

@@ -1,14 +1,18 @@
 // One jeweler: where they stand, what they hold and how they got there.
+import icons { Icon }
 import ../../share/rupees { rupees }
 import ../../src/jeweler_row { JewelerRow }
 import ../../src/jewelers
 import ./layout { Shell }
+import ./lend_dialog { LendDialog }
 import ./marks { MarkBadge, RungMark }
+import ./parcel_list { ParcelList }
 
 view JewelerScreen(id: Text) at "/jewelers/{id}" in Shell {
   live record = await Server.jewelers.one(id)
   live jeweler = @record.jeweler
   live details = @jeweler.details
+  var is_lending = false
 
   <title>{@details.name}</title>
   <header>
@@ -16,13 +20,38 @@ view JewelerScreen(id: Text) at "/jewelers/{id}" in Shell {
       <h1>{@details.name}</h1>
       <p>{contact_line(@details)}</p>
     </hgroup>
+    <button class="primary" disabled={@jeweler.room == 0} on.click={@is_lending = true}>
+      <Icon name={icons.gem}/>"Lend a parcel"
+    </button>
   </header>
+  if @jeweler.room == 0 { <WhyNoRoom jeweler={@jeweler}/> }
   <Figures jeweler={@jeweler}/>
+  <section id="out">
+    <h2>"Out on approval"</h2>
+    <ParcelList parcels={@record.out} today={@record.today} empty="They aren't holding any stones.">
+      view title(parcel) { {parcel.stones} }
+    </ParcelList>
+  </section>
+  if @is_lending {
+    <LendDialog jeweler={@jeweler} today={@record.today} on.close={@is_lending = false}/>
+  }
 }
 
 fn contact_line(details: jewelers.Details) -> Text {
   parts: List<Text> = [details.city, details.contact, details.phone]
   parts.filter(part => not part.is_blank()).join(" · ")
+}
+
+view WhyNoRoom(jeweler: JewelerRow) {
+  match jeweler.mark {
+    :overdue => <p class="alert danger">
+      "Nothing more can be lent until what's overdue is settled."
+    </p>
+    :over_limit => <p class="alert warning">
+      "They hold {rupees(jeweler.held - jeweler.limit)} more than their limit now allows, so nothing more can be lent."
+    </p>
+    else => <p class="alert">"They hold all that their limit allows."</p>
+  }
 }
 
 view Figures(jeweler: JewelerRow) {

@@ -1,5 +1,7 @@
 // The small signs that say how a jeweler or a parcel is doing.
 import ../../src/jeweler_row { JewelerRow, Mark }
+import ../../src/parcel_row { ParcelRow }
+import ./wording
 
 pub table mark_label(mark: Mark) -> Str {
   :overdue     => "Overdue"
@@ -30,4 +32,14 @@ pub view RungMark(jeweler: JewelerRow) {
     </span>
     {jeweler.rung_name}
   </span>
+}
+
+pub view StageBadge(parcel: ParcelRow) {
+  match parcel.stage {
+    :overdue => <span class="badge danger">{wording.due(parcel.days_late)}</span>
+    :out => <span class="badge primary">{wording.due(parcel.days_late)}</span>
+    :bought => <span class="badge success">"Bought on time"</span>
+    :all_returned => <span class="badge">"Returned on time"</span>
+    :late => <span class="badge warning">"{wording.days(parcel.days_late)} late"</span>
+  }
 }

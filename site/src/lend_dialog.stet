@@ -1,0 +1,50 @@
+// Lending a parcel to a jeweler.
+import time { Date }
+import widgets/dialog { Dialog }
+import widgets/toasts
+import ../../share/rupees { rupees }
+import ../../src/jeweler_row { JewelerRow }
+import ../../src/parcels
+import ./forms { Buttons, Field, RupeeField }
+
+const usual_term_days = 7
+
+pub view LendDialog(jeweler: JewelerRow, today: Date, on.close) {
+  <Dialog aria-label="Lend a parcel" on.close={on.close()}>
+    <form
+      key={jeweler.id}
+      on.submit={
+        number = await Server.parcels.lend(jeweler.id, form)
+        toasts.show("Parcel #{number} is out with {jeweler.details.name}.", kind: :success)
+        on.close()
+      }
+    >
+      <hgroup>
+        <h2>"Lend to {jeweler.details.name}"</h2>
+        <p>
+          "There's room for "
+          <strong>{rupees(jeweler.room)}</strong>
+          " of their {rupees(jeweler.limit)} limit."
+        </p>
+      </hgroup>
+      <Field
+        label="Stones"
+        name="stones"
+        placeholder="12 rounds, 6.20 ct, E–F VS"
+        required
+        autocomplete="off"
+      />
+      <div class="field-pair">
+        <RupeeField label="Value" name="value"/>
+        <Field
+          label="Due date"
+          name="due"
+          type="date"
+          value={today.plus_days(usual_term_days)}
+          required
+        />
+      </div>
+      <Buttons accept="Lend the parcel" on.cancel={on.close()}/>
+    </form>
+  </Dialog>
+}

@@ -1,0 +1,29 @@
+// A list of parcels that are out, each with its button for settling.
+import time { Date }
+import ../../share/rupees { rupees }
+import ../../src/parcel_row { ParcelRow }
+import ./marks { StageBadge }
+import ./settle_dialog { SettleButton }
+
+// `title` draws what each row begins with.
+pub view ParcelList(parcels: [ParcelRow], today: Date, title: view(ParcelRow), empty: Str) {
+  if parcels.is_empty() { <p class="empty">{empty}</p> }
+  <ul class="list entries">
+    for parcel in parcels {
+      <li>
+        <div>
+          title(parcel)
+          <small>"#{parcel.number} · Lent by {parcel.rep}"</small>
+        </div>
+        <div class="amount">
+          <strong class="number">{rupees(parcel.value)}</strong> <StageBadge parcel={parcel}/>
+        </div>
+        <div class="action">
+          if parcel.may_settle {
+            <SettleButton parcel={parcel} today={today} class="small"/>
+          }
+        </div>
+      </li>
+    }
+  </ul>
+}

@@ -1,0 +1,106 @@
+// Recording what a jeweler bought from a parcel, and what they returned.
+import calls
+import time { Date }
+import widgets/dialog { Dialog }
+import widgets/toasts
+import ../../share/ladder { Outcome, outcome }
+import ../../share/rupees { Share, rupees }
+import ../../src/parcel_row { ParcelRow }
+import ../../src/parcels { Settled }
+import ./forms { Buttons, Field, RupeeField }
+import ./wording
+
+data Entry { bought: Share, returned: Share, day: Date }
+
+pub view SettleButton(parcel: ParcelRow, today: Date, ...button) {
+  live decision = calls.deciding_on(parcel.version)
+  var is_open = false
+
+  <button aria-label="Settle #{parcel.number}" on.click={@is_open = true} ...>"Settle"</button>
+  if @is_open {
+    <Dialog aria-label="Settle a parcel" on.close={@is_open = false}>
+      <SettleForm
+        parcel={parcel}
+        today={today}
+        on.cancel={@is_open = false}
+        on.settle={
+          name = copy parcel.jeweler
+          settled =
+            await Server.parcels.settle(@decision.seen, value.bought, value.returned, value.day)
+          toasts.show(news(name, settled), duration: 8s)
+        }
+      />
+    </Dialog>
+  }
+}
+
+view SettleForm(parcel: ParcelRow, today: Date, on.settle: Entry, on.cancel) {
+  var bought: Share? = none
+  var returned: Share? = none
+  var earlier_day: Date? = none
+  live day = @earlier_day else today
+
+  fn return_the_rest() {
+    @returned = if @bought is some(bought) { Share.of(parcel.value - bought) } else { none }
+  }
+
+  fn buy(amount: Int) {
+    @bought = Share.of(amount)
+    return_the_rest()
+  }
+
+  <form
+    key={parcel.number}
+    on.submit={
+      if @bought is some(bought) and @returned is some(returned) {
+        await on.settle(Entry { bought, returned, day: @day })
+      }
+    }
+  >
+    <hgroup>
+      <h2>"Settle with {parcel.jeweler}"</h2>
+      <p>
+        "Parcel #{parcel.number}, worth "
+        <strong>{rupees(parcel.value)}</strong>
+        ", due {wording.date(parcel.due)}."
+      </p>
+    </hgroup>
+    <div class="field-pair">
+      <RupeeField label="Bought" value={edit @bought} on.input={return_the_rest()}/>
+      <RupeeField label="Returned" value={edit @returned}/>
+    </div>
+    <div class="row">
+      <button type="button" class="small" on.click={buy(parcel.value)}>"Bought it all"</button>
+      <button type="button" class="small" on.click={buy(0)}>"Returned it all"</button>
+    </div>
+    if parcel.may_backdate {
+      <Field label="Settled on, if not today" type="date" value={edit @earlier_day}/>
+    }
+    <Forecast how={@bought.map(amount => outcome(parcel.due, @day, amount))}/>
+    <Buttons accept="Record the settlement" on.cancel={on.cancel()}/>
+  </form>
+}
+
+view Forecast(how: Outcome?) {
+  <p class="alert" class.success={how == :bought} class.warning={how == :late} role="status">
+    match how {
+      none => "Enter what they bought, and the rest is filled in as returned."
+      some(:bought) => "On time, with a purchase. They climb a rung, unless they're at the top."
+      some(:all_returned) => "On time, with nothing bought. They stay on their rung."
+      some(:late) => "This is late. They drop a rung, unless they're on the first."
+    }
+  </p>
+}
+
+fn news(name: Str, settled: Settled) -> Text {
+  Settled { old_rung, rung, rung_name, limit } = settled
+  verb = if rung > old_rung {
+    "climbs to"
+  } else if rung < old_rung {
+    "drops to"
+  } else {
+    "stays on"
+  }
+
+  "{name} {verb} {rung_name}, with a limit of {rupees(limit)}."
+}

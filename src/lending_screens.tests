@@ -1,0 +1,105 @@
+// Lending and settling through the page. sample_book.tests has the figures that these start from.
+import test_tabs { BrowserTab, css }
+import server/scenarios { TestClient, becomes_true, wait }
+import ./main { play }
+import ./sample_book { fill_book, open_jeweler }
+
+with scenarios, test_tabs
+
+// The limit, the holding, the room and the purchases.
+fn figures(tab: BrowserTab) -> List<Text> { tab.texts(css(".stats dt + dd")) }
+
+fn fill_in_parcel(tab: BrowserTab, value: Str) {
+  tab.click("Lend a parcel")
+  tab.type("Stones", "Six ovals")
+  tab.type("Value (₹)", value)
+}
+
+test "a rep is told that a parcel is too large, and lends a smaller one" {
+  play(() => {
+    tab = open_jeweler(fill_book().asha, "Shah & Sons")
+    fill_in_parcel(tab, "1,25,001")
+    expect tab.is_visible("There's room for ₹1,25,000 of their ₹5,00,000 limit.")
+    tab.click("Lend the parcel")
+    expect tab.has_text(css("dialog"), "There's room for only ₹1,25,000.")
+    tab.type("Value (₹)", "25000")
+    tab.click("Lend the parcel")
+    expect figures(tab) == ["₹5,00,000", "₹4,00,000", "₹1,00,000", "₹1,50,000"]
+    expect tab.texts(css("#out li")) == [
+      "Rounds #4 · Lent by Vikram ₹1,00,000 Due in 7 days",
+      "Six ovals #11 · Lent by Asha ₹25,000 Due in 7 days Settle",
+      "Rounds #5 · Lent by Asha ₹2,75,000 Due in 8 days Settle",
+    ]
+  })
+}
+
+test "of two reps who both see room, the slower is told that it's gone" {
+  play(() => {
+    team = fill_book()
+    (asha, vikram) =
+      (open_jeweler(team.asha, "Mehta Jewels"), open_jeweler(team.vikram, "Mehta Jewels"))
+    fill_in_parcel(asha, "200000")
+    fill_in_parcel(vikram, "150000")
+    vikram.set_network(:late_request(2s))
+    vikram.click("Lend the parcel")
+    asha.click("Lend the parcel")
+    expect becomes_true(10s, () => vikram.has_text(css("dialog"), "room for only ₹50,000"))
+    expect becomes_true(10s, () => figures(vikram)[1] == "₹2,00,000")
+  })
+}
+
+test "a parcel is lent once, whatever the network does" {
+  play(() => {
+    tab = open_jeweler(fill_book().asha, "Mehta Jewels")
+    fill_in_parcel(tab, "1000")
+    tab.set_network(each(:lost_request(1), :lost_reply(1), :repeat(5s)))
+    tab.click("Lend the parcel")
+    wait(45s)
+    expect figures(tab)[1] == "₹1,000" and not tab.is_visible("Lend the parcel")
+  })
+}
+
+test "the page says why an overdue jeweler can't be lent to" {
+  play(() => {
+    tab = open_jeweler(fill_book().asha, "Kothari Gems")
+    expect tab.is_disabled("Lend a parcel")
+      and tab.has_text(css(".alert"), "until what's overdue is settled")
+  })
+}
+
+test "a rep settles on time, after a slip in the sum, and the jeweler climbs" {
+  play(() => {
+    tab = open_jeweler(fill_book().asha, "Shah & Sons")
+    tab.click("Settle #5")
+    expect not tab.is_visible("Settled on, if not today")
+    tab.click("Returned it all")
+    expect tab.value("Returned (₹)") == "275000" and tab.has_text(css("dialog"), "They stay")
+    tab.type("Bought (₹)", "75000")
+    expect tab.value("Returned (₹)") == "200000" and tab.has_text(css("dialog"), "They climb")
+
+    tab.type("Returned (₹)", "20000")
+    tab.click("Record the settlement")
+    expect tab.has_text(css("dialog"), "come to ₹95,000, but the parcel is worth ₹2,75,000.")
+    tab.type("Returned (₹)", "2,00,000")
+    tab.click("Record the settlement")
+    expect tab.is_visible("Shah & Sons climbs to Trusted, with a limit of ₹12,00,000.")
+    expect figures(tab) == ["₹12,00,000", "₹1,00,000", "₹11,00,000", "₹2,25,000"]
+  })
+}
+
+test "a manager records a settlement on the day that it really happened" {
+  play(() => {
+    tab = open_jeweler(fill_book().meera, "Kothari Gems")
+    tab.click("Settle #7")
+    tab.click("Bought it all")
+    expect tab.has_text(css("dialog"), "This is late.")
+    tab.type("Settled on, if not today", "2027-03-02")
+    expect tab.has_text(css("dialog"), "They climb")
+    tab.set_network(:lost_reply(1))
+    tab.click("Record the settlement")
+    expect becomes_true(
+      30s,
+      () => tab.is_visible("Kothari Gems climbs to Trial, with a limit of ₹2,50,000."),
+    )
+  })
+}
