@@ -1,6 +1,7 @@
 // Who may see and do what. Queries and mutations get their rows from these functions, and don't
 // test the user themselves.
 import calls
+import time { Date }
 import server/backend { User }
 import ./jeweler { Jeweler }
 import ./parcel { Parcel, Status }
@@ -20,28 +21,36 @@ pub fn parcels_of(db: State, _user: User, jeweler_id: Str) -> List<Parcel> {
 
 fn is_manager(user: User) -> Bool { user.role >= Role.manager.rank() }
 
-pub type ParcelAction = read | settle | backdate
+pub type ParcelAction = read | settle | backdate | void | move_due | reopen
 
 type Relation = manager | lender | colleague
 
 // The first row that matches wins.
-table role_refusal(action: ParcelAction, who: Relation) -> Str? {
-  :read     | _        => none
-  _         | :manager => none
-  :settle   | :lender  => none
-  :settle   | _        => "Only the rep who lent this parcel, or a manager, can settle it."
-  :backdate | _        => "Only a manager can date a settlement before today."
+table role_refusal(action: ParcelAction, who: Relation, was_lent_today: Bool) -> Str? {
+  :read     | _        | _    => none
+  _         | :manager | _    => none
+  :settle   | :lender  | _    => none
+  :settle   | _        | _    => "Only the rep who lent it, or a manager, can settle it."
+  :void     | :lender  | true => none
+  :void     | _        | _    => "A rep can only void what they lent today. Ask a manager."
+  :backdate | _        | _    => "Only a manager can date a settlement before today."
+  :move_due | _        | _    => "Only a manager can move a due date."
+  :reopen   | _        | _    => "Only a manager can reopen a settlement."
 }
 
 table status_refusal(action: ParcelAction, status: Status) -> Str? {
-  :read | _           => none
-  _     | :out        => none
-  _     | :settled(_) => "That parcel has already been settled."
+  :read   | _           => none
+  _       | :voided     => "That parcel has been voided."
+  :reopen | :settled(_) => none
+  :reopen | :out        => "That parcel isn't settled."
+  _       | :settled(_) => "That parcel has already been settled."
+  _       | :out        => none
 }
 
 // Returns why `user` may not do this, or none if they may.
-fn parcel_refusal(user: User, saved: Parcel, action: ParcelAction) -> Str? {
-  role_refusal(action, relation(user, saved)) else status_refusal(action, saved.status)
+fn parcel_refusal(user: User, saved: Parcel, action: ParcelAction, today: Date) -> Str? {
+  role_refusal(action, relation(user, saved), was_lent_today: saved.lent_on == today)
+    else status_refusal(action, saved.status)
 }
 
 fn relation(user: User, saved: Parcel) -> Relation {
@@ -49,13 +58,13 @@ fn relation(user: User, saved: Parcel) -> Relation {
 }
 
 // Queries ask this, so the page offers only what the server would allow.
-pub fn may(user: User, saved: Parcel, action: ParcelAction) -> Bool {
-  parcel_refusal(user, saved, action) is none
+pub fn may(user: User, saved: Parcel, action: ParcelAction, today: Date) -> Bool {
+  parcel_refusal(user, saved, action, today) is none
 }
 
 // Returns the parcel if `user` may do `action` to it. Otherwise the page shows why they may not.
-pub fn parcel(db: State, user: User, number: Int, action: ParcelAction) -> Parcel {
+pub fn parcel(db: State, user: User, number: Int, action: ParcelAction, today: Date) -> Parcel {
   saved = db.parcels.get(number) else fail calls.not_found("There's no such parcel.")
-  if parcel_refusal(user, saved, action) is some(reason) { fail calls.forbidden(reason) }
+  if parcel_refusal(user, saved, action, today) is some(reason) { fail calls.forbidden(reason) }
   saved
 }

@@ -52,5 +52,5 @@ fn mark_of(standing: Standing, parcels: [Parcel]) -> Mark {
   if standing.held > standing.limit { return :over_limit }
   if standing.is_ready(parcels) { return :ready }
   if standing.held > 0 { return :holding }
-  if parcels.is_empty() { :prospect } else { :nothing_out }
+  if parcels.all(parcel => parcel.status is :voided) { :prospect } else { :nothing_out }
 }

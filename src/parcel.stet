@@ -14,7 +14,14 @@ pub data Settlement {
   recorded_at: Moment,
 }
 
-pub type Status = out | settled(Settlement)
+pub type Status = out | settled(Settlement) | voided
+
+pub type Reason = Text
+  where not it.is_blank() and it.char_count() <= 200, "Give a reason, in up to 200 characters."
+
+pub type Change = voided | due_moved(from: Date, to: Date) | reopened(Settlement)
+
+pub data Correction { change: Change, reason: Reason, made_by: Text, made_at: Moment }
 
 pub data Parcel {
   number: Int,
@@ -25,6 +32,7 @@ pub data Parcel {
   lent_on: Date,
   due: Date,
   status: Status = :out,
+  corrections: List<Correction> = [],
 }
   where lent_on <= due,
     status is not :settled(settlement) or settlement.bought + settlement.returned == value,

@@ -7,11 +7,11 @@ import ./account
 import ./parcel { Parcel }
 import ./state { State }
 
-pub type Stage = overdue | out | bought | all_returned | late
+pub type Stage = overdue | out | bought | all_returned | late | voided
 
 // The page passes this back in place of a number, so that nobody acts on a parcel that has changed
 // since they saw it.
-pub data Version { number: Int, is_out: Bool }
+pub data Version { number: Int, is_out: Bool, corrections: Int }
 
 pub data ParcelRow {
   key number: Int,
@@ -31,12 +31,19 @@ pub data ParcelRow {
   returned: Int?,
   may_settle: Bool,
   may_backdate: Bool,
+  may_void: Bool,
+  may_move_due: Bool,
+  may_reopen: Bool,
 }
 
 pub ParcelRow is fields.Fields
 
 pub fn Version.new(saved: Parcel) -> Version {
-  Version { number: saved.number, is_out: saved.status is :out }
+  Version {
+    number: saved.number,
+    is_out: saved.status is :out,
+    corrections: saved.corrections.size,
+  }
 }
 
 pub fn stage_of(saved: Parcel, today: Date) -> Stage {
@@ -44,6 +51,7 @@ pub fn stage_of(saved: Parcel, today: Date) -> Stage {
     some(:bought) => :bought
     some(:all_returned) => :all_returned
     some(:late) => :late
+    none if saved.status is :voided => :voided
     none => if saved.is_overdue(today) { :overdue } else { :out }
   }
 }
@@ -65,7 +73,10 @@ pub fn ParcelRow.new(db: State, user: User, saved: Parcel, today: Date) -> Parce
     settled_on: settlement?.day,
     bought: settlement?.bought,
     returned: settlement?.returned,
-    may_settle: access.may(user, saved, :settle),
-    may_backdate: access.may(user, saved, :backdate),
+    may_settle: access.may(user, saved, :settle, today),
+    may_backdate: access.may(user, saved, :backdate, today),
+    may_void: access.may(user, saved, :void, today),
+    may_move_due: access.may(user, saved, :move_due, today),
+    may_reopen: access.may(user, saved, :reopen, today),
   }
 }

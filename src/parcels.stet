@@ -14,7 +14,8 @@ import ./state { State }
 pub type Stones = parcel.Stones
 
 export query one(user: User, now: Now, db: State, number: Int) -> ParcelRow {
-  ParcelRow(db, user, access.parcel(db, user, number, :read), india.date(now))
+  today = india.date(now)
+  ParcelRow(db, user, access.parcel(db, user, number, :read, today), today)
 }
 
 // Returns the parcel's number.
@@ -77,7 +78,7 @@ export mutation settle(
   day: Date,
 ) -> Settled {
   (number, today) = (seen.value.number, india.date(tx.now))
-  saved = access.parcel(db, user, number, if day < today { :backdate } else { :settle })
+  saved = access.parcel(db, user, number, if day < today { :backdate } else { :settle }, today)
   seen.check_unchanged(Version(saved))
   settlement = Settlement { day, bought, returned, recorded_by: tx.user_id, recorded_at: tx.now }
   check_settlement(saved, settlement, today)

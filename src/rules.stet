@@ -51,8 +51,22 @@ fn lender_may_make(was: Parcel, now: Parcel, tx: Tx) -> Bool {
   if was.status is not :out or now.due != was.due { return false }
   match now.status {
     :settled(settlement) => settlement.day == india.date(tx.now)
+    :voided => was.lent_on == india.date(tx.now)
     :out => false
   }
+}
+
+// Any edit but a plain settlement has to add a correction, and leave the earlier ones alone.
+pub fn corrections_are_kept(before: State, after: State, tx: Tx) -> Bool {
+  after.parcels.all_changes(before.parcels, (_, old_parcel, new_parcel) => {
+    (some(was), some(now)) = (old_parcel, new_parcel) else return true
+    if was.status is :out and now.status is :settled(_) and now.due == was.due {
+      return now.corrections == was.corrections
+    }
+
+    added = now.corrections.last() else return false
+    added.made_by == tx.user_id and now.corrections[..now.corrections.size - 1] == was.corrections
+  })
 }
 
 pub fn is_manager(tx: Tx) -> Bool { tx.role >= Role.manager.rank() }

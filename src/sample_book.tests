@@ -2,6 +2,7 @@
 import test_tabs { BrowserTab }
 import server/scenarios { TestClient, wait }
 import ./account { joined }
+import ./jeweler_row { JewelerRow }
 import ./jewelers { add_jeweler }
 import ./parcels { lend_parcel, settle_parcel }
 import ./people { invited }
@@ -39,4 +40,9 @@ pub fn open_jeweler(client: TestClient, name: Str) -> BrowserTab {
   tab = client.open_tab("/")
   tab.click(name)
   tab
+}
+
+pub fn find_jeweler(client: TestClient, first_word: Str) -> JewelerRow {
+  rows = client.send(Server.jewelers.list())
+  rows.first_where(row => row.details.name.starts_with(first_word)) else panic("not in the book")
 }

@@ -74,7 +74,8 @@ pub fn Standing.is_ready(self, parcels: [Parcel]) -> Bool {
   // A rep is never sent to offer a parcel that would be refused.
   claim if result { @overdue_count == 0 and @held < @limit }
 
-  latest = parcels.max_by(parcel => parcel.number) else return false
+  latest = parcels.filter(parcel => parcel.status is not :voided).max_by(parcel => parcel.number)
+    else return false
   deciding = events(parcels).last_where(event => event.outcome != :all_returned)?.outcome
   deciding == :bought and @room() > latest.value
 }

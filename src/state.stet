@@ -113,5 +113,9 @@ pub State is saved_state.Stored {
       rules.parcel_edits_are_allowed(before, after, tx),
     )
     proved require kept_allowed
+
+    kept_corrections =
+      tx.keeps_rule("every correction is kept", rules.corrections_are_kept(before, after, tx))
+    proved require kept_corrections
   }
 }

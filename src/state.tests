@@ -1,6 +1,7 @@
 // These tests break each rule on purpose. The mutations never do, so nothing else would notice if a
 // rule were weakened or removed.
 import ./jeweler { Details }
+import ./parcel { Correction }
 import ./standing { lent, march, settled }
 
 // Shah is on the first rung, and holds this parcel of Asha's, which is due on 10 March.
@@ -65,4 +66,27 @@ test "a rep only settles their own parcels, as of today" {
   expect not may_save("asha", on_time, day: 11)
   expect not may_save("vikram", on_time, day: 10)
   expect not may_save("asha", Parcel { ..on_time, due: march(20) }, day: 10)
+}
+
+fn voided_by(user_id: Str) -> Parcel {
+  correction = Correction {
+    change: :voided,
+    reason: "A slip",
+    made_by: user_id,
+    made_at: Moment.epoch(),
+  }
+
+  Parcel { ..first_parcel(), status: :voided, corrections: [correction] }
+}
+
+test "a rep only voids what they lent today" {
+  expect may_save("asha", voided_by("asha")) and may_save("meera", voided_by("meera"), day: 2)
+  expect not may_save("asha", voided_by("asha"), day: 2)
+  expect not may_save("vikram", voided_by("vikram"))
+}
+
+test "every correction is kept, in its author's name" {
+  expect not may_save("meera", Parcel { ..first_parcel(), status: :voided })
+  expect not may_save("meera", Parcel { ..first_parcel(), due: march(20) })
+  expect not may_save("meera", voided_by("asha"))
 }

@@ -41,5 +41,6 @@ pub view StageBadge(parcel: ParcelRow) {
     :bought => <span class="badge success">"Bought on time"</span>
     :all_returned => <span class="badge">"Returned on time"</span>
     :late => <span class="badge warning">"{wording.days(parcel.days_late)} late"</span>
+    :voided => <span class="badge">"Voided"</span>
   }
 }

@@ -1,0 +1,104 @@
+import server/scenarios { TestClient }
+import ./main { play }
+import ./parcels { as_it_is, lend_parcel, settle_parcel }
+import ./sample_book { fill_book, find_jeweler }
+import ./standing { march }
+
+fn void_parcel(client: TestClient, number: Int) {
+  client.send(Server.corrections.void(as_it_is(client, number), "A slip"))
+}
+
+fn move_due_date(client: TestClient, number: Int, day: Int) {
+  client.send(Server.corrections.move_due(as_it_is(client, number), march(day), "Holi"))
+}
+
+fn reopen_parcel(client: TestClient, number: Int) {
+  client.send(Server.corrections.reopen(as_it_is(client, number), "Wrong parcel"))
+}
+
+test "a rep voids today's slip, but can't make an overdue parcel vanish" with scenarios {
+  play(() => {
+    asha = fill_book().asha
+    void_parcel(asha, lend_parcel(asha, find_jeweler(asha, "Mehta").id, 250_000))
+    mehta = find_jeweler(asha, "Mehta")
+    expect (mehta.mark, mehta.rung, mehta.room) == (:ready, 2, 250_000)
+
+    void_parcel(asha, lend_parcel(asha, find_jeweler(asha, "Zaveri").id, 100))
+    expect find_jeweler(asha, "Zaveri").mark == :prospect
+    expect void_parcel(asha, 7) fails e and e.kind is :forbidden
+  })
+}
+
+test "a later due date makes an overdue parcel on time" with scenarios {
+  play(() => {
+    team = fill_book()
+    expect move_due_date(team.meera, 7, 3) fails e and e.message.contains("already passed")
+    move_due_date(team.meera, 7, 4)
+    expect move_due_date(team.meera, 7, 4) fails e and e.message == "That's already its due date."
+    expect settle_parcel(team.asha, 7, 500, day: 4).rung == 2
+  })
+}
+
+test "reopening a settlement takes back its rung, and the stones count as held" with scenarios {
+  play(() => {
+    meera = fill_book().meera
+    reopen_parcel(meera, 6)
+    mehta = find_jeweler(meera, "Mehta")
+    expect (mehta.rung, mehta.held, mehta.bought) == (1, 90_000, 0)
+  })
+}
+
+test "nothing is done to a parcel from a screen that's out of date" with scenarios {
+  play(() => {
+    meera = fill_book().meera
+    stale = as_it_is(meera, 5)
+    _ = settle_parcel(meera, 5, 0, day: 4)
+    reopen_parcel(meera, 5)
+    expect meera.send(Server.parcels.settle(stale, 0, 275_000, march(4))) fails e
+      and e.code == "changed_elsewhere"
+    expect meera.send(Server.corrections.void(stale, "A slip")) fails e
+      and e.code == "changed_elsewhere"
+    expect meera.send(Server.corrections.move_due(stale, march(9), "Holi")) fails e
+      and e.code == "changed_elsewhere"
+
+    first_settlement = as_it_is(meera, 6)
+    reopen_parcel(meera, 6)
+    _ = settle_parcel(meera, 6, 500, day: 4)
+    expect meera.send(Server.corrections.reopen(first_settlement, "A slip")) fails e
+      and e.code == "changed_elsewhere"
+  })
+}
+
+test "the server refuses each correction that the page doesn't offer" with scenarios {
+  play(() => {
+    team = fill_book()
+    void_parcel(team.meera, 10)
+    var offered = List<Text>()
+    for (name, client) in [("Asha", team.asha), ("Vikram", team.vikram), ("Meera", team.meera)] {
+      for number in [1, 5, 10] {
+        shown = client.send(Server.parcels.one(number))
+        if shown.may_void {
+          offered.push("{name} voids {number}")
+        } else {
+          expect void_parcel(client, number) fails e and e.kind is :forbidden
+        }
+
+        if shown.may_move_due {
+          offered.push("{name} moves {number}")
+        } else {
+          expect move_due_date(client, number, 20) fails e and e.kind is :forbidden
+        }
+
+        if shown.may_reopen {
+          offered.push("{name} reopens {number}")
+        } else {
+          expect reopen_parcel(client, number) fails e and e.kind is :forbidden
+        }
+      }
+    }
+
+    expect offered == ["Meera reopens 1", "Meera voids 5", "Meera moves 5"]
+    expect settle_parcel(team.vikram, 10, 1, day: 4) fails e
+      and e.message == "That parcel has been voided."
+  })
+}
