@@ -13,6 +13,9 @@ import ./state { State }
 
 pub type Stones = parcel.Stones
 
+// Forms start from this, since a device's own date may be another.
+export query todays_date(_: User, now: Now, _db: State) -> Date { india.date(now) }
+
 export query one(user: User, now: Now, db: State, number: Int) -> ParcelRow {
   today = india.date(now)
   ParcelRow(db, user, access.parcel(db, user, number, :read, today), today)

@@ -29,7 +29,7 @@ view JewelerScreen(id: Text) at "/jewelers/{id}" in Shell {
   <section id="out">
     <h2>"Out on approval"</h2>
     <ParcelList parcels={@record.out} today={@record.today} empty="They aren't holding any stones.">
-      view title(parcel) { {parcel.stones} }
+      view title(parcel) { <a href="/parcels/{parcel.number}">{parcel.stones}</a> }
     </ParcelList>
   </section>
   if @is_lending {

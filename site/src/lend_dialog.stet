@@ -11,6 +11,7 @@ const usual_term_days = 7
 
 pub view LendDialog(jeweler: JewelerRow, today: Date, on.close) {
   <Dialog aria-label="Lend a parcel" on.close={on.close()}>
+    // allow(unchecked-edit): it adds a parcel, and only suggests a due date.
     <form
       key={jeweler.id}
       on.submit={

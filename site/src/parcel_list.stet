@@ -13,7 +13,9 @@ pub view ParcelList(parcels: [ParcelRow], today: Date, title: view(ParcelRow), e
       <li>
         <div>
           title(parcel)
-          <small>"#{parcel.number} · Lent by {parcel.rep}"</small>
+          <small>
+            <a href="/parcels/{parcel.number}">"#{parcel.number}"</a> " · Lent by {parcel.rep}"
+          </small>
         </div>
         <div class="amount">
           <strong class="number">{rupees(parcel.value)}</strong> <StageBadge parcel={parcel}/>

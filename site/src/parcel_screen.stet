@@ -1,0 +1,89 @@
+// One parcel: its approval memo, which can be printed and signed, and what has happened to it.
+import icons { Icon }
+import ../../share/rupees { rupees }
+import ../../src/parcel_row { ParcelRow }
+import ../../src/parcels
+import ../../src/trail { Deed, Entry }
+import ./correction_menu { CorrectionMenu }
+import ./layout { Shell }
+import ./marks { StageBadge }
+import ./settle_dialog { SettleButton }
+import ./wording
+
+view ParcelScreen(number: Int) at "/parcels/{number}" in Shell {
+  live parcel = await Server.parcels.one(number)
+  live entries = await Server.trail.of_parcel(number)
+  live today = await Server.parcels.todays_date()
+
+  <title>"Parcel #{number}"</title>
+  <header>
+    <hgroup>
+      <h1>"Parcel #{number}"</h1><p class="screen-only"><StageBadge parcel={@parcel}/></p>
+    </hgroup>
+    <div class="row screen-only">
+      if @parcel.version.is_out {
+        <button class="ghost" on.click={Window.print()}><Icon name={icons.printer}/>"Print"</button>
+      }
+      <CorrectionMenu parcel={@parcel}/>
+      if @parcel.may_settle {
+        <SettleButton parcel={@parcel} today={@today} class="primary"/>
+      }
+    </div>
+  </header>
+  <div class="columns">
+    <Memo parcel={@parcel}/>
+    <Trail parcel={@parcel} entries={@entries}/>
+  </div>
+}
+
+view Memo(parcel: ParcelRow) {
+  <article class="card memo">
+    <h2><Icon name={icons.gem}/>"Approval memo"</h2>
+    <dl>
+      <dt>"Jeweler"</dt><dd><a href="/jewelers/{parcel.jeweler_id}">{parcel.jeweler}</a></dd>
+      <dt>"Stones"</dt><dd>{parcel.stones}</dd>
+      <dt>"Value"</dt><dd class="value">{rupees(parcel.value)}</dd>
+      <dt>"Lent"</dt><dd>"{wording.date(parcel.lent_on)}, by {parcel.rep}"</dd>
+      <dt>"Due"</dt><dd>{wording.date(parcel.due)}</dd>
+    </dl>
+    <p class="muted">
+      "These stones are lent for inspection, to be bought or returned by the due date."
+    </p>
+    <div class="signatures"><span>"Received by"</span><span>"For the seller"</span></div>
+  </article>
+}
+
+view Trail(parcel: ParcelRow, entries: [Entry]) {
+  <section class="screen-only">
+    <h2>"What has happened"</h2>
+    <ol class="list">
+      <li>
+        <div>
+          "Lent {rupees(parcel.value)}"
+          <small>"{parcel.rep} · {wording.date(parcel.lent_on)}"</small>
+        </div>
+      </li>
+      for i, entry in entries key i {
+        <li>
+          <div>
+            {describe(entry.deed)}
+            <small>
+              "{entry.person} · {wording.date(entry.recorded_on)}"
+              if entry.reason is some(reason) { " · “{reason}”" }
+            </small>
+          </div>
+        </li>
+      }
+    </ol>
+  </section>
+}
+
+fn describe(deed: Deed) -> Text {
+  match deed {
+    :settled(day, bought, returned) =>
+      "Settled on {wording.date(day)}: {rupees(bought)} bought, {rupees(returned)} returned"
+    :due_moved(from, to) => "Due date moved from {wording.date(from)} to {wording.date(to)}"
+    :reopened => "Settlement reopened"
+    :voided => "Voided"
+  }
+}
