@@ -1,4 +1,5 @@
 // The ladder of limits, and how one settlement moves a jeweler on it.
+import json { Json }
 import time { Date }
 import ./rupees { Value }
 
@@ -13,6 +14,10 @@ pub data Rung { name: RungName, limit: Value }
 pub data Ladder { rungs: List<Rung> }
   where 1 <= rungs.size <= max_rungs, "A ladder has from 1 to 10 rungs.",
     limits_rise(rungs), "Each rung's limit has to be higher than the one before it."
+
+// The whole team may see all of it.
+pub Ladder is Json
+pub Rung is Json
 
 pub fn limits_rise(rungs: [Rung]) -> Bool {
   claim result == every i in 1..rungs.size { rungs[i - 1].limit < rungs[i].limit }

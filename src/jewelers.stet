@@ -1,12 +1,15 @@
 // The prospect book. The page calls these as Server.jewelers.list and so on.
 import calls
+import fields
 import time { Date }
 import server/backend { Now, Tx, User }
 import ../share/india
+import ../share/ladder { Ladder }
 import ./access
 import ./jeweler { Jeweler }
 import ./jeweler_row { JewelerRow }
 import ./parcel_row { ParcelRow }
+import ./standing { Move }
 import ./state { State }
 
 pub type Details = jeweler.Details
@@ -15,8 +18,20 @@ export query list(user: User, now: Now, db: State) -> List<JewelerRow> {
   jeweler_row.all(db, user, india.date(now))
 }
 
-// What falls due soonest comes first in `out`.
-pub data JewelerRecord { jeweler: JewelerRow, out: List<ParcelRow>, today: Date }
+// `rung` is where its settlement left the jeweler, or none if it was voided.
+pub data PastParcel { parcel: ParcelRow, rung: Int? }
+
+pub PastParcel is fields.Fields
+
+// `out` begins with what's due soonest. `past` begins with the latest settlement, and ends with any
+// voided parcels.
+pub data JewelerRecord {
+  jeweler: JewelerRow,
+  out: List<ParcelRow>,
+  past: List<PastParcel>,
+  ladder: Ladder,
+  today: Date,
+}
 
 export query one(user: User, now: Now, db: State, id: Text) -> JewelerRecord {
   (saved, today) = (access.jeweler(db, user, id), india.date(now))
@@ -25,8 +40,21 @@ export query one(user: User, now: Now, db: State, id: Text) -> JewelerRecord {
   JewelerRecord {
     jeweler: JewelerRow(db, user, id, saved, today),
     out: rows.filter(row => row.version.is_out).sorted_by(row => row.due),
+    past: past_parcels(rows, standing.history(db.ladder, parcels)),
+    ladder: db.ladder,
     today,
   }
+}
+
+fn past_parcels(rows: [ParcelRow], moves: [Move]) -> List<PastParcel> {
+  by_number = Map.of(rows, row => (row.number, row))
+  settled = moves.reversed().map(move => PastParcel {
+    parcel: by_number.get(move.event.number) else panic("each move is of one of their parcels"),
+    rung: move.rung,
+  })
+
+  settled
+    + rows.filter(row => row.stage is :voided).map(row => PastParcel { parcel: row, rung: none })
 }
 
 // Returns the new jeweler's id.

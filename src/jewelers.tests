@@ -2,7 +2,8 @@ import test_tabs { css }
 import server/scenarios { TestClient }
 import ./account { joined }
 import ./main { play }
-import ./sample_book { fill_book }
+import ./parcels { lend_parcel, settle_parcel }
+import ./sample_book { fill_book, open_jeweler, table_rows }
 
 // Returns the jeweler's id.
 pub fn add_jeweler(rep: TestClient, name: Str, city: Str = "Jaipur") -> Text {
@@ -37,7 +38,7 @@ test "a jeweler can't be added twice, though a namesake in another city can" wit
 test "the book shows each jeweler's rung, holding, room and purchases" with scenarios, test_tabs {
   play(() => {
     tab = fill_book().vikram.open_tab("/")
-    expect tab.texts(css("tbody td")).chunks(7).map(cells => cells.join(" | ")) == [
+    expect table_rows(tab) == [
       "Bhima Gold House | Kochi | Over limit | First look | ₹1,50,000 | ₹0 | ₹18,000",
       "Kothari Gems | Jaipur | Overdue | First look | ₹70,000 | ₹0 | ₹0",
       "Mehta Jewels | Mumbai | Ready for more | Trial | ₹0 | ₹2,50,000 | ₹45,000",
@@ -48,5 +49,33 @@ test "the book shows each jeweler's rung, holding, room and purchases" with scen
     tab.click("Shah & Sons")
     expect tab.texts(css(".stats dt + dd")) == ["₹5,00,000", "₹3,75,000", "₹1,25,000", "₹1,50,000"]
     expect tab.count(css(".pips i")) == 5 and tab.count(css(".pips .reached")) == 3
+  })
+}
+
+test "a jeweler's history shows the rung that each settlement left them on"
+    with scenarios, test_tabs {
+  play(() => {
+    tab = open_jeweler(fill_book().vikram, "Bhima Gold House")
+    expect table_rows(tab) == [
+      "#9 | 4 Mar 2027 | Asha | ₹40,000 | ₹8,000 | ₹32,000 | 1 day late | First look",
+      "#8 | 1 Mar 2027 | Asha | ₹60,000 | ₹10,000 | ₹50,000 | Bought on time | Trial",
+    ]
+    expect tab.has_text(css(".alert"), "They hold ₹50,000 more than their limit")
+
+    // Of five rows of 40 pixels, the lowest has its middle at 180.
+    expect tab.texts(css(".chart [aria-current]")) == ["First look ₹1,00,000"]
+    expect tab.count(css(`circle.bought[cx="33%"][cy="140"]`)) == 1
+    expect tab.count(css(`circle.late[cx="66%"][cy="180"]`)) == 1
+  })
+}
+
+test "a long history's chart begins from the rung that they had by then" with scenarios, test_tabs {
+  play(() => {
+    asha = joined("Asha")
+    shah = add_jeweler(asha, "Shah")
+    for _ in 0..16 { _ = settle_parcel(asha, lend_parcel(asha, shah, 100), 100) }
+    tab = asha.open_tab("/jewelers/{shah}")
+    expect tab.count(css(".chart circle")) == 14
+    expect tab.attribute(css(`.chart line[x1="0%"]`), "y1") == "100"
   })
 }

@@ -1,5 +1,5 @@
 // A small book with a jeweler in each kind of standing, for the page's tests to read back.
-import test_tabs { BrowserTab }
+import test_tabs { BrowserTab, css }
 import server/scenarios { TestClient, wait }
 import ./account { joined }
 import ./jeweler_row { JewelerRow }
@@ -45,4 +45,8 @@ pub fn open_jeweler(client: TestClient, name: Str) -> BrowserTab {
 pub fn find_jeweler(client: TestClient, first_word: Str) -> JewelerRow {
   rows = client.send(Server.jewelers.list())
   rows.first_where(row => row.details.name.starts_with(first_word)) else panic("not in the book")
+}
+
+pub fn table_rows(tab: BrowserTab) -> List<Text> {
+  tab.texts(css("tbody td")).chunks(tab.count(css("thead th"))).map(cells => cells.join(" | "))
 }

@@ -3,10 +3,12 @@ import icons { Icon }
 import ../../share/rupees { rupees }
 import ../../src/jeweler_row { JewelerRow }
 import ../../src/jewelers
+import ./history_table { HistoryTable }
 import ./layout { Shell }
 import ./lend_dialog { LendDialog }
 import ./marks { MarkBadge, RungMark }
 import ./parcel_list { ParcelList }
+import ./rung_chart { RungChart }
 
 view JewelerScreen(id: Text) at "/jewelers/{id}" in Shell {
   live record = await Server.jewelers.one(id)
@@ -26,11 +28,25 @@ view JewelerScreen(id: Text) at "/jewelers/{id}" in Shell {
   </header>
   if @jeweler.room == 0 { <WhyNoRoom jeweler={@jeweler}/> }
   <Figures jeweler={@jeweler}/>
-  <section id="out">
-    <h2>"Out on approval"</h2>
-    <ParcelList parcels={@record.out} today={@record.today} empty="They aren't holding any stones.">
-      view title(parcel) { <a href="/parcels/{parcel.number}">{parcel.stones}</a> }
-    </ParcelList>
+  <div class="columns">
+    <section id="out">
+      <h2>"Out on approval"</h2>
+      <ParcelList
+        parcels={@record.out}
+        today={@record.today}
+        empty="They aren't holding any stones."
+      >
+        view title(parcel) { <a href="/parcels/{parcel.number}">{parcel.stones}</a> }
+      </ParcelList>
+    </section>
+    <section>
+      <h2>"On the ladder"</h2>
+      <RungChart ladder={@record.ladder} newest_first={@record.past}/>
+    </section>
+  </div>
+  <section>
+    <h2>"Past parcels"</h2>
+    <HistoryTable ladder={@record.ladder} newest_first={@record.past}/>
   </section>
   if @is_lending {
     <LendDialog jeweler={@jeweler} today={@record.today} on.close={@is_lending = false}/>
