@@ -8,11 +8,14 @@
 .whoami { flex-wrap: nowrap }
 .whoami a { display: flex; align-items: center; gap: .5rem; color: inherit; text-decoration: none }
 
+.overview { gap: 2rem }
 .field-pair { display: grid; grid-template-columns: 1fr 1fr; gap: 1rem }
 
 /* A list whose rows have a title, an amount and perhaps a button */
 .entries > li { align-items: center; flex-wrap: nowrap; gap: .75rem }
 .entries > li > :first-child { flex: 1; min-width: 0 }
+.entries .name { color: inherit; font-weight: 600; text-decoration: none }
+.entries .name:hover { text-decoration: underline }
 .entries .amount { flex: none; display: grid; justify-items: end; gap: .15rem }
 .entries .action { flex: 0 0 4rem; display: grid }
 

@@ -15,6 +15,8 @@ pub fn jeweler(db: State, _user: User, id: Str) -> Jeweler {
   db.jewelers.get(id) else fail calls.not_found("That jeweler isn't in the book.")
 }
 
+pub fn parcels(db: State, _user: User) -> List<Parcel> { db.parcels.all().values() }
+
 pub fn parcels_of(db: State, _user: User, jeweler_id: Str) -> List<Parcel> {
   db.parcels_of(jeweler_id)
 }

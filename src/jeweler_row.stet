@@ -5,7 +5,7 @@ import server/backend { User }
 import ./access
 import ./jeweler { Details, Jeweler }
 import ./parcel { Parcel }
-import ./standing { Standing }
+import ./standing { Standing, latest_value }
 import ./state { State }
 
 // The first of these that fits is the one that's shown.
@@ -22,6 +22,7 @@ pub data JewelerRow {
   held: Int,
   room: Int,
   bought: Int,
+  latest_value: Int?,
 }
 
 pub JewelerRow is fields.Fields
@@ -40,6 +41,7 @@ pub fn JewelerRow.new(db: State, user: User, id: Str, saved: Jeweler, today: Dat
     held: standing.held,
     room: standing.room(),
     bought: parcels.sum(parcel => Int(parcel.settlement()?.bought else 0)),
+    latest_value: latest_value(parcels),
   }
 }
 

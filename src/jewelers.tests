@@ -12,7 +12,7 @@ pub fn add_jeweler(rep: TestClient, name: Str, city: Str = "Jaipur") -> Text {
 
 test "a rep adds a jeweler, and the rest of the team sees them" with scenarios, test_tabs {
   play(() => {
-    tab = joined("Asha").open_tab("/")
+    tab = joined("Asha").open_tab("/jewelers")
     expect tab.has_text(css("main"), "The book is empty.")
     tab.click("Add a jeweler")
     tab.type("Business name", "Shah & Sons")
@@ -37,7 +37,7 @@ test "a jeweler can't be added twice, though a namesake in another city can" wit
 
 test "the book shows each jeweler's rung, holding, room and purchases" with scenarios, test_tabs {
   play(() => {
-    tab = fill_book().vikram.open_tab("/")
+    tab = fill_book().vikram.open_tab("/jewelers")
     expect table_rows(tab) == [
       "Bhima Gold House | Kochi | Over limit | First look | ₹1,50,000 | ₹0 | ₹18,000",
       "Kothari Gems | Jaipur | Overdue | First look | ₹70,000 | ₹0 | ₹0",

@@ -37,7 +37,7 @@ pub fn fill_book() -> Team {
 }
 
 pub fn open_jeweler(client: TestClient, name: Str) -> BrowserTab {
-  tab = client.open_tab("/")
+  tab = client.open_tab("/jewelers")
   tab.click(name)
   tab
 }

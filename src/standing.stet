@@ -74,8 +74,11 @@ pub fn Standing.is_ready(self, parcels: [Parcel]) -> Bool {
   // A rep is never sent to offer a parcel that would be refused.
   claim if result { @overdue_count == 0 and @held < @limit }
 
-  latest = parcels.filter(parcel => parcel.status is not :voided).max_by(parcel => parcel.number)
-    else return false
+  latest = latest_value(parcels) else return false
   deciding = events(parcels).last_where(event => event.outcome != :all_returned)?.outcome
-  deciding == :bought and @room() > latest.value
+  deciding == :bought and @room() > latest
+}
+
+pub fn latest_value(parcels: [Parcel]) -> Int? {
+  parcels.filter(parcel => parcel.status is not :voided).max_by(parcel => parcel.number)?.value
 }

@@ -21,7 +21,7 @@ fn columns() -> List<data_table.Column> {
   ]
 }
 
-view JewelersScreen() at "/" in Shell {
+view JewelersScreen() at "/jewelers" in Shell {
   live rows = await Server.jewelers.list()
   live table = data_table.table(@rows, row => row.id, columns(), default_sort: "details.name")
   var is_adding = false

@@ -45,11 +45,20 @@ pub view Shell(children: view()) in Layout {
   // One rep's parcel changes the room that's left for all the others.
   task live { await Server.follow_changes() }
 
+  // Nothing is saved when a parcel becomes overdue, so a screen that's left open has to ask.
+  task follow_the_date {
+    loop {
+      await sleep(5m)
+      Server.refresh()
+    }
+  }
+
   <div class="shell side">
     <header>
       <a class="brand" href="/"><Icon name={icons.gem}/>"On Approval"</a>
       <nav>
-        <NavLink href="/" section=""><Icon name={icons.store}/>"Jewelers"</NavLink>
+        <NavLink href="/" section=""><Icon name={icons.calendar_clock}/>"Today"</NavLink>
+        <NavLink href="/jewelers" section="jewelers"><Icon name={icons.store}/>"Jewelers"</NavLink>
         if @is_manager {
           <NavLink href="/people" section="people"><Icon name={icons.users}/>"People"</NavLink>
         }

@@ -1,0 +1,129 @@
+// The first screen: whom to chase today, and whom to offer more.
+import time { Date }
+import widgets/tabs
+import ../../share/rupees { rupees }
+import ../../src/jeweler_row { JewelerRow }
+import ../../src/overview { Overview, Scope, Total }
+import ../../src/parcel_row { ParcelRow }
+import ./layout { Shell }
+import ./lend_dialog { LendDialog }
+import ./marks { RungMark }
+import ./parcel_list { ParcelList }
+import ./wording
+
+view TodayScreen(edit scope: Scope = :everyone) at "/" in Shell {
+  live book = await Server.overview.get(@scope)
+
+  <title>"Today"</title>
+  <header>
+    <hgroup><h1>"Today"</h1><p>{wording.date(@book.today)}</p></hgroup>
+    <tabs.Tabs
+      id="scope"
+      aria-label="Whose parcels"
+      items={Scope.all}
+      selected={@scope}
+      on.select={@scope = value}
+    >
+      view label(choice) {
+        if choice is :mine { "Mine" } else { "Whole team" }
+      }
+    </tabs.Tabs>
+  </header>
+  <tabs.Panel id="scope" class="stack overview">
+    <Figures book={@book}/>
+    <div class="columns">
+      <ParcelsToChase book={@book}/>
+      <ReadyList jewelers={@book.ready} today={@book.today}/>
+    </div>
+  </tabs.Panel>
+}
+
+view Figures(book: Overview) {
+  <dl class="stats">
+    <Figure label="Out on approval" total={book.out}/>
+    <Figure label="Overdue" total={total_of(book.overdue)} is_urgent={not book.overdue.is_empty()}/>
+    <Figure label="Due within a week" total={total_of(book.due_this_week)}/>
+    <Figure label="Bought this month" total={book.bought_this_month}/>
+  </dl>
+}
+
+fn total_of(parcels: [ParcelRow]) -> Total {
+  Total { value: parcels.sum(parcel => parcel.value), parcel_count: parcels.size }
+}
+
+view Figure(label: Str, total: Total, is_urgent: Bool = false) {
+  <div>
+    <dt>{label}</dt>
+    <dd class.danger={is_urgent}>{rupees(total.value)}</dd>
+    <dd>{total.parcel_count.with_noun("parcel", "parcels")}</dd>
+  </div>
+}
+
+view ParcelsToChase(book: Overview) {
+  <div class="stack overview">
+    <section id="overdue">
+      <h2>"Overdue"</h2>
+      <ParcelList
+        parcels={book.overdue}
+        today={book.today}
+        title={JewelerLink}
+        empty="Nobody is overdue."
+      />
+    </section>
+    <section id="due-soon">
+      <h2>"Due within a week"</h2>
+      <ParcelList
+        parcels={book.due_this_week}
+        today={book.today}
+        title={JewelerLink}
+        empty="Nothing falls due in the next seven days."
+      />
+    </section>
+  </div>
+}
+
+view JewelerLink(parcel: ParcelRow) {
+  <a class="name" href="/jewelers/{parcel.jeweler_id}">{parcel.jeweler}</a>
+}
+
+view ReadyList(jewelers: [JewelerRow], today: Date) {
+  <section id="ready">
+    <h2>"Ready for a larger parcel"</h2>
+    if jewelers.is_empty() {
+      <div class="empty">
+        <p>"A jeweler is listed here once they've settled on time with a purchase."</p>
+        <a href="/jewelers">"Open the book of jewelers"</a>
+      </div>
+    }
+    <ul class="list entries">
+      for jeweler in jewelers { <ReadyRow jeweler={jeweler} today={today}/> }
+    </ul>
+  </section>
+}
+
+view ReadyRow(jeweler: JewelerRow, today: Date) {
+  var is_lending = false
+
+  <li>
+    <div>
+      <a class="name" href="/jewelers/{jeweler.id}">{jeweler.details.name}</a>
+      <small><RungMark jeweler={jeweler}/></small>
+    </div>
+    <div class="amount">
+      <strong class="number success">"Up to {rupees(jeweler.room)}"</strong>
+      if jeweler.latest_value is some(value) { <small>"Last had {rupees(value)}"</small> }
+    </div>
+    <div class="action">
+      <button
+        class="small"
+        aria-label="Lend to {jeweler.details.name}"
+        on.click={@is_lending = true}
+      >
+        "Lend"
+      </button>
+      if @is_lending {
+        <LendDialog jeweler={jeweler} today={today} on.close={@is_lending = false}/>
+      }
+    </div>
+  </li>
+}

@@ -1,0 +1,84 @@
+import test_tabs { BrowserTab, css }
+import server/scenarios { wait }
+import ./account { joined, signed_in }
+import ./main { play }
+import ./parcels { settle_parcel }
+import ./sample_book { fill_book }
+
+with scenarios, test_tabs
+
+// What's out, overdue, due within a week and bought this month.
+fn figures(tab: BrowserTab) -> List<Text> {
+  tab.texts(css(".stats dd")).chunks(2).map(pair => pair.join(" in "))
+}
+
+test "the first screen lists who is overdue, due soon and ready, for the team or one rep" {
+  play(() => {
+    tab = fill_book().asha.open_tab("/")
+    expect figures(tab) == [
+      "₹5,95,000 in 4 parcels",
+      "₹70,000 in 1 parcel",
+      "₹2,50,000 in 2 parcels",
+      "₹2,13,000 in 5 parcels",
+    ]
+    expect tab.texts(css("#overdue li"))
+      == ["Kothari Gems #7 · Lent by Asha ₹70,000 2 days overdue Settle"]
+    expect tab.texts(css("#due-soon li")) == [
+      "Bhima Gold House #10 · Lent by Vikram ₹1,50,000 Due today",
+      "Shah & Sons #4 · Lent by Vikram ₹1,00,000 Due in 7 days",
+    ]
+    expect tab.texts(css("#ready li"))
+      == ["Mehta Jewels Trial Up to ₹2,50,000 Last had ₹90,000 Lend"]
+
+    tab.click("Mine")
+    expect figures(tab) == [
+      "₹3,45,000 in 2 parcels",
+      "₹70,000 in 1 parcel",
+      "₹0 in 0 parcels",
+      "₹1,68,000 in 4 parcels",
+    ]
+    expect tab.count(css("#ready li")) == 0
+  })
+}
+
+test "a settlement brings a jeweler onto the ready list, and a larger parcel takes them off" {
+  play(() => {
+    team = fill_book()
+    tab = team.vikram.open_tab("/")
+    _ = settle_parcel(team.asha, 5, 500, day: 4)
+    wait(5s)
+    expect tab.texts(css("#ready .name")) == ["Shah & Sons", "Mehta Jewels"]
+    tab.click("Lend to Mehta Jewels")
+    tab.type("Stones", "Six ovals")
+    tab.type("Value (₹)", "200000")
+    tab.click("Lend the parcel")
+    expect tab.is_visible("Parcel #11 is out with Mehta Jewels.")
+    expect tab.texts(css("#ready .name")) == ["Shah & Sons"]
+  })
+}
+
+test "a screen that's open over midnight shows what has become overdue" {
+  play(() => {
+    asha = fill_book().asha
+    wait(9h + 28m)
+    tab = asha.open_tab("/")
+    expect tab.texts(css("#overdue .name")) == ["Kothari Gems"]
+    wait(6m)
+    expect tab.texts(css("#overdue .name")) == ["Kothari Gems", "Bhima Gold House"]
+  })
+}
+
+test "a new month's purchases start from nothing" {
+  play(() => {
+    _ = fill_book()
+    wait(24h * 28)
+    expect figures(signed_in("Asha").open_tab("/"))[3] == "₹0 in 0 parcels"
+  })
+}
+
+test "an empty book says where to begin" {
+  play(() => {
+    tab = joined("Asha").open_tab("/")
+    expect tab.is_visible("Nobody is overdue.") and tab.is_visible("Open the book of jewelers")
+  })
+}
