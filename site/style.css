@@ -9,6 +9,8 @@
 .whoami a { display: flex; align-items: center; gap: .5rem; color: inherit; text-decoration: none }
 
 .overview { gap: 2rem }
+.rung-fields { display: grid; grid-template-columns: 1.25rem 1fr 1fr; align-items: baseline; gap: .5rem }
+.rung-fields input { width: 100% }
 .field-pair { display: grid; grid-template-columns: 1fr 1fr; gap: 1rem }
 
 /* A list whose rows have a title, an amount and perhaps a button */

@@ -17,6 +17,8 @@ test "each route keeps users apart" with scenarios {
     :shared("/_calls/reset/*"),
     :shared("/_calls/jewelers/*"),
     :shared("/_calls/parcels/*"),
+    :shared("/_calls/limits/summary"),
+    :shared("/_calls/limits/current"),
     :shared("/_calls/overview/*"),
     :shared("/_calls/trail/*"),
     :shared("/_calls/corrections/*"),
@@ -56,7 +58,7 @@ fn set_up_users(name: Str) -> Customer {
   Customer {
     people: [user],
     staff: [copy admin, copy clerk],  // They may see every user's data.
-    staff_only: ["/_calls/people/*"],
+    staff_only: ["/_calls/people/*", "/_calls/limits/set", "/_calls/limits/effect_of"],
     refused: [(signed_out, "/_calls/account/my_name"), (clerk, only_for_admins)],
     leavers: [(leaver, admin.new_call(Server.people.set_disabled(leaver_id, true)))],
   }

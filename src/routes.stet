@@ -5,6 +5,7 @@ import ./account
 import ./account_mail
 import ./corrections
 import ./jewelers
+import ./limits
 import ./overview
 import ./parcels
 import ./people
@@ -24,6 +25,7 @@ pub fn add(edit router: backend.Router) {
   account.add_routes(edit router)
   corrections.add_routes(edit router)
   jewelers.add_routes(edit router)
+  limits.add_routes(edit router)
   overview.add_routes(edit router)
   parcels.add_routes(edit router)
   people.add_routes(edit router)

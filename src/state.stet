@@ -84,13 +84,19 @@ pub State is saved_state.Stored {
   // nothing is saved.
   fn rules(before: State, after: State, edit tx: saved_state.Tx) {
     // A new table won't compile until it's listed here. Give it a rule, or write `name: _`.
-    State { names, jewelers: _, parcels: _, next_number: _, ladder: _ } = after
+    State { names, jewelers: _, parcels: _, next_number: _, ladder } = after
 
     only_own_name = names.all_changes(before.names, (member_id, _, _) => member_id == tx.user_id)
     tx.guard_rule(
       "only a manager can set someone else's name",
       only_own_name or rules.is_manager(tx),
     )
+
+    kept_ladder = tx.keeps_rule(
+      "only a manager sets the ladder",
+      rules.is_manager(tx) or ladder == before.ladder,
+    )
+    proved require kept_ladder
 
     kept_genuine = tx.keeps_rule(
       "a parcel is lent today, by whoever records it",

@@ -90,3 +90,9 @@ test "every correction is kept, in its author's name" {
   expect not may_save("meera", Parcel { ..first_parcel(), due: march(20) })
   expect not may_save("meera", voided_by("asha"))
 }
+
+test "only a manager sets the ladder" {
+  (user_id, generous) =
+    (each("asha", "meera"), Ladder { rungs: [Rung { name: "All", limit: 900_000 }] })
+  expect is_allowed(user_id, current => { current.ladder = generous }) == (user_id == "meera")
+}

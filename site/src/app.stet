@@ -6,6 +6,7 @@ import ./layout { Entrance, Layout }
 import ./account_screen
 import ./jeweler_screen
 import ./jewelers_screen
+import ./ladder_screen
 import ./parcel_screen
 import ./people_screen
 import ./reset_screens

@@ -1,0 +1,25 @@
+.steps { display: grid; gap: .4rem; padding: 0; list-style: none }
+.steps li { display: grid; grid-template-columns: 1fr 8.5rem; align-items: center; gap: 1rem; margin: 0 }
+.occupants { display: grid; text-align: end }
+
+/* A higher rung is longer and darker. */
+.tread {
+  display: flex;
+  flex-wrap: wrap;
+  align-items: baseline;
+  justify-content: space-between;
+  gap: 0 1rem;
+  justify-self: end;
+  width: calc(30% + var(--height) * .7);
+  min-width: 8rem;
+  padding: 1rem 1.1rem;
+  border-radius: var(--radius);
+  background: color-mix(in oklab, #12244f var(--height), #4476dc);
+  color: white;
+}
+.tread strong { font-size: 1.2rem }
+
+.moves { --column-width: 14rem; --gap: 1rem }
+.moves strong { display: flex; align-items: center; gap: .4rem }
+
+@media (max-width: 48rem) { .tread { display: grid; padding-block: .5rem } }
