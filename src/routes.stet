@@ -9,6 +9,7 @@ import ./limits
 import ./overview
 import ./parcels
 import ./people
+import ./register
 import ./reset
 import ./state { database }
 import ./trail
@@ -29,6 +30,7 @@ pub fn add(edit router: backend.Router) {
   overview.add_routes(edit router)
   parcels.add_routes(edit router)
   people.add_routes(edit router)
+  register.add_routes(edit router)
   reset.add_routes(edit router)
   trail.add_routes(edit router)
   backend.add_sign_out(edit router, database)

@@ -9,6 +9,7 @@ import ./jewelers_screen
 import ./ladder_screen
 import ./parcel_screen
 import ./people_screen
+import ./register_screen
 import ./reset_screens
 import ./sign_in { SignInForm }
 import ./today_screen

@@ -59,6 +59,7 @@ pub view Shell(children: view()) in Layout {
       <nav>
         <NavLink href="/" section=""><Icon name={icons.calendar_clock}/>"Today"</NavLink>
         <NavLink href="/jewelers" section="jewelers"><Icon name={icons.store}/>"Jewelers"</NavLink>
+        <NavLink href="/parcels" section="parcels"><Icon name={icons.package}/>"Parcels"</NavLink>
         <NavLink href="/ladder" section="ladder">
           <Icon name={icons.chart_no_axes_column_increasing}/>"Ladder"
         </NavLink>

@@ -1,6 +1,6 @@
 // The small signs that say how a jeweler or a parcel is doing.
 import ../../src/jeweler_row { JewelerRow, Mark }
-import ../../src/parcel_row { ParcelRow }
+import ../../src/parcel_row { ParcelRow, Stage }
 import ./wording
 
 pub table mark_label(mark: Mark) -> Str {
@@ -34,13 +34,22 @@ pub view RungMark(jeweler: JewelerRow) {
   </span>
 }
 
+pub table stage_label(stage: Stage) -> Str {
+  :overdue      => "Overdue"
+  :out          => "Out, not overdue"
+  :bought       => "Bought on time"
+  :all_returned => "Returned on time"
+  :late         => "Settled late"
+  :voided       => "Voided"
+}
+
 pub view StageBadge(parcel: ParcelRow) {
   match parcel.stage {
     :overdue => <span class="badge danger">{wording.due(parcel.days_late)}</span>
     :out => <span class="badge primary">{wording.due(parcel.days_late)}</span>
-    :bought => <span class="badge success">"Bought on time"</span>
-    :all_returned => <span class="badge">"Returned on time"</span>
     :late => <span class="badge warning">"{wording.days(parcel.days_late)} late"</span>
-    :voided => <span class="badge">"Voided"</span>
+    else => <span class="badge" class.success={parcel.stage is :bought}>
+      {stage_label(parcel.stage)}
+    </span>
   }
 }

@@ -7,11 +7,13 @@ import ./wording
 pub view ParcelCell(parcel: ParcelRow, field: Text) {
   match field {
     "number" => <a class="row-link" href="/parcels/{parcel.number}">"#{parcel.number}"</a>
+    "jeweler" => <div><div>{parcel.jeweler}</div> <small class="muted">{parcel.stones}</small></div>
     "rep" => "{parcel.rep}"
-    "settled_on" => if parcel.settled_on is some(day) { {wording.date(day)} }
+    "due" => "{wording.date(parcel.due)}"
+    "settled_on" => "{parcel.settled_on.map(wording.date) else "–"}"
     "value" => "{rupees(parcel.value)}"
-    "bought" => if parcel.bought is some(amount) { {rupees(amount)} }
-    "returned" => if parcel.returned is some(amount) { {rupees(amount)} }
+    "bought" => "{parcel.bought.map(rupees) else "–"}"
+    "returned" => "{parcel.returned.map(rupees) else "–"}"
     else => <StageBadge parcel={parcel}/>
   }
 }

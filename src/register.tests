@@ -1,0 +1,34 @@
+import test_tabs
+import server/scenarios { TestClient, wait }
+import ./main { play }
+import ./sample_book { fill_book, table_rows }
+
+with scenarios
+
+fn numbers(client: TestClient, query: Query) -> List<Int> {
+  client.send(Server.register.page(query)).rows.map(row => row.number)
+}
+
+test "a search shows the parcels that match, newest first" with test_tabs {
+  play(() => {
+    tab = fill_book().asha.open_tab("/parcels")
+    tab.type("Search", "vikram")
+    wait(2s)
+    expect table_rows(tab) == [
+      "Bhima Gold House Rounds | #10 | Vikram | 4 Mar 2027 | Due today | ₹1,50,000 | –",
+      "Mehta Jewels Rounds | #6 | Vikram | 10 Mar 2027 | Bought on time | ₹90,000 | ₹45,000",
+      "Shah & Sons Rounds | #4 | Vikram | 11 Mar 2027 | Due in 7 days | ₹1,00,000 | –",
+    ]
+  })
+}
+
+test "parcels are filtered, sorted and paged" {
+  play(() => {
+    asha = fill_book().asha
+    expect numbers(asha, Query { page: 2, page_size: 4 }) == [6, 5, 4, 3]
+    expect numbers(asha, Query { filter: "stage:overdue,stage:out", sort: "due" }) == [7, 10, 4, 5]
+    expect numbers(asha, Query { search: "shah asha", sort: "-value" }) == [5, 2, 1, 3]
+    expect numbers(asha, Query { filter: "stage:bought", sort: "jeweler" }) == [8, 6, 1, 2]
+    expect numbers(asha, Query { filter: "stage:bought", sort: "bought" }) == [8, 1, 6, 2]
+  })
+}
