@@ -23,6 +23,11 @@ pub fn parcels_of(db: State, _user: User, jeweler_id: Str) -> List<Parcel> {
 
 fn is_manager(user: User) -> Bool { user.role >= Role.manager.rank() }
 
+// Renaming a jeweler hands their rung to another business, and frees their name for a clean record.
+pub fn may_rename(db: State, user: User, jeweler_id: Str) -> Bool {
+  is_manager(user) or not db.has_lent_to(jeweler_id)
+}
+
 pub type ParcelAction = read | settle | backdate | void | move_due | reopen
 
 type Relation = manager | lender | colleague

@@ -1,5 +1,5 @@
 // The prospect book. The page calls these as Server.jewelers.list and so on.
-import calls
+import calls { Edit }
 import fields
 import time { Date }
 import server/backend { Now, Tx, User }
@@ -31,6 +31,7 @@ pub data JewelerRecord {
   past: List<PastParcel>,
   ladder: Ladder,
   today: Date,
+  may_rename: Bool,
 }
 
 export query one(user: User, now: Now, db: State, id: Text) -> JewelerRecord {
@@ -43,6 +44,7 @@ export query one(user: User, now: Now, db: State, id: Text) -> JewelerRecord {
     past: past_parcels(rows, standing.history(db.ladder, parcels)),
     ladder: db.ladder,
     today,
+    may_rename: access.may_rename(db, user, id),
   }
 }
 
@@ -63,6 +65,19 @@ export mutation add(edit db: State, edit tx: Tx, details: Details) -> Text {
   check_not_listed_twice(db, id, details)
   db.jewelers.insert(id, Jeweler { details, added_by: tx.user_id })
   id
+}
+
+export mutation update(user: User, edit db: State, id: Text, change: Edit<Details>) -> Details {
+  saved = access.jeweler(db, user, id)
+  details = change.over(saved.details)
+  is_renamed = details.name != saved.details.name or details.city != saved.details.city
+  if is_renamed and not access.may_rename(db, user, id) {
+    fail calls.forbidden("They've had a parcel, so only a manager can change their name or city.")
+  }
+
+  check_not_listed_twice(db, id, details)
+  db.jewelers.put(id, Jeweler { ..saved, details })
+  details
 }
 
 fn check_not_listed_twice(db: State, id: Str, details: Details) {

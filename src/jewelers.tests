@@ -3,7 +3,7 @@ import server/scenarios { TestClient }
 import ./account { joined }
 import ./main { play }
 import ./parcels { lend_parcel, settle_parcel }
-import ./sample_book { fill_book, open_jeweler, table_rows }
+import ./sample_book { fill_book, find_jeweler, open_jeweler, table_rows }
 
 // Returns the jeweler's id.
 pub fn add_jeweler(rep: TestClient, name: Str, city: Str = "Jaipur") -> Text {
@@ -77,5 +77,35 @@ test "a long history's chart begins from the rung that they had by then" with sc
     tab = asha.open_tab("/jewelers/{shah}")
     expect tab.count(css(".chart circle")) == 14
     expect tab.attribute(css(`.chart line[x1="0%"]`), "y1") == "100"
+  })
+}
+
+test "any rep keeps a jeweler's contact up to date" with scenarios, test_tabs {
+  play(() => {
+    tab = open_jeweler(fill_book().vikram, "Kothari Gems")
+    tab.click("Edit")
+    tab.type("Contact person", "Nita Kothari")
+    tab.click("Save")
+    expect tab.is_visible("Jaipur · Nita Kothari")
+  })
+}
+
+fn rename(client: TestClient, first_word: Str, name: Str) {
+  row = find_jeweler(client, first_word)
+  _ = client.send(Server.jewelers.update(row.id, Edit.of(row.details, Details {
+    name,
+    city: "Jaipur",
+  })))
+}
+
+test "only a manager renames a jeweler who has had a parcel, and never to another's name"
+    with scenarios {
+  play(() => {
+    team = fill_book()
+    rename(team.asha, "Zaveri", "Zaveri & Co")
+    expect rename(team.asha, "Kothari", "K Gems") fails e and e.kind is :forbidden
+    expect rename(team.meera, "Zaveri", "Kothari Gems") fails e
+      and e.message.contains("already in the book")
+    rename(team.meera, "Kothari", "K Gems")
   })
 }

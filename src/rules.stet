@@ -69,4 +69,14 @@ pub fn corrections_are_kept(before: State, after: State, tx: Tx) -> Bool {
   })
 }
 
+pub fn borrowers_stay_themselves(before: State, after: State, tx: Tx) -> Bool {
+  after.jewelers.all_changes(before.jewelers, (id, old_jeweler, new_jeweler) => {
+    was = old_jeweler else return true
+    if not before.has_lent_to(id) { return true }
+    now = new_jeweler else return false
+    is_manager(tx)
+      or (now.details.name == was.details.name and now.details.city == was.details.city)
+  })
+}
+
 pub fn is_manager(tx: Tx) -> Bool { tx.role >= Role.manager.rank() }

@@ -58,6 +58,10 @@ pub fn State.parcels_of(self, jeweler_id: Str) -> List<Parcel> {
   @parcels.all_with_key(it => it.jeweler, jeweler_id).values()
 }
 
+pub fn State.has_lent_to(self, jeweler_id: Str) -> Bool {
+  @parcels.count_by(it => it.jeweler, jeweler_id) > 0
+}
+
 pub fn State.standing_of(self, jeweler_id: Str, today: Date) -> Standing {
   Standing(@ladder, @parcels_of(jeweler_id), today)
 }
@@ -97,6 +101,12 @@ pub State is saved_state.Stored {
       rules.is_manager(tx) or ladder == before.ladder,
     )
     proved require kept_ladder
+
+    kept_jewelers = tx.keeps_rule(
+      "a jeweler can't shed their history",
+      rules.borrowers_stay_themselves(before, after, tx),
+    )
+    proved require kept_jewelers
 
     kept_genuine = tx.keeps_rule(
       "a parcel is lent today, by whoever records it",

@@ -96,3 +96,10 @@ test "only a manager sets the ladder" {
     (each("asha", "meera"), Ladder { rungs: [Rung { name: "All", limit: 900_000 }] })
   expect is_allowed(user_id, current => { current.ladder = generous }) == (user_id == "meera")
 }
+
+test "a jeweler can't shed their history" {
+  (user_id, moved) =
+    (each("asha", "meera"), Jeweler { ..shah(), details: Details { name: "Shah", city: "Surat" } })
+  expect is_allowed(user_id, current => current.jewelers.put("shah", moved)) == (user_id == "meera")
+  expect not is_allowed(user_id, current => current.jewelers.remove("shah"))
+}

@@ -24,9 +24,45 @@ pub view NewJewelerDialog(on.close) {
   </Dialog>
 }
 
-view DetailsFields(edit details: Draft<Details>) {
-  <Field label="Business name" value={edit @details.name} required autocomplete="off"/>
-  <Field label="City or town" value={edit @details.city} required autocomplete="off"/>
+pub view EditJewelerDialog(id: Text, details: Details, may_rename: Bool, on.close) {
+  var draft = Draft.of(details)
+
+  <Dialog aria-label="Their details" on.close={on.close()}>
+    <form
+      edits={edit @draft}
+      key={id}
+      on.submit={
+        await Server.jewelers.update(id, form)
+        on.close()
+      }
+    >
+      <hgroup>
+        <h2>"Their details"</h2>
+        if not may_rename {
+          <p>"They've had a parcel, so only a manager can change their name or city."</p>
+        }
+      </hgroup>
+      <DetailsFields details={edit @draft} is_name_fixed={not may_rename}/>
+      <Buttons accept="Save" on.cancel={on.close()}/>
+    </form>
+  </Dialog>
+}
+
+view DetailsFields(edit details: Draft<Details>, is_name_fixed: Bool = false) {
+  <Field
+    label="Business name"
+    value={edit @details.name}
+    readonly={is_name_fixed}
+    required
+    autocomplete="off"
+  />
+  <Field
+    label="City or town"
+    value={edit @details.city}
+    readonly={is_name_fixed}
+    required
+    autocomplete="off"
+  />
   <Field label="Contact person" value={edit @details.contact} autocomplete="off"/>
   <Field label="Phone" type="tel" value={edit @details.phone} autocomplete="off"/>
 }

@@ -4,6 +4,7 @@ import ../../share/rupees { rupees }
 import ../../src/jeweler_row { JewelerRow }
 import ../../src/jewelers
 import ./history_table { HistoryTable }
+import ./jeweler_forms { EditJewelerDialog }
 import ./layout { Shell }
 import ./lend_dialog { LendDialog }
 import ./marks { MarkBadge, RungMark }
@@ -15,13 +16,15 @@ view JewelerScreen(id: Text) at "/jewelers/{id}" in Shell {
   live jeweler = @record.jeweler
   live details = @jeweler.details
   var is_lending = false
+  var is_editing = false
 
   <title>{@details.name}</title>
   <header>
     <hgroup>
       <h1>{@details.name}</h1>
-      <p>{contact_line(@details)}</p>
+      <ContactLine details={@details}/>
     </hgroup>
+    <button class="ghost" on.click={@is_editing = true}><Icon name={icons.pencil}/>"Edit"</button>
     <button class="primary" disabled={@jeweler.room == 0} on.click={@is_lending = true}>
       <Icon name={icons.gem}/>"Lend a parcel"
     </button>
@@ -48,14 +51,27 @@ view JewelerScreen(id: Text) at "/jewelers/{id}" in Shell {
     <h2>"Past parcels"</h2>
     <HistoryTable ladder={@record.ladder} newest_first={@record.past}/>
   </section>
+  if @is_editing {
+    <EditJewelerDialog
+      id={id}
+      details={@details}
+      may_rename={@record.may_rename}
+      on.close={@is_editing = false}
+    />
+  }
   if @is_lending {
     <LendDialog jeweler={@jeweler} today={@record.today} on.close={@is_lending = false}/>
   }
 }
 
-fn contact_line(details: jewelers.Details) -> Text {
-  parts: List<Text> = [details.city, details.contact, details.phone]
-  parts.filter(part => not part.is_blank()).join(" · ")
+view ContactLine(details: jewelers.Details) {
+  <p>
+    {details.city}
+    if not details.contact.is_blank() { " · {details.contact}" }
+    if not details.phone.is_blank() {
+      " · " <a href="tel:{details.phone.replace(" ", "")}">{details.phone}</a>
+    }
+  </p>
 }
 
 view WhyNoRoom(jeweler: JewelerRow) {
