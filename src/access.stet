@@ -3,7 +3,9 @@
 import calls
 import time { Date }
 import server/backend { User }
+import server/private_rows
 import ./jeweler { Jeweler }
+import ./note { Note }
 import ./parcel { Parcel, Status }
 import ./roles { Role }
 import ./state { State }
@@ -74,4 +76,17 @@ pub fn parcel(db: State, user: User, number: Int, action: ParcelAction, today: D
   saved = db.parcels.get(number) else fail calls.not_found("There's no such parcel.")
   if parcel_refusal(user, saved, action, today) is some(reason) { fail calls.forbidden(reason) }
   saved
+}
+
+// This is the only way to look inside a note, as main.stet claims.
+pub fn own_note(db: State, user: User, id: Str) -> Note? {
+  claim if result is not none { db.notes.row((user.id, id))?.owner == user.id }
+
+  stored = try db.notes.get((user.id, id))
+  try stored.read(private_rows.read_as(user.id))
+}
+
+// Gives the oldest first, each with its id.
+pub fn own_notes(db: State, user: User) -> List<(Text, Note)> {
+  db.notes.all().under(user.id).keys().filter_map(((_, id)) => (id, try own_note(db, user, id)))
 }

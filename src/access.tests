@@ -1,3 +1,4 @@
+import calls { Edit }
 import server/access_test { Customer }
 import server/scenarios { anonymous }
 import server/two_worlds
@@ -6,10 +7,12 @@ import ./jewelers { add_jeweler }
 import ./main { play }
 import ./parcels { lend_parcel }
 import ./people { invited }
+import ./standing { march }
+import ./notes
+import ./limits { ladder_of }
 
 // This fails if a user can see or change what's another's, or use what's only for staff. It finds
-// each export by itself, so keep it when you replace the example. If the app is meant to share
-// something, list that here.
+// each export by itself. What the whole team shares is listed here.
 test "each route keeps users apart" with scenarios {
   set_time_limit(5m)
   access_test.run(play, set_up_users, [
@@ -55,7 +58,19 @@ fn set_up_users(name: Str) -> Customer {
   expect signed_out.post("/_calls/sign_out", "").status() == 204
   ((clerk, _), (leaver, leaver_id)) =
     (invited("clerk-{name}", :manager), invited("left-{name}", :manager))
-  _ = lend_parcel(user, add_jeweler(user, "Gems of {name}"), 1_000)
+
+  // By now the test may have left any ladder at all.
+  roomy = ladder_of([100_000, 200_000])
+  _ = clerk.send(Server.limits.effect_of(roomy))
+  _ = clerk.send(Server.limits.set(Edit.of(clerk.send(Server.limits.current()), roomy)))
+
+  // The book is shared, so the jeweler's name has none of the user's, which would look like a leak.
+  jeweler_id = add_jeweler(user, "Gems {name.size}")
+  _ = lend_parcel(user, jeweler_id, 1_000)
+  for author in [copy user, copy leaver] {
+    author.send(Server.notes.add(jeweler_id, "A note by {name}", march(1)))
+  }
+
   Customer {
     people: [user],
     staff: [copy admin, copy clerk],  // They may see every user's data.

@@ -18,6 +18,10 @@ export query list(user: User, now: Now, db: State) -> List<JewelerRow> {
   jeweler_row.all(db, user, india.date(now))
 }
 
+export query name(user: User, db: State, id: Text) -> Text {
+  access.jeweler(db, user, id).details.name
+}
+
 // `rung` is where its settlement left the jeweler, or none if it was voided.
 pub data PastParcel { parcel: ParcelRow, rung: Int? }
 

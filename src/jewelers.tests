@@ -19,7 +19,7 @@ test "a rep adds a jeweler, and the rest of the team sees them" with scenarios, 
     tab.type("City or town", "Pune")
     tab.type("Phone", "98200 11223")
     tab.click("Add to the book")
-    expect tab.texts(css("hgroup > *")) == ["Shah & Sons", "Pune · 98200 11223"]
+    expect tab.texts(css("header hgroup > *")) == ["Shah & Sons", "Pune · 98200 11223"]
     listed = joined("Vikram").send(Server.jewelers.list()).map(row => row.details)
     expect listed == [Details { name: "Shah & Sons", city: "Pune", phone: "98200 11223" }]
   })

@@ -7,7 +7,7 @@ import ./sample_book { fill_book, find_jeweler }
 
 with scenarios
 
-fn ladder_of(limits: [Int]) -> Ladder {
+pub fn ladder_of(limits: [Int]) -> Ladder {
   Ladder { rungs: limits.map(limit => Rung { name: "A rung", limit }) }
 }
 

@@ -6,6 +6,7 @@ import ./account_mail
 import ./corrections
 import ./jewelers
 import ./limits
+import ./notes
 import ./overview
 import ./parcels
 import ./people
@@ -27,6 +28,7 @@ pub fn add(edit router: backend.Router) {
   corrections.add_routes(edit router)
   jewelers.add_routes(edit router)
   limits.add_routes(edit router)
+  notes.add_routes(edit router)
   overview.add_routes(edit router)
   parcels.add_routes(edit router)
   people.add_routes(edit router)

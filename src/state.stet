@@ -2,10 +2,12 @@
 // synced to a log on disk before the reply is sent.
 import time { Date }
 import server/members
+import server/private_rows { Private }
 import server/saved_state
 import server/store
 import ../share/ladder { Ladder, Rung }
 import ./jeweler { Jeweler }
+import ./note { Note }
 import ./parcel { Parcel }
 import ./roles { Role }
 import ./rules
@@ -41,6 +43,7 @@ const first_ladder = Ladder {
   ],
 }
 
+// The whole team may see all of this but the notes.
 pub type State {
   // By user id. Show these to others, and not email addresses.
   pub names: store.Table<Text, UserName> = store.Table(),
@@ -49,6 +52,7 @@ pub type State {
   pub parcels: store.Table<Int, Parcel, store.InMemory, ParcelIndexes> = store.Table(),
   pub next_number: Int = 1,
   pub ladder: Ladder = first_ladder,
+  pub notes: store.Table<(Text, Text), Private<Note>> = store.Table(),  // by author, and then id
 }
 
 pub State is store.Tables
@@ -88,13 +92,17 @@ pub State is saved_state.Stored {
   // nothing is saved.
   fn rules(before: State, after: State, edit tx: saved_state.Tx) {
     // A new table won't compile until it's listed here. Give it a rule, or write `name: _`.
-    State { names, jewelers: _, parcels: _, next_number: _, ladder } = after
+    State { names, jewelers: _, parcels: _, next_number: _, ladder, notes } = after
 
     only_own_name = names.all_changes(before.names, (member_id, _, _) => member_id == tx.user_id)
     tx.guard_rule(
       "only a manager can set someone else's name",
       only_own_name or rules.is_manager(tx),
     )
+
+    only_own_notes = notes.all_changes(before.notes, (key, _, _) => key.0 == tx.user_id)
+    kept_notes = tx.keeps_rule("only its author changes a note", only_own_notes)
+    proved require kept_notes
 
     kept_ladder = tx.keeps_rule(
       "only a manager sets the ladder",

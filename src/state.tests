@@ -103,3 +103,10 @@ test "a jeweler can't shed their history" {
   expect is_allowed(user_id, current => current.jewelers.put("shah", moved)) == (user_id == "meera")
   expect not is_allowed(user_id, current => current.jewelers.remove("shah"))
 }
+
+test "only its author changes a note" {
+  user_id = each("asha", "vikram", "meera")
+  note = Note { jeweler_id: "shah", text: "Likes ovals", written_on: march(1), follow_up: none }
+  expect is_allowed(user_id, current => current.notes.put(("asha", "1"), Private("asha", note)))
+    == (user_id == "asha")
+}

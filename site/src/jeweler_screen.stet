@@ -3,16 +3,19 @@ import icons { Icon }
 import ../../share/rupees { rupees }
 import ../../src/jeweler_row { JewelerRow }
 import ../../src/jewelers
+import ../../src/notes
 import ./history_table { HistoryTable }
 import ./jeweler_forms { EditJewelerDialog }
 import ./layout { Shell }
 import ./lend_dialog { LendDialog }
 import ./marks { MarkBadge, RungMark }
+import ./note_lists { JewelerNotes }
 import ./parcel_list { ParcelList }
 import ./rung_chart { RungChart }
 
 view JewelerScreen(id: Text) at "/jewelers/{id}" in Shell {
   live record = await Server.jewelers.one(id)
+  live own_notes = await Server.notes.about(id)
   live jeweler = @record.jeweler
   live details = @jeweler.details
   var is_lending = false
@@ -51,6 +54,7 @@ view JewelerScreen(id: Text) at "/jewelers/{id}" in Shell {
     <h2>"Past parcels"</h2>
     <HistoryTable ladder={@record.ladder} newest_first={@record.past}/>
   </section>
+  <JewelerNotes jeweler_id={id} rows={@own_notes}/>
   if @is_editing {
     <EditJewelerDialog
       id={id}

@@ -3,16 +3,19 @@ import time { Date }
 import widgets/tabs
 import ../../share/rupees { rupees }
 import ../../src/jeweler_row { JewelerRow }
+import ../../src/notes
 import ../../src/overview { Overview, Scope, Total }
 import ../../src/parcel_row { ParcelRow }
 import ./layout { Shell }
 import ./lend_dialog { LendDialog }
 import ./marks { RungMark }
+import ./note_lists { FollowUps }
 import ./parcel_list { ParcelList }
 import ./wording
 
 view TodayScreen(edit scope: Scope = :everyone) at "/" in Shell {
   live book = await Server.overview.get(@scope)
+  live follow_ups = await Server.notes.to_follow_up()
 
   <title>"Today"</title>
   <header>
@@ -33,7 +36,10 @@ view TodayScreen(edit scope: Scope = :everyone) at "/" in Shell {
     <Figures book={@book}/>
     <div class="columns">
       <ParcelsToChase book={@book}/>
-      <ReadyList jewelers={@book.ready} today={@book.today}/>
+      <div class="stack overview">
+        if not @follow_ups.is_empty() { <FollowUps rows={@follow_ups}/> }
+        <ReadyList jewelers={@book.ready} today={@book.today}/>
+      </div>
     </div>
   </tabs.Panel>
 }
