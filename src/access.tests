@@ -26,6 +26,7 @@ test "each route keeps users apart" with scenarios {
     :shared("/_calls/overview/*"),
     :shared("/_calls/trail/*"),
     :shared("/_calls/corrections/*"),
+    :shared_input("/_calls/notes/add", "jeweler_id"),
   ])
 }
 
