@@ -5,11 +5,30 @@
 
 :root { --font-heading: "Iowan Old Style", "Palatino Linotype", Palatino, Georgia, serif }
 
+@media screen {
+  .shell > header { background: #12244f; color: white }
+  .shell > header nav { background: #12244f }
+  .shell > header :is(nav a, button) { color: #bccbee }
+  .shell > header :is(nav a, button):is(:hover, [aria-current]) { background: #ffffff1f; color: white }
+  .shell > header nav svg { color: inherit }
+}
+
+@media print { .shell > header { display: none } }
+
+main.flow section { border-top-color: var(--primary-text) }
+
+/* A figure in crores has to fit in half of a phone's width. */
+.stats dt + dd { font-family: var(--font-sans); font-size: clamp(1.35rem, 2.1vw, 1.9rem) }
+
 .whoami { flex-wrap: nowrap }
 .whoami a { display: flex; align-items: center; gap: .5rem; color: inherit; text-decoration: none }
 
 .overview { gap: 2rem }
-.rung-fields { display: grid; grid-template-columns: 1.25rem 1fr 1fr; align-items: baseline; gap: .5rem }
+.overview > .columns { gap: 2rem 2.5rem }
+.overview section { padding-top: .75rem; border-top: 2px solid var(--primary-text) }
+
+.rung-fields { display: grid; grid-template-columns: 1rem 1fr 1fr 5.5rem; align-items: baseline; gap: .5rem }
+.rung-fields output { text-align: end }
 .rung-fields input { width: 100% }
 .field-pair { display: grid; grid-template-columns: 1fr 1fr; gap: 1rem }
 
@@ -33,7 +52,7 @@
   color: #dbe5fb;
 }
 .entrance > aside svg { width: 3rem; height: 3rem; stroke-width: 1.25 }
-.wordmark { font: 600 clamp(1.75rem, 4vw, 3rem) / 1.1 var(--font-heading); color: white }
+.wordmark { margin: 0; font: 600 clamp(1.75rem, 4vw, 3rem) / 1.1 var(--font-heading); color: white }
 @media (max-width: 48rem) { .entrance { grid-template: auto 1fr / 1fr } }
 
 .sign-in { width: 100%; max-width: 24rem; margin-inline: auto }

@@ -6,6 +6,7 @@ import server/backend { Now, Tx, User }
 import ../share/india
 import ../share/ladder { Ladder }
 import ./access
+import ./account
 import ./jeweler { Jeweler }
 import ./jeweler_row { JewelerRow }
 import ./parcel_row { ParcelRow }
@@ -31,6 +32,7 @@ pub PastParcel is fields.Fields
 // voided parcels.
 pub data JewelerRecord {
   jeweler: JewelerRow,
+  added_by: Text,
   out: List<ParcelRow>,
   past: List<PastParcel>,
   ladder: Ladder,
@@ -44,6 +46,7 @@ export query one(user: User, now: Now, db: State, id: Text) -> JewelerRecord {
   rows = parcels.map(parcel => ParcelRow(db, user, parcel, today))
   JewelerRecord {
     jeweler: JewelerRow(db, user, id, saved, today),
+    added_by: account.name_of(db, saved.added_by),
     out: rows.filter(row => row.version.is_out).sorted_by(row => row.due),
     past: past_parcels(rows, standing.history(db.ladder, parcels)),
     ladder: db.ladder,

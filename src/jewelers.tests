@@ -19,7 +19,8 @@ test "a rep adds a jeweler, and the rest of the team sees them" with scenarios, 
     tab.type("City or town", "Pune")
     tab.type("Phone", "98200 11223")
     tab.click("Add to the book")
-    expect tab.texts(css("header hgroup > *")) == ["Shah & Sons", "Pune · 98200 11223"]
+    expect tab.texts(css("header hgroup > *"))
+      == ["Shah & Sons", "Pune · 98200 11223", "Prospect Added by Asha"]
     listed = joined("Vikram").send(Server.jewelers.list()).map(row => row.details)
     expect listed == [Details { name: "Shah & Sons", city: "Pune", phone: "98200 11223" }]
   })
@@ -57,8 +58,8 @@ test "a jeweler's history shows the rung that each settlement left them on"
   play(() => {
     tab = open_jeweler(fill_book().vikram, "Bhima Gold House")
     expect table_rows(tab) == [
-      "#9 | 4 Mar 2027 | Asha | ₹40,000 | ₹8,000 | ₹32,000 | 1 day late | First look",
-      "#8 | 1 Mar 2027 | Asha | ₹60,000 | ₹10,000 | ₹50,000 | Bought on time | Trial",
+      "#9 · Rounds | 4 Mar 2027 | Asha | ₹40,000 | ₹8,000 | ₹32,000 | 1 day late | First look",
+      "#8 · Rounds | 1 Mar 2027 | Asha | ₹60,000 | ₹10,000 | ₹50,000 | Bought on time | Trial",
     ]
     expect tab.has_text(css(".alert"), "They hold ₹50,000 more than their limit")
 

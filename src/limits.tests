@@ -29,6 +29,8 @@ test "a rep sees who is on each rung, but can't change the ladder" with test_tab
       "1 · First look ₹1,00,000 3 jewelers holding ₹2,20,000",
     ]
     expect not tab.is_visible("Change the ladder")
+    tab.click("3 jewelers")
+    expect tab.texts(css(".row-link")) == ["Bhima Gold House", "Kothari Gems", "Zaveri Brothers"]
     expect set_limits(asha, [9_000_000]) fails e and e.kind is :forbidden
   })
 }

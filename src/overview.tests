@@ -1,8 +1,9 @@
 import test_tabs { BrowserTab, css }
 import server/scenarios { wait }
 import ./account { joined, signed_in }
+import ./jewelers { add_jeweler }
 import ./main { play }
-import ./parcels { settle_parcel }
+import ./parcels { lend_parcel, settle_parcel }
 import ./sample_book { fill_book }
 
 with scenarios, test_tabs
@@ -80,5 +81,19 @@ test "an empty book says where to begin" {
   play(() => {
     tab = joined("Asha").open_tab("/")
     expect tab.is_visible("Nobody is overdue.") and tab.is_visible("Open the book of jewelers")
+  })
+}
+
+test "a long list of ready jewelers is cut short until the rest are asked for" {
+  play(() => {
+    asha = joined("Asha")
+    for n in 1..=16 {
+      _ = settle_parcel(asha, lend_parcel(asha, add_jeweler(asha, "Shop {n}"), 100), 100)
+    }
+
+    tab = asha.open_tab("/")
+    expect tab.count(css("#ready li")) == 15
+    tab.click("Show all 16")
+    expect tab.count(css("#ready li")) == 16
   })
 }

@@ -6,7 +6,7 @@ import ./parcel_cell { ParcelCell }
 
 pub view HistoryTable(ladder: Ladder, newest_first: List<PastParcel>) {
   live columns = [
-    column("parcel.number", "Parcel"),
+    column("parcel.stones", "Parcel", sortable: false, cell_class: "wrap"),
     column("parcel.settled_on", "Settled"),
     column("parcel.rep", "Rep"),
     column("parcel.value", "Value"),

@@ -26,6 +26,7 @@ view JewelerScreen(id: Text) at "/jewelers/{id}" in Shell {
     <hgroup>
       <h1>{@details.name}</h1>
       <ContactLine details={@details}/>
+      <p><MarkBadge mark={@jeweler.mark}/> " Added by {@record.added_by}"</p>
     </hgroup>
     <button class="ghost" on.click={@is_editing = true}><Icon name={icons.pencil}/>"Edit"</button>
     <button class="primary" disabled={@jeweler.room == 0} on.click={@is_lending = true}>
@@ -42,7 +43,9 @@ view JewelerScreen(id: Text) at "/jewelers/{id}" in Shell {
         today={@record.today}
         empty="They aren't holding any stones."
       >
-        view title(parcel) { <a href="/parcels/{parcel.number}">{parcel.stones}</a> }
+        view title(parcel) {
+          <a class="name" href="/parcels/{parcel.number}">{parcel.stones}</a>
+        }
       </ParcelList>
     </section>
     <section>
@@ -99,7 +102,6 @@ view Figures(jeweler: JewelerRow) {
     <div>
       <dt>"Room to lend"</dt>
       <dd>{rupees(jeweler.room)}</dd>
-      <dd><MarkBadge mark={jeweler.mark}/></dd>
     </div>
     <div><dt>"Bought so far"</dt><dd>{rupees(jeweler.bought)}</dd></div>
   </dl>

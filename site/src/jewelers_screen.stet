@@ -1,29 +1,58 @@
 // The prospect book: every jeweler, in one table.
 import icons { Icon }
-import extra/data_table { DataTable, FilterOption, column }
+import extra/data_table { DataTable, FilterOption, Query, column }
+import ../../share/ladder { Ladder }
 import ../../share/rupees { rupees }
 import ../../src/jeweler_row { JewelerRow, Mark }
 import ../../src/jewelers
+import ../../src/limits
 import ./jeweler_forms { NewJewelerDialog }
 import ./layout { Shell }
 import ./marks { MarkBadge, RungMark, mark_label }
 
-fn columns() -> List<data_table.Column> {
+fn columns(ladder: Ladder) -> List<data_table.Column> {
   marks = Mark.all.map(mark => FilterOption { value: mark.name, label: mark_label(mark) })
+  rungs = List.filled_by(ladder.rungs.size, i => FilterOption {
+    value: "{i + 1}",
+    label: ladder.rungs[i].name,
+  })
+
   [
     column("details.name", "Jeweler", cell_class: "wrap", also_shows: ["details.contact"]),
     column("details.city", "City", filter: true),
     column("mark", "Status", options: marks, cell_class: "card-top"),
-    column("rung", "Rung"),
+    column("rung", "Rung", options: rungs),
     column("held", "Holding"),
     column("room", "Room"),
-    column("bought", "Bought"),
+    column("bought", "Bought", cell_class: "wide-only"),
   ]
 }
 
-view JewelersScreen() at "/jewelers" in Shell {
+view JewelersScreen(
+  edit search: Text = "",
+  edit filter: Text = "",
+  edit sort: Text = "",
+  edit page: Int = 1,
+  edit page_size: Int = 25,
+) at "/jewelers" in Shell {
   live rows = await Server.jewelers.list()
-  live table = data_table.table(@rows, row => row.id, columns(), default_sort: "details.name")
+  live ladder = await Server.limits.current()
+  live query = Query {
+    search: @search,
+    filter: @filter,
+    sort: @sort,
+    page: @page,
+    page_size: @page_size,
+  }
+
+  live table = data_table.table(
+    @rows,
+    row => row.id,
+    columns(@ladder),
+    @query,
+    default_sort: "details.name",
+    on.query: (@search, @filter, @sort, @page, @page_size) = value.parts(),
+  )
   var is_adding = false
 
   <title>"Jewelers"</title>

@@ -2,7 +2,8 @@
 import editing { Draft }
 import locale
 import widgets/dialog { Dialog }
-import ../../share/ladder { Ladder, max_rungs }
+import ../../share/ladder { Ladder, Rung, max_rungs }
+import ../../share/rupees { rupees }
 import ../../src/limits
 import ./forms { Buttons }
 
@@ -22,22 +23,7 @@ pub view LadderEditor(ladder: Ladder, on.close) {
         <h2>"The ladder's rungs"</h2>
         <p>"Give each a name and a limit in rupees. Jewelers start on the first."</p>
       </hgroup>
-      for i, _ in @draft.rungs key i {
-        <div class="rung-fields">
-          <span class="muted">"{i + 1}"</span>
-          <div>
-            <input aria-label="Name of rung {i + 1}" value={edit @draft.rungs[i].name} required/>
-          </div>
-          <div>
-            <input
-              aria-label="Limit of rung {i + 1}"
-              inputmode="numeric"
-              value={edit @draft.rungs[i].limit}
-              required
-            />
-          </div>
-        </div>
-      }
+      for i, _ in @draft.rungs key i { <RungFields number={i + 1} rung={edit @draft.rungs[i]}/> }
       <div class="row">
         <button
           type="button"
@@ -60,6 +46,23 @@ pub view LadderEditor(ladder: Ladder, on.close) {
       <Buttons accept="Save the ladder" on.cancel={on.close()}/>
     </form>
   </Dialog>
+}
+
+view RungFields(number: Int, edit rung: Draft<Rung>) {
+  <div class="rung-fields">
+    <span class="muted">"{number}"</span>
+    <div><input aria-label="Name of rung {number}" value={edit @rung.name} required/></div>
+    <div>
+      <input
+        aria-label="Limit of rung {number}"
+        inputmode="numeric"
+        value={edit @rung.limit}
+        required
+      />
+    </div>
+    // With its commas, a zero too many is easy to see.
+    <output class="muted">{@rung.limit.value().map(limit => rupees(limit)) else ""}</output>
+  </div>
 }
 
 view Preview(proposed: Ladder) {

@@ -48,12 +48,14 @@ view LadderScreen() at "/ladder" in Shell {
 
 view Step(summary: RungSummary, top: Int) {
   <li>
-    <div class="tread" style.--height="{100 * summary.number / max(top, 1)}%">
+    <div class="tread" style.--height="{100 * (summary.number - 1) / max(top, 1)}%">
       <span>"{summary.number} · {summary.rung.name}"</span>
       <strong>{rupees(summary.rung.limit)}</strong>
     </div>
     <div class="occupants">
-      {summary.jeweler_count.with_noun("jeweler", "jewelers")}
+      <a href="/jewelers?filter=rung:{summary.number}">
+        {summary.jeweler_count.with_noun("jeweler", "jewelers")}
+      </a>
       <small>"holding {rupees(summary.held)}"</small>
     </div>
   </li>

@@ -8,6 +8,9 @@ pub view ParcelCell(parcel: ParcelRow, field: Text) {
   match field {
     "number" => <a class="row-link" href="/parcels/{parcel.number}">"#{parcel.number}"</a>
     "jeweler" => <div><div>{parcel.jeweler}</div> <small class="muted">{parcel.stones}</small></div>
+    "stones" => <a class="row-link" href="/parcels/{parcel.number}">
+      "#{parcel.number} · {parcel.stones}"
+    </a>
     "rep" => "{parcel.rep}"
     "due" => "{wording.date(parcel.due)}"
     "settled_on" => "{parcel.settled_on.map(wording.date) else "–"}"

@@ -1,4 +1,5 @@
 .memo { display: grid; align-self: start; gap: 1.25rem; padding: 1.75rem; border-top: .4rem solid var(--primary) }
+.memo * { margin: 0 }
 .memo h2 { display: flex; align-items: center; gap: .5rem; font: 600 1.35rem var(--font-heading); color: var(--primary-text) }
 .memo dl { display: grid; grid-template-columns: 5rem 1fr; align-items: baseline; gap: .75rem 1rem; overflow-wrap: anywhere }
 .memo dt { color: var(--muted-foreground) }

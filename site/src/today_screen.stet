@@ -92,7 +92,11 @@ view JewelerLink(parcel: ParcelRow) {
   <a class="name" href="/jewelers/{parcel.jeweler_id}">{parcel.jeweler}</a>
 }
 
+const ready_shown_at_first = 15
+
 view ReadyList(jewelers: [JewelerRow], today: Date) {
+  var is_whole = false
+
   <section id="ready">
     <h2>"Ready for a larger parcel"</h2>
     if jewelers.is_empty() {
@@ -102,8 +106,13 @@ view ReadyList(jewelers: [JewelerRow], today: Date) {
       </div>
     }
     <ul class="list entries">
-      for jeweler in jewelers { <ReadyRow jeweler={jeweler} today={today}/> }
+      for i, jeweler in jewelers if @is_whole or i < ready_shown_at_first {
+        <ReadyRow jeweler={jeweler} today={today}/>
+      }
     </ul>
+    if not @is_whole and jewelers.size > ready_shown_at_first {
+      <button class="link" on.click={@is_whole = true}>"Show all {jewelers.size}"</button>
+    }
   </section>
 }
 
