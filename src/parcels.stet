@@ -31,6 +31,13 @@ export mutation lend(
   value: Value,
   due: Date,
 ) -> Int {
+  claim if succeeds {
+    db.parcels.row(result) is some(saved)
+      and saved.jeweler_id == jeweler_id
+      and saved.value == value
+      and saved.due == due
+  }
+
   today = india.date(tx.now)
   jeweler = access.jeweler(db, user, jeweler_id)
   terms.check_due(due, today)

@@ -12,6 +12,13 @@ pub data Move { event: Event, rung: Int }
 pub data Standing { rung: Int, limit: Int, held: Int, overdue_count: Size }
 
 fn event_of(parcel: Parcel) -> Event? {
+  claim (result is none) == (parcel.status is not :settled(_))
+  claim if parcel.status is :settled(settled) and result is some(event) {
+    event.day == settled.day
+      and (event.outcome == :late) == (settled.day > parcel.due)
+      and (event.outcome == :bought) == (settled.day <= parcel.due and settled.bought > 0)
+  }
+
   settlement = try parcel.settlement()
   Event {
     number: parcel.number,
@@ -36,6 +43,10 @@ fn climb(ladder: Ladder, settled: [Event]) -> List<Move> {
     result[i].rung == ladder.step(if i == 0 { 1 } else { result[i - 1].rung }, settled[i].outcome)
   }
 
+  claim every move in result {
+    move.rung == 1 or any event in settled { event.outcome == :bought }
+  }
+
   var moves = List<Move>(), rung = 1
   for event in settled {
     rung = ladder.step(rung, event.outcome)
@@ -54,6 +65,13 @@ pub fn Standing.new(ladder: Ladder, parcels: [Parcel], today: Date) -> Standing 
   claim result.held == parcels.sum(parcel => if parcel.status is :out { parcel.value } else { 0 })
   claim (result.overdue_count > 0)
     == any parcel in parcels { parcel.status is :out and today > parcel.due }
+
+  // Nobody is trusted with more than the first limit until they've bought something on time.
+  claim if result.rung > 1 {
+    any parcel in parcels {
+      parcel.status is :settled(settled) and settled.bought > 0 and settled.day <= parcel.due
+    }
+  }
 
   rung = history(ladder, parcels).last()?.rung else 1
   Standing {

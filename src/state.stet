@@ -57,8 +57,17 @@ pub type State {
 
 pub State is store.Tables
 
-// These are from every rep.
 pub fn State.parcels_of(self, jeweler_id: Str) -> List<Parcel> {
+  // The rules and the mutations both rely on this, so only these claims would notice it missing a
+  // rep's parcel.
+  claim every number: Int {
+    if @parcels.row(number) is some(parcel) and parcel.jeweler_id == jeweler_id {
+      result.has(parcel)
+    }
+  }
+
+  claim every parcel in result { parcel.jeweler_id == jeweler_id }
+
   @parcels.all_with_key(it => it.jeweler, jeweler_id).values()
 }
 
