@@ -103,3 +103,41 @@ test "a manager records a settlement on the day that it really happened" {
     )
   })
 }
+
+test "a jeweler who holds exactly their limit is full, and not over it" {
+  play(() => {
+    tab = open_jeweler(fill_book().asha, "Shah & Sons")
+    fill_in_parcel(tab, "125000")
+    tab.click("Lend the parcel")
+    expect tab.is_visible("They hold all that their limit allows.")
+      and tab.is_disabled("Lend a parcel")
+  })
+}
+
+test "a late settlement from the overdue list drops the jeweler, though they bought it all" {
+  play(() => {
+    vikram = fill_book().vikram
+    wait(24h * 8)
+    tab = vikram.open_tab("/")
+    tab.click("Settle #4")
+    tab.click("Bought it all")
+    tab.click("Record the settlement")
+    expect tab.is_visible("Shah & Sons drops to Trial, with a limit of ₹2,50,000.")
+  })
+}
+
+test "amounts that make no sense are explained, and nothing is saved" {
+  play(() => {
+    tab = open_jeweler(fill_book().asha, "Shah & Sons")
+    fill_in_parcel(tab, "0")
+    tab.click("Lend the parcel")
+    expect tab.is_visible("Enter whole rupees, from ₹1 to ₹100 crore.")
+    tab.click("Cancel")
+    tab.click("Settle #5")
+    tab.type("Bought (₹)", "275001")
+    tab.click("Record the settlement")
+    expect tab.is_visible("That's more than the parcel is worth.")
+    tab.click("Cancel")
+    expect figures(tab)[1] == "₹3,75,000"
+  })
+}

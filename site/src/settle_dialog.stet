@@ -76,7 +76,11 @@ view SettleForm(parcel: ParcelRow, today: Date, on.settle: Entry, on.cancel) {
     if parcel.may_backdate {
       <Field label="Settled on, if not today" type="date" value={edit @earlier_day}/>
     }
-    <Forecast how={@bought.map(amount => outcome(parcel.due, @day, amount))}/>
+    if (@bought else 0) > parcel.value {
+      <p class="alert danger" role="status">"That's more than the parcel is worth."</p>
+    } else {
+      <Forecast how={@bought.map(amount => outcome(parcel.due, @day, amount))}/>
+    }
     <Buttons accept="Record the settlement" on.cancel={on.cancel()}/>
   </form>
 }
