@@ -1,0 +1,97 @@
+#!/usr/bin/env python3
+"""Fills the built server with years of business, then checks its totals and times its screens."""
+import datetime
+import http.client
+import json
+import os
+import subprocess
+import time
+import uuid
+from concurrent.futures import ThreadPoolExecutor
+
+JEWELERS, PARCELS_EACH = 1_000, 10
+ADMIN = {"email": "admin@example.com", "password": "a-long-password"}
+INDIA = datetime.timezone(datetime.timedelta(minutes=330))
+
+
+def connect():
+    return http.client.HTTPConnection("127.0.0.1", int(os.environ["PORT"]), timeout=60)
+
+
+def wait_for_server():
+    for _ in range(600):
+        try:
+            return connect().connect()
+        except ConnectionError:
+            time.sleep(0.1)
+    raise SystemExit("the server didn't start")
+
+
+class Client:
+    def __init__(self, cookie=""):
+        self.connection, self.cookie = connect(), cookie
+
+    def call(self, export, **arguments):
+        headers = {
+            "content-type": "application/json",
+            "cookie": self.cookie,
+            "origin": os.environ["URL"].rstrip("/"),
+            "idempotency-key": str(uuid.uuid4()),
+        }
+        self.connection.request("POST", f"/_calls/{export}", json.dumps(arguments), headers)
+        reply = self.connection.getresponse()
+        body = reply.read()
+        assert reply.status < 300, (export, reply.status, body)
+        self.cookie = reply.getheader("set-cookie", self.cookie).split(";")[0]
+        return json.loads(body or "null")
+
+
+def add_history(client, name):
+    """Adds a jeweler who has settled every parcel but their latest."""
+    jeweler_id = client.call("jewelers/add", details={"name": name, "city": "Surat"})
+    for left in reversed(range(PARCELS_EACH)):
+        number = client.call(
+            "parcels/lend", jeweler_id=jeweler_id, stones="Rounds", value=900, due=day(7)
+        )
+        if left > 0:
+            seen = {"number": number, "is_out": True, "corrections": 0}
+            client.call("parcels/settle", seen=seen, bought=300, returned=600, day=day(0))
+
+
+def day(days_ahead):
+    return str(datetime.datetime.now(INDIA).date() + datetime.timedelta(days=days_ahead))
+
+
+def timed(client, export, **arguments):
+    start = time.monotonic()
+    result = client.call(export, **arguments)
+    seconds = time.monotonic() - start
+    print(f"{export}: {seconds * 1000:.0f} ms")
+    assert seconds < 5, f"{export} is too slow"
+    return result
+
+
+def check_large_book():
+    signing_in = Client()
+    signing_in.call("account/sign_in", **ADMIN)
+    cookie = signing_in.cookie
+    with ThreadPoolExecutor(8) as pool:
+        list(pool.map(lambda n: add_history(Client(cookie), f"Shop {n}"), range(JEWELERS)))
+
+    admin = Client(cookie)
+    overview = timed(admin, "overview/get", scope="everyone")
+    assert overview["out"] == {"value": 900 * JEWELERS, "parcel_count": JEWELERS}
+    assert [row["rung"] for row in timed(admin, "jewelers/list")] == [5] * JEWELERS
+    found = timed(admin, "register/page", query={"search": "rounds", "sort": "jeweler"})
+    assert found["total"] == JEWELERS * PARCELS_EACH
+
+
+settings = {**os.environ, "ADMIN_EMAIL": ADMIN["email"], "ADMIN_PASSWORD": ADMIN["password"]}
+with open("server.log", "w") as log:
+    server = subprocess.Popen([os.environ["PROGRAM"]], env=settings, stdout=log, stderr=log)
+    try:
+        wait_for_server()
+        check_large_book()
+    finally:
+        server.terminate()
+        server.wait()
