@@ -35,5 +35,8 @@ The brief is silent on each of these. The app does what follows the question.
 - Settlements count in the order of their dates, and those of one day in the order that they were recorded.
 - A jeweler is ready for a larger parcel when nothing of theirs is overdue, they've settled on time with a purchase and haven't settled late since, and they have room for more than their latest parcel.
 - A jeweler can end up over their limit by dropping a rung, by a lower ladder or by a reopened settlement. They keep what they hold, are marked, and get no more until there's room.
+- On Today, "Mine" means the parcels that you lent, and the jewelers that you've lent to.
+- A note's follow-up shows on its author's Today from its day until it's marked done.
+- A jeweler can't be removed from the book.
 - A voided parcel counts for nothing, and can't be brought back.
 - A new book has a ladder of five rungs, from ₹1,00,000 to ₹25,00,000. A ladder has 1 to 10 rungs, and no amount is over ₹100 crore.
