@@ -78,6 +78,7 @@ fn lending_for(jeweler_id: Str, days: Int = 7) -> calls.ExportCall<Int> {
 }
 
 test "a parcel is lent once, through a crash, a failing disk and a restart" with scenarios {
+  set_time_limit(120s)
   play(() => {
     asha = joined("Asha")
     (shah, same_call) = (add_jeweler(asha, "Shah"), asha.with_header("idempotency-key", "first"))
