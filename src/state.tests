@@ -1,7 +1,8 @@
 // These tests break each rule on purpose. The mutations never do, so nothing else would notice if a
-// rule were weakened or removed.
+// rule were weakened or removed. Each bad edit is a fair one with a single thing wrong, or another
+// rule could refuse it and hide the loss.
 import ./jeweler { Details }
-import ./parcel { Correction }
+import ./parcel { Change, Correction }
 import ./standing { lent, march, settled }
 
 // Shah is on the first rung, and holds this parcel of Asha's, which is due on 10 March.
@@ -12,10 +13,11 @@ fn shah() -> Jeweler {
 }
 
 // Returns whether the rules let someone make this edit on a day in March. Meera is the manager.
-fn is_allowed(user_id: Str, day: Int = 1, make_edit: fn(edit State)) -> Bool {
+// `was` takes the first parcel's place in the book.
+fn is_allowed(user_id: Str, day: Int = 1, was: Parcel? = none, make_edit: fn(edit State)) -> Bool {
   var before = State { next_number: 2 }
   before.jewelers.insert("shah", shah())
-  before.parcels.insert(1, first_parcel())
+  before.parcels.insert(1, was else first_parcel())
   role = if user_id == "meera" { Role.manager } else { Role.rep }
   var after = copy before, tx = saved_state.fake_tx(user_id, march(day).start_of_day(), role.rank())
   make_edit(edit after)
@@ -23,8 +25,22 @@ fn is_allowed(user_id: Str, day: Int = 1, make_edit: fn(edit State)) -> Bool {
   tx.broken_rule is none
 }
 
-fn may_save(user_id: Str, parcel: Parcel, day: Int = 1) -> Bool {
-  is_allowed(user_id, day, current => current.parcels.put(parcel.number, parcel))
+fn may_save(user_id: Str, parcel: Parcel, day: Int = 1, was: Parcel? = none) -> Bool {
+  is_allowed(user_id, day, was, current => current.parcels.put(parcel.number, parcel))
+}
+
+// Adds a correction, without making the change that it tells of.
+fn noting(parcel: Parcel, change: Change, made_by: Str = "meera", day: Int = 1) -> Parcel {
+  correction = Correction { change, reason: "A slip", made_by, made_at: march(day).start_of_day() }
+  Parcel { ..parcel, corrections: parcel.corrections + [correction] }
+}
+
+fn voided_by(user_id: Str, day: Int = 1) -> Parcel {
+  noting(Parcel { ..first_parcel(), status: :voided }, :voided, user_id, day)
+}
+
+fn moved_to(due: Date, day: Int = 1) -> Parcel {
+  noting(Parcel { ..first_parcel(), due }, :due_moved(march(10), due), day: day)
 }
 
 test "only a manager can set someone else's name" {
@@ -37,6 +53,8 @@ test "a parcel is lent today, by whoever records it, to a jeweler in the book" {
   expect not may_save(each("vikram", "meera"), lent(2, 100))
   expect not may_save("asha", lent(2, 100), day: 2)
   expect not may_save("asha", Parcel { ..lent(2, 100), jeweler_id: "nobody" })
+  expect not may_save("asha", settled(lent(2, 100), 1, 100))
+  expect not is_allowed("asha", current => current.parcels.put(2, lent(3, 100)))
 }
 
 test "nothing is lent over the limit, even as two parcels that each fit" {
@@ -55,9 +73,20 @@ test "nothing is lent to someone overdue" {
 
 test "what was lent is never rewritten, even by a manager" {
   expect not is_allowed("meera", current => current.parcels.remove(1))
-  expect not may_save("meera", Parcel { ..first_parcel(), value: 1 })
-  expect not may_save("meera", Parcel { ..first_parcel(), rep_id: "vikram" })
-  expect not may_save("meera", Parcel { ..first_parcel(), jeweler_id: "mehta" })
+
+  fair = moved_to(march(20))
+  expect may_save("meera", fair)
+  for parcel in [first_parcel(), fair] {
+    expect not may_save("meera", Parcel { ..parcel, value: 1 })
+    expect not may_save("meera", Parcel { ..parcel, rep_id: "vikram" })
+    expect not may_save("meera", Parcel { ..parcel, jeweler_id: "mehta" })
+    expect not may_save("meera", Parcel { ..parcel, stones: "Ovals" })
+    expect not may_save("meera", Parcel { ..parcel, lent_on: march(2) })
+    expect not is_allowed("meera", current => current.parcels.put(1, Parcel {
+      ..parcel,
+      number: 2,
+    }))
+  }
 }
 
 test "a rep only settles their own parcels, as of today" {
@@ -68,27 +97,39 @@ test "a rep only settles their own parcels, as of today" {
   expect not may_save("asha", Parcel { ..on_time, due: march(20) }, day: 10)
 }
 
-fn voided_by(user_id: Str) -> Parcel {
-  correction = Correction {
-    change: :voided,
-    reason: "A slip",
-    made_by: user_id,
-    made_at: Moment.epoch(),
-  }
-
-  Parcel { ..first_parcel(), status: :voided, corrections: [correction] }
+test "a rep only voids what they lent today" {
+  expect may_save("asha", voided_by("asha"))
+  expect may_save("meera", voided_by("meera", day: 2), day: 2)
+  expect not may_save("asha", voided_by("asha", day: 2), day: 2)
+  expect not may_save("vikram", voided_by("vikram"))
 }
 
-test "a rep only voids what they lent today" {
-  expect may_save("asha", voided_by("asha")) and may_save("meera", voided_by("meera"), day: 2)
-  expect not may_save("asha", voided_by("asha"), day: 2)
-  expect not may_save("vikram", voided_by("vikram"))
+test "only a manager moves a due date or reopens a settlement" {
+  user_id = each("asha", "meera")
+  moved =
+    noting(Parcel { ..first_parcel(), due: march(20) }, :due_moved(march(10), march(20)), user_id)
+  expect may_save(user_id, moved) == (user_id == "meera")
+
+  was = settled(first_parcel(), 1, 500)
+  reopened = noting(first_parcel(), :reopened(was.settlement() else never), user_id)
+  expect may_save(user_id, reopened, was: was) == (user_id == "meera")
 }
 
 test "every correction is kept, in its author's name" {
   expect not may_save("meera", Parcel { ..first_parcel(), status: :voided })
   expect not may_save("meera", Parcel { ..first_parcel(), due: march(20) })
   expect not may_save("meera", voided_by("asha"))
+}
+
+test "an earlier correction is never dropped or reworded" {
+  was = moved_to(march(20))
+  for fair in [settled(was, 1, 500), noting(Parcel { ..was, status: :voided }, :voided, "asha")] {
+    var dropped = copy fair, reworded = copy fair
+    dropped.corrections.remove(0)
+    reworded.corrections[0].reason = "Holi"
+    expect may_save("asha", fair, was: was)
+    expect not may_save("asha", dropped, was: was) and not may_save("asha", reworded, was: was)
+  }
 }
 
 test "only a manager sets the ladder" {
@@ -98,8 +139,8 @@ test "only a manager sets the ladder" {
 }
 
 test "a jeweler can't shed their history" {
-  (user_id, moved) =
-    (each("asha", "meera"), Jeweler { ..shah(), details: Details { name: "Shah", city: "Surat" } })
+  details = each(Details { name: "Shah", city: "Surat" }, Details { name: "Mehta", city: "Pune" })
+  (user_id, moved) = (each("asha", "meera"), Jeweler { ..shah(), details })
   expect is_allowed(user_id, current => current.jewelers.put("shah", moved)) == (user_id == "meera")
   expect not is_allowed(user_id, current => current.jewelers.remove("shah"))
 }
