@@ -1,7 +1,7 @@
 // The tests behind `State.rules`. Each compares the book before a change with the book after it.
 import server/saved_state { Tx }
 import ../share/india
-import ./parcel { Parcel }
+import ./parcel { Change, Parcel }
 import ./roles { Role }
 import ./state { State }
 
@@ -56,17 +56,41 @@ fn lender_may_make(was: Parcel, now: Parcel, tx: Tx) -> Bool {
   }
 }
 
-// Any edit but a plain settlement has to add a correction, and leave the earlier ones alone.
 pub fn corrections_are_kept(before: State, after: State, tx: Tx) -> Bool {
   after.parcels.all_changes(before.parcels, (_, old_parcel, new_parcel) => {
-    (some(was), some(now)) = (old_parcel, new_parcel) else return true
-    if was.status is :out and now.status is :settled(_) and now.due == was.due {
-      return now.corrections == was.corrections
-    }
-
-    added = now.corrections.last() else return false
-    added.made_by == tx.user_id and now.corrections[..now.corrections.size - 1] == was.corrections
+    now = new_parcel else return true
+    was = old_parcel else return now.corrections.is_empty()
+    is_on_record(was, now, tx)
   })
+}
+
+// Any edit but a plain settlement has to add a correction that says just what it did, and leave the
+// earlier ones alone.
+fn is_on_record(was: Parcel, now: Parcel, tx: Tx) -> Bool {
+  // Nobody can bring back a voided parcel, or touch a settled one and lose what it said.
+  claim if was.status is :voided { not result }
+  claim if result and was.status is :settled(settlement) {
+    now.due == was.due and any kept in now.corrections { kept.change == :reopened(settlement) }
+  }
+
+  if was.status is :out and now.status is :settled(_) and now.due == was.due {
+    return now.corrections == was.corrections
+  }
+
+  added = now.corrections.last() else return false
+  describes(added.change, was, now)
+    and added.made_by == tx.user_id
+    and added.made_at == tx.now
+    and now.corrections[..now.corrections.size - 1] == was.corrections
+}
+
+fn describes(change: Change, was: Parcel, now: Parcel) -> Bool {
+  match change {
+    :voided => was.status is :out and now.status is :voided and now.due == was.due
+    :due_moved(from, to) =>
+      was.status is :out and now.status is :out and from == was.due and to == now.due and from != to
+    :reopened(undone) => was.status == :settled(undone) and now.status is :out and now.due == was.due
+  }
 }
 
 pub fn borrowers_stay_themselves(before: State, after: State, tx: Tx) -> Bool {

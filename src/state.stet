@@ -147,8 +147,10 @@ pub State is saved_state.Stored {
     )
     proved require kept_allowed
 
-    kept_corrections =
-      tx.keeps_rule("every correction is kept", rules.corrections_are_kept(before, after, tx))
+    kept_corrections = tx.keeps_rule(
+      "every correction is kept, and says what was done",
+      rules.corrections_are_kept(before, after, tx),
+    )
     proved require kept_corrections
   }
 }

@@ -121,6 +121,47 @@ test "every correction is kept, in its author's name" {
   expect not may_save("meera", voided_by("asha"))
 }
 
+test "a correction is dated when it's made, and a new parcel has none" {
+  expect not may_save("meera", voided_by("meera", day: each(1, 3)), day: 2)
+  expect not may_save("asha", noting(lent(2, 100), :due_moved(march(9), march(10)), "asha"))
+}
+
+test "a correction is accepted only with the very edit that it tells of" {
+  (late, on_time) = (settled(first_parcel(), 11, 500), settled(first_parcel(), 10, 500))
+  (out, voided) = (first_parcel(), Parcel { ..first_parcel(), status: :voided })
+  stages = [("out", out), ("late", late), ("on time", on_time), ("voided", voided)]
+  changes = [
+    ("voided", Change.voided),
+    ("late one reopened", :reopened(late.settlement() else never)),
+    ("on-time one reopened", :reopened(on_time.settlement() else never)),
+    ("moved from 10 to 20", :due_moved(march(10), march(20))),
+    ("moved from 9 to 20", :due_moved(march(9), march(20))),
+    ("moved from 10 to 21", :due_moved(march(10), march(21))),
+    ("moved from 10 to 10", :due_moved(march(10), march(10))),
+  ]
+
+  var accepted = List<Text>()
+  for (old_stage, was) in stages {
+    for (new_stage, now) in stages {
+      for due in [10, 20] {
+        for (told, change) in changes {
+          edited = noting(Parcel { ..now, due: march(due) }, change, day: 12)
+          if may_save("meera", edited, day: 12, was: was) {
+            accepted.push("{old_stage} to {new_stage}, due {due}: {told}")
+          }
+        }
+      }
+    }
+  }
+
+  expect accepted == [
+    "out to out, due 20: moved from 10 to 20",
+    "out to voided, due 10: voided",
+    "late to out, due 10: late one reopened",
+    "on time to out, due 10: on-time one reopened",
+  ]
+}
+
 test "an earlier correction is never dropped or reworded" {
   was = moved_to(march(20))
   for fair in [settled(was, 1, 500), noting(Parcel { ..was, status: :voided }, :voided, "asha")] {
