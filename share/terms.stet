@@ -6,6 +6,8 @@ import time { Date }
 pub const longest_days = 90
 
 pub fn check_due(due: Date, today: Date) {
+  claim succeeds == (0 <= time.days_between(today, due) <= 90)
+
   if due < today {
     fail calls.invalid("That due date has already passed.", field: "due")
   }

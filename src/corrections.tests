@@ -39,6 +39,18 @@ test "a later due date makes an overdue parcel on time" with scenarios {
   })
 }
 
+test "a due date can be moved to 90 days from today, and no further" with scenarios {
+  play(() => {
+    meera = fill_book().meera
+    (seen, last_day) = (as_it_is(meera, 7), march(4).plus_days(90) else never)
+    expect meera.send(
+      Server.corrections.move_due(seen, last_day.plus_days(1) else never, "Holi")
+    ) fails e and e.message == "Choose a due date within 90 days."
+    meera.send(Server.corrections.move_due(seen, last_day, "Holi"))
+    expect "{meera.send(Server.parcels.one(7)).due}" == "2027-06-02"
+  })
+}
+
 test "reopening a settlement takes back its rung, and the stones count as held" with scenarios {
   play(() => {
     meera = fill_book().meera

@@ -1,6 +1,8 @@
 // The tests behind `State.rules`. Each compares the book before a change with the book after it.
+import time
 import server/saved_state { Tx }
 import ../share/india
+import ../share/terms
 import ./parcel { Change, Parcel }
 import ./roles { Role }
 import ./state { State }
@@ -24,6 +26,24 @@ pub fn loans_fit(before: State, after: State, tx: Tx) -> Bool {
     (none, some(parcel)) = (old_parcel, new_parcel) else return true
     standing = before.standing_of(parcel.jeweler_id, india.date(tx.now))
     standing.overdue_count == 0 and standing.held + parcel.value <= standing.limit
+  })
+}
+
+pub fn due_dates_are_in_term(before: State, after: State, tx: Tx) -> Bool {
+  after.parcels.all_new_values(
+    before.parcels,
+    parcel => parcel.due,
+    due => 0 <= time.days_between(india.date(tx.now), due) <= terms.longest_days,
+  )
+}
+
+pub fn settlements_are_genuine(before: State, after: State, tx: Tx) -> Bool {
+  after.parcels.all_changes(before.parcels, (_, _, new_parcel) => {
+    parcel = new_parcel else return true
+    :settled(settlement) = parcel.status else return true
+    settlement.day <= india.date(tx.now)
+      and settlement.recorded_by == tx.user_id
+      and settlement.recorded_at == tx.now
   })
 }
 
@@ -89,7 +109,8 @@ fn describes(change: Change, was: Parcel, now: Parcel) -> Bool {
     :voided => was.status is :out and now.status is :voided and now.due == was.due
     :due_moved(from, to) =>
       was.status is :out and now.status is :out and from == was.due and to == now.due and from != to
-    :reopened(undone) => was.status == :settled(undone) and now.status is :out and now.due == was.due
+    :reopened(undone) =>
+      was.status == :settled(undone) and now.status is :out and now.due == was.due
   }
 }
 

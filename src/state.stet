@@ -137,6 +137,18 @@ pub State is saved_state.Stored {
     )
     proved require kept_limit
 
+    kept_term = tx.keeps_rule(
+      "a due date is never set in the past, or beyond the longest term",
+      rules.due_dates_are_in_term(before, after, tx),
+    )
+    proved require kept_term
+
+    kept_settlements = tx.keeps_rule(
+      "a settlement isn't dated ahead, and says who recorded it and when",
+      rules.settlements_are_genuine(before, after, tx),
+    )
+    proved require kept_settlements
+
     kept_permanent =
       tx.keeps_rule("what was lent is never rewritten", rules.loans_are_permanent(before, after))
     proved require kept_permanent

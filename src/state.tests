@@ -2,7 +2,7 @@
 // rule were weakened or removed. Each bad edit is a fair one with a single thing wrong, or another
 // rule could refuse it and hide the loss.
 import ./jeweler { Details }
-import ./parcel { Change, Correction }
+import ./parcel { Change, Correction, Settlement }
 import ./standing { lent, march, settled }
 
 // Shah is on the first rung, and holds this parcel of Asha's, which is due on 10 March.
@@ -41,6 +41,18 @@ fn voided_by(user_id: Str, day: Int = 1) -> Parcel {
 
 fn moved_to(due: Date, day: Int = 1) -> Parcel {
   noting(Parcel { ..first_parcel(), due }, :due_moved(march(10), due), day: day)
+}
+
+fn settled_by(user_id: Str, day: Int, recorded_on: Int) -> Parcel {
+  settlement = Settlement {
+    day: march(day),
+    bought: 60_000,
+    returned: 0,
+    recorded_by: user_id,
+    recorded_at: march(recorded_on).start_of_day(),
+  }
+
+  Parcel { ..first_parcel(), status: :settled(settlement) }
 }
 
 test "only a manager can set someone else's name" {
@@ -89,11 +101,28 @@ test "what was lent is never rewritten, even by a manager" {
   }
 }
 
+test "a due date is set from today to 90 days ahead, on a new parcel or an old one" {
+  days = each(-1, 0, 90, 91, 26_000)
+  due = march(2).plus_days(days) else never
+  is_fair = days is 0 | 90
+  expect may_save("meera", moved_to(due, day: 2), day: 2) == is_fair
+  if days >= 0 {
+    expect may_save("asha", Parcel { ..lent(2, 100), lent_on: march(2), due }, day: 2) == is_fair
+  }
+}
+
+test "a settlement isn't dated ahead, and says who recorded it and when" {
+  expect may_save("meera", settled_by("meera", each(4, 5), recorded_on: 5), day: 5)
+  expect not may_save("meera", settled_by("meera", 6, recorded_on: 5), day: 5)
+  expect not may_save("meera", settled_by("asha", 5, recorded_on: 5), day: 5)
+  expect not may_save("meera", settled_by("meera", 4, recorded_on: each(4, 6)), day: 5)
+}
+
 test "a rep only settles their own parcels, as of today" {
   on_time = settled(first_parcel(), 10, 500)
   expect may_save("asha", on_time, day: 10)
-  expect not may_save("asha", on_time, day: 11)
-  expect not may_save("vikram", on_time, day: 10)
+  expect not may_save("asha", settled_by("asha", 10, recorded_on: 11), day: 11)
+  expect not may_save("vikram", settled_by("vikram", 10, recorded_on: 10), day: 10)
   expect not may_save("asha", Parcel { ..on_time, due: march(20) }, day: 10)
 }
 
@@ -127,7 +156,8 @@ test "a correction is dated when it's made, and a new parcel has none" {
 }
 
 test "a correction is accepted only with the very edit that it tells of" {
-  (late, on_time) = (settled(first_parcel(), 11, 500), settled(first_parcel(), 10, 500))
+  (late, on_time) =
+    (settled_by("meera", 11, recorded_on: 12), settled_by("meera", 10, recorded_on: 12))
   (out, voided) = (first_parcel(), Parcel { ..first_parcel(), status: :voided })
   stages = [("out", out), ("late", late), ("on time", on_time), ("voided", voided)]
   changes = [

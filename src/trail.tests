@@ -1,7 +1,7 @@
 import test_tabs { BrowserTab, css }
 import server/scenarios
 import ./main { play }
-import ./parcels { as_it_is }
+import ./parcels { as_it_is, settle_parcel }
 import ./sample_book { fill_book }
 import ./standing { march }
 import ./corrections
@@ -35,6 +35,17 @@ test "a parcel's page has its memo, and every correction in order" {
       "Settlement reopened Meera · 4 Mar 2027 · “Wrong parcel”",
       "Due date moved from 3 Mar 2027 to 24 Mar 2027 Meera · 4 Mar 2027 · “Holi”",
       "Voided Meera · 4 Mar 2027 · “Entered twice”",
+    ]
+  })
+}
+
+test "a settlement that a manager backdates is in their name, with the day that they recorded it" {
+  play(() => {
+    team = fill_book()
+    _ = settle_parcel(team.meera, 7, 500, day: 2)
+    expect team.asha.open_tab("/parcels/7").texts(css("main ol li")) == [
+      "Lent ₹70,000 Asha · 1 Mar 2027",
+      "Settled on 2 Mar 2027: ₹500 bought, ₹69,500 returned Meera · 4 Mar 2027",
     ]
   })
 }
