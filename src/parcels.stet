@@ -90,7 +90,8 @@ export mutation settle(
   (number, today) = (seen.value.number, india.date(tx.now))
   saved = access.parcel(db, user, number, if day < today { :backdate } else { :settle }, today)
   seen.check_unchanged(Version(saved))
-  settlement = Settlement { day, bought, returned, recorded_by: tx.user_id, recorded_at: tx.now }
+  recorded_at = db.recording_time(saved.jeweler_id, day, tx.now)
+  settlement = Settlement { day, bought, returned, recorded_by: tx.user_id, recorded_at }
   check_settlement(saved, settlement, today)
 
   old_rung = db.standing_of(saved.jeweler_id, today).rung

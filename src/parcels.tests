@@ -1,6 +1,6 @@
 // These call the server directly, as anyone could. A scene starts on 1 March, at 14:30 in India.
 import tasks
-import server/scenarios { TestClient, anonymous, kill, start, wait }
+import server/scenarios { TestClient, anonymous, kill, move_clock, start, wait }
 import ./account { joined }
 import ./jewelers { add_jeweler }
 import ./main { play }
@@ -106,6 +106,20 @@ test "a purchase on the due date raises the limit, and one a day late lowers it"
     expect settle_parcel(asha, second, 50_000, day: 2).limit == 100_000
     expect lend_parcel(asha, shah, 1) fails e
       and e.message.ends_with("Shah holds ₹2,00,000 against a limit of ₹1,00,000.")
+  })
+}
+
+test "a day's settlements count in the order they were recorded, even if the clock is set back"
+    with scenarios {
+  set_back = each(0s, 30s, 10m)  // The store's clock stands still through a step of under a minute.
+  play(() => {
+    asha = joined("Asha")
+    shah = add_jeweler(asha, "Shah")
+    (late, on_time) = (lend_parcel(asha, shah, 900, due: 1), lend_parcel(asha, shah, 900))
+    wait(24h)
+    expect settle_parcel(asha, on_time, 900, day: 2).rung == 2
+    move_clock(-set_back)
+    expect settle_parcel(asha, late, 900, day: 2).rung == 1
   })
 }
 

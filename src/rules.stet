@@ -43,7 +43,7 @@ pub fn settlements_are_genuine(before: State, after: State, tx: Tx) -> Bool {
     :settled(settlement) = parcel.status else return true
     settlement.day <= india.date(tx.now)
       and settlement.recorded_by == tx.user_id
-      and settlement.recorded_at == tx.now
+      and settlement.recorded_at == before.recording_time(parcel.jeweler_id, settlement.day, tx.now)
   })
 }
 

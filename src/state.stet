@@ -79,6 +79,26 @@ pub fn State.standing_of(self, jeweler_id: Str, today: Date) -> Standing {
   Standing(@ladder, @parcels_of(jeweler_id), today)
 }
 
+// The time to put on a jeweler's next settlement of `day`. It's `now`, unless the clock has stood
+// still or gone back, when that could count it ahead of one that was recorded before it.
+pub fn State.recording_time(self, jeweler_id: Str, day: Date, now: Moment) -> Moment {
+  claim every parcel in @parcels_of(jeweler_id) {
+    if parcel.status is :settled(other) and other.day == day { other.recorded_at < result }
+  }
+
+  claim result == now
+    or (result > now and any parcel in @parcels_of(jeweler_id) {
+      parcel.status is :settled(other) and other.day == day and result == other.recorded_at + 1ms
+    })
+
+  settlements = @parcels_of(jeweler_id).filter_map(parcel => parcel.settlement())
+  latest =
+    settlements.filter(other => other.day == day).max_by(other => other.recorded_at) else return now
+  just_after = latest.recorded_at + 1ms
+  if just_after - latest.recorded_at < 1ms { panic("no clock reaches the end of a Moment's range") }
+  max(now, just_after)
+}
+
 pub const database = saved_state.Database<State>.new()
 
 // Users sign in with an email address that they've shown is theirs. Their session is in a cookie.

@@ -12,17 +12,27 @@ fn shah() -> Jeweler {
   Jeweler { details: Details { name: "Shah", city: "Pune" }, added_by: "asha" }
 }
 
-// Returns whether the rules let someone make this edit on a day in March. Meera is the manager.
-// `was` takes the first parcel's place in the book.
-fn is_allowed(user_id: Str, day: Int = 1, was: Parcel? = none, make_edit: fn(edit State)) -> Bool {
-  var before = State { next_number: 2 }
-  before.jewelers.insert("shah", shah())
-  before.parcels.insert(1, was else first_parcel())
+fn book_with(parcel: Parcel) -> State {
+  var book = State { next_number: 2 }
+  book.jewelers.insert("shah", shah())
+  book.parcels.insert(1, parcel)
+  book
+}
+
+// Returns whether the rules let someone make this change on a day in March. Meera is the manager.
+fn passes_rules(before: State, after: State, user_id: Str, day: Int) -> Bool {
   role = if user_id == "meera" { Role.manager } else { Role.rep }
-  var after = copy before, tx = saved_state.fake_tx(user_id, march(day).start_of_day(), role.rank())
-  make_edit(edit after)
+  var tx = saved_state.fake_tx(user_id, march(day).start_of_day(), role.rank())
   saved_state.run_rules(before, after, edit tx)
   tx.broken_rule is none
+}
+
+// `was` takes the first parcel's place in the book.
+fn is_allowed(user_id: Str, day: Int = 1, was: Parcel? = none, make_edit: fn(edit State)) -> Bool {
+  before = book_with(was else first_parcel())
+  var after = copy before
+  make_edit(edit after)
+  passes_rules(before, after, user_id, day)
 }
 
 fn may_save(user_id: Str, parcel: Parcel, day: Int = 1, was: Parcel? = none) -> Bool {
@@ -116,6 +126,16 @@ test "a settlement isn't dated ahead, and says who recorded it and when" {
   expect not may_save("meera", settled_by("meera", 6, recorded_on: 5), day: 5)
   expect not may_save("meera", settled_by("asha", 5, recorded_on: 5), day: 5)
   expect not may_save("meera", settled_by("meera", 4, recorded_on: each(4, 6)), day: 5)
+}
+
+test "a settlement never ties with an earlier one of its day" {
+  first = settled(lent(2, 100), 1, 100)
+  after_first = each(0ms, 1ms, 2ms)
+  var before = book_with(first_parcel())
+  before.parcels.insert(2, first)
+  var after = copy before
+  after.parcels.put(1, settled(first_parcel(), 1, 500, recorded_after: after_first))
+  expect passes_rules(before, after, "asha", day: 1) == (after_first == 1ms)
 }
 
 test "a rep only settles their own parcels, as of today" {
