@@ -8,6 +8,7 @@ import ../share/terms
 import ./access
 import ./parcel { Parcel, Settlement }
 import ./parcel_row { ParcelRow, Version }
+import ./roles { Role }
 import ./standing { Standing }
 import ./state { State }
 
@@ -31,11 +32,20 @@ export mutation lend(
   value: Value,
   due: Date,
 ) -> Int {
+  spec lent_on = india.date(old tx.now)
+  spec was = (old db).standing_of(jeweler_id, lent_on)
+
+  // The rules would all hold if every parcel were refused, so this says exactly when one is lent.
+  claim succeeds
+    == ((old db).jewelers.row(jeweler_id) is not none
+      and 0 <= time.days_between(lent_on, due) <= 90
+      and was.overdue_count == 0
+      and was.held + value <= was.limit)
+
   claim if succeeds {
-    db.parcels.row(result) is some(saved)
-      and saved.jeweler_id == jeweler_id
-      and saved.value == value
-      and saved.due == due
+    db.parcels.row(result)
+        == Parcel { number: result, jeweler_id, rep_id: tx.user_id, stones, value, lent_on, due }
+      and db.parcels.differs_only_at(old db.parcels, result)
   }
 
   today = india.date(tx.now)
@@ -59,7 +69,6 @@ export mutation lend(
 }
 
 fn check_room(name: Str, standing: Standing, value: Value) {
-  // The rules would all hold if every parcel were refused, so this says exactly when one fits.
   claim succeeds == (standing.overdue_count == 0 and standing.held + value <= standing.limit)
 
   if standing.overdue_count > 0 {
@@ -87,6 +96,21 @@ export mutation settle(
   returned: Share,
   day: Date,
 ) -> Settled {
+  claim succeeds
+    == ((old db).parcels.row(seen.value.number) is some(was)
+      and was.status is :out
+      and seen.value == Version(was)
+      and bought + returned == was.value
+      and was.lent_on <= day <= india.date(tx.now)
+      and (user.role >= Role.manager.rank()
+        or (was.rep_id == user.id and day == india.date(tx.now))))
+
+  claim if succeeds {
+    db.parcels.row(seen.value.number)?.status is some(:settled(kept))
+      and (kept.bought, kept.returned, kept.day) == (bought, returned, day)
+      and db.parcels.differs_only_at(old db.parcels, seen.value.number)
+  }
+
   (number, today) = (seen.value.number, india.date(tx.now))
   saved = access.parcel(db, user, number, if day < today { :backdate } else { :settle }, today)
   seen.check_unchanged(Version(saved))
