@@ -14,7 +14,8 @@ pub data Standing { rung: Int, limit: Int, held: Int, overdue_count: Size }
 fn event_of(parcel: Parcel) -> Event? {
   claim (result is none) == (parcel.status is not :settled(_))
   claim if parcel.status is :settled(settled) and result is some(event) {
-    event.day == settled.day
+    (event.number, event.day, event.recorded_at)
+        == (parcel.number, settled.day, settled.recorded_at)
       and (event.outcome == :late) == (settled.day > parcel.due)
       and (event.outcome == :bought) == (settled.day <= parcel.due and settled.bought > 0)
   }
@@ -29,15 +30,27 @@ fn event_of(parcel: Parcel) -> Event? {
 }
 
 // The order matters, since a step off either end of the ladder is lost.
+spec fn are_in_order(first: Event, second: Event) -> Bool {
+  first.day < second.day or (first.day == second.day and first.recorded_at <= second.recorded_at)
+}
+
 fn events(parcels: [Parcel]) -> List<Event> {
   claim is_permutation(result, parcels.filter_map(event_of))
-  claim every i in 1..result.size { result[i - 1].day <= result[i].day }
+  claim every i in 1..result.size { are_in_order(result[i - 1], result[i]) }
+  claim result.count(event => event.outcome == :bought) == parcels.count(was_bought_on_time)
+  claim result.count(event => event.outcome == :late) == parcels.count(was_late)
 
   parcels.filter_map(event_of).sorted_by(event => (event.day, event.recorded_at))
 }
 
+// Whatever the order, each rung above the first takes a purchase of its own, and nothing but a late
+// settlement costs one. So with none late, this allows just one rung.
+spec fn is_earned(rung: Int, ladder: Ladder, bought_count: Int, late_count: Int) -> Bool {
+  min(1 + bought_count, ladder.rungs.size) - late_count <= rung <= 1 + bought_count
+}
+
 fn climb(ladder: Ladder, settled: [Event]) -> List<Move> {
-  claim result.size == settled.size
+  claim result.map(move => move.event) == settled
   claim every move in result { 1 <= move.rung <= ladder.top() }
   claim every i in 0..result.size {
     result[i].rung == ladder.step(if i == 0 { 1 } else { result[i - 1].rung }, settled[i].outcome)
@@ -46,6 +59,13 @@ fn climb(ladder: Ladder, settled: [Event]) -> List<Move> {
   claim every move in result {
     move.rung == 1 or any event in settled { event.outcome == :bought }
   }
+
+  claim is_earned(
+    result.last()?.rung else 1,
+    ladder,
+    settled.count(event => event.outcome == :bought),
+    settled.count(event => event.outcome == :late),
+  )
 
   var moves = List<Move>(), rung = 1
   for event in settled {
@@ -57,20 +77,39 @@ fn climb(ladder: Ladder, settled: [Event]) -> List<Move> {
 }
 
 // Gives the oldest first.
-pub fn history(ladder: Ladder, parcels: [Parcel]) -> List<Move> { climb(ladder, events(parcels)) }
+pub fn history(ladder: Ladder, parcels: [Parcel]) -> List<Move> {
+  // It has each settlement once, in order, and each takes one step from where the last one ended.
+  claim is_permutation(result.map(move => move.event), parcels.filter_map(event_of))
+  claim every i in 1..result.size { are_in_order(result[i - 1].event, result[i].event) }
+  claim every move in result { 1 <= move.rung <= ladder.top() }
+  claim every i in 0..result.size {
+    result[i].rung
+      == ladder.step(if i == 0 { 1 } else { result[i - 1].rung }, result[i].event.outcome)
+  }
+
+  climb(ladder, events(parcels))
+}
+
+spec fn was_bought_on_time(parcel: Parcel) -> Bool {
+  parcel.status is :settled(settled) and settled.bought > 0 and settled.day <= parcel.due
+}
+
+spec fn was_late(parcel: Parcel) -> Bool {
+  parcel.status is :settled(settled) and settled.day > parcel.due
+}
 
 pub fn Standing.new(ladder: Ladder, parcels: [Parcel], today: Date) -> Standing {
   claim 1 <= result.rung <= ladder.rungs.size
     and result.limit == ladder.rungs[result.rung - 1].limit
+  claim result.rung == (history(ladder, parcels).last()?.rung else 1)
+  claim is_earned(result.rung, ladder, parcels.count(was_bought_on_time), parcels.count(was_late))
   claim result.held == parcels.sum(parcel => if parcel.status is :out { parcel.value } else { 0 })
   claim (result.overdue_count > 0)
     == any parcel in parcels { parcel.status is :out and today > parcel.due }
 
   // Nobody is trusted with more than the first limit until they've bought something on time.
   claim if result.rung > 1 {
-    any parcel in parcels {
-      parcel.status is :settled(settled) and settled.bought > 0 and settled.day <= parcel.due
-    }
+    any parcel in parcels { was_bought_on_time(parcel) }
   }
 
   rung = history(ladder, parcels).last()?.rung else 1
