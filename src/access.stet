@@ -17,7 +17,12 @@ pub fn jeweler(db: State, _user: User, id: Str) -> Jeweler {
   db.jewelers.get(id) else fail calls.not_found("That jeweler isn't in the book.")
 }
 
-pub fn parcels(db: State, _user: User) -> List<Parcel> { db.parcels.all().values() }
+pub fn parcels(db: State, _user: User) -> List<Parcel> {
+  claim every parcel in result { db.has_parcel(parcel) }
+  claim every number: Int { if db.parcels.row(number) is some(parcel) { result.has(parcel) } }
+
+  db.parcels.all().values()
+}
 
 pub fn parcels_of(db: State, _user: User, jeweler_id: Str) -> List<Parcel> {
   db.parcels_of(jeweler_id)

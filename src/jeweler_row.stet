@@ -28,6 +28,13 @@ pub data JewelerRow {
 pub JewelerRow is fields.Fields
 
 pub fn JewelerRow.new(db: State, user: User, id: Str, saved: Jeweler, today: Date) -> JewelerRow {
+  spec stands = db.standing_of(id, today)
+  claim result.id == id and result.details == saved.details
+  claim (result.rung, result.limit, result.held, result.room)
+    == (stands.rung, stands.limit, stands.held, stands.room())
+  claim (result.mark == :overdue) == (stands.overdue_count > 0)
+  claim (result.mark == :ready) == stands.is_ready(db.parcels_of(id))
+
   parcels = access.parcels_of(db, user, id)
   standing = Standing(db.ladder, parcels, today)
   JewelerRow {
@@ -46,6 +53,14 @@ pub fn JewelerRow.new(db: State, user: User, id: Str, saved: Jeweler, today: Dat
 }
 
 pub fn all(db: State, user: User, today: Date) -> List<JewelerRow> {
+  claim every id: Text {
+    (any row in result { row.id == id }) == (db.jewelers.row(id) is not none)
+  }
+
+  claim every row in result {
+    (row.mark == :ready) == db.standing_of(row.id, today).is_ready(db.parcels_of(row.id))
+  }
+
   access.jewelers(db, user).map(((id, saved)) => JewelerRow(db, user, id, saved, today))
 }
 

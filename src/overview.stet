@@ -23,14 +23,36 @@ pub data Overview {
 }
 
 export query get(user: User, now: Now, db: State, scope: Scope) -> Overview {
-  today = india.date(now)
-  parcels =
-    access.parcels(db, user).filter(parcel => scope is :everyone or parcel.rep_id == user.id)
-  out = parcels
-    .filter(parcel => parcel.status is :out)
-    .sorted_by(parcel => parcel.due)
-    .map(parcel => ParcelRow(db, user, parcel, today))
+  spec shown = parcels_in(db, user, scope)
+  spec day = india.date(now)
 
+  // It's only refused if a parcel has lost its jeweler, which no change can bring about.
+  claim if fails {
+    any parcel in shown { db.jewelers.row(parcel.jeweler_id) is none }
+  }
+
+  // Every overdue parcel is listed, and no other is.
+  claim if succeeds {
+    every parcel in shown {
+      if parcel.status is :out and day > parcel.due {
+        any row in result.overdue { row.shows(parcel) }
+      }
+    }
+  }
+
+  claim if succeeds {
+    every row in result.overdue {
+      any parcel in shown {
+        parcel.status is :out and day > parcel.due and row.shows(parcel)
+      }
+    }
+  }
+
+  claim if succeeds { lists_the_ready(result.ready, db, shown, day) }
+
+  today = india.date(now)
+  parcels = parcels_in(db, user, scope)
+  out = rows_out(db, user, parcels, today)
   Overview {
     today,
     out: Total { value: out.sum(row => row.value), parcel_count: out.size },
@@ -39,6 +61,41 @@ export query get(user: User, now: Now, db: State, scope: Scope) -> Overview {
     due_this_week: out.filter(row => -7 <= row.days_late <= 0),
     ready: ready_among(db, user, parcels, today),
   }
+}
+
+fn parcels_in(db: State, user: User, scope: Scope) -> List<Parcel> {
+  claim every parcel: Parcel {
+    result.has(parcel)
+      == (db.has_parcel(parcel) and (scope is :everyone or parcel.rep_id == user.id))
+  }
+
+  access.parcels(db, user).filter(parcel => scope is :everyone or parcel.rep_id == user.id)
+}
+
+fn rows_out(db: State, user: User, parcels: [Parcel], today: Date) -> List<ParcelRow> {
+  claim if fails {
+    any parcel in parcels { db.jewelers.row(parcel.jeweler_id) is none }
+  }
+
+  claim if succeeds {
+    every parcel in parcels {
+      if parcel.status is :out {
+        any row in result { row.shows(parcel) }
+      }
+    }
+  }
+
+  claim if succeeds {
+    every row in result {
+      (row.stage == :overdue) == (today > row.due)
+        and any parcel in parcels { parcel.status is :out and row.shows(parcel) }
+    }
+  }
+
+  parcels
+    .filter(parcel => parcel.status is :out)
+    .sorted_by(parcel => parcel.due)
+    .map(parcel => ParcelRow(db, user, parcel, today))
 }
 
 fn bought_in(parcels: [Parcel], month: time.YearMonth) -> Total {
@@ -50,9 +107,28 @@ fn bought_in(parcels: [Parcel], month: time.YearMonth) -> Total {
 
 // Of the jewelers who were lent these parcels, those who are ready for a larger one.
 fn ready_among(db: State, user: User, parcels: [Parcel], today: Date) -> List<JewelerRow> {
-  borrowers =
-    Set.of(parcels.filter(parcel => parcel.status is not :voided).map(parcel => parcel.jeweler_id))
+  claim lists_the_ready(result, db, parcels, today)
+
+  borrowers = borrowers_of(parcels)
   jeweler_row.all(db, user, today)
     .filter(row => row.mark is :ready and borrowers.has(row.id))
     .sorted_by(row => -row.room)
+}
+
+spec fn lists_the_ready(rows: [JewelerRow], db: State, parcels: [Parcel], today: Date) -> Bool {
+  every id: Text {
+    (any row in rows { row.id == id })
+      == (db.jewelers.row(id) is not none
+        and db.standing_of(id, today).is_ready(db.parcels_of(id))
+        and any parcel in parcels { parcel.jeweler_id == id and parcel.status is not :voided })
+  }
+}
+
+fn borrowers_of(parcels: [Parcel]) -> Set<Text> {
+  claim every id: Text {
+    result.has(id)
+      == any parcel in parcels { parcel.jeweler_id == id and parcel.status is not :voided }
+  }
+
+  Set.of(parcels.filter(parcel => parcel.status is not :voided).map(parcel => parcel.jeweler_id))
 }

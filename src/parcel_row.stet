@@ -80,3 +80,7 @@ pub fn ParcelRow.new(db: State, user: User, saved: Parcel, today: Date) -> Parce
     may_reopen: access.may(user, saved, :reopen, today),
   }
 }
+
+pub spec fn ParcelRow.shows(self, saved: Parcel) -> Bool {
+  (@number, @jeweler_id, @value, @due) == (saved.number, saved.jeweler_id, saved.value, saved.due)
+}

@@ -1,6 +1,7 @@
 // Works out where a jeweler stands, from their parcels alone.
 import time { Date }
 import ../share/ladder { Ladder, Outcome }
+import ../share/rupees { Value }
 import ./parcel { Parcel }
 
 // A settlement, as the ladder counts it.
@@ -123,11 +124,22 @@ pub fn Standing.new(ladder: Ladder, parcels: [Parcel], today: Date) -> Standing 
 
 // The largest parcel that they may be lent now.
 pub fn Standing.room(self) -> Int {
+  claim result >= 0
+  claim every value: Value {
+    (value <= result) == (@overdue_count == 0 and @held + value <= @limit)
+  }
+
   if @overdue_count > 0 { 0 } else { max(0, @limit - @held) }
 }
 
 // Whether they've earned a larger parcel than their latest, and have room for it.
 pub fn Standing.is_ready(self, parcels: [Parcel]) -> Bool {
+  claim result
+    == (@overdue_count == 0
+      and has_bought_since_late(events(parcels))
+      and latest_value(parcels) is some(value)
+      and @held + value < @limit)
+
   // A rep is never sent to offer a parcel that would be refused.
   claim if result { @overdue_count == 0 and @held < @limit }
 
@@ -136,6 +148,21 @@ pub fn Standing.is_ready(self, parcels: [Parcel]) -> Bool {
   deciding == :bought and @room() > latest
 }
 
+spec fn has_bought_since_late(settled: [Event]) -> Bool {
+  any i in 0..settled.size {
+    settled[i].outcome == :bought and every j in i..settled.size { settled[j].outcome != :late }
+  }
+}
+
 pub fn latest_value(parcels: [Parcel]) -> Int? {
+  claim (result is none) == every parcel in parcels { parcel.status is :voided }
+  claim if result is some(value) {
+    any latest in parcels {
+      latest.value == value
+        and latest.status is not :voided
+        and every other in parcels { other.status is :voided or other.number <= latest.number }
+    }
+  }
+
   parcels.filter(parcel => parcel.status is not :voided).max_by(parcel => parcel.number)?.value
 }

@@ -57,6 +57,10 @@ pub type State {
 
 pub State is store.Tables
 
+pub spec fn State.has_parcel(self, parcel: Parcel) -> Bool {
+  any number: Int { @parcels.row(number) == parcel }
+}
+
 pub fn State.parcels_of(self, jeweler_id: Str) -> List<Parcel> {
   // The rules and the mutations both rely on this, so only these claims would notice it missing a
   // rep's parcel.
@@ -66,7 +70,7 @@ pub fn State.parcels_of(self, jeweler_id: Str) -> List<Parcel> {
     }
   }
 
-  claim every parcel in result { parcel.jeweler_id == jeweler_id }
+  claim every parcel in result { parcel.jeweler_id == jeweler_id and @has_parcel(parcel) }
 
   @parcels.all_with_key(it => it.jeweler, jeweler_id).values()
 }
