@@ -19,7 +19,9 @@ pub fn jeweler(db: State, _user: User, id: Str) -> Jeweler {
 
 pub fn parcels(db: State, _user: User) -> List<Parcel> {
   claim every parcel in result { db.has_parcel(parcel) }
-  claim every number: Int { if db.parcels.row(number) is some(parcel) { result.has(parcel) } }
+  claim every number: Int {
+    if db.parcels.row(number) is some(parcel) { result.has(parcel) }
+  }
 
   db.parcels.all().values()
 }

@@ -23,10 +23,16 @@ pub data Jeweler { details: Details, added_by: Text }
 // Two entries are for the same business if only case, spaces or punctuation tell them apart.
 pub fn Details.identity(self) -> (Text, Text) { (comparable(@name), comparable(@city)) }
 
+// A phone curls an apostrophe as it's typed, and a pasted name can have characters that don't show.
 fn comparable(name: Str) -> Text {
-  folded = unicode.name_key(name).replace("&", "and")
-  folded.bytes.filter(byte => byte >= 0x80 or byte is 'a'..='z' | '0'..='9').utf8_lossy()
+  var key = ""
+  for char in unicode.name_key(name).replace("&", "and").chars {
+    if unicode.is_word_char(char) and not unicode.is_default_ignorable(char) { key.push_char(char) }
+  }
+
+  key
 }
 
 expect comparable(" P. C.  Shah & Sons") == comparable("pc shah and sons")
-expect comparable("शाह") != comparable("मेहता")
+expect comparable(each("Shah's 24", "“Shah’s” – 24", "Shahs\u{a0}24\u{200b}\u{fe0f}")) == "shahs24"
+expect comparable("शाह") != comparable(each("मेहता", "शाही"))

@@ -69,7 +69,7 @@ fn past_parcels(rows: [ParcelRow], moves: [Move]) -> List<PastParcel> {
 // Returns the new jeweler's id.
 export mutation add(edit db: State, edit tx: Tx, details: Details) -> Text {
   id = tx.new_id()
-  check_not_listed_twice(db, id, details)
+  check_not_listed(db, details)
   db.jewelers.insert(id, Jeweler { details, added_by: tx.user_id })
   id
 }
@@ -82,14 +82,14 @@ export mutation update(user: User, edit db: State, id: Text, change: Edit<Detail
     fail calls.forbidden("They've had a parcel, so only a manager can change their name or city.")
   }
 
-  check_not_listed_twice(db, id, details)
+  if details.identity() != saved.details.identity() { check_not_listed(db, details) }
   db.jewelers.put(id, Jeweler { ..saved, details })
   details
 }
 
-fn check_not_listed_twice(db: State, id: Str, details: Details) {
-  (listed_id, listed) = db.jewelers.find(it => it.identity, details.identity()) else return
-  if listed_id == id { return }
+fn check_not_listed(db: State, details: Details) {
+  namesakes = db.jewelers.all_with_key(it => it.identity, details.identity()).values()
+  listed = namesakes.first() else return
   Details { name, city, .. } = listed.details
   fail calls.invalid("{name} of {city} is already in the book.", field: "name")
 }

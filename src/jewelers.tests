@@ -32,6 +32,8 @@ test "a jeweler can't be added twice, though a namesake in another city can" wit
     _ = add_jeweler(asha, "Shah & Sons", city: "Pune")
     expect add_jeweler(vikram, "shah and  sons.", city: " PUNE") fails e
       and e.message == "Shah & Sons of Pune is already in the book."
+    expect add_jeweler(vikram, "Shah\u{a0}& Son’s", city: "Pune") fails e
+      and e.message == "Shah & Sons of Pune is already in the book."
     _ = add_jeweler(vikram, "Shah & Sons", city: "Surat")
   })
 }

@@ -114,6 +114,15 @@ fn describes(change: Change, was: Parcel, now: Parcel) -> Bool {
   }
 }
 
+// A second entry for one business would give it a second limit.
+pub fn jewelers_are_distinct(before: State, after: State) -> Bool {
+  after.jewelers.all_new_values(
+    before.jewelers,
+    jeweler => jeweler.details.identity(),
+    identity => after.jewelers.count_by(it => it.identity, identity) <= 1,
+  )
+}
+
 pub fn borrowers_stay_themselves(before: State, after: State, tx: Tx) -> Bool {
   after.jewelers.all_changes(before.jewelers, (id, old_jeweler, new_jeweler) => {
     was = old_jeweler else return true

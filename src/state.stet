@@ -20,10 +20,9 @@ pub type UserName = Text
 pub data JewelerIndexes { identity: store.Index<(Text, Text)> }
 
 pub JewelerIndexes is store.Indexes<Text, Jeweler> {
-  // A second entry for one business would give it a second limit.
-  fn add_keys(edit self, _id: Text, saved: Jeweler) {
-    @identity.add_unique(saved.details.identity())
-  }
+  // A rule keeps these apart. With `add_unique`, a book wouldn't open if it already had two names
+  // that an earlier release told apart.
+  fn add_keys(edit self, _id: Text, saved: Jeweler) { @identity.add(saved.details.identity()) }
 }
 
 pub data ParcelIndexes { jeweler: store.Index<Text> }
@@ -142,6 +141,10 @@ pub State is saved_state.Stored {
       rules.is_manager(tx) or ladder == before.ladder,
     )
     proved require kept_ladder
+
+    kept_single =
+      tx.keeps_rule("no jeweler is entered twice", rules.jewelers_are_distinct(before, after))
+    proved require kept_single
 
     kept_jewelers = tx.keeps_rule(
       "a jeweler can't shed their history",

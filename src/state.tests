@@ -229,6 +229,20 @@ test "only a manager sets the ladder" {
   expect is_allowed(user_id, current => { current.ladder = generous }) == (user_id == "meera")
 }
 
+test "no jeweler is entered twice, but two that already are can still be edited" {
+  twin = Jeweler { ..shah(), details: Details { name: "“Shah”", city: "Pune" } }
+  namesake = Jeweler { ..shah(), details: Details { name: "Shah", city: "Surat" } }
+  expect is_allowed("meera", current => current.jewelers.put("other", namesake))
+  expect not is_allowed("meera", current => current.jewelers.put("other", twin))
+
+  was = each(copy twin, copy namesake)
+  var before = book_with(first_parcel())
+  before.jewelers.put("other", was)
+  var after = copy before
+  after.jewelers.put("other", Jeweler { ..twin, details: Details { ..twin.details, phone: "123" } })
+  expect passes_rules(before, after, "meera", day: 1) == (was == twin)
+}
+
 test "a jeweler can't shed their history" {
   details = each(Details { name: "Shah", city: "Surat" }, Details { name: "Mehta", city: "Pune" })
   (user_id, moved) = (each("asha", "meera"), Jeweler { ..shah(), details })
