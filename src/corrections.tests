@@ -4,15 +4,15 @@ import ./parcels { as_it_is, lend_parcel, settle_parcel }
 import ./sample_book { fill_book, find_jeweler }
 import ./standing { march }
 
-fn void_parcel(client: TestClient, number: Int) {
+pub fn void_parcel(client: TestClient, number: Int) {
   client.send(Server.corrections.void(as_it_is(client, number), "A slip"))
 }
 
-fn move_due_date(client: TestClient, number: Int, day: Int) {
+pub fn move_due_date(client: TestClient, number: Int, day: Int) {
   client.send(Server.corrections.move_due(as_it_is(client, number), march(day), "Holi"))
 }
 
-fn reopen_parcel(client: TestClient, number: Int) {
+pub fn reopen_parcel(client: TestClient, number: Int) {
   client.send(Server.corrections.reopen(as_it_is(client, number), "Wrong parcel"))
 }
 

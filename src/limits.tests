@@ -11,7 +11,7 @@ pub fn ladder_of(limits: [Int]) -> Ladder {
   Ladder { rungs: limits.map(limit => Rung { name: "A rung", limit }) }
 }
 
-fn set_limits(client: TestClient, limits: [Int]) {
+pub fn set_limits(client: TestClient, limits: [Int]) {
   _ = client.send(
     Server.limits.set(Edit.of(client.send(Server.limits.current()), ladder_of(limits)))
   )

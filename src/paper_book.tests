@@ -1,0 +1,187 @@
+// Runs the server beside a book kept by hand, which follows NOTES.md and shares no code with it.
+import calls
+import random
+import server/scenarios { TestClient, kill, start, wait }
+import ./account { joined }
+import ./jewelers { add_jeweler }
+import ./limits { set_limits }
+import ./main { play }
+import ./parcels { as_it_is, lend_parcel, settle_parcel }
+import ./people { invited }
+import ./corrections { move_due_date, reopen_parcel, void_parcel }
+import ./overview { Scope }
+
+const paper_limits: List<Int> = [100, 150, 200]
+
+type Person = asha | vikram | manager
+type Fate = out | voided | settled(day: Int, bought: Int)
+
+// Each date is a day in March.
+data Line {
+  number: Int,
+  shop: Int,
+  lender: Person,
+  value: Int,
+  lent_on: Int,
+  due: Int,
+  fate: Fate = :out,
+}
+
+// `recorded` has the numbers of the settled parcels, in the order that they were written down.
+data PaperBook { today: Int = 1, lines: List<Line> = [], recorded: List<Int> = [] }
+
+type Deed = settle(day: Int, bought: Int) | void | move_due(Int) | reopen
+
+data Tally { rung: Int, held: Int, room: Int, is_ready: Bool }
+
+fn PaperBook.tally(self, shop: Int) -> Tally {
+  var rung = 1, has_earned_more = false
+  for day in 1..=@today {
+    for number in @recorded {
+      line = @lines[number - 1]
+      :settled(settled_on, bought) = line.fate else panic("only settlements are recorded")
+      if line.shop != shop or settled_on != day { continue }
+      if day > line.due {
+        rung = max(rung - 1, 1)
+        has_earned_more = false
+      } else if bought > 0 {
+        rung = min(rung + 1, paper_limits.size)
+        has_earned_more = true
+      }
+    }
+  }
+
+  theirs = @lines.filter(line => line.shop == shop and line.fate != :voided)
+  out = theirs.filter(line => line.fate == :out)
+  held = out.sum(line => line.value)
+  room = if out.any(line => line.due < @today) { 0 } else { max(paper_limits[rung - 1] - held, 0) }
+  Tally { rung, held, room, is_ready: has_earned_more and room > theirs[theirs.size - 1].value }
+}
+
+// This and `apply` return false for what has to be refused.
+fn PaperBook.lend(edit self, lender: Person, shop: Int, value: Int, due: Int) -> Bool {
+  if due < @today or value > @tally(shop).room { return false }
+  @lines.push(Line { number: @lines.size + 1, shop, lender, value, lent_on: @today, due })
+  true
+}
+
+fn PaperBook.apply(edit self, who: Person, number: Int, deed: Deed) -> Bool {
+  edit line = @lines[number - 1]
+  (is_manager, is_lender) = (who == :manager, who == line.lender)
+  is_allowed = match (deed, line.fate) {
+    (:settle(day, _), :out) => if is_manager {
+      line.lent_on <= day <= @today
+    } else {
+      is_lender and day == @today
+    }
+    (:void, :out) => is_manager or (is_lender and line.lent_on == @today)
+    (:move_due(due), :out) => is_manager and due >= @today and due != line.due
+    (:reopen, :settled(_, _)) => is_manager
+    else => false
+  }
+
+  if not is_allowed { return false }
+  match deed {
+    :settle(day, bought) => {
+      line.fate = :settled(day, bought)
+      @recorded.push(number)
+    }
+    :void => line.fate = :voided
+    :move_due(due) => line.due = due
+    :reopen => {
+      line.fate = :out
+      @recorded.retain(other => other != number)
+    }
+  }
+
+  true
+}
+
+fn send_deed(client: TestClient, number: Int, deed: Deed) {
+  match deed {
+    :settle(day, bought) => _ = settle_parcel(client, number, bought, day)
+    :void => void_parcel(client, number)
+    :move_due(due) => move_due_date(client, number, due)
+    :reopen => reopen_parcel(client, number)
+  }
+}
+
+// A refusal has to be the mutation's own, and not a broken rule's 500.
+fn is_accepted(call: fn() fails calls.CallError) -> Bool {
+  call() catch refusal {
+    expect refusal.kind is :invalid | :forbidden
+    return false
+  }
+
+  true
+}
+
+fn expect_same_screens(book: PaperBook, client: TestClient, who: Person, shops: [Text]) {
+  for shop, id in shops {
+    row = client.send(Server.jewelers.one(id)).jeweler
+    expect Tally { rung: row.rung, held: row.held, room: row.room, is_ready: row.mark == :ready }
+      == book.tally(shop)
+  }
+
+  for scope in Scope.all {
+    shown = client.send(Server.overview.get(scope))
+    lines =
+      book.lines.filter(line => line.fate != :voided and (scope == :everyone or line.lender == who))
+    out = lines.filter(line => line.fate == :out).sorted_by(line => line.due)
+    expect shown.out.value == out.sum(line => line.value)
+    expect shown.bought_this_month.value
+      == lines.sum(line => if line.fate is :settled(_, bought) { bought } else { 0 })
+    expect shown.overdue.map(row => row.number)
+      == out.filter(line => line.due < book.today).map(line => line.number)
+    for shop, id in shops {
+      is_listed = book.tally(shop).is_ready and lines.any(line => line.shop == shop)
+      expect shown.ready.count(row => row.id == id) == if is_listed { 1 } else { 0 }
+    }
+  }
+}
+
+// The steps come from a seed, since a generated list is seldom long enough to climb the ladder.
+test "the server agrees with a book kept by hand" (seed: u64) with scenarios {
+  set_time_limit(5m)
+  play(() => {
+    team = [joined("Asha"), joined("Vikram"), invited("Meera", :manager).0]
+    shops = [add_jeweler(team[0], "Shah"), add_jeweler(team[1], "Mehta")]
+    set_limits(team[2], paper_limits)
+    var book = PaperBook {}, dice = random.new(seed)
+    for _ in 0..80 {
+      who = Person.all[dice.below(3)]
+      (client, day) = (team[Int(who)], max(book.today - 1 + dice.below(3), 1))
+      match dice.below(10) {
+        0..=3 => {
+          (shop, value) = (dice.below(2), 25 * (1 + dice.below(4)))
+          expect is_accepted(() => { _ = lend_parcel(client, shops[shop], value, due: day) })
+            == book.lend(who, shop, value, day)
+        }
+        4..=8 => if not book.lines.is_empty() {
+          number = book.lines.size - dice.below(min(book.lines.size, 4))
+          deeds: [Deed] = [
+            :settle(book.today, 5),
+            :settle(book.today, 25),
+            :settle(book.today, 0),
+            :settle(day, 5),
+            :void,
+            :move_due(day),
+            :reopen,
+          ]
+          deed = deeds[dice.below(deeds.size)]
+          expect is_accepted(() => send_deed(client, number, deed)) == book.apply(who, number, deed)
+        }
+        else => if book.today < 7 {
+          wait(24h)
+          book.today += 1
+        }
+      }
+
+      expect_same_screens(book, client, who, shops)
+    }
+
+    kill()
+    start([])
+    expect_same_screens(book, team[0], :asha, shops)
+  })
+}
