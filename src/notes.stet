@@ -13,6 +13,11 @@ pub type NoteText = note.NoteText
 // This has no text from the shared book, so that access.tests can check all of it for leaks.
 pub data NoteRow { key id: Text, jeweler_id: Text, text: Text, written_on: Date, follow_up: Date? }
 
+spec fn is_own(row: NoteRow, db: State, user: User) -> Bool {
+  db.notes.row((user.id, row.id))?.owner == user.id
+    and access.own_note(db, user, row.id)?.text == row.text
+}
+
 fn own_rows(db: State, user: User) -> List<NoteRow> {
   access.own_notes(db, user).map(((id, saved)) => NoteRow {
     id,
@@ -25,11 +30,15 @@ fn own_rows(db: State, user: User) -> List<NoteRow> {
 
 // Gives the newest first.
 export query about(user: User, db: State, jeweler_id: Text) -> List<NoteRow> {
+  claim succeeds and every row in result { is_own(row, db, user) }
+
   own_rows(db, user).filter(row => row.jeweler_id == jeweler_id).reversed()
 }
 
 // Gives those whose day has come, with the longest waiting first.
 export query to_follow_up(user: User, now: Now, db: State) -> List<NoteRow> {
+  claim succeeds and every row in result { is_own(row, db, user) }
+
   today = india.date(now)
   due = own_rows(db, user).filter(row => row.follow_up is some(day) and day <= today)
   due.sorted_by(row => row.follow_up else today)

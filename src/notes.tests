@@ -58,3 +58,16 @@ test "nobody else can tell what a note says or whom it's about, even an admin" {
     )
   })
 }
+
+test "nobody else can tell that a note was written" {
+  set_time_limit(5m)
+  two_worlds.run(play, worlds => {
+    (asha, vikram) = (joined("Asha"), joined("Vikram"))
+    shah = add_jeweler(asha, "Shah")
+    _ = worlds.secretly(
+      owner: asha,
+      outsiders: [vikram, signed_in("admin")],
+      () => asha.post_call(Server.notes.add(shah, "Likes ovals", march(1))),
+    )
+  })
+}

@@ -132,7 +132,9 @@ pub State is saved_state.Stored {
       only_own_name or rules.is_manager(tx),
     )
 
+    // Its owner is who may read a note.
     only_own_notes = notes.all_changes(before.notes, (key, _, _) => key.0 == tx.user_id)
+      and notes.all_new_values(before.notes, stored => stored.owner, owner => owner == tx.user_id)
     kept_notes = tx.keeps_rule("only its author changes a note", only_own_notes)
     proved require kept_notes
 

@@ -255,4 +255,8 @@ test "only its author changes a note" {
   note = Note { jeweler_id: "shah", text: "Likes ovals", written_on: march(1), follow_up: none }
   expect is_allowed(user_id, current => current.notes.put(("asha", "1"), Private("asha", note)))
     == (user_id == "asha")
+  expect not is_allowed(
+    user_id,
+    current => current.notes.put(("asha", "1"), Private("vikram", note)),
+  )
 }
