@@ -62,7 +62,7 @@ pub spec fn State.has_parcel(self, parcel: Parcel) -> Bool {
 
 pub fn State.parcels_of(self, jeweler_id: Str) -> List<Parcel> {
   // The rules and the mutations both rely on this, so only these claims would notice it missing a
-  // rep's parcel.
+  // rep's parcel, or counting one twice.
   claim every number: Int {
     if @parcels.row(number) is some(parcel) and parcel.jeweler_id == jeweler_id {
       result.has(parcel)
@@ -70,6 +70,7 @@ pub fn State.parcels_of(self, jeweler_id: Str) -> List<Parcel> {
   }
 
   claim every parcel in result { parcel.jeweler_id == jeweler_id and @has_parcel(parcel) }
+  claim result.size == @parcels.rows_with(it => it.jeweler, jeweler_id).size()
 
   @parcels.all_with_key(it => it.jeweler, jeweler_id).values()
 }
@@ -79,6 +80,14 @@ pub fn State.has_lent_to(self, jeweler_id: Str) -> Bool {
 }
 
 pub fn State.standing_of(self, jeweler_id: Str, today: Date) -> Standing {
+  // They share this too, so a cache or a shortcut here would get past the rule about the limit.
+  spec theirs = @parcels_of(jeweler_id)
+  claim result.rung == (standing.history(@ladder, theirs).last()?.rung else 1)
+    and result.limit == @ladder.rungs[result.rung - 1].limit
+  claim result.held == theirs.sum(parcel => if parcel.status is :out { parcel.value } else { 0 })
+  claim (result.overdue_count > 0)
+    == any parcel in theirs { parcel.status is :out and today > parcel.due }
+
   Standing(@ladder, @parcels_of(jeweler_id), today)
 }
 
