@@ -19,7 +19,8 @@ The brief is silent on each of these. The app does what follows the question.
 - Each rung's limit is higher than the one below it.
 - No jeweler is in the book twice under one name and city, which would double their limit.
 - A parcel is never deleted. Its jeweler, rep, stones, value and day of lending never change.
-- Every correction to a parcel is kept, with who made it and why.
+- Every correction to a parcel is kept, with what it did, who made it and why. A settlement can be reopened, but never overwritten.
+- A settlement is dated from the day of lending to today, and says who recorded it and when.
 
 ### Who may see and do what
 - **A visitor** sees nothing, and can't join without an invitation. Jewelers don't sign in.
@@ -37,6 +38,7 @@ The brief is silent on each of these. The app does what follows the question.
 - A jeweler can end up over their limit by dropping a rung, by a lower ladder or by a reopened settlement. They keep what they hold, are marked, and get no more until there's room.
 - On Today, "Mine" means the parcels that you lent, and the jewelers that you've lent to.
 - A note's follow-up shows on its author's Today from its day until it's marked done.
+- Two names are the same if only case, spaces, punctuation or "&" for "and" tell them apart, on any keyboard. Two such entries that an earlier release let in both stay.
 - A jeweler can't be removed from the book.
 - A voided parcel counts for nothing, and can't be brought back.
 - A new book has a ladder of five rungs, from ₹1,00,000 to ₹25,00,000. A ladder has 1 to 10 rungs, and no amount is over ₹100 crore.

@@ -15,30 +15,48 @@ To work on it, use `stet run --watch`, `stet test` and `stet prove`, with Node 2
 
 ## What's proved
 
-These hold for every change that the server can make, taking Stet's store on trust.
+These hold for every change that the server can make. They're also checked on every save.
 
 - No parcel is lent that takes a jeweler over their limit, counting every rep's parcels, or to a jeweler who has one overdue.
 - A parcel is never deleted, and its jeweler, rep, stones, value and day of lending never change.
+- A due date is never set in the past, or more than 90 days ahead.
+- A settlement is never dated in the future. It says who recorded it and when, and counts after the jeweler's earlier ones of that day, even if the clock has been set back.
 - A rep can only settle their own parcels, as of today, and only void what they lent today. Only a manager can move a due date, reopen a settlement, set the ladder, or rename a jeweler who has had a parcel.
-- Any edit to a parcel but settling it adds a correction in its author's name, and keeps the earlier ones.
+- Any edit to a parcel but settling it adds a correction that says exactly what was done, by whom and when, and keeps the earlier ones. A voided parcel never comes back, and a settlement that's undone stays on record.
+- No jeweler is given a name and city that match another's.
+- Only its author can change or delete a note.
 
-These are proved of the functions that work out a rung.
+These are proved of lending, settling and the three corrections.
 
-- An on-time settlement with a purchase climbs one rung, a late one drops one, and a full return on time does neither. Settlements count in date order, and nobody goes off the ladder.
-- Nobody is above the first rung who hasn't bought something on time.
+- A request that keeps the rules in NOTES.md isn't refused, unless its jeweler or parcel isn't in the book, the parcel has changed since it was shown, or it would change nothing.
+- Each saves what was typed, and changes no other parcel.
+
+These are proved of the rung that sets the limit, and of the lists that the server sends.
+
+- A jeweler's rung is where their settlements lead from the first rung, taken in order of date and then of recording. An on-time purchase climbs one, a late settlement drops one, a full return on time does neither, and nobody goes off the ladder.
+- Each rung above the first takes an on-time purchase of its own, and only a late settlement costs one.
+- Today lists every overdue parcel and no other, and every jeweler who is ready for more and no other, for the team or for one rep.
+- A rep's lists of notes have only their own.
+
+### Where the proofs stop
+
+- They take Stet's store and sign-in on trust. They say nothing of a request that panics, which saves nothing.
+- The rules about changes don't look at rows that an earlier release saved.
+- Which day it is in India, and which names match, are only tested. Names match if only case, spaces or punctuation tell them apart, so a different spelling gets past that.
+- They end at the server's reply, and don't cover the page.
 
 ## What's checked on every save
 
 - Bought and returned add up to the parcel, and a ladder's limits rise. The saved types can't hold anything else.
-- No two jewelers have the same name and city, ignoring case, spaces and ordinary punctuation. A different spelling gets past that.
+- Only a manager can set someone else's name.
 
 ## What's only tested
 
-- That a parcel which fits is accepted, and that a settlement or a correction saves what was typed.
-- Which day it is in India, the order of one day's settlements, and that a jeweler's rung is the one that their last settlement left them on.
-- Who is ready for more, and the page's totals, lists and chart, which are compared with figures worked out by hand.
-- That a visitor sees nothing, and that only its author can read or change a note. The compiler also checks that just one function can open a note.
-- Two people acting at once, screens that are out of date, lost replies, crashes and restarts.
+- The totals, the order of each list, that Today lists nothing twice, the other lists, a parcel's trail and the chart. They're compared with figures worked out by hand.
+- That the parts work together. Random runs of lending, settling and correcting are compared with a book kept by hand, in src/paper_book.tests.
+- That a fair change to a jeweler, a note or the ladder is accepted, and who may invite people and give out roles.
+- That a visitor sees nothing, and that no reply tells anyone else what a note says, or that it was written. The compiler also checks that just one function can open a note.
+- Two people acting at once, lost replies, crashes and restarts.
 - A book of 1,000 jewelers and 10,000 parcels, on the built server. Its lists took under a tenth of a second each. They read every parcel, so they'll slow as the book grows.
 
 ## Stet's parts
