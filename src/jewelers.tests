@@ -38,6 +38,16 @@ test "a jeweler can't be added twice, though a namesake in another city can" wit
   })
 }
 
+test "a jeweler gets no second limit from another way of typing their name" with scenarios {
+  retyped = each("Shah Sons 24", "Shah + Sons 24", "Shah & Sons २४", "Shah & Son\u{2bc}s 24")
+  play(() => {
+    asha = joined("Asha")
+    _ = add_jeweler(asha, "Shah & Sons 24")
+    expect add_jeweler(asha, retyped) fails e
+      and e.message == "Shah & Sons 24 of Jaipur is already in the book."
+  })
+}
+
 test "the book shows each jeweler's rung, holding, room and purchases" with scenarios, test_tabs {
   play(() => {
     tab = fill_book().vikram.open_tab("/jewelers")
