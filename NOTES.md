@@ -38,7 +38,7 @@ The brief is silent on each of these. The app does what follows the question.
 - A jeweler can end up over their limit by dropping a rung, by a lower ladder or by a reopened settlement. They keep what they hold, are marked, and get no more until there's room.
 - On Today, "Mine" means the parcels that you lent, and the jewelers that you've lent to.
 - A note's follow-up shows on its author's Today from its day until it's marked done.
-- Two names are the same if only case, spaces, punctuation or "&" for "and" tell them apart, on any keyboard. Two such entries that an earlier release let in both stay.
+- Two names are the same if only case, spaces, punctuation, bold or wide letters, or the script of their digits tell them apart. "And" may also be written as "&", or left out all through. Two such entries that an earlier release let in both stay.
 - A jeweler can't be removed from the book.
 - A voided parcel counts for nothing, and can't be brought back.
 - A new book has a ladder of five rungs, from ₹1,00,000 to ₹25,00,000. A ladder has 1 to 10 rungs, and no amount is over ₹100 crore.

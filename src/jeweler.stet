@@ -20,19 +20,38 @@ pub data Details {
 
 pub data Jeweler { details: Details, added_by: Text }
 
-// Two entries are for the same business if only case, spaces or punctuation tell them apart.
-pub fn Details.identity(self) -> (Text, Text) { (comparable(@name), comparable(@city)) }
+// A name is read in two ways, since "&" is both a word and punctuation. Dropping those three
+// letters wherever they come would do for both, but would mistake "Anand" for "A. N.".
+pub type Reading = with_and | without_and
 
-// A phone curls an apostrophe as it's typed, and a pasted name can have characters that don't show.
-fn comparable(name: Str) -> Text {
+pub type Identity = (Int, Text, Text)
+
+// Two entries are for the same business if this is equal for either reading.
+pub fn Details.identity(self, reading: Reading) -> Identity {
+  (Int(reading), comparable(@name, reading), comparable(@city, reading))
+}
+
+fn comparable(name: Str, reading: Reading) -> Text {
+  spelled_out = name.replace("&", " and ")
   var key = ""
-  for char in unicode.name_key(name).replace("&", "and").chars {
-    if unicode.is_word_char(char) and not unicode.is_default_ignorable(char) { key.push_char(char) }
+  for typed in unicode.split_where(spelled_out, is_ignored) {
+    word = unicode.name_key(unicode.nfkc(typed))  // A pasted name can be in bold or wide letters.
+    if reading is :without_and and word == "and" { continue }
+    for char in word.chars {
+      if unicode.digit_value(char) is some(digit) {
+        key.add("{digit}")
+      } else {
+        key.push_char(char)
+      }
+    }
   }
 
   key
 }
 
-expect comparable(" P. C.  Shah & Sons") == comparable("pc shah and sons")
-expect comparable(each("Shah's 24", "“Shah’s” – 24", "Shahs\u{a0}24\u{200b}\u{fe0f}")) == "shahs24"
-expect comparable("शाह") != comparable(each("मेहता", "शाही"))
+// Unicode counts some apostrophes as letters, and some characters that don't show as accents.
+fn is_ignored(char: Char) -> Bool {
+  not unicode.is_word_char(char)
+    or char is '\u{2b9}'..='\u{2bf}'
+    or unicode.is_default_ignorable(char)
+}

@@ -68,7 +68,17 @@ fn Typist.enter(self, shop: Shop) -> Details {
   }
 }
 
-fn are_same(a: Details, b: Details) -> Bool { a.identity() == b.identity() }
+fn are_same(a: Details, b: Details) -> Bool {
+  Reading.all.any(reading => a.identity(reading) == b.identity(reading))
+}
+
+fn names_match(a: Str, b: Str) -> Bool {
+  are_same(Details { name: a, city: "Pune" }, Details { name: b, city: "Pune" })
+}
+
+expect names_match(" P. C.  Shah & Sons", each("pc shah and sons", "pcshahandsons"))
+expect names_match(each("Shah's 24", "“Shah’s” – 24", "Shahs\u{a0}24\u{200b}\u{fe0f}"), "shahs24")
+expect not names_match("शाह", each("मेहता", "शाही"))
 
 test "a shop is the same shop, whoever types it" (shop: Shop, one: Typist, other: Typist) {
   expect are_same(one.enter(shop), other.enter(shop))

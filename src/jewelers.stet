@@ -7,7 +7,7 @@ import ../share/india
 import ../share/ladder { Ladder }
 import ./access
 import ./account
-import ./jeweler { Jeweler }
+import ./jeweler { Jeweler, Reading }
 import ./jeweler_row { JewelerRow }
 import ./parcel_row { ParcelRow }
 import ./standing { Move }
@@ -69,7 +69,7 @@ fn past_parcels(rows: [ParcelRow], moves: [Move]) -> List<PastParcel> {
 // Returns the new jeweler's id.
 export mutation add(edit db: State, edit tx: Tx, details: Details) -> Text {
   id = tx.new_id()
-  check_not_listed(db, details)
+  check_not_listed(db, details, was: none)
   db.jewelers.insert(id, Jeweler { details, added_by: tx.user_id })
   id
 }
@@ -82,14 +82,21 @@ export mutation update(user: User, edit db: State, id: Text, change: Edit<Detail
     fail calls.forbidden("They've had a parcel, so only a manager can change their name or city.")
   }
 
-  if details.identity() != saved.details.identity() { check_not_listed(db, details) }
+  check_not_listed(db, details, was: saved.details)
   db.jewelers.put(id, Jeweler { ..saved, details })
   details
 }
 
-fn check_not_listed(db: State, details: Details) {
-  namesakes = db.jewelers.all_with_key(it => it.identity, details.identity()).values()
-  listed = namesakes.first() else return
+fn check_not_listed(db: State, details: Details, was: Details?) {
+  listed =
+    namesake(db, details, was, :with_and) else namesake(db, details, was, :without_and) else return
   Details { name, city, .. } = listed.details
   fail calls.invalid("{name} of {city} is already in the book.", field: "name")
+}
+
+// A jeweler may keep an identity that they already had.
+fn namesake(db: State, details: Details, was: Details?, reading: Reading) -> Jeweler? {
+  identity = details.identity(reading)
+  if was?.identity(reading) == identity { return none }
+  try db.jewelers.all_with_key(it => it.identity, identity).values().first()
 }

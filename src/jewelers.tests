@@ -115,10 +115,14 @@ test "only a manager renames a jeweler who has had a parcel, and never to anothe
     with scenarios {
   play(() => {
     team = fill_book()
+    rename(team.asha, "Zaveri", "Zaveri Co")
     rename(team.asha, "Zaveri", "Zaveri & Co")
     expect rename(team.asha, "Kothari", "K Gems") fails e and e.kind is :forbidden
-    expect rename(team.meera, "Zaveri", "Kothari Gems") fails e
-      and e.message.contains("already in the book")
+    for taken in ["Kothari Gems", "Kothari & Gems"] {
+      expect rename(team.meera, "Zaveri", taken) fails e
+        and e.message.contains("already in the book")
+    }
+
     rename(team.meera, "Kothari", "K Gems")
   })
 }

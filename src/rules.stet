@@ -3,6 +3,7 @@ import time
 import server/saved_state { Tx }
 import ../share/india
 import ../share/terms
+import ./jeweler { Reading }
 import ./parcel { Change, Parcel }
 import ./roles { Role }
 import ./state { State }
@@ -116,9 +117,13 @@ fn describes(change: Change, was: Parcel, now: Parcel) -> Bool {
 
 // A second entry for one business would give it a second limit.
 pub fn jewelers_are_distinct(before: State, after: State) -> Bool {
+  names_are_distinct(before, after, :with_and) and names_are_distinct(before, after, :without_and)
+}
+
+fn names_are_distinct(before: State, after: State, reading: Reading) -> Bool {
   after.jewelers.all_new_values(
     before.jewelers,
-    jeweler => jeweler.details.identity(),
+    jeweler => jeweler.details.identity(reading),
     identity => after.jewelers.count_by(it => it.identity, identity) <= 1,
   )
 }

@@ -6,7 +6,7 @@ import server/private_rows { Private }
 import server/saved_state
 import server/store
 import ../share/ladder { Ladder, Rung }
-import ./jeweler { Jeweler }
+import ./jeweler { Identity, Jeweler }
 import ./note { Note }
 import ./parcel { Parcel }
 import ./roles { Role }
@@ -17,12 +17,15 @@ import ./standing { Standing }
 pub type UserName = Text
   where not it.is_blank() and it.char_count() <= 100, "Enter a name of up to 100 characters."
 
-pub data JewelerIndexes { identity: store.Index<(Text, Text)> }
+pub data JewelerIndexes { identity: store.Index<Identity> }
 
 pub JewelerIndexes is store.Indexes<Text, Jeweler> {
   // A rule keeps these apart. With `add_unique`, a book wouldn't open if it already had two names
   // that an earlier release told apart.
-  fn add_keys(edit self, _id: Text, saved: Jeweler) { @identity.add(saved.details.identity()) }
+  fn add_keys(edit self, _id: Text, saved: Jeweler) {
+    @identity.add(saved.details.identity(:with_and))
+    @identity.add(saved.details.identity(:without_and))
+  }
 }
 
 pub data ParcelIndexes { jeweler: store.Index<Text> }
