@@ -3,6 +3,7 @@ import test_tabs { BrowserTab, css }
 import server/scenarios { TestClient, becomes_true, wait }
 import ./main { play }
 import ./sample_book { fill_book, open_jeweler }
+import ./parcels
 
 with scenarios, test_tabs
 
@@ -101,6 +102,22 @@ test "a manager records a settlement on the day that it really happened" {
       30s,
       () => tab.is_visible("Kothari Gems climbs to Trial, with a limit of ₹2,50,000."),
     )
+  })
+}
+
+test "a screen that lost its signal before midnight doesn't make a late settlement on time" {
+  play(() => {
+    meera = fill_book().meera
+    wait(9h + 29m + 50s)
+    tab = meera.open_tab("/parcels/10")
+    tab.set_network(:offline)
+    wait(1m)
+    tab.click("Settle #10")
+    tab.click("Bought it all")
+    tab.click("Record the settlement")
+    tab.set_network(:ok)
+    wait(40s)
+    expect meera.send(Server.parcels.one(10)).stage == :late
   })
 }
 
