@@ -2,8 +2,9 @@
 import test_tabs { BrowserTab, css }
 import server/scenarios { TestClient, becomes_true, wait }
 import ./main { play }
-import ./sample_book { fill_book, open_jeweler }
 import ./parcels
+import ./sample_book { fill_book, open_jeweler }
+import ./standing { march }
 
 with scenarios, test_tabs
 
@@ -118,6 +119,30 @@ test "a screen that lost its signal before midnight doesn't make a late settleme
     tab.set_network(:ok)
     wait(40s)
     expect meera.send(Server.parcels.one(10)).stage == :late
+  })
+}
+
+test "a settlement that nobody dated is of the day that it's recorded, from any screen" {
+  (is_manager, screen) = (each(false, true), each("today", "jeweler", "parcel"))
+  (outage, day) = each((1s, 4), (8s, 5))
+  play(() => {
+    team = fill_book()
+    client = if is_manager { team.meera } else { team.vikram }
+    wait(9h + 29m + 55s)
+    tab = match screen {
+      "today" => client.open_tab("/")
+      "jeweler" => open_jeweler(client, "Shah & Sons")
+      else => client.open_tab("/parcels/4")
+    }
+
+    tab.click("Settle #4")
+    tab.click("Returned it all")
+    tab.set_network(:offline)
+    tab.click("Record the settlement")
+    wait(outage)
+    tab.set_network(:ok)
+    wait(20s)
+    expect client.send(Server.parcels.one(4)).settled_on == march(day)
   })
 }
 
