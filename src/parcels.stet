@@ -87,6 +87,7 @@ fn check_room(name: Str, standing: Standing, value: Value) {
 // Where a settlement has left its jeweler.
 pub data Settled { old_rung: Int, rung: Int, rung_name: Text, limit: Int }
 
+// With no `day`, it's settled today. A page can't fill that in, since its date may be stale.
 export mutation settle(
   user: User,
   edit db: State,
@@ -94,28 +95,38 @@ export mutation settle(
   seen: Seen<Version>,
   bought: Share,
   returned: Share,
-  day: Date,
+  day: Date?,
 ) -> Settled {
+  spec dated = day else india.date(old tx.now)
   claim succeeds
     == ((old db).parcels.row(seen.value.number) is some(was)
       and was.status is :out
       and seen.value == Version(was)
       and bought + returned == was.value
-      and was.lent_on <= day <= india.date(tx.now)
+      and was.lent_on <= dated <= india.date(tx.now)
       and (user.role >= Role.manager.rank()
-        or (was.rep_id == user.id and day == india.date(tx.now))))
+        or (was.rep_id == user.id and dated == india.date(tx.now))))
 
   claim if succeeds {
     db.parcels.row(seen.value.number)?.status is some(:settled(kept))
-      and (kept.bought, kept.returned, kept.day) == (bought, returned, day)
+      and (kept.bought, kept.returned, kept.day) == (bought, returned, dated)
       and db.parcels.differs_only_at(old db.parcels, seen.value.number)
   }
 
   (number, today) = (seen.value.number, india.date(tx.now))
-  saved = access.parcel(db, user, number, if day < today { :backdate } else { :settle }, today)
+  settled_on = day else today
+  saved =
+    access.parcel(db, user, number, if settled_on < today { :backdate } else { :settle }, today)
   seen.check_unchanged(Version(saved))
-  recorded_at = db.recording_time(saved.jeweler_id, day, tx.now)
-  settlement = Settlement { day, bought, returned, recorded_by: tx.user_id, recorded_at }
+  recorded_at = db.recording_time(saved.jeweler_id, settled_on, tx.now)
+  settlement = Settlement {
+    day: settled_on,
+    bought,
+    returned,
+    recorded_by: tx.user_id,
+    recorded_at,
+  }
+
   check_settlement(saved, settlement, today)
 
   old_rung = db.standing_of(saved.jeweler_id, today).rung

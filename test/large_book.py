@@ -55,7 +55,7 @@ def add_history(client, name):
         )
         if left > 0:
             seen = {"number": number, "is_out": True, "corrections": 0}
-            client.call("parcels/settle", seen=seen, bought=300, returned=600, day=day(0))
+            client.call("parcels/settle", seen=seen, bought=300, returned=600)
 
 
 def day(days_ahead):

@@ -10,7 +10,7 @@ import ../../src/parcels { Settled }
 import ./forms { Buttons, Field, RupeeField }
 import ./wording
 
-data Entry { bought: Share, returned: Share, day: Date }
+data Entry { bought: Share, returned: Share, day: Date? }
 
 pub view SettleButton(parcel: ParcelRow, today: Date, ...button) {
   live decision = calls.deciding_on(parcel.version)
@@ -38,7 +38,6 @@ view SettleForm(parcel: ParcelRow, today: Date, on.settle: Entry, on.cancel) {
   var bought: Share? = none
   var returned: Share? = none
   var earlier_day: Date? = none
-  live day = @earlier_day else today
 
   fn return_the_rest() {
     @returned = if @bought is some(bought) { Share.of(parcel.value - bought) } else { none }
@@ -53,7 +52,7 @@ view SettleForm(parcel: ParcelRow, today: Date, on.settle: Entry, on.cancel) {
     key={parcel.number}
     on.submit={
       if @bought is some(bought) and @returned is some(returned) {
-        await on.settle(Entry { bought, returned, day: @day })
+        await on.settle(Entry { bought, returned, day: @earlier_day })
       }
     }
   >
@@ -79,7 +78,7 @@ view SettleForm(parcel: ParcelRow, today: Date, on.settle: Entry, on.cancel) {
     if (@bought else 0) > parcel.value {
       <p class="alert danger" role="status">"That's more than the parcel is worth."</p>
     } else {
-      <Forecast how={@bought.map(amount => outcome(parcel.due, @day, amount))}/>
+      <Forecast how={@bought.map(amount => outcome(parcel.due, @earlier_day else today, amount))}/>
     }
     <Buttons accept="Record the settlement" on.cancel={on.cancel()}/>
   </form>
