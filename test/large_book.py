@@ -31,7 +31,7 @@ class Client:
     def __init__(self, cookie=""):
         self.connection, self.cookie = connect(), cookie
 
-    def call(self, export, **arguments):
+    def post(self, export, arguments):
         headers = {
             "content-type": "application/json",
             "cookie": self.cookie,
@@ -40,7 +40,10 @@ class Client:
         }
         self.connection.request("POST", f"/_calls/{export}", json.dumps(arguments), headers)
         reply = self.connection.getresponse()
-        body = reply.read()
+        return reply, reply.read()
+
+    def call(self, export, **arguments):
+        reply, body = self.post(export, arguments)
         assert reply.status < 300, (export, reply.status, body)
         self.cookie = reply.getheader("set-cookie", self.cookie).split(";")[0]
         return json.loads(body or "null")
@@ -71,6 +74,21 @@ def timed(client, export, **arguments):
     return result
 
 
+def check_prompt(client, export, **arguments):
+    """The call may be refused, but mustn't keep the server busy."""
+    start = time.monotonic()
+    reply, _ = client.post(export, arguments)
+    seconds = time.monotonic() - start
+    assert reply.status in (200, 400, 404) and seconds < 5, (
+        f"{export} {str(arguments)[:50]} got {reply.status} after {seconds:.0f} s"
+    )
+
+
+def check_long_texts(client):
+    fields = ",".join(f"a{n}" for n in range(200_000))
+    check_prompt(client, "register/page", query={"sort": fields})
+
+
 def check_large_book():
     signing_in = Client()
     signing_in.call("account/sign_in", **ADMIN)
@@ -84,6 +102,7 @@ def check_large_book():
     assert [row["rung"] for row in timed(admin, "jewelers/list")] == [5] * JEWELERS
     found = timed(admin, "register/page", query={"search": "rounds", "sort": "jeweler"})
     assert found["total"] == JEWELERS * PARCELS_EACH
+    check_long_texts(admin)
 
 
 settings = {**os.environ, "ADMIN_EMAIL": ADMIN["email"], "ADMIN_PASSWORD": ADMIN["password"]}
