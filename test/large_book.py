@@ -2,6 +2,7 @@
 """Fills the built server with years of business, then checks its totals and times its screens."""
 import datetime
 import http.client
+import itertools
 import json
 import os
 import subprocess
@@ -85,8 +86,15 @@ def check_prompt(client, export, **arguments):
 
 
 def check_long_texts(client):
-    fields = ",".join(f"a{n}" for n in range(200_000))
-    check_prompt(client, "register/page", query={"sort": fields})
+    """Fills each text that a query takes to nearly the most that a request can hold."""
+    distinct, repeated = [f"stage:{n}" for n in range(140_000)], ["s"] * 900_000
+    for parts, separator in itertools.product([distinct, repeated], [",", " ", ""]):
+        text = separator.join(parts)
+        for field in ["search", "filter", "sort"]:
+            check_prompt(client, "register/page", query={field: text})
+        check_prompt(client, "jewelers/one", id=text)
+        check_prompt(client, "jewelers/name", id=text)
+        check_prompt(client, "notes/about", jeweler_id=text)
 
 
 def check_large_book():
