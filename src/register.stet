@@ -1,4 +1,5 @@
 // Every parcel that was ever lent. It only grows, so the page gets a part of it at a time.
+import calls
 import text_search
 import extra/data_table { Query, ServerPage }
 import server/backend { Now, User }
@@ -7,7 +8,14 @@ import ./access
 import ./parcel_row { ParcelRow }
 import ./state { State }
 
+// The time to read a search, a filter or an order grows with the square of its size.
+const max_query_bytes = 4_000
+
 export query page(user: User, now: Now, db: State, query: Query) -> ServerPage<ParcelRow> {
+  if query.search.size + query.filter.size + query.sort.size > max_query_bytes {
+    fail calls.invalid("That search is too long.")
+  }
+
   (today, words, stages) = (india.date(now), query.search_words(), query.filter_values("stage"))
   var rows = access.parcels(db, user).map(parcel => ParcelRow(db, user, parcel, today))
   if not stages.is_empty() { rows.retain(row => stages.has(row.stage.name)) }

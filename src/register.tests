@@ -1,7 +1,11 @@
 import test_tabs
 import server/scenarios { TestClient, wait }
+import ./jewelers { add_jeweler }
 import ./main { play }
+import ./parcel_row { Stage }
+import ./parcels
 import ./sample_book { fill_book, table_rows }
+import ./standing { march }
 
 with scenarios
 
@@ -30,5 +34,14 @@ test "parcels are filtered, sorted and paged" {
     expect numbers(asha, Query { search: "shah asha", sort: "-value" }) == [5, 2, 1, 3]
     expect numbers(asha, Query { filter: "stage:bought", sort: "jeweler" }) == [8, 6, 1, 2]
     expect numbers(asha, Query { filter: "stage:bought", sort: "bought" }) == [8, 1, 6, 2]
+  })
+}
+
+test "a parcel is found by all of the longest name and stones, with every stage ticked" {
+  play(() => {
+    (asha, name, stones) = (fill_book().asha, "𝐀".repeat(80), "💎".repeat(200))
+    number = asha.send(Server.parcels.lend(add_jeweler(asha, name), stones, 900, march(10)))
+    filter = Stage.all.map(stage => Text("stage:{stage.name}")).join(",")
+    expect numbers(asha, Query { search: "{name} {stones}", filter, sort: "-jeweler" }) == [number]
   })
 }
