@@ -1,4 +1,4 @@
-import server/scenarios { TestClient }
+import server/scenarios { TestClient, move_clock, wait }
 import ./main { play }
 import ./parcels { as_it_is, lend_parcel, settle_parcel }
 import ./sample_book { fill_book, find_jeweler }
@@ -48,6 +48,18 @@ test "a due date can be moved to 90 days from today, and no further" with scenar
     ) fails e and e.message == "Choose a due date within 90 days."
     meera.send(Server.corrections.move_due(seen, last_day, "Holi"))
     expect "{meera.send(Server.parcels.one(7)).due}" == "2027-06-02"
+  })
+}
+
+test "a due date isn't moved to before the loan, even if the clock is set back" with scenarios {
+  play(() => {
+    meera = fill_book().meera
+    wait(9h + 35m)
+    number = lend_parcel(meera, find_jeweler(meera, "Zaveri").id, 900)
+    move_clock(-10m)
+    expect move_due_date(meera, number, 4) fails e
+      and e.message == "That's before the parcel was lent."
+    move_due_date(meera, number, 5)
   })
 }
 
