@@ -1,4 +1,6 @@
 // Putting a parcel's record right. Each correction stays on the parcel, with its author and reason.
+must only panic explicitly
+
 import calls { Seen }
 import time { Date }
 import server/backend { Tx, User }
