@@ -32,7 +32,7 @@ The brief is silent on each of these. The app does what follows the question.
 ## Other rules that a user would notice
 - A parcel is on time until midnight in India at the end of its due date.
 - A settlement that's given no date is of the day on which it reaches the server.
-- A due date is from today to 90 days ahead, so that a mistyped year can't keep a parcel from ever being late.
+- A due date is from today to 90 days ahead, so that a mistyped year can't keep a parcel from ever being late. It's never before the day of lending, even if the clock is set back.
 - A parcel is settled all at once, and not in parts.
 - Settlements count in the order of their dates, and those of one day in the order that they were recorded.
 - A jeweler is ready for a larger parcel when nothing of theirs is overdue, they've settled on time with a purchase and haven't settled late since, and they have room for more than their latest parcel.

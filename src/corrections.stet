@@ -43,6 +43,7 @@ export mutation move_due(
       and was.status is :out
       and user.role >= Role.manager.rank()
       and due != was.due
+      and due >= was.lent_on
       and 0 <= time.days_between(india.date(tx.now), due) <= 90)
   claim if succeeds { corrected(old db, db, seen, reason)?.due == due }
 
@@ -50,6 +51,10 @@ export mutation move_due(
   var saved = access.parcel(db, user, seen.value.number, :move_due, today)
   seen.check_unchanged(Version(saved))
   terms.check_due(due, today)
+  if due < saved.lent_on {
+    fail calls.invalid("That's before the parcel was lent.", field: "due")
+  }
+
   if due == saved.due {
     fail calls.invalid("That's already its due date.", field: "due")
   }
