@@ -4,7 +4,7 @@ import ./main { play }
 import ./parcels { as_it_is, settle_parcel }
 import ./sample_book { fill_book }
 import ./standing { march }
-import ./corrections
+import ./corrections { void_parcel }
 
 with scenarios, test_tabs
 
@@ -73,5 +73,13 @@ test "a rep is stopped once if the due date moves while they're settling" {
     expect tab.is_visible("Bought on time")
     expect tab.texts(css("main ol li")).last()
       == "Settled on 4 Mar 2027: ₹70,000 bought, ₹0 returned Asha · 4 Mar 2027"
+  })
+}
+
+test "a voided parcel's memo says so" {
+  play(() => {
+    meera = fill_book().meera
+    void_parcel(meera, 5)
+    expect meera.open_tab("/parcels/5").has_text(css(".memo"), "voided")
   })
 }
