@@ -1,6 +1,7 @@
 import test_tabs { BrowserTab, css }
 import server/scenarios
 import ./main { play }
+import ./parcel_row { Stage }
 import ./parcels { as_it_is, settle_parcel }
 import ./sample_book { fill_book }
 import ./standing { march }
@@ -81,5 +82,20 @@ test "a voided parcel's memo says so" {
     meera = fill_book().meera
     void_parcel(meera, 5)
     expect meera.open_tab("/parcels/5").has_text(css(".memo"), "voided")
+  })
+}
+
+test "a memo lends stones, and can be signed, just while its parcel is out" {
+  play(() => {
+    meera = fill_book().meera
+    void_parcel(meera, 5)
+    parcels = List.filled_by(10, i => meera.send(Server.parcels.one(i + 1)))
+    for stage in Stage.all {
+      parcel = parcels.first_where(it => it.stage == stage) else panic("the book has every stage")
+      tab = meera.open_tab("/parcels/{parcel.number}")
+      is_out = stage is :out | :overdue
+      expect tab.has_text(css(".memo"), "These stones are lent") == is_out
+      expect (tab.count(css(".memo:has(.signatures)")) == 1) == is_out
+    }
   })
 }
