@@ -42,5 +42,6 @@ The brief is silent on each of these. The app does what follows the question.
 - Two names are the same if only case, spaces, punctuation, bold or wide letters, or the script of their digits tell them apart. "And" may also be written as "&", or left out all through. Two such entries that an earlier release let in both stay.
 - A search of the parcels is refused if it's over 4,000 bytes.
 - A jeweler can't be removed from the book.
-- A voided parcel counts for nothing, and can't be brought back.
+- A voided parcel counts for nothing, and can't be brought back. It stays on record, so it still takes a manager to rename its jeweler.
+- Only a parcel that's out prints with lines to sign.
 - A new book has a ladder of five rungs, from ₹1,00,000 to ₹25,00,000. A ladder has 1 to 10 rungs, and no amount is over ₹100 crore.

@@ -46,10 +46,15 @@ view Memo(parcel: ParcelRow) {
       <dt>"Lent"</dt><dd>"{wording.date(parcel.lent_on)}, by {parcel.rep}"</dd>
       <dt>"Due"</dt><dd>{wording.date(parcel.due)}</dd>
     </dl>
-    <p class="muted">
-      "These stones are lent for inspection, to be bought or returned by the due date."
-    </p>
-    <div class="signatures"><span>"Received by"</span><span>"For the seller"</span></div>
+    if parcel.version.is_out {
+      <p class="muted">
+        "These stones are lent for inspection, to be bought or returned by the due date."
+      </p>
+      <div class="signatures"><span>"Received by"</span><span>"For the seller"</span></div>
+    } else {
+      ending = if parcel.stage is :voided { "voided" } else { "settled" }
+      <p class="muted">"This parcel has been {ending}, so no stones are out on this memo."</p>
+    }
   </article>
 }
 
