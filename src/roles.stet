@@ -11,6 +11,9 @@ pub table Role.rank(self) -> Int {
   :admin   => 5
 }
 
+// Every claim about what only a manager may do rests on this. A new account has rank 0.
+claim 0 == Role.rep.rank() and Role.rep.rank() < Role.manager.rank() < Role.admin.rank()
+
 pub fn with_rank(rank: Int) -> Role {
   Role.all.filter(role => role.rank() <= rank).max_by(role => role.rank()) else :rep
 }

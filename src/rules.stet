@@ -5,6 +5,7 @@ import ../share/india
 import ../share/terms
 import ./jeweler { Reading }
 import ./parcel { Change, Parcel }
+import ./parcel_row { Version }
 import ./roles { Role }
 import ./state { State }
 
@@ -92,6 +93,14 @@ fn is_on_record(was: Parcel, now: Parcel, tx: Tx) -> Bool {
   claim if was.status is :voided { not result }
   claim if result and was.status is :settled(settlement) {
     now.due == was.due and any kept in now.corrections { kept.change == :reopened(settlement) }
+  }
+
+  // Each edit moves the Version on, so an old screen's never matches again.
+  claim if result {
+    Version(now).corrections > Version(was).corrections
+      or (Version(now).corrections == Version(was).corrections
+        and Version(was).is_out
+        and not Version(now).is_out)
   }
 
   if was.status is :out and now.status is :settled(_) and now.due == was.due {

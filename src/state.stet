@@ -6,7 +6,7 @@ import server/private_rows { Private }
 import server/saved_state
 import server/store
 import ../share/ladder { Ladder, Rung }
-import ./jeweler { Identity, Jeweler }
+import ./jeweler { Identity, Jeweler, Reading }
 import ./note { Note }
 import ./parcel { Parcel }
 import ./roles { Role }
@@ -79,7 +79,19 @@ pub fn State.parcels_of(self, jeweler_id: Str) -> List<Parcel> {
 }
 
 pub fn State.has_lent_to(self, jeweler_id: Str) -> Bool {
+  claim result == any number: Int { @parcels.row(number)?.jeweler_id == jeweler_id }
+
   @parcels.count_by(it => it.jeweler, jeweler_id) > 0
+}
+
+// The rule against a second entry counts by the index, so it would pass if that left someone out.
+pub proof fn namesakes_are_counted(book: State, first: Text, second: Text, reading: Reading) {
+  claim if first != second
+      and book.jewelers.row(first) is some(one)
+      and book.jewelers.row(second) is some(other)
+      and one.details.identity(reading) == other.details.identity(reading) {
+    book.jewelers.count_by(it => it.identity, one.details.identity(reading)) > 1
+  }
 }
 
 pub fn State.standing_of(self, jeweler_id: Str, today: Date) -> Standing {
