@@ -28,7 +28,14 @@ pub fn loans_fit(before: State, after: State, tx: Tx) -> Bool {
     (none, some(parcel)) = (old_parcel, new_parcel) else return true
     standing = before.standing_of(parcel.jeweler_id, india.date(tx.now))
     standing.overdue_count == 0 and standing.held + parcel.value <= standing.limit
+      and only_lends(before, after)
   })
+}
+
+// The standing from before a change only holds if that doesn't also reopen a parcel or cut a limit.
+fn only_lends(before: State, after: State) -> Bool {
+  after.ladder == before.ladder
+    and after.parcels.all_changes(before.parcels, (_, old_parcel, _) => old_parcel is none)
 }
 
 pub fn due_dates_are_in_term(before: State, after: State, tx: Tx) -> Bool {

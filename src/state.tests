@@ -87,6 +87,24 @@ test "nothing is lent over the limit, even as two parcels that each fit" {
   })
 }
 
+test "a parcel can't be lent on room that the same change takes away" {
+  was = settled(first_parcel(), 1, 500)
+  loan = Parcel { ..lent(2, 250_000), rep_id: "meera" }
+  expect may_save("meera", loan, was: was)
+
+  (is_lending, is_reopening) = (each(false, true), each(false, true))
+  is_saved = is_allowed("meera", was: was, current => {
+    if is_lending { current.parcels.put(2, loan) }
+    if is_reopening {
+      current.parcels.put(1, noting(first_parcel(), :reopened(was.settlement() else never)))
+    } else {
+      current.ladder = Ladder { rungs: [Rung { name: "All", limit: 100 }] }
+    }
+  })
+
+  expect is_saved != is_lending
+}
+
 test "nothing is lent to someone overdue" {
   day = each(10, 11)
   expect may_save("asha", Parcel { ..lent(2, 100), lent_on: march(day), due: march(20) }, day)
