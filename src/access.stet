@@ -87,7 +87,7 @@ pub fn parcel(db: State, user: User, number: Int, action: ParcelAction, today: D
 
 // This is the only way to look inside a note, as main.stet claims.
 pub fn own_note(db: State, user: User, id: Str) -> Note? {
-  claim if result is not none { db.notes.row((user.id, id))?.owner == user.id }
+  claim (result is not none) == (db.notes.row((user.id, id))?.owner == user.id)
 
   stored = try db.notes.get((user.id, id))
   try stored.read(private_rows.read_as(user.id))
@@ -95,5 +95,10 @@ pub fn own_note(db: State, user: User, id: Str) -> Note? {
 
 // Gives the oldest first, each with its id.
 pub fn own_notes(db: State, user: User) -> List<(Text, Note)> {
+  claim every (id, note) in result { own_note(db, user, id) == note }
+  claim every id: Text {
+    if own_note(db, user, id) is some(note) { result.has((id, note)) }
+  }
+
   db.notes.all().under(user.id).keys().filter_map(((_, id)) => (id, try own_note(db, user, id)))
 }

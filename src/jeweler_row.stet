@@ -52,6 +52,12 @@ pub fn JewelerRow.new(db: State, user: User, id: Str, saved: Jeweler, today: Dat
   }
 }
 
+pub spec fn JewelerRow.is_true_of(self, db: State, today: Date) -> Bool {
+  stands = db.standing_of(@id, today)
+  db.jewelers.row(@id)?.details == @details
+    and (@rung, @limit, @held, @room) == (stands.rung, stands.limit, stands.held, stands.room())
+}
+
 pub fn all(db: State, user: User, today: Date) -> List<JewelerRow> {
   claim every id: Text {
     (any row in result { row.id == id }) == (db.jewelers.row(id) is not none)
@@ -60,6 +66,8 @@ pub fn all(db: State, user: User, today: Date) -> List<JewelerRow> {
   claim every row in result {
     (row.mark == :ready) == db.standing_of(row.id, today).is_ready(db.parcels_of(row.id))
   }
+
+  claim every row in result { row.is_true_of(db, today) }
 
   access.jewelers(db, user).map(((id, saved)) => JewelerRow(db, user, id, saved, today))
 }

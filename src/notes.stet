@@ -19,6 +19,15 @@ spec fn is_own(row: NoteRow, db: State, user: User) -> Bool {
 }
 
 fn own_rows(db: State, user: User) -> List<NoteRow> {
+  claim every row in result { is_own(row, db, user) }
+  claim every id: Text {
+    if access.own_note(db, user, id) is some(saved) {
+      any row in result {
+        row.id == id and row.jeweler_id == saved.jeweler_id and row.follow_up == saved.follow_up
+      }
+    }
+  }
+
   access.own_notes(db, user).map(((id, saved)) => NoteRow {
     id,
     jeweler_id: saved.jeweler_id,
@@ -31,6 +40,11 @@ fn own_rows(db: State, user: User) -> List<NoteRow> {
 // Gives the newest first.
 export query about(user: User, db: State, jeweler_id: Text) -> List<NoteRow> {
   claim succeeds and every row in result { is_own(row, db, user) }
+  claim succeeds and every id: Text {
+    if access.own_note(db, user, id)?.jeweler_id == jeweler_id {
+      any row in result { row.id == id }
+    }
+  }
 
   own_rows(db, user).filter(row => row.jeweler_id == jeweler_id).reversed()
 }
@@ -38,6 +52,13 @@ export query about(user: User, db: State, jeweler_id: Text) -> List<NoteRow> {
 // Gives those whose day has come, with the longest waiting first.
 export query to_follow_up(user: User, now: Now, db: State) -> List<NoteRow> {
   claim succeeds and every row in result { is_own(row, db, user) }
+  claim succeeds and every id: Text {
+    if access.own_note(db, user, id) is some(saved)
+        and saved.follow_up is some(day)
+        and day <= india.date(now) {
+      any row in result { row.id == id }
+    }
+  }
 
   today = india.date(now)
   due = own_rows(db, user).filter(row => row.follow_up is some(day) and day <= today)

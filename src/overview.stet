@@ -50,6 +50,12 @@ export query get(user: User, now: Now, db: State, scope: Scope) -> Overview {
 
   claim if succeeds { lists_the_ready(result.ready, db, shown, day) }
 
+  // A rep isn't sent to chase the wrong jeweler, or to offer more than can be lent.
+  claim if succeeds {
+    (every row in result.overdue { says_whom_to_chase(row, db, day) })
+      and every row in result.ready { row.is_true_of(db, day) }
+  }
+
   today = india.date(now)
   parcels = parcels_in(db, user, scope)
   out = rows_out(db, user, parcels, today)
@@ -61,6 +67,11 @@ export query get(user: User, now: Now, db: State, scope: Scope) -> Overview {
     due_this_week: out.filter(row => -7 <= row.days_late <= 0),
     ready: ready_among(db, user, parcels, today),
   }
+}
+
+spec fn says_whom_to_chase(row: ParcelRow, db: State, today: Date) -> Bool {
+  db.jewelers.row(row.jeweler_id)?.details.name == row.jeweler
+    and row.days_late == time.days_between(row.due, today)
 }
 
 fn parcels_in(db: State, user: User, scope: Scope) -> List<Parcel> {
@@ -88,6 +99,7 @@ fn rows_out(db: State, user: User, parcels: [Parcel], today: Date) -> List<Parce
   claim if succeeds {
     every row in result {
       (row.stage == :overdue) == (today > row.due)
+        and says_whom_to_chase(row, db, today)
         and any parcel in parcels { parcel.status is :out and row.shows(parcel) }
     }
   }
@@ -108,6 +120,7 @@ fn bought_in(parcels: [Parcel], month: time.YearMonth) -> Total {
 // Of the jewelers who were lent these parcels, those who are ready for a larger one.
 fn ready_among(db: State, user: User, parcels: [Parcel], today: Date) -> List<JewelerRow> {
   claim lists_the_ready(result, db, parcels, today)
+  claim every row in result { row.is_true_of(db, today) }
 
   borrowers = borrowers_of(parcels)
   jeweler_row.all(db, user, today)

@@ -27,7 +27,8 @@ pub fn loans_fit(before: State, after: State, tx: Tx) -> Bool {
   after.parcels.all_changes(before.parcels, (_, old_parcel, new_parcel) => {
     (none, some(parcel)) = (old_parcel, new_parcel) else return true
     standing = before.standing_of(parcel.jeweler_id, india.date(tx.now))
-    standing.overdue_count == 0 and standing.held + parcel.value <= standing.limit
+    standing.overdue_count == 0
+      and standing.held + parcel.value <= standing.limit
       and only_lends(before, after)
   })
 }
