@@ -64,7 +64,7 @@ test "a screen that's open over midnight shows what has become overdue" {
     wait(9h + 28m)
     tab = asha.open_tab("/")
     expect tab.texts(css("#overdue .name")) == ["Kothari Gems"]
-    wait(6m)
+    wait(2m + 5s)
     expect tab.texts(css("#overdue .name")) == ["Kothari Gems", "Bhima Gold House"]
   })
 }

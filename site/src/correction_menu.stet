@@ -23,7 +23,11 @@ pub view CorrectionMenu(parcel: ParcelRow) {
     skip if running
 
     match kind {
-      :move_due => await Server.corrections.move_due(@decision.seen, due else parcel.due, reason)
+      :move_due => await Server.corrections.move_due(
+        @decision.seen,
+        due else panic("its field is required"),
+        reason,
+      )
       :void => await Server.corrections.void(@decision.seen, reason)
       :reopen => await Server.corrections.reopen(@decision.seen, reason)
     }

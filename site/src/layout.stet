@@ -42,16 +42,9 @@ pub view Shell(children: view()) in Layout {
   live name = await Server.account.my_name()
   live is_manager = await Server.account.is_manager()
 
-  // One rep's parcel changes the room that's left for all the others.
+  // One rep's parcel changes the room that's left for all the others. This also follows the clock,
+  // so a parcel becomes overdue on a screen that's left open.
   task live { await Server.follow_changes() }
-
-  // Nothing is saved when a parcel becomes overdue, so a screen that's left open has to ask.
-  task follow_the_date {
-    loop {
-      await sleep(5m)
-      Server.refresh()
-    }
-  }
 
   <div class="shell side">
     <header>
