@@ -1,12 +1,16 @@
 # Notes
 
 ## Open questions for the owner
-The brief is silent on each of these. The app does what follows the question.
+The brief is silent on each of these. The app does what follows the question. The first four can cost stones or give the wrong rung, so please answer them before a release.
 
+- **Does any purchase earn a rung, however small?** Yes, as the brief says. So one rep can lend and settle four parcels of ₹1, and then lend ₹25,00,000, all within a minute. A least purchase, or one climb a day, would stop that.
+- **Should a likely duplicate be stopped too?** No, only the same name and city are. "M/s Shah", "Jewellers" for "Jewelers" or "Bombay" for "Mumbai" gets a second limit, and two entries can't be merged. Asking for a GST number would stop that.
+- **Should a reopened settlement keep its day and its turn when it's entered again?** No, it counts as new. If the rep enters it after the due date, a jeweler who was on time ends up two rungs lower, so a manager should enter it and give its day. Even then it counts after that day's others, which can cancel a drop. A manager could instead amend the amounts in place.
+- **Should an invitation end when whoever sent it is disabled?** No. So a manager who is leaving can invite a second address of their own, under any name, and come back as a rep. It shows on People, where it can be withdrawn.
 - **May a jeweler who is overdue take another parcel?** No. A rung only drops at a settlement, so otherwise a jeweler who never settled could keep borrowing.
-- **Does any purchase earn a rung, however small?** Yes, as the brief says. So a run of tiny parcels, each settled at once, can take a jeweler to the top. A least purchase would stop that.
 - **May a rep date a settlement in the past?** No, since that could make a late one look on time. A manager may. A parcel is always lent on the day that it's recorded, so older history can't be entered.
-- **What does a new ladder do to rungs already earned?** Each history is counted again on it. So a new top rung goes at once to those who kept climbing at the old top.
+- **What does a new ladder do to rungs already earned?** Each history is counted again on it. So a new top rung goes at once to those who kept climbing at the old top. Removing the top rung also lowers those who once reached it and have dropped since. A new ladder could instead apply only to later settlements.
+- **May a correction undo lateness, or leave a jeweler over their limit?** Yes, if a manager makes it. Moving an overdue parcel's date lets it earn a rung, and a settlement can be reopened after its room has been lent again. Both stay on record, and either could be refused instead.
 - **Which currency and calendar?** Whole rupees, and days as they fall in India.
 
 ## Rules that always hold

@@ -35,14 +35,15 @@ These are proved of the rung that sets the limit, and of the lists that the serv
 
 - A jeweler's rung is where their settlements lead from the first rung, taken in order of date and then of recording. An on-time purchase climbs one, a late settlement drops one, a full return on time does neither, and nobody goes off the ladder.
 - Each rung above the first takes an on-time purchase of its own, and only a late settlement costs one.
-- Today lists every overdue parcel and no other, and every jeweler who is ready for more and no other, for the team or for one rep.
-- A rep's lists of notes have only their own.
+- Today lists every overdue parcel and no other, and every jeweler who is ready for more and no other, for the team or for one rep. It gives an overdue parcel's jeweler, value and days overdue, and a ready jeweler's rung and room, as the book has them.
+- A rep's lists of notes have only their own, and miss none that's about that jeweler or due a follow-up.
 
 ### Where the proofs stop
 
 - They take Stet's store and sign-in on trust. They say nothing of a request that panics, which saves nothing.
 - The rules about changes don't look at rows that an earlier release saved.
-- Which day it is in India, and which names match, are only tested. Names match if only case, spaces or punctuation tell them apart, so a different spelling gets past that.
+- Which day it is in India, and which names match, are only tested. A different spelling doesn't match, so it gets a limit of its own.
+- The limit is checked when a parcel is lent. A reopened settlement can take a jeweler over it.
 - They end at the server's reply, and don't cover the page.
 
 ## What's checked on every save
@@ -52,12 +53,13 @@ These are proved of the rung that sets the limit, and of the lists that the serv
 
 ## What's only tested
 
-- The totals, the order of each list, that Today lists nothing twice, the other lists, a parcel's trail and the chart. They're compared with figures worked out by hand.
+- The totals, the order of each list, that Today lists nothing twice, the other lists, a parcel's memo and trail, and the chart. They're compared with figures worked out by hand.
 - That the parts work together. Random runs of lending, settling and correcting are compared with a book kept by hand, in src/paper_book.tests.
 - That a fair change to a jeweler, a note or the ladder is accepted, and who may invite people and give out roles.
 - That a visitor sees nothing, and that no reply tells anyone else what a note says, or that it was written. The compiler also checks that just one function can open a note.
 - Two people acting at once, lost replies, crashes and restarts.
-- A book of 1,000 jewelers and 10,000 parcels, on the built server. Its lists took under a tenth of a second each. They read every parcel, so they'll slow as the book grows.
+- A book of 1,000 jewelers and 10,000 parcels, on the built server. Its lists took under a tenth of a second each. They read every parcel, so they'll slow as the book grows, and each screen that's in view reruns its own every 2 seconds.
+- That no query is slowed by a very long text. Nothing limits how many jewelers, parcels or notes one account can add.
 
 ## Stet's parts
 
