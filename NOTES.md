@@ -1,30 +1,24 @@
 # Notes
 
 ## Open questions for the owner
-The brief is silent on each of these. The app does what follows the question. The first four can cost stones or give the wrong rung, so please answer them before a release.
+The brief is silent on each of these. The app does what follows the question.
 
-- **Does any purchase earn a rung, however small?** Yes, as the brief says. So one rep can lend and settle four parcels of ₹1, and then lend ₹25,00,000, all within a minute. A least purchase, or one climb a day, would stop that.
 - **Should a likely duplicate be stopped too?** No, only the same name and city are. "M/s Shah", "Jewellers" for "Jewelers" or "Bombay" for "Mumbai" gets a second limit, and two entries can't be merged. Asking for a GST number would stop that.
 - **Should a reopened settlement keep its day and its turn when it's entered again?** No, it counts as new. If the rep enters it after the due date, a jeweler who was on time ends up two rungs lower, so a manager should enter it and give its day. Even then it counts after that day's others, which can cancel a drop. A manager could instead amend the amounts in place.
 - **Should an invitation end when whoever sent it is disabled?** No. So a manager who is leaving can invite a second address of their own, under any name, and come back as a rep. It shows on People, where it can be withdrawn.
-- **May a jeweler who is overdue take another parcel?** No. A rung only drops at a settlement, so otherwise a jeweler who never settled could keep borrowing.
-- **May a rep date a settlement in the past?** No, since that could make a late one look on time. A manager may. A parcel is always lent on the day that it's recorded, so older history can't be entered.
-- **What does a new ladder do to rungs already earned?** Each history is counted again on it. So a new top rung goes at once to those who kept climbing at the old top. Removing the top rung also lowers those who once reached it and have dropped since. A new ladder could instead apply only to later settlements.
-- **May a correction undo lateness, or leave a jeweler over their limit?** Yes, if a manager makes it. Moving an overdue parcel's date lets it earn a rung, and a settlement can be reopened after its room has been lent again. Both stay on record, and either could be refused instead.
-- **Which currency and calendar?** Whole rupees, and days as they fall in India.
 
 ## Rules that always hold
 ### Lending and settling
 - No parcel is lent that takes a jeweler over their limit, counting what they hold from every rep.
 - Nothing is lent to a jeweler who has an overdue parcel.
 - What was bought and what was returned add up to the parcel.
-- A jeweler starts on the first rung. Settling on time with a purchase climbs one rung. Settling late drops one, even with a purchase. Returning everything on time does neither. Nobody goes off either end of the ladder.
+- A jeweler starts on the first rung. Settling on time with a purchase, however small, climbs one rung. Settling late drops one, even with a purchase. Returning everything on time does neither. Nobody goes off either end of the ladder.
 - Nobody sets a rung by hand. It's worked out from the history.
 - Each rung's limit is higher than the one below it.
 - No jeweler is in the book twice under one name and city, which would double their limit.
 - A parcel is never deleted. Its jeweler, rep, stones, value and day of lending never change.
 - Every correction to a parcel is kept, with what it did, who made it and why. A settlement can be reopened, but never overwritten.
-- A settlement is dated from the day of lending to today, and says who recorded it and when.
+- A settlement is dated from the day of lending to today, and says who recorded it and when. Only a manager dates one before today.
 
 ### Who may see and do what
 - **A visitor** sees nothing, and can't join without an invitation. Jewelers don't sign in.
@@ -34,13 +28,17 @@ The brief is silent on each of these. The app does what follows the question. Th
 - A note about a jeweler is seen and changed only by whoever wrote it.
 
 ## Other rules that a user would notice
+- Amounts are whole rupees, and days are India's.
+- A parcel is lent on the day that it's recorded, so older history can't be entered.
 - A parcel is on time until midnight in India at the end of its due date.
 - A settlement that's given no date is of the day on which it reaches the server.
 - A due date is from today to 90 days ahead, so that a mistyped year can't keep a parcel from ever being late. It's never before the day of lending, even if the clock is set back.
 - A parcel is settled all at once, and not in parts.
 - Settlements count in the order of their dates, and those of one day in the order that they were recorded.
 - A jeweler is ready for a larger parcel when nothing of theirs is overdue, they've settled on time with a purchase and haven't settled late since, and they have room for more than their latest parcel.
-- A jeweler can end up over their limit by dropping a rung, by a lower ladder or by a reopened settlement. They keep what they hold, are marked, and get no more until there's room.
+- A new ladder recounts each history. So a new top rung goes at once to those who kept climbing at the old top, and removing the top rung also lowers those who once reached it and have dropped since.
+- A manager's correction may undo lateness, as when an overdue parcel's due date is moved.
+- A jeweler can end up over their limit by dropping a rung, by a lower ladder or by a manager's correction. They keep what they hold, are marked, and get no more until there's room.
 - On Today, "Mine" means the parcels that you lent, and the jewelers that you've lent to.
 - A note's follow-up shows on its author's Today from its day until it's marked done.
 - Two names are the same if only case, spaces, punctuation, bold or wide letters, or the script of their digits tell them apart. "And" may also be written as "&", or left out all through. Two such entries that an earlier release let in both stay.
