@@ -1,6 +1,9 @@
 import server/scenarios { TestClient, move_clock, wait }
+import ./account { joined }
+import ./jewelers { add_jeweler }
 import ./main { play }
 import ./parcels { as_it_is, lend_parcel, settle_parcel }
+import ./people { invited }
 import ./sample_book { fill_book, find_jeweler }
 import ./standing { march }
 
@@ -14,6 +17,15 @@ pub fn move_due_date(client: TestClient, number: Int, day: Int) {
 
 pub fn reopen_parcel(client: TestClient, number: Int) {
   client.send(Server.corrections.reopen(as_it_is(client, number), "Wrong parcel"))
+}
+
+// Whatever isn't bought is returned.
+pub fn correct_bought(client: TestClient, number: Int, bought: Int) {
+  shown = client.send(Server.parcels.one(number))
+  reopen_parcel(client, number)
+  _ = client.send(
+    Server.parcels.settle(as_it_is(client, number), bought, shown.value - bought, shown.settled_on)
+  )
 }
 
 test "a rep voids today's slip, but can't make an overdue parcel vanish" with scenarios {
@@ -124,5 +136,27 @@ test "the server refuses each correction that the page doesn't offer" with scena
     expect offered == ["Meera reopens 1", "Meera voids 5", "Meera moves 5"]
     expect settle_parcel(team.vikram, 10, 1, day: 4) fails e
       and e.message == "That parcel has been voided."
+  })
+}
+
+// On 4 March, Asha settles parcel 1 late and then parcel 2 on time. Returns Asha and Meera.
+fn settle_late_and_then_on_time() -> (TestClient, TestClient) {
+  asha = joined("Asha")
+  shah = add_jeweler(asha, "Shah")
+  (late, on_time) = (lend_parcel(asha, shah, 40_000, due: 2), lend_parcel(asha, shah, 50_000))
+  wait(72h)
+  _ = settle_parcel(asha, late, 10_000, day: 4)
+  expect settle_parcel(asha, on_time, 20_000, day: 4).rung == 2
+  (asha, invited("Meera", :manager).0)
+}
+
+test "a late settlement whose amounts are put right is still late, and keeps its turn"
+    with scenarios {
+  play(() => {
+    (_, meera) = settle_late_and_then_on_time()
+    correct_bought(meera, 1, 15_000)
+    expect meera.send(Server.parcels.one(1)).stage == :late
+    shah = find_jeweler(meera, "Shah")
+    expect (shah.rung, shah.held, shah.bought) == (2, 0, 35_000)
   })
 }
