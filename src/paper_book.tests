@@ -8,7 +8,7 @@ import ./limits { set_limits }
 import ./main { play }
 import ./parcels { as_it_is, lend_parcel, settle_parcel }
 import ./people { invited }
-import ./corrections { move_due_date, reopen_parcel, void_parcel }
+import ./corrections { correct_bought, move_due_date, reopen_parcel, void_parcel }
 import ./overview { Scope }
 
 const paper_limits: List<Int> = [100, 150, 200]
@@ -30,24 +30,34 @@ data Line {
 // `recorded` has the numbers of the settled parcels, in the order that they were written down.
 data PaperBook { today: Int = 1, lines: List<Line> = [], recorded: List<Int> = [] }
 
-type Deed = settle(day: Int, bought: Int) | void | move_due(Int) | reopen
+type Deed = settle(day: Int, bought: Int) | void | move_due(Int) | correct(bought: Int) | reopen
 
 data Tally { rung: Int, held: Int, room: Int, is_ready: Bool }
 
-fn PaperBook.tally(self, shop: Int) -> Tally {
-  var rung = 1, has_earned_more = false
+// A shop's settled parcels, in the order that they count.
+fn PaperBook.settled(self, shop: Int) -> List<Line> {
+  var in_order = List<Line>()
   for day in 1..=@today {
     for number in @recorded {
       line = @lines[number - 1]
-      :settled(settled_on, bought) = line.fate else panic("only settlements are recorded")
-      if line.shop != shop or settled_on != day { continue }
-      if day > line.due {
-        rung = max(rung - 1, 1)
-        has_earned_more = false
-      } else if bought > 0 {
-        rung = min(rung + 1, paper_limits.size)
-        has_earned_more = true
-      }
+      :settled(settled_on, _) = line.fate else panic("only settlements are recorded")
+      if line.shop == shop and settled_on == day { in_order.push(line) }
+    }
+  }
+
+  in_order
+}
+
+fn PaperBook.tally(self, shop: Int) -> Tally {
+  var rung = 1, has_earned_more = false
+  for line in @settled(shop) {
+    :settled(day, bought) = line.fate else never
+    if day > line.due {
+      rung = max(rung - 1, 1)
+      has_earned_more = false
+    } else if bought > 0 {
+      rung = min(rung + 1, paper_limits.size)
+      has_earned_more = true
     }
   }
 
@@ -76,6 +86,7 @@ fn PaperBook.apply(edit self, who: Person, number: Int, deed: Deed) -> Bool {
     }
     (:void, :out) => is_manager or (is_lender and line.lent_on == @today)
     (:move_due(due), :out) => is_manager and due >= @today and due != line.due
+    (:correct(bought), :settled(_, was)) => is_manager and bought != was
     (:reopen, :settled(_, _)) => is_manager
     else => false
   }
@@ -88,6 +99,7 @@ fn PaperBook.apply(edit self, who: Person, number: Int, deed: Deed) -> Bool {
     }
     :void => line.fate = :voided
     :move_due(due) => line.due = due
+    :correct(bought) => if line.fate is :settled(day, _) { line.fate = :settled(day, bought) }
     :reopen => {
       line.fate = :out
       @recorded.retain(other => other != number)
@@ -102,6 +114,7 @@ fn send_deed(client: TestClient, number: Int, deed: Deed) {
     :settle(day, bought) => _ = settle_parcel(client, number, bought, day)
     :void => void_parcel(client, number)
     :move_due(due) => move_due_date(client, number, due)
+    :correct(bought) => correct_bought(client, number, bought)
     :reopen => reopen_parcel(client, number)
   }
 }
@@ -118,9 +131,16 @@ fn is_accepted(call: fn() fails calls.CallError) -> Bool {
 
 fn expect_same_screens(book: PaperBook, client: TestClient, who: Person, shops: [Text]) {
   for shop, id in shops {
-    row = client.send(Server.jewelers.one(id)).jeweler
+    record = client.send(Server.jewelers.one(id))
+    row = record.jeweler
     expect Tally { rung: row.rung, held: row.held, room: row.room, is_ready: row.mark == :ready }
       == book.tally(shop)
+
+    settled = record.past.reversed().filter_map(past => {
+      (past.parcel.number, Fate.settled(try past.parcel.settled_on?.day, try past.parcel.bought))
+    })
+
+    expect settled == book.settled(shop).map(line => (line.number, line.fate))
   }
 
   for scope in Scope.all {
@@ -148,7 +168,7 @@ test "the server agrees with a book kept by hand" (seed: u64) with scenarios {
     shops = [add_jeweler(team[0], "Shah"), add_jeweler(team[1], "Mehta")]
     set_limits(team[2], paper_limits)
     var book = PaperBook {}, dice = random.new(seed)
-    for _ in 0..80 {
+    for _ in 0..100 {
       who = Person.all[dice.below(3)]
       (client, day) = (team[Int(who)], max(book.today - 1 + dice.below(3), 1))
       match dice.below(10) {
@@ -166,6 +186,7 @@ test "the server agrees with a book kept by hand" (seed: u64) with scenarios {
             :settle(day, 5),
             :void,
             :move_due(day),
+            :correct(5 * dice.below(3)),
             :reopen,
           ]
           deed = deeds[dice.below(deeds.size)]
