@@ -4,7 +4,6 @@
 The brief is silent on each of these. The app does what follows the question.
 
 - **Should a likely duplicate be stopped too?** No, only the same name and city are. "M/s Shah", "Jewellers" for "Jewelers" or "Bombay" for "Mumbai" gets a second limit, and two entries can't be merged. Asking for a GST number would stop that.
-- **Should a reopened settlement keep its day and its turn when it's entered again?** No, it counts as new. If the rep enters it after the due date, a jeweler who was on time ends up two rungs lower, so a manager should enter it and give its day. Even then it counts after that day's others, which can cancel a drop. A manager could instead amend the amounts in place.
 - **Should an invitation end when whoever sent it is disabled?** No. So a manager who is leaving can invite a second address of their own, under any name, and come back as a rep. It shows on People, where it can be withdrawn.
 
 ## Rules that always hold
@@ -17,13 +16,14 @@ The brief is silent on each of these. The app does what follows the question.
 - Each rung's limit is higher than the one below it.
 - No jeweler is in the book twice under one name and city, which would double their limit.
 - A parcel is never deleted. Its jeweler, rep, stones, value and day of lending never change.
-- Every correction to a parcel is kept, with what it did, who made it and why. A settlement can be reopened, but never overwritten.
+- Every correction to a parcel is kept, with what it did, who made it and why. What a settlement once said is never lost.
+- Correcting amounts never changes what a jeweler holds, whether a settlement was on time, or the order of their settlements.
 - A settlement is dated from the day of lending to today, and says who recorded it and when. Only a manager dates one before today.
 
 ### Who may see and do what
 - **A visitor** sees nothing, and can't join without an invitation. Jewelers don't sign in.
 - **A rep** sees every jeweler and parcel, and the ladder. They add jewelers, edit their details, and lend to any of them in their own name. They settle their own parcels, and may void one on the day that they lent it.
-- **A manager** may also set the ladder, settle or void anyone's parcel, move a due date, reopen a settlement, change the name or city of a jeweler who has had a parcel, and invite or disable reps.
+- **A manager** may also set the ladder, settle or void anyone's parcel, move a due date, correct a settlement's amounts or reopen it, change the name or city of a jeweler who has had a parcel, and invite or disable reps.
 - **An admin** may also give out roles.
 - A note about a jeweler is seen and changed only by whoever wrote it.
 
@@ -35,6 +35,9 @@ The brief is silent on each of these. The app does what follows the question.
 - A due date is from today to 90 days ahead, so that a mistyped year can't keep a parcel from ever being late. It's never before the day of lending, even if the clock is set back.
 - A parcel is settled all at once, and not in parts.
 - Settlements count in the order of their dates, and those of one day in the order that they were recorded.
+- Corrected amounts have to differ from what's there. The settlement keeps its day and who recorded it, so the new amounts count in its own month, and the rung changes only if an on-time purchase appears or vanishes.
+- Reopening is for a settlement that didn't happen or has the wrong day. The next one counts as new.
+- A correction is refused from a screen that hasn't seen the parcel's latest change.
 - A jeweler is ready for a larger parcel when nothing of theirs is overdue, they've settled on time with a purchase and haven't settled late since, and they have room for more than their latest parcel.
 - A new ladder recounts each history. So a new top rung goes at once to those who kept climbing at the old top, and removing the top rung also lowers those who once reached it and have dropped since.
 - A manager's correction may undo lateness, as when an overdue parcel's due date is moved.

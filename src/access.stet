@@ -37,30 +37,31 @@ pub fn may_rename(db: State, user: User, jeweler_id: Str) -> Bool {
   is_manager(user) or not db.has_lent_to(jeweler_id)
 }
 
-pub type ParcelAction = read | settle | backdate | void | move_due | reopen
+pub type ParcelAction = read | settle | backdate | void | move_due | correct_amounts | reopen
 
 type Relation = manager | lender | colleague
 
 // The first row that matches wins.
 table role_refusal(action: ParcelAction, who: Relation, was_lent_today: Bool) -> Str? {
-  :read     | _        | _    => none
-  _         | :manager | _    => none
-  :settle   | :lender  | _    => none
-  :settle   | _        | _    => "Only the rep who lent it, or a manager, can settle it."
-  :void     | :lender  | true => none
-  :void     | _        | _    => "A rep can only void what they lent today. Ask a manager."
-  :backdate | _        | _    => "Only a manager can date a settlement before today."
-  :move_due | _        | _    => "Only a manager can move a due date."
-  :reopen   | _        | _    => "Only a manager can reopen a settlement."
+  :read            | _        | _    => none
+  _                | :manager | _    => none
+  :settle          | :lender  | _    => none
+  :settle          | _        | _    => "Only the rep who lent it, or a manager, can settle it."
+  :void            | :lender  | true => none
+  :void            | _        | _    => "A rep can only void what they lent today. Ask a manager."
+  :backdate        | _        | _    => "Only a manager can date a settlement before today."
+  :move_due        | _        | _    => "Only a manager can move a due date."
+  :correct_amounts | _        | _    => "Only a manager can correct a settlement's amounts."
+  :reopen          | _        | _    => "Only a manager can reopen a settlement."
 }
 
 table status_refusal(action: ParcelAction, status: Status) -> Str? {
-  :read   | _           => none
-  _       | :voided     => "That parcel has been voided."
-  :reopen | :settled(_) => none
-  :reopen | :out        => "That parcel isn't settled."
-  _       | :settled(_) => "That parcel has already been settled."
-  _       | :out        => none
+  :read                       | _           => none
+  _                           | :voided     => "That parcel has been voided."
+  :correct_amounts or :reopen | :settled(_) => none
+  :correct_amounts or :reopen | :out        => "That parcel isn't settled."
+  _                           | :settled(_) => "That parcel has already been settled."
+  _                           | :out        => none
 }
 
 // Returns why `user` may not do this, or none if they may.

@@ -5,10 +5,12 @@ import calls { Seen }
 import time { Date }
 import server/backend { Tx, User }
 import ../share/india
+import ../share/rupees { Share }
 import ../share/terms
 import ./access
-import ./parcel { Change, Correction, Parcel }
+import ./parcel { Change, Correction, Parcel, Settlement }
 import ./parcel_row { Version }
+import ./parcels { check_amounts }
 import ./roles { Role }
 import ./state { State }
 
@@ -64,7 +66,56 @@ export mutation move_due(
   db.parcels.put(seen.value.number, saved)
 }
 
-// Takes back a settlement that was wrong. The limit isn't checked, since no stones go out by this.
+// For a settlement that was mistyped. It keeps its day, its turn and who recorded it.
+export mutation correct_amounts(
+  user: User,
+  edit db: State,
+  edit tx: Tx,
+  seen: Seen<Version>,
+  bought: Share,
+  returned: Share,
+  reason: Reason,
+) {
+  claim succeeds
+    == (as_seen(old db, seen) is some(was)
+      and was.status is :settled(typed)
+      and user.role >= Role.manager.rank()
+      and bought + returned == was.value
+      and (bought, returned) != (typed.bought, typed.returned))
+  claim if succeeds {
+    corrected(old db, db, seen, reason)?.status is some(:settled(kept))
+      and (kept.bought, kept.returned) == (bought, returned)
+  }
+
+  claim if succeeds {
+    as_seen(old db, seen) is some(was)
+      and corrected(old db, db, seen, reason) is some(now)
+      and counts_the_same(was, now)
+  }
+
+  var saved = access.parcel(db, user, seen.value.number, :correct_amounts, india.date(tx.now))
+  seen.check_unchanged(Version(saved))
+  check_amounts(saved, bought, returned)
+  wrong = saved.settlement() else panic("only a settled parcel has amounts to correct")
+  right = Settlement { ..wrong, bought, returned }
+  if right == wrong { fail calls.invalid("Those are already its amounts.") }
+  saved.status = :settled(right)
+  saved.corrections.push(correction(tx, :amounts_corrected(wrong, right), reason))
+  db.parcels.put(seen.value.number, saved)
+}
+
+// The jeweler holds as much, and the settlement takes the same turn. It also makes the same step on
+// the ladder, unless an on-time purchase has appeared or vanished.
+spec fn counts_the_same(was: Parcel, now: Parcel) -> Bool {
+  (:settled(first), :settled(second)) = (was.status, now.status) else return false
+  now.held() == was.held()
+    and (second.day, second.recorded_at) == (first.day, first.recorded_at)
+    and (now.outcome() == :late) == (was.outcome() == :late)
+    and (now.outcome() == was.outcome() or first.bought == 0 or second.bought == 0)
+}
+
+// Takes back a settlement that didn't happen, or has the wrong day. The limit isn't checked, since
+// no stones go out by this.
 export mutation reopen(
   user: User,
   edit db: State,

@@ -1,3 +1,4 @@
+import tasks
 import server/scenarios { TestClient, move_clock, wait }
 import ./account { joined }
 import ./jewelers { add_jeweler }
@@ -22,9 +23,13 @@ pub fn reopen_parcel(client: TestClient, number: Int) {
 // Whatever isn't bought is returned.
 pub fn correct_bought(client: TestClient, number: Int, bought: Int) {
   shown = client.send(Server.parcels.one(number))
-  reopen_parcel(client, number)
-  _ = client.send(
-    Server.parcels.settle(as_it_is(client, number), bought, shown.value - bought, shown.settled_on)
+  client.send(
+    Server.corrections.correct_amounts(
+      Seen.of(shown.version),
+      bought,
+      shown.value - bought,
+      "A typo",
+    )
   )
 }
 
@@ -125,6 +130,12 @@ test "the server refuses each correction that the page doesn't offer" with scena
           expect move_due_date(client, number, 20) fails e and e.kind is :forbidden
         }
 
+        if shown.may_correct_amounts {
+          offered.push("{name} corrects {number}")
+        } else {
+          expect correct_bought(client, number, 1) fails e and e.kind is :forbidden
+        }
+
         if shown.may_reopen {
           offered.push("{name} reopens {number}")
         } else {
@@ -133,7 +144,7 @@ test "the server refuses each correction that the page doesn't offer" with scena
       }
     }
 
-    expect offered == ["Meera reopens 1", "Meera voids 5", "Meera moves 5"]
+    expect offered == ["Meera corrects 1", "Meera reopens 1", "Meera voids 5", "Meera moves 5"]
     expect settle_parcel(team.vikram, 10, 1, day: 4) fails e
       and e.message == "That parcel has been voided."
   })
@@ -158,5 +169,52 @@ test "a late settlement whose amounts are put right is still late, and keeps its
     expect meera.send(Server.parcels.one(1)).stage == :late
     shah = find_jeweler(meera, "Shah")
     expect (shah.rung, shah.held, shah.bought) == (2, 0, 35_000)
+  })
+}
+
+test "a correction of amounts that's refused saves nothing" with scenarios {
+  play(() => {
+    (asha, meera) = settle_late_and_then_on_time()
+    (shah, stale) = (find_jeweler(meera, "Shah").id, as_it_is(meera, 1))
+    correct_bought(meera, 1, 15_000)
+    (out, voided) = (lend_parcel(asha, shah, 900), lend_parcel(asha, shah, 900))
+    void_parcel(asha, voided)
+    (seen, record) = (as_it_is(meera, 1), meera.send(Server.jewelers.one(shah)))
+
+    expect correct_bought(asha, 1, 16_000) fails e
+      and e.message == "Only a manager can correct a settlement's amounts."
+    expect meera.send(Server.corrections.correct_amounts(seen, 15_000, 24_999, "A typo")) fails e
+      and e.message == "Bought and returned come to ₹39,999, but the parcel is worth ₹40,000."
+    expect correct_bought(meera, 1, 15_000) fails e
+      and e.message == "Those are already its amounts."
+    expect meera.send(Server.corrections.correct_amounts(stale, 16_000, 24_000, "A typo")) fails e
+      and e.code == "changed_elsewhere"
+    expect correct_bought(meera, out, 1) fails e and e.message == "That parcel isn't settled."
+    expect correct_bought(meera, voided, 1) fails e and e.message == "That parcel has been voided."
+
+    unexplained = meera.post(
+      "/_calls/corrections/correct_amounts",
+      `{"seen":{"number":1,"is_out":false,"corrections":1},"bought":0,"returned":40000,"reason":" "}`,
+    )
+    expect unexplained.status() == 400 and unexplained.contains("Give a reason")
+    expect meera.send(Server.jewelers.one(shah)) == record
+  })
+}
+
+test "of two managers who correct the same amounts at once, one is told that they've changed"
+    with scenarios {
+  play(() => {
+    managers = [settle_late_and_then_on_time().1, invited("Ravi", :manager).0]
+    seen = as_it_is(managers[0], 1)
+    corrections = [
+      Server.corrections.correct_amounts(seen, 15_000, 25_000, "A typo"),
+      Server.corrections.correct_amounts(seen, 0, 40_000, "A typo"),
+    ]
+    simulate(only: [], () => {
+      replies = tasks.map_index(managers.size, i => managers[i].post_call(corrections[i]))
+      expect replies.count(reply => reply.contains("changed_elsewhere")) == 1
+    })
+
+    expect as_it_is(managers[0], 1).value.corrections == 1
   })
 }

@@ -19,7 +19,19 @@ pub type Status = out | settled(Settlement) | voided
 pub type Reason = Text
   where not it.is_blank() and it.char_count() <= 200, "Give a reason, in up to 200 characters."
 
-pub type Change = voided | due_moved(from: Date, to: Date) | reopened(Settlement)
+pub type Change =
+  | voided
+  | due_moved(from: Date, to: Date)
+  | reopened(Settlement)
+  | amounts_corrected(from: Settlement, to: Settlement)
+
+// The settlement that this took off the parcel.
+pub fn Change.replaced(self) -> Settlement? {
+  match self {
+    :reopened(settlement) | :amounts_corrected(settlement, _) => settlement
+    :voided | :due_moved(_, _) => none
+  }
+}
 
 pub data Correction { change: Change, reason: Reason, made_by: Text, made_at: Moment }
 

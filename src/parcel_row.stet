@@ -33,6 +33,7 @@ pub data ParcelRow {
   may_backdate: Bool,
   may_void: Bool,
   may_move_due: Bool,
+  may_correct_amounts: Bool,
   may_reopen: Bool,
 }
 
@@ -77,6 +78,7 @@ pub fn ParcelRow.new(db: State, user: User, saved: Parcel, today: Date) -> Parce
     may_backdate: access.may(user, saved, :backdate, today),
     may_void: access.may(user, saved, :void, today),
     may_move_due: access.may(user, saved, :move_due, today),
+    may_correct_amounts: access.may(user, saved, :correct_amounts, today),
     may_reopen: access.may(user, saved, :reopen, today),
   }
 }

@@ -140,18 +140,21 @@ fn check_settlement(saved: Parcel, settlement: Settlement, today: Date) {
     == (settlement.bought + settlement.returned == saved.value
       and saved.lent_on <= settlement.day <= today)
 
-  total = Int(settlement.bought) + settlement.returned
-  if total != saved.value {
-    fail calls.invalid(
-      "Bought and returned come to {rupees(total)}, but the parcel is worth {rupees(saved.value)}."
-    )
-  }
-
+  check_amounts(saved, settlement.bought, settlement.returned)
   if settlement.day > today {
     fail calls.invalid("That day hasn't come yet.", field: "day")
   }
 
   if settlement.day < saved.lent_on {
     fail calls.invalid("That's before the parcel was lent.", field: "day")
+  }
+}
+
+pub fn check_amounts(saved: Parcel, bought: Share, returned: Share) {
+  total = Int(bought) + returned
+  if total != saved.value {
+    fail calls.invalid(
+      "Bought and returned come to {rupees(total)}, but the parcel is worth {rupees(saved.value)}."
+    )
   }
 }

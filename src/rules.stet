@@ -47,10 +47,17 @@ pub fn due_dates_are_in_term(before: State, after: State, tx: Tx) -> Bool {
   )
 }
 
+// One that's already there keeps its day and its recording, and so its turn.
 pub fn settlements_are_genuine(before: State, after: State, tx: Tx) -> Bool {
-  after.parcels.all_changes(before.parcels, (_, _, new_parcel) => {
+  after.parcels.all_changes(before.parcels, (_, old_parcel, new_parcel) => {
     parcel = new_parcel else return true
     :settled(settlement) = parcel.status else return true
+    if old_parcel?.status is some(:settled(was)) {
+      return settlement.day == was.day
+        and settlement.recorded_by == was.recorded_by
+        and settlement.recorded_at == was.recorded_at
+    }
+
     settlement.day <= india.date(tx.now)
       and settlement.recorded_by == tx.user_id
       and settlement.recorded_at == before.recording_time(parcel.jeweler_id, settlement.day, tx.now)
@@ -100,7 +107,7 @@ fn is_on_record(was: Parcel, now: Parcel, tx: Tx) -> Bool {
   // Nobody can bring back a voided parcel, or touch a settled one and lose what it said.
   claim if was.status is :voided { not result }
   claim if result and was.status is :settled(settlement) {
-    now.due == was.due and any kept in now.corrections { kept.change == :reopened(settlement) }
+    now.due == was.due and any kept in now.corrections { kept.change.replaced() == settlement }
   }
 
   // Each edit moves the Version on, so an old screen's never matches again.
@@ -129,6 +136,10 @@ fn describes(change: Change, was: Parcel, now: Parcel) -> Bool {
       was.status is :out and now.status is :out and from == was.due and to == now.due and from != to
     :reopened(undone) =>
       was.status == :settled(undone) and now.status is :out and now.due == was.due
+    :amounts_corrected(from, to) => was.status == :settled(from)
+      and now.status == :settled(to)
+      and from != to
+      and now.due == was.due
   }
 }
 

@@ -65,6 +65,16 @@ fn settled_by(user_id: Str, day: Int, recorded_on: Int) -> Parcel {
   Parcel { ..first_parcel(), status: :settled(settlement) }
 }
 
+// The parcel with another settlement, and the correction that tells of that.
+fn resettled(was: Parcel, to: Settlement, made_by: Str, day: Int) -> Parcel {
+  change = Change.amounts_corrected(was.settlement() else never, to)
+  noting(Parcel { ..was, status: :settled(to) }, change, made_by, day)
+}
+
+fn all_returned(parcel: Parcel) -> Settlement {
+  Settlement { ..(parcel.settlement() else never), bought: 0, returned: parcel.value }
+}
+
 test "only a manager can set someone else's name" {
   expect is_allowed(each("asha", "meera"), current => current.names.put("asha", "Asha"))
   expect not is_allowed("vikram", current => current.names.put("asha", "Asha"))
@@ -182,6 +192,21 @@ test "only a manager moves a due date or reopens a settlement" {
   expect may_save(user_id, reopened, was: was) == (user_id == "meera")
 }
 
+test "only a manager changes a settlement, on the record, and only its amounts" {
+  was = settled_by("asha", 4, recorded_on: 4)
+  fair = all_returned(was)
+  expect may_save("meera", resettled(was, fair, "meera", 4), day: 4, was: was)
+  expect not may_save("asha", resettled(was, fair, "asha", 4), day: 4, was: was)
+  expect not may_save("meera", Parcel { ..was, status: :settled(fair) }, day: 4, was: was)
+
+  unfair = each(
+    Settlement { ..fair, day: march(3) },
+    Settlement { ..fair, recorded_by: "meera" },
+    Settlement { ..fair, recorded_at: fair.recorded_at + 1ms },
+  )
+  expect not may_save("meera", resettled(was, unfair, "meera", 4), day: 4, was: was)
+}
+
 test "every correction is kept, in its author's name" {
   expect not may_save("meera", Parcel { ..first_parcel(), status: :voided })
   expect not may_save("meera", Parcel { ..first_parcel(), due: march(20) })
@@ -197,11 +222,21 @@ test "a correction is accepted only with the very edit that it tells of" {
   (late, on_time) =
     (settled_by("meera", 11, recorded_on: 12), settled_by("meera", 10, recorded_on: 12))
   (out, voided) = (first_parcel(), Parcel { ..first_parcel(), status: :voided })
-  stages = [("out", out), ("late", late), ("on time", on_time), ("voided", voided)]
+  (typed, mended) = (on_time.settlement() else never, all_returned(on_time))
+  returned = Parcel { ..on_time, status: :settled(mended) }
+  stages = [
+    ("out", out),
+    ("late", late),
+    ("on time", on_time),
+    ("returned", returned),
+    ("voided", voided),
+  ]
   changes = [
     ("voided", Change.voided),
     ("late one reopened", :reopened(late.settlement() else never)),
     ("on-time one reopened", :reopened(on_time.settlement() else never)),
+    ("purchase taken off", :amounts_corrected(typed, mended)),
+    ("purchase left as it was", :amounts_corrected(typed, typed)),
     ("moved from 10 to 20", :due_moved(march(10), march(20))),
     ("moved from 9 to 20", :due_moved(march(9), march(20))),
     ("moved from 10 to 21", :due_moved(march(10), march(21))),
@@ -227,6 +262,7 @@ test "a correction is accepted only with the very edit that it tells of" {
     "out to voided, due 10: voided",
     "late to out, due 10: late one reopened",
     "on time to out, due 10: on-time one reopened",
+    "on time to returned, due 10: purchase taken off",
   ]
 }
 

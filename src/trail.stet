@@ -7,8 +7,11 @@ import ./account { name_of }
 import ./parcel { Settlement }
 import ./state { State }
 
+pub data Amounts { bought: Int, returned: Int }
+
 pub type Deed =
   | settled(day: Date, bought: Int, returned: Int)
+  | amounts_corrected(from: Amounts, to: Amounts)
   | due_moved(from: Date, to: Date)
   | reopened
   | voided
@@ -19,13 +22,21 @@ pub data Entry { recorded_on: Date, person: Text, deed: Deed, reason: Text? = no
 export query of_parcel(user: User, now: Now, db: State, number: Int) -> List<Entry> {
   saved = access.parcel(db, user, number, :read, india.date(now))
   var entries = List<Entry>()
+
+  // Each settlement is listed once, with the amounts that it was first given.
+  var is_listed = false
   for correction in saved.corrections {
-    if correction.change is :reopened(undone) { entries.push(settling(db, undone)) }
+    if not is_listed and correction.change.replaced() is some(first) {
+      entries.push(settling(db, first))
+    }
+
+    is_listed = correction.change is :amounts_corrected(_, _)
     entries.push(Entry {
       recorded_on: india.date(correction.made_at),
       person: name_of(db, correction.made_by),
       deed: match correction.change {
         :due_moved(from, to) => :due_moved(from, to)
+        :amounts_corrected(from, to) => :amounts_corrected(amounts_of(from), amounts_of(to))
         :reopened(_) => :reopened
         :voided => :voided
       },
@@ -33,7 +44,10 @@ export query of_parcel(user: User, now: Now, db: State, number: Int) -> List<Ent
     })
   }
 
-  if saved.settlement() is some(settlement) { entries.push(settling(db, settlement)) }
+  if not is_listed and saved.settlement() is some(settlement) {
+    entries.push(settling(db, settlement))
+  }
+
   entries
 }
 
@@ -43,4 +57,8 @@ fn settling(db: State, settlement: Settlement) -> Entry {
     person: name_of(db, settlement.recorded_by),
     deed: :settled(settlement.day, settlement.bought, settlement.returned),
   }
+}
+
+fn amounts_of(settlement: Settlement) -> Amounts {
+  Amounts { bought: settlement.bought, returned: settlement.returned }
 }

@@ -85,10 +85,14 @@ view Trail(parcel: ParcelRow, entries: [Entry]) {
 
 fn describe(deed: Deed) -> Text {
   match deed {
-    :settled(day, bought, returned) =>
-      "Settled on {wording.date(day)}: {rupees(bought)} bought, {rupees(returned)} returned"
+    :settled(day, bought, returned) => "Settled on {wording.date(day)}: {amounts(bought, returned)}"
+    :amounts_corrected(from, to) => "Amounts corrected from {amounts(from.bought, from.returned)} to {amounts(to.bought, to.returned)}"
     :due_moved(from, to) => "Due date moved from {wording.date(from)} to {wording.date(to)}"
     :reopened => "Settlement reopened"
     :voided => "Voided"
   }
+}
+
+fn amounts(bought: Int, returned: Int) -> Text {
+  "{rupees(bought)} bought, {rupees(returned)} returned"
 }
