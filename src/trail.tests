@@ -1,11 +1,15 @@
 import test_tabs { BrowserTab, css }
-import server/scenarios
+import server/scenarios { wait }
+import ./account { joined, signed_in }
+import ./jewelers { add_jeweler }
 import ./main { play }
 import ./parcel_row { Stage }
-import ./parcels { as_it_is, settle_parcel }
-import ./sample_book { fill_book }
+import ./parcels { as_it_is, lend_parcel, settle_parcel }
+import ./people { invited }
+import ./sample_book { fill_book, find_jeweler }
 import ./standing { march }
-import ./corrections { void_parcel }
+import ./corrections { correct_bought, reopen_parcel, void_parcel }
+import ./overview
 
 with scenarios, test_tabs
 
@@ -20,8 +24,15 @@ fn correct(tab: BrowserTab, title: Str, reason: Str, due: Str? = none) {
 test "a parcel's page has its memo, and every correction in order" {
   play(() => {
     tab = fill_book().meera.open_tab("/parcels/9")
-    expect tab.texts(css(".memo dd"))
-      == ["Bhima Gold House", "Rounds", "₹40,000", "1 Mar 2027, by Asha", "3 Mar 2027"]
+    expect tab.texts(css(".memo dd")) == [
+      "Bhima Gold House",
+      "Rounds",
+      "₹40,000",
+      "1 Mar 2027, by Asha",
+      "3 Mar 2027",
+      "₹8,000",
+      "₹32,000",
+    ]
     expect tab.is_visible("1 day late")
 
     correct(tab, "Reopen the settlement", "Wrong parcel")
@@ -96,6 +107,102 @@ test "a memo lends stones, and can be signed, just while its parcel is out" {
       is_out = stage is :out | :overdue
       expect tab.has_text(css(".memo"), "These stones are lent") == is_out
       expect (tab.count(css(".memo:has(.signatures)")) == 1) == is_out
+    }
+  })
+}
+
+test "a manager mends a typo a month later, and the trail keeps all that the settlement has said" {
+  play(() => {
+    (asha, _) = (joined("Asha"), invited("Meera", :manager))
+    shah = add_jeweler(asha, "Shah")
+    _ = settle_parcel(asha, lend_parcel(asha, shah, 50_000), 10_000)
+    expect settle_parcel(asha, lend_parcel(asha, shah, 200_000, due: 2), 12_000).rung == 3
+    wait(24h * 32)
+
+    meera = signed_in("Meera")
+    tab = meera.open_tab("/parcels/2")
+    tab.click("Correct")
+    tab.click("Correct the amounts…")
+    expect tab.is_visible("The book has ₹12,000 bought, ₹1,88,000 returned.")
+    tab.type("Bought (₹)", "1,20,000")
+    tab.type("Reason", "Left out a zero")
+    tab.click("Correct the amounts")
+    expect tab.texts(css(".memo dd"))[5..] == ["₹1,20,000", "₹80,000"]
+    row = find_jeweler(meera, "Shah")
+    expect (row.rung, row.held, row.bought) == (3, 0, 130_000)
+    expect meera.send(Server.overview.get(:everyone)).bought_this_month.value == 0
+
+    for (bought, rung) in [(0, 2), (1, 3)] {
+      correct_bought(meera, 2, bought)
+      expect find_jeweler(meera, "Shah").rung == rung
+    }
+
+    trail: List<Text> = [
+      "Lent ₹2,00,000 Asha · 1 Mar 2027",
+      "Settled on 1 Mar 2027: ₹12,000 bought, ₹1,88,000 returned Asha · 1 Mar 2027",
+      "Amounts corrected from ₹12,000 bought, ₹1,88,000 returned to ₹1,20,000 bought, ₹80,000 returned Meera · 2 Apr 2027 · “Left out a zero”",
+      "Amounts corrected from ₹1,20,000 bought, ₹80,000 returned to ₹0 bought, ₹2,00,000 returned Meera · 2 Apr 2027 · “A typo”",
+      "Amounts corrected from ₹0 bought, ₹2,00,000 returned to ₹1 bought, ₹1,99,999 returned Meera · 2 Apr 2027 · “A typo”",
+    ]
+    tab.reload()
+    expect tab.texts(css("main ol li")) == trail
+    correct(tab, "Reopen the settlement", "Wrong parcel")
+    expect tab.texts(css("main ol li"))
+      == trail + ["Settlement reopened Meera · 2 Apr 2027 · “Wrong parcel”"]
+  })
+}
+
+test "a settlement that follows a corrected and reopened one has its own place in the trail" {
+  play(() => {
+    meera = fill_book().meera
+    correct_bought(meera, 9, 9_000)
+    reopen_parcel(meera, 9)
+    _ = settle_parcel(meera, 9, 7_000, day: 3)
+    correct_bought(meera, 9, 0)
+    expect meera.send(Server.trail.of_parcel(9)).map(entry => entry.deed) == [
+      :settled(march(4), 8_000, 32_000),
+      :amounts_corrected(
+        Amounts { bought: 8_000, returned: 32_000 },
+        Amounts { bought: 9_000, returned: 31_000 },
+      ),
+      :reopened,
+      :settled(march(3), 7_000, 33_000),
+      :amounts_corrected(
+        Amounts { bought: 7_000, returned: 33_000 },
+        Amounts { bought: 0, returned: 40_000 },
+      ),
+    ]
+  })
+}
+
+test "the dialog for correcting amounts says what's wrong with them" {
+  (bought, reason, message) = each(
+    ("8000", "A typo", "Those are already its amounts."),
+    ("9000", " ", "Give a reason"),
+    ("-1", "A typo", "This isn't valid."),
+  )
+  play(() => {
+    tab = fill_book().meera.open_tab("/parcels/9")
+    tab.click("Correct")
+    tab.click("Correct the amounts…")
+    tab.type("Bought (₹)", bought)
+    tab.type("Reason", reason)
+    tab.click("Correct the amounts")
+    expect tab.has_text(css("dialog"), message)
+  })
+}
+
+test "the dialog for reopening says what it's for, and points to correcting the amounts" {
+  play(() => {
+    tab = fill_book().meera.open_tab("/parcels/9")
+    tab.click("Correct")
+    tab.click("Reopen the settlement…")
+    for advice in [
+      "didn't happen or has the wrong day",
+      "counts as new",
+      "use “Correct the amounts”",
+    ] {
+      expect tab.has_text(css("dialog"), advice)
     }
   })
 }

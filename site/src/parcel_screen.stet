@@ -45,6 +45,10 @@ view Memo(parcel: ParcelRow) {
       <dt>"Value"</dt><dd class="value">{rupees(parcel.value)}</dd>
       <dt>"Lent"</dt><dd>"{wording.date(parcel.lent_on)}, by {parcel.rep}"</dd>
       <dt>"Due"</dt><dd>{wording.date(parcel.due)}</dd>
+      if parcel.bought is some(bought) and parcel.returned is some(returned) {
+        <dt>"Bought"</dt><dd>{rupees(bought)}</dd>
+        <dt>"Returned"</dt><dd>{rupees(returned)}</dd>
+      }
     </dl>
     if parcel.version.is_out {
       <p class="muted">
@@ -85,14 +89,11 @@ view Trail(parcel: ParcelRow, entries: [Entry]) {
 
 fn describe(deed: Deed) -> Text {
   match deed {
-    :settled(day, bought, returned) => "Settled on {wording.date(day)}: {amounts(bought, returned)}"
-    :amounts_corrected(from, to) => "Amounts corrected from {amounts(from.bought, from.returned)} to {amounts(to.bought, to.returned)}"
+    :settled(day, bought, returned) =>
+      "Settled on {wording.date(day)}: {wording.amounts(bought, returned)}"
+    :amounts_corrected(from, to) => "Amounts corrected from {wording.amounts(from.bought, from.returned)} to {wording.amounts(to.bought, to.returned)}"
     :due_moved(from, to) => "Due date moved from {wording.date(from)} to {wording.date(to)}"
     :reopened => "Settlement reopened"
     :voided => "Voided"
   }
-}
-
-fn amounts(bought: Int, returned: Int) -> Text {
-  "{rupees(bought)} bought, {rupees(returned)} returned"
 }

@@ -7,7 +7,8 @@ import ../../share/ladder { Outcome, outcome }
 import ../../share/rupees { Share, rupees }
 import ../../src/parcel_row { ParcelRow }
 import ../../src/parcels { Settled }
-import ./forms { Buttons, Field, RupeeField }
+import ./amount_fields { AmountFields }
+import ./forms { Buttons, Field }
 import ./wording
 
 data Entry { bought: Share, returned: Share, day: Date? }
@@ -39,15 +40,6 @@ view SettleForm(parcel: ParcelRow, today: Date, on.settle: Entry, on.cancel) {
   var returned: Share? = none
   var earlier_day: Date? = none
 
-  fn return_the_rest() {
-    @returned = if @bought is some(bought) { Share.of(parcel.value - bought) } else { none }
-  }
-
-  fn buy(amount: Int) {
-    @bought = Share.of(amount)
-    return_the_rest()
-  }
-
   <form
     key={parcel.number}
     on.submit={
@@ -64,14 +56,7 @@ view SettleForm(parcel: ParcelRow, today: Date, on.settle: Entry, on.cancel) {
         ", due {wording.date(parcel.due)}."
       </p>
     </hgroup>
-    <div class="field-pair">
-      <RupeeField label="Bought" value={edit @bought} on.input={return_the_rest()}/>
-      <RupeeField label="Returned" value={edit @returned}/>
-    </div>
-    <div class="row">
-      <button type="button" class="small" on.click={buy(parcel.value)}>"Bought it all"</button>
-      <button type="button" class="small" on.click={buy(0)}>"Returned it all"</button>
-    </div>
+    <AmountFields total={parcel.value} bought={edit @bought} returned={edit @returned}/>
     if parcel.may_backdate {
       <Field label="Settled on, if not today" type="date" value={edit @earlier_day}/>
     }

@@ -1,5 +1,6 @@
-// How the screens put dates into words.
+// How the screens put dates and amounts into words.
 import time { Date }
+import ../../share/rupees { rupees }
 
 // The day comes first, as it does in India, whatever the device's language.
 pub fn date(day: Date) -> Text {
@@ -17,3 +18,7 @@ pub fn due(days_late: Int) -> Text {
 }
 
 expect due(-2) == "Due in 2 days" and due(-1) == "Due tomorrow" and due(1) == "1 day overdue"
+
+pub fn amounts(bought: Int, returned: Int) -> Text {
+  "{rupees(bought)} bought, {rupees(returned)} returned"
+}

@@ -1,0 +1,23 @@
+// The fields for what was bought and returned, of a parcel that's worth `total`.
+import ../../share/rupees { Share }
+import ./forms { RupeeField }
+
+pub view AmountFields(total: Int, edit bought: Share?, edit returned: Share?) {
+  fn return_the_rest() {
+    @returned = if @bought is some(bought) { Share.of(total - bought) } else { none }
+  }
+
+  fn buy(amount: Int) {
+    @bought = Share.of(amount)
+    return_the_rest()
+  }
+
+  <div class="field-pair">
+    <RupeeField label="Bought" value={edit @bought} on.input={return_the_rest()}/>
+    <RupeeField label="Returned" value={edit @returned}/>
+  </div>
+  <div class="row">
+    <button type="button" class="small" on.click={buy(total)}>"Bought it all"</button>
+    <button type="button" class="small" on.click={buy(0)}>"Returned it all"</button>
+  </div>
+}
