@@ -1,5 +1,5 @@
 import test_tabs { open_tab }
-import server/scenarios { TestClient, anonymous, checkpoint }
+import server/scenarios { TestClient, anonymous, checkpoint, wait }
 import ./account { address_of, mailed_code, signed_in }
 import ./main { play }
 import ./people
@@ -8,10 +8,20 @@ import ./roles { Role }
 
 // Returns someone whom the admin has invited, and their account's id.
 pub fn invited(name: Str, role: Role = :rep) -> (TestClient, Text) {
-  (admin, since) = (signed_in("admin"), checkpoint())
-  admin.send(Server.people.invite(name, address_of(name), role))
-  anonymous().send(Server.reset.set_password(mailed_code(name, since), "a-password"))
+  admin = signed_in("admin")
+  accept(send_invitation(admin, name, role))
   (signed_in(name), id_of(admin, name))
+}
+
+// Returns the code in the link that's mailed to them.
+fn send_invitation(sender: TestClient, name: Str, role: Role = :rep) -> Text {
+  since = checkpoint()
+  sender.send(Server.people.invite(name, address_of(name), role))
+  mailed_code(name, since)
+}
+
+fn accept(code: Str) {
+  anonymous().send(Server.reset.set_password(code, "a-password"))
 }
 
 fn id_of(staff: TestClient, name: Str) -> Text {
@@ -58,5 +68,28 @@ test "an admin can disable another, even the first, but not themselves" with sce
     ann.send(Server.people.set_disabled(id_of(ann, "admin"), true))
     expect first.send(Server.people.list()) fails e and e.kind is :signed_out
     expect ann.send(Server.people.set_disabled(ann_id, true)) fails e and e.kind is :forbidden
+  })
+}
+
+test "a disabled manager's invitation ends, and doesn't come back with her" with scenarios {
+  play(() => {
+    (admin, (meera, meera_id)) = (signed_in("admin"), invited("Meera", :manager))
+    accept(send_invitation(meera, "Asha"))
+    unused = send_invitation(meera, "Vikram")
+    admin.send(Server.people.set_disabled(meera_id, true))
+    admin.send(Server.people.set_disabled(meera_id, false))
+    expect accept(unused) fails e and e.code == "bad_code"
+
+    wait(1h)  // Nobody is mailed a second link soon after their first.
+    since = checkpoint()
+    anonymous().send(Server.reset.send_link(address_of("Vikram")))
+    wait(1m)
+    expect since.outgoing_calls("MAIL {address_of("Vikram")}").is_empty()
+    expect admin.send(Server.people.list()).map(person => person.name) == ["Admin", "Meera", "Asha"]
+
+    accept(send_invitation(admin, "Vikram"))
+    for name in ["Asha", "Vikram"] {
+      expect signed_in(name).send(Server.account.my_name()) == name
+    }
   })
 }
