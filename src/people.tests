@@ -1,3 +1,5 @@
+import random
+import tasks
 import test_tabs { open_tab }
 import server/scenarios { TestClient, anonymous, checkpoint, wait }
 import ./account { address_of, mailed_code, signed_in }
@@ -91,5 +93,87 @@ test "a disabled manager's invitation ends, and doesn't come back with her" with
     for name in ["Asha", "Vikram"] {
       expect signed_in(name).send(Server.account.my_name()) == name
     }
+  })
+}
+
+// `sender` is a position in the test's list of staff.
+data Link { sender: Int, role: Role, code: Text }
+
+fn could_send(sender: Person, role: Role) -> Bool {
+  not sender.is_disabled and (sender.role == :admin or (sender.role == :manager and role == :rep))
+}
+
+test "an invitation lasts just while whoever last sent it could still send it" (seed: u64)
+    with scenarios {
+  set_time_limit(5m)
+  play(() => {
+    (admin, staff) = (signed_in("admin"), [invited("ann", :admin), invited("bo", :manager)])
+    var clients = staff.map(it => it.0), dice = random.new(seed)
+    var live = Map<Text, Link>(), codes = List<Text>()
+    for _ in 0..24 {
+      (sender, role) = (dice.below(2), Role.all[dice.below(3)])
+      guest: Text = "guest{dice.below(3)}"
+      match dice.below(8) {
+        0..=3 => {
+          code = send_invitation(clients[sender], guest, role) catch refusal {
+            expect refusal.kind is :forbidden
+            continue
+          }
+
+          codes.push(code)
+          live[guest] = Link { sender, role, code }
+        }
+        4 | 5 => admin.send(Server.people.set_role(staff[sender].1, role))
+        6 => admin.send(Server.people.set_disabled(staff[sender].1, true))
+        else => if edit live.get(guest) is some(link) {
+          admin.send(Server.people.set_role(id_of(admin, guest), role)) catch refusal {
+            expect refusal.kind is :forbidden
+            continue
+          }
+
+          link.role = role
+        }
+      }
+
+      everyone = admin.send(Server.people.list())
+      live.retain((_, link) => could_send(everyone[1 + link.sender], link.role))
+      expect everyone[3..].map(person => person.name).sorted() == live.keys().sorted()
+      if everyone[1 + sender].is_disabled {
+        admin.send(Server.people.set_disabled(staff[sender].1, false))
+        clients[sender] = signed_in(everyone[1 + sender].name)
+      }
+    }
+
+    for code in codes {
+      if live.any((_, link) => link.code == code) {
+        accept(code)
+      } else {
+        expect accept(code) fails e and e.code == "bad_code"
+      }
+    }
+  })
+}
+
+test "no invitation slips out as its sender is disabled or demoted" with scenarios {
+  set_time_limit(2m)
+  is_demoted = each(false, true)
+  play(() => {
+    (admin, (meera, id)) = (signed_in("admin"), invited("Meera", :manager))
+    requests = [
+      (meera, Server.people.invite("Asha", address_of("Asha"), :rep)),
+      (
+        copy admin,
+        if is_demoted {
+          Server.people.set_role(id, :rep)
+        } else {
+          Server.people.set_disabled(id, true)
+        },
+      ),
+    ]
+    simulate(only: [], () => {
+      _ = tasks.map_index(requests.size, i => requests[i].0.post_call(requests[i].1))
+    })
+
+    expect admin.send(Server.people.list()).map(person => person.name) == ["Admin", "Meera"]
   })
 }
