@@ -4,7 +4,7 @@
 The brief is silent on each of these. The app does what follows the question.
 
 - **Should a likely duplicate be stopped too?** No, only the same name and city are. "M/s Shah", "Jewellers" for "Jewelers" or "Bombay" for "Mumbai" gets a second limit, and two entries can't be merged. Asking for a GST number would stop that.
-- **Should an invitation end when whoever sent it is disabled?** No. So a manager who is leaving can invite a second address of their own, under any name, and come back as a rep. It shows on People, where it can be withdrawn.
+- **May an admin promote an invitee to a role that their sender couldn't give?** No, it's refused, since they'd then join by an invitation that its sender couldn't send. The admin is told to invite them again with that role. The admin could instead become the sender at once, but the old link would then outlast whoever really sent it.
 
 ## Rules that always hold
 ### Lending and settling
@@ -25,6 +25,7 @@ The brief is silent on each of these. The app does what follows the question.
 - **A rep** sees every jeweler and parcel, and the ladder. They add jewelers, edit their details, and lend to any of them in their own name. They settle their own parcels, and may void one on the day that they lent it.
 - **A manager** may also set the ladder, settle or void anyone's parcel, move a due date, correct a settlement's amounts or reopen it, change the name or city of a jeweler who has had a parcel, and invite or disable reps.
 - **An admin** may also give out roles.
+- Nobody joins by an invitation whose known sender could no longer send it.
 - A note about a jeweler is seen and changed only by whoever wrote it.
 
 ## Other rules that a user would notice
@@ -45,6 +46,8 @@ The brief is silent on each of these. The app does what follows the question.
 - On Today, "Mine" means the parcels that you lent, and the jewelers that you've lent to.
 - A note's follow-up shows on its author's Today from its day until it's marked done.
 - Two names are the same if only case, spaces, punctuation, bold or wide letters, or the script of their digits tell them apart. "And" may also be written as "&", or left out all through. Two such entries that an earlier release let in both stay.
+- An invitation that hasn't been accepted ends, as if withdrawn, when whoever last sent it is disabled or given a role that couldn't send it. It doesn't come back with them. Those who have joined stay.
+- People shows who last invited each person. An invitation from before senders were recorded has none, and stays.
 - A search of the parcels is refused if it's over 4,000 bytes.
 - A jeweler can't be removed from the book.
 - A voided parcel counts for nothing, and can't be brought back. It stays on record, so it still takes a manager to rename its jeweler.

@@ -3,6 +3,7 @@
 import calls
 import time { Date }
 import server/backend { User }
+import server/members { Member, Members }
 import server/private_rows
 import ./jeweler { Jeweler }
 import ./note { Note }
@@ -35,6 +36,29 @@ fn is_manager(user: User) -> Bool { user.role >= Role.manager.rank() }
 // Renaming a jeweler hands their rung to another business, and frees their name for a clean record.
 pub fn may_rename(db: State, user: User, jeweler_id: Str) -> Bool {
   is_manager(user) or not db.has_lent_to(jeweler_id)
+}
+
+// Each of these is a role's rank.
+pub fn may_invite(sender: Int, invitee: Int) -> Bool {
+  sender >= Role.admin.rank() or (sender >= Role.manager.rank() and invitee == Role.rep.rank())
+}
+
+claim every role: Role {
+  may_invite(Role.admin.rank(), role.rank())
+    and may_invite(Role.manager.rank(), role.rank()) == (role == :rep)
+    and not may_invite(Role.rep.rank(), role.rank())
+}
+
+// Whether this member has yet to accept an invitation that its sender could no longer send.
+pub fn has_lapsed_invitation(db: State, team: Members, id: Str) -> Bool {
+  some(Member { invited: true, role, .. }) = team.get(id) else return false
+  sender_id = db.inviters.get(id) else return false
+  sender = team.get(sender_id) else return true
+  sender.disabled or not may_invite(sender.role, role)
+}
+
+pub fn lapsed_invitations(db: State, team: Members) -> List<Text> {
+  db.inviters.all().keys().filter(id => has_lapsed_invitation(db, team, id))
 }
 
 pub type ParcelAction = read | settle | backdate | void | move_due | correct_amounts | reopen

@@ -4,9 +4,11 @@
 //
 // Nothing here sets a password or an address, since whoever can do that can sign in as anyone, and
 // read what's private to them. People choose their own passwords, by a link that's mailed to them.
+import calls
 import server/backend { After, Staff, Tx }
 import server/members
 import server/password_reset
+import ./access
 import ./account
 import ./account { UserName }
 import ./account_mail
@@ -31,6 +33,7 @@ pub data Person {
   name: Text,
   email: Text,
   role: Role,
+  invited_by: Text?,
   is_invited: Bool,
   is_disabled: Bool,
   may_change: Bool,
@@ -42,6 +45,9 @@ export query list(staff: Staff) -> List<Person> {
     name: account.name_of(database.state(), member.id),
     email: member.name,
     role: roles.with_rank(member.role),
+    invited_by: database.state().inviters
+      .get(member.id)
+      .map(id => account.name_of(database.state(), id)),
     is_invited: member.invited,
     is_disabled: member.disabled,
     may_change: member.role < staff.role
@@ -61,35 +67,60 @@ data Invitation { name: UserName, email: Text, role: Role }
 
 Invitation is backend.Change {
   fn save(self, staff: Staff, edit db: State, edit tx: Tx) {
-    if @role is not :rep { roles.check_at_least(staff.role, :admin) }
+    if not access.may_invite(staff.role, @role.rank()) {
+      fail calls.forbidden("You aren't allowed to do that.")
+    }
+
     member = password_reset.invite(edit tx, @email, members.as_staff(staff), database)
     members.set_role(edit tx, member.id, @role.rank(), members.as_staff(staff), database)
     db.names.put(member.id, @name)
+    db.inviters.put(member.id, tx.user_id)
   }
 }
 
 // Removes someone who hasn't accepted, which ends their link and frees their address.
 export mutation withdraw(staff: Staff, edit db: State, edit tx: Tx, id: Text) {
-  members.withdraw_invitation(edit tx, id, members.as_staff(staff), database)
-  db.names.remove(id)
+  end_invitation(staff, edit db, edit tx, id)
 }
 
-export mutation set_role(staff: Staff, edit _db: State, edit tx: Tx, id: Text, role: Role) {
+export mutation set_role(staff: Staff, edit db: State, edit tx: Tx, id: Text, role: Role) {
   roles.check_at_least(staff.role, :admin)
   members.set_role(edit tx, id, role.rank(), members.as_staff(staff), database)
+
+  // Otherwise promoting an invitee would end their invitation without a word.
+  if access.has_lapsed_invitation(db, tx.members, id) {
+    fail calls.forbidden(
+      "Whoever invited them can't give that role. Invite them again yourself, with that role."
+    )
+  }
+
+  end_lapsed_invitations(staff, edit db, edit tx)
 }
 
 // For someone who has left. They're signed out and can't sign in, and their rows stay.
 export mutation set_disabled(
   staff: Staff,
-  edit _db: State,
+  edit db: State,
   edit tx: Tx,
   id: Text,
   is_disabled: Bool,
 ) {
   if is_disabled {
     members.disable(edit tx, id, members.as_staff(staff), database)
+    end_lapsed_invitations(staff, edit db, edit tx)
   } else {
     members.enable(edit tx, id, members.as_staff(staff), database)
   }
+}
+
+fn end_lapsed_invitations(staff: Staff, edit db: State, edit tx: Tx) {
+  for id in access.lapsed_invitations(db, tx.members) {
+    end_invitation(staff, edit db, edit tx, id)
+  }
+}
+
+fn end_invitation(staff: Staff, edit db: State, edit tx: Tx, id: Str) {
+  members.withdraw_invitation(edit tx, id, members.as_staff(staff), database)
+  db.names.remove(id)
+  db.inviters.remove(id)
 }

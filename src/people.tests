@@ -1,6 +1,6 @@
 import random
 import tasks
-import test_tabs { open_tab }
+import test_tabs { css, open_tab }
 import server/scenarios { TestClient, anonymous, checkpoint, wait }
 import ./account { address_of, mailed_code, signed_in }
 import ./main { play }
@@ -80,7 +80,7 @@ test "a disabled manager's invitation ends, and doesn't come back with her" with
     unused = send_invitation(meera, "Vikram")
     admin.send(Server.people.set_disabled(meera_id, true))
     admin.send(Server.people.set_disabled(meera_id, false))
-    expect accept(unused) fails e and e.code == "bad_code"
+    expect accept(unused) fails e and e.code == "bad-link"
 
     wait(1h)  // Nobody is mailed a second link soon after their first.
     since = checkpoint()
@@ -148,7 +148,7 @@ test "an invitation lasts just while whoever last sent it could still send it" (
       if live.any((_, link) => link.code == code) {
         accept(code)
       } else {
-        expect accept(code) fails e and e.code == "bad_code"
+        expect accept(code) fails e and e.code == "bad-link"
       }
     }
   })
@@ -175,5 +175,51 @@ test "no invitation slips out as its sender is disabled or demoted" with scenari
     })
 
     expect admin.send(Server.people.list()).map(person => person.name) == ["Admin", "Meera"]
+  })
+}
+
+test "an admin who is made a manager loses their invitation to a manager, but not to a rep"
+    with scenarios {
+  play(() => {
+    (ann, ann_id) = invited("ann", :admin)
+    (to_manager, to_rep) = (send_invitation(ann, "bo", :manager), send_invitation(ann, "cy"))
+    signed_in("admin").send(Server.people.set_role(ann_id, :manager))
+    expect accept(to_manager) fails e and e.code == "bad-link"
+    accept(to_rep)
+  })
+}
+
+test "an invitation ends with its sender even if it has expired, or its invitee is disabled"
+    with scenarios {
+  play(() => {
+    (admin, (meera, meera_id)) = (signed_in("admin"), invited("Meera", :manager))
+    for name in ["Asha", "Vikram"] { _ = send_invitation(meera, name) }
+    meera.send(Server.people.set_disabled(id_of(meera, "Asha"), true))
+    wait(24h * 8)
+    admin.send(Server.people.set_disabled(meera_id, true))
+    expect admin.send(Server.people.list()).map(person => person.name) == ["Admin", "Meera"]
+  })
+}
+
+test "People says who invited each person, and what to do to promote a manager's invitee"
+    with scenarios, test_tabs {
+  play(() => {
+    (admin, (meera, _)) = (signed_in("admin"), invited("Meera", :manager))
+    accept(send_invitation(meera, "Asha"))
+    _ = send_invitation(meera, "Vikram")
+    office = admin.open_tab("/people")
+    office.click("Manage vikram@example.com")
+    office.click("Make manager")
+    expect office.has_text(css("body"), "Invite them again yourself")
+
+    _ = send_invitation(admin, "Vikram", :manager)
+    office.click("Manage meera@example.com")
+    office.click("Disable")
+    expect office.texts(css("main li > div:has(> small)")) == [
+      "Admin admin@example.com",
+      "Meera meera@example.com Invited by Admin",
+      "Asha asha@example.com Invited by Meera",
+      "Vikram vikram@example.com Invited by Admin",
+    ]
   })
 }

@@ -6,6 +6,7 @@ import server/private_rows { Private }
 import server/saved_state
 import server/store
 import ../share/ladder { Ladder, Rung }
+import ./access
 import ./jeweler { Identity, Jeweler, Reading }
 import ./note { Note }
 import ./parcel { Parcel }
@@ -45,10 +46,13 @@ const first_ladder = Ladder {
   ],
 }
 
-// The whole team may see all of this but the notes.
+// The whole team may see all of this but the notes and the inviters.
 pub type State {
   // By user id. Show these to others, and not email addresses.
   pub names: store.Table<Text, UserName> = store.Table(),
+
+  // The id of whoever last invited each user. An earlier release's invitations have no row.
+  pub inviters: store.Table<Text, Text> = store.Table(),
 
   pub jewelers: store.Table<Text, Jeweler, store.InMemory, JewelerIndexes> = store.Table(),
   pub parcels: store.Table<Int, Parcel, store.InMemory, ParcelIndexes> = store.Table(),
@@ -148,12 +152,24 @@ pub State is saved_state.Stored {
   // nothing is saved.
   fn rules(before: State, after: State, edit tx: saved_state.Tx) {
     // A new table won't compile until it's listed here. Give it a rule, or write `name: _`.
-    State { names, jewelers: _, parcels: _, next_number: _, ladder, notes } = after
+    State { names, inviters, jewelers: _, parcels: _, next_number: _, ladder, notes } = after
 
     only_own_name = names.all_changes(before.names, (member_id, _, _) => member_id == tx.user_id)
     tx.guard_rule(
       "only a manager can set someone else's name",
       only_own_name or rules.is_manager(tx),
+    )
+
+    kept_senders = tx.keeps_rule(
+      "nobody invites in another's name",
+      inviters.all_new_values(before.inviters, sender => sender, sender => sender == tx.user_id),
+    )
+    proved require kept_senders
+
+    // This reads every invitation, so it skips a rep's changes, which can't touch anyone's role.
+    tx.guard_rule(
+      "no invitation outlasts its sender's right to send it",
+      not rules.is_manager(tx) or access.lapsed_invitations(after, tx.members).is_empty(),
     )
 
     // Its owner is who may read a note.

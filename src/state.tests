@@ -314,3 +314,21 @@ test "only its author changes a note" {
     current => current.notes.put(("asha", "1"), Private("vikram", note)),
   )
 }
+
+test "nobody invites in another's name" {
+  sender = each("meera", "asha")
+  expect is_allowed("meera", current => current.inviters.put("guest", sender))
+    == (sender == "meera")
+}
+
+test "no invitation outlasts its sender's right to send it, if the sender is known" {
+  (role, is_known) = (each(Role.rep, Role.manager), each(false, true))
+  var tx = saved_state.fake_tx("admin", march(1).start_of_day(), Role.admin.rank())
+  sender = members.add_account(edit tx, "meera@example.com", members.no_password(), database)
+  guest = members.add_account(edit tx, "guest@example.com", members.no_password(), database)
+  members.set_role(edit tx, sender.id, role.rank(), members.allowed_by_app(), database)
+  var book = State {}
+  if is_known { book.inviters.put(guest.id, sender.id) }
+  saved_state.run_rules(book, book, edit tx)
+  expect (tx.broken_rule is none) == (role == :manager or not is_known)
+}

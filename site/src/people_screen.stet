@@ -55,7 +55,11 @@ view InvitationForm(is_admin: Bool) {
 view PersonRow(person: Person, is_admin: Bool) {
   <li tabindex="-1">
     <Avatar name={person.name}/>
-    <div>{person.name} <small>{person.email}</small></div>
+    <div>
+      {person.name}
+      <small>{person.email}</small>
+      if person.invited_by is some(sender) { <small>"Invited by {sender}"</small> }
+    </div>
     if person.is_invited { <span class="badge warning">"invited"</span> }
     if person.is_disabled { <span class="badge danger">"disabled"</span> }
     <span class="badge">{person.role.name}</span>
