@@ -126,3 +126,32 @@ test "only a manager renames a jeweler who has had a parcel, and never to anothe
     rename(team.meera, "Kothari", "K Gems")
   })
 }
+
+test "a shop gets no second limit from a title, a legal ending or the other spelling"
+    with scenarios {
+  play(() => {
+    asha = joined("Asha")
+    _ = add_jeweler(asha, "Shah Jewellers", city: "Surat")
+    refusal = "Shah Jewellers of Surat is already in the book."
+    retyped = [
+      "M/s Shah Jewellers",
+      "Shah Jewelers",
+      "Shah Jewellers Pvt. Ltd.",
+      "M/S. SHAH JEWELERS PRIVATE LIMITED",
+    ]
+    for name in retyped {
+      expect add_jeweler(asha, name, city: "Surat") fails e and e.message == refusal
+    }
+
+    _ = add_jeweler(asha, "M/s Shah Jewellers", city: "Pune")
+    for other in ["M. S. Shah Jewellers", "Shah Jewellery", "Limited Shah Jewellers"] {
+      _ = add_jeweler(asha, other, city: "Surat")
+    }
+
+    renamed = find_jeweler(asha, "Limited")
+    for name in retyped {
+      change = Edit.of(renamed.details, Details { name, city: "Surat" })
+      expect asha.send(Server.jewelers.update(renamed.id, change)) fails e and e.message == refusal
+    }
+  })
+}
