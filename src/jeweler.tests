@@ -89,3 +89,105 @@ test "shops with different words stay apart" (shop: Shop, word: WordIndex, typis
     each(Shop { ..shop, first: word }, Shop { ..shop, second: word }, Shop { ..shop, city: word })
   expect are_same(typist.enter(shop), typist.enter(changed)) == (changed == shop)
 }
+
+table Title  | text: Str {
+  none_given | ""
+  slash      | "M/s "
+  capitals   | "“M/S."
+  spaced     | "m / s "
+  wide       | "Ｍ\u{ff0f}ｓ "
+  messrs     | "Messrs. "
+}
+
+type Ending = pvt | private | ltd | limited | llp
+
+table Trade | british: Str | american: Str {
+  people    | "jewellers"  | "jewelers"
+  wares     | "jewellery"  | "jewelry"
+}
+
+// How formally a shop's name is given.
+data Letterhead { title: Title, is_british: Bool, ending: Ending?, last_ending: Ending? }
+
+fn Typist.enter_formally(self, shop: Shop, trade: Trade, style: Letterhead) -> Details {
+  // These only count as whole words, so nothing goes between their letters.
+  tidy = Typist { ..self, filler: :nothing }
+  spelled = tidy.write(if style.is_british { trade.british } else { trade.american })
+  var name: Text = "{style.title.text}{@enter(shop).name} {spelled}"
+  for ending in [style.ending, style.last_ending] {
+    if ending is some(word) { name.add(" {tidy.write(word.name)}.") }
+  }
+
+  Details { ..@enter(shop), name }
+}
+
+test "a shop is the same shop, however formally it's named" (
+  shop: Shop,
+  trade: Trade,
+  one: (Typist, Letterhead),
+  other: (Typist, Letterhead),
+) {
+  expect are_same(
+    one.0.enter_formally(shop, trade, one.1),
+    other.0.enter_formally(shop, trade, other.1),
+  )
+}
+
+test "a title or an ending doesn't make two shops one" (
+  shop: Shop,
+  word: WordIndex,
+  typist: Typist,
+  style: Letterhead,
+) {
+  changed =
+    each(Shop { ..shop, first: word }, Shop { ..shop, second: word }, Shop { ..shop, city: word })
+  trade = each(Trade.people, Trade.wares)
+  expect are_same(
+    typist.enter_formally(shop, :people, style),
+    typist.enter_formally(changed, trade, style),
+  ) == (changed == shop and trade == :people)
+}
+
+test "only whole words are left out or respelled, and only in their place in a business's name" {
+  expect not names_match(
+    "Shah",
+    each(
+      "MS Shah",
+      "M. S. Shah",
+      "M S/Shah",
+      "M/Shah",
+      "M/sShah",
+      "MessrsShah",
+      "Shah M/s",
+      "Messrs M/s Shah",
+      "Ltd Shah",
+      "ShahLtd",
+    ),
+  )
+  expect not names_match(
+    "Shah Gems",
+    each("Shah Private Gems", "Shah Messrs Gems", "Shah M/s Gems"),
+  )
+  expect not names_match("Shah Unlimited", "Shah Un")
+  expect not names_match("ShahJewellers", "ShahJewelers")
+  expect not are_same(
+    Details { name: "Shah", city: "Pune" },
+    Details { name: "Shah", city: each("M/s Pune", "Pune Ltd") },
+  )
+}
+
+test "no word is left out if nothing would remain" {
+  bare = ["M/s", "Messrs", "Ltd", "Private", "Private Limited", "M/s Ltd", "Messrs & LLP", "-"]
+  (one, other) = (each(0..bare.size), each(0..bare.size))
+  expect names_match(bare[one], bare[other]) == (one == other)
+}
+
+test "names that only spacing or punctuation tells apart match, whatever their words" (
+  shop: Shop,
+  trade: Trade,
+  typist: Typist,
+  style: Letterhead,
+) {
+  name = typist.enter_formally(shop, trade, style).name
+  expect names_match(name, name.replace("/", "").replace(".", "").replace(" ", ""))
+}
