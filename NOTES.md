@@ -1,9 +1,8 @@
 # Notes
 
 ## Open questions for the owner
-The brief is silent on each of these. The app does what follows the question.
+The app does what follows the question.
 
-- **Should a likely duplicate be stopped too?** No, only the same name and city are. "M/s Shah", "Jewellers" for "Jewelers" or "Bombay" for "Mumbai" gets a second limit, and two entries can't be merged. Asking for a GST number would stop that.
 - **May an admin promote an invitee to a role that their sender couldn't give?** No, it's refused, since they'd then join by an invitation that its sender couldn't send. The admin is told to invite them again with that role. The admin could instead become the sender at once, but the old link would then outlast whoever really sent it.
 
 ## Rules that always hold
@@ -14,7 +13,7 @@ The brief is silent on each of these. The app does what follows the question.
 - A jeweler starts on the first rung. Settling on time with a purchase, however small, climbs one rung. Settling late drops one, even with a purchase. Returning everything on time does neither. Nobody goes off either end of the ladder.
 - Nobody sets a rung by hand. It's worked out from the history.
 - Each rung's limit is higher than the one below it.
-- No jeweler is in the book twice under one name and city, which would double their limit.
+- No jeweler is entered twice under one name and city, which would double their limit.
 - A parcel is never deleted. Its jeweler, rep, stones, value and day of lending never change.
 - Every correction to a parcel is kept, with what it did, who made it and why. What a settlement once said is never lost.
 - Correcting amounts never changes what a jeweler holds, whether a settlement was on time, or the order of their settlements.
@@ -45,7 +44,9 @@ The brief is silent on each of these. The app does what follows the question.
 - A jeweler can end up over their limit by dropping a rung, by a lower ladder or by a manager's correction. They keep what they hold, are marked, and get no more until there's room.
 - On Today, "Mine" means the parcels that you lent, and the jewelers that you've lent to.
 - A note's follow-up shows on its author's Today from its day until it's marked done.
-- Two names are the same if only case, spaces, punctuation, bold or wide letters, or the script of their digits tell them apart. "And" may also be written as "&", or left out all through. Two such entries that an earlier release let in both stay.
+- Two names are the same if only case, spaces, punctuation, bold or wide letters, or the script of their digits tell them apart. "And" may also be written as "&", or left out all through.
+- Two business names are also the same if they match without a first "M/s" (with its slash) or "Messrs", without any "Pvt", "Private", "Ltd", "Limited" or "LLP" at the end, and with "Jewellers" as "Jewelers" and "Jewellery" as "Jewelry". These are whole words, and none is left out if nothing would remain.
+- Names are compared when a jeweler is added or renamed. Matching entries that an earlier release let in all stay, and can be lent to and edited, so long as an edit makes no new match.
 - An invitation that hasn't been accepted ends, as if withdrawn, when whoever last sent it is disabled or given a role that couldn't send it. It doesn't come back with them. Those who have joined stay.
 - People shows who last invited each person. An invitation from before senders were recorded has none, and stays.
 - A search of the parcels is refused if it's over 4,000 bytes.

@@ -20,23 +20,58 @@ pub data Details {
 
 pub data Jeweler { details: Details, added_by: Text }
 
-// A name is read in two ways, since "&" is both a word and punctuation. Dropping those three
-// letters wherever they come would do for both, but would mistake "Anand" for "A. N.".
-pub type Reading = with_and | without_and
+// A name is read with and without "and", since "&" is both a word and punctuation. Dropping those
+// three letters wherever they come would do for both, but would mistake "Anand" for "A. N.".
+//
+// It's also read both in short and in full, since "M/s Shah" has to match "Shah" and "M. S. Shah",
+// which don't match each other.
+pub table Reading   | keeps_and: Bool | is_short: Bool {
+  with_and          | true            | false
+  without_and       | false           | false
+  short_with_and    | true            | true
+  short_without_and | false           | true
+}
 
 pub type Identity = (Int, Text, Text)
 
-// Two entries are for the same business if this is equal for either reading.
+// Two entries are for the same business if this is equal for any reading.
 pub fn Details.identity(self, reading: Reading) -> Identity {
-  (Int(reading), comparable(@name, reading), comparable(@city, reading))
+  name = if reading.is_short { short_name(@name, reading) } else { words_of(@name, reading) }
+  (Int(reading), comparable(name), comparable(words_of(@city, reading)))
 }
 
-fn comparable(name: Str, reading: Reading) -> Text {
+// The words of a business's name, in one spelling, and without its title or its legal ending.
+fn short_name(name: Str, reading: Reading) -> List<Text> {
+  all = words_of(name, reading)
+  start = if begins_with_m_s(name) { 2 } else if all.first() == "messrs" { 1 } else { 0 }
+  last = all.find_last_where(word => word is not "pvt" | "private" | "ltd" | "limited" | "llp")
+    else return all
+  if last < start { return all }
+  all[start..=last].map(word => match word {
+    "jewellers" => "jewelers"
+    "jewellery" => "jewelry"
+    else => word
+  })
+}
+
+// Without the slash, which may be a wide one, those letters are someone's initials.
+fn begins_with_m_s(name: Str) -> Bool {
+  [before, after, ..] =
+    unicode.split_where(name, char => char is '/' | '\u{ff0f}') else return false
+  words_of(before, :with_and) == ["m"] and words_of(after, :with_and).first() == "s"
+}
+
+fn words_of(name: Str, reading: Reading) -> List<Text> {
   spelled_out = name.replace("&", " and ")
+  unicode.split_where(spelled_out, is_ignored)
+    // It may be pasted in bold or wide letters.
+    .map(typed => unicode.name_key(unicode.nfkc(typed)))
+    .filter(word => not word.is_empty() and (reading.keeps_and or word != "and"))
+}
+
+fn comparable(name: [Text]) -> Text {
   var key = ""
-  for typed in unicode.split_where(spelled_out, is_ignored) {
-    word = unicode.name_key(unicode.nfkc(typed))  // A pasted name can be in bold or wide letters.
-    if reading is :without_and and word == "and" { continue }
+  for word in name {
     for char in word.chars {
       if unicode.digit_value(char) is some(digit) {
         key.add("{digit}")

@@ -88,8 +88,11 @@ export mutation update(user: User, edit db: State, id: Text, change: Edit<Detail
 }
 
 fn check_not_listed(db: State, details: Details, was: Details?) {
-  listed =
-    namesake(db, details, was, :with_and) else namesake(db, details, was, :without_and) else return
+  listed = namesake(db, details, was, :short_with_and)
+    else namesake(db, details, was, :short_without_and)
+    else namesake(db, details, was, :with_and)
+    else namesake(db, details, was, :without_and)
+    else return
   Details { name, city, .. } = listed.details
   fail calls.invalid("{name} of {city} is already in the book.", field: "name")
 }

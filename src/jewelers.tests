@@ -155,3 +155,24 @@ test "a shop gets no second limit from a title, a legal ending or the other spel
     }
   })
 }
+
+test "a pair that's already in the book can have a phone changed, but can't be joined by a third" {
+  pair = [
+    Details { name: "Shah Jewellers", city: "Surat" },
+    Details { name: "M/s Shah Jewelers", city: "Surat" },
+  ]
+  var book = State {}
+  for i, details in pair {
+    book.jewelers.insert("{i}", Jeweler { details, added_by: "asha" })
+  }
+
+  for details in pair {
+    check_not_listed(book, Details { ..details, phone: "98200 11223" }, was: details)
+  }
+
+  expect check_not_listed(
+    book,
+    Details { name: "Shah Jewellers LLP", city: "Surat" },
+    was: none,
+  ) fails _
+}

@@ -145,7 +145,10 @@ fn describes(change: Change, was: Parcel, now: Parcel) -> Bool {
 
 // A second entry for one business would give it a second limit.
 pub fn jewelers_are_distinct(before: State, after: State) -> Bool {
-  names_are_distinct(before, after, :with_and) and names_are_distinct(before, after, :without_and)
+  names_are_distinct(before, after, :with_and)
+    and names_are_distinct(before, after, :without_and)
+    and names_are_distinct(before, after, :short_with_and)
+    and names_are_distinct(before, after, :short_without_and)
 }
 
 fn names_are_distinct(before: State, after: State, reading: Reading) -> Bool {

@@ -26,6 +26,8 @@ pub JewelerIndexes is store.Indexes<Text, Jeweler> {
   fn add_keys(edit self, _id: Text, saved: Jeweler) {
     @identity.add(saved.details.identity(:with_and))
     @identity.add(saved.details.identity(:without_and))
+    @identity.add(saved.details.identity(:short_with_and))
+    @identity.add(saved.details.identity(:short_without_and))
   }
 }
 

@@ -284,7 +284,11 @@ test "only a manager sets the ladder" {
 }
 
 test "no jeweler is entered twice, but two that already are can still be edited" {
-  twin = Jeweler { ..shah(), details: Details { name: each("“Shah”", "Shah &"), city: "Pune" } }
+  twin = Jeweler {
+    ..shah(),
+    details: Details { name: each("“Shah”", "Shah &", "M/s Shah", "Shah & Ltd"), city: "Pune" },
+  }
+
   namesake = Jeweler { ..shah(), details: Details { name: "Shah", city: "Surat" } }
   expect is_allowed("meera", current => current.jewelers.put("other", namesake))
   expect not is_allowed("meera", current => current.jewelers.put("other", twin))
