@@ -97,3 +97,26 @@ test "a long list of ready jewelers is cut short until the rest are asked for" {
     expect tab.count(css("#ready li")) == 16
   })
 }
+
+test "a rep goes on lending to a jeweler who has left the ready list meanwhile" {
+  play(() => {
+    (asha, vikram) = (joined("Asha"), joined("Vikram"))
+    shah = add_jeweler(asha, "Shah")
+    _ = settle_parcel(asha, lend_parcel(asha, shah, 90_000), 10_000)
+    tab = asha.open_tab("/")
+    tab.click("Lend to Shah")
+    tab.type("Stones", "Six ovals")
+    _ = lend_parcel(vikram, shah, 150_000)
+    wait(5s)
+    expect tab.count(css("#ready li")) == 0
+    expect tab.is_visible("There's room for ₹1,00,000 of their ₹2,50,000 limit.")
+    expect tab.value("Stones") == "Six ovals"
+
+    tab.type("Value (₹)", "1,00,001")
+    tab.click("Lend the parcel")
+    expect tab.has_text(css("dialog"), "There's room for only ₹1,00,000.")
+    tab.type("Value (₹)", "1,00,000")
+    tab.click("Lend the parcel")
+    expect tab.is_visible("Parcel #3 is out with Shah.") and not tab.is_visible("Lend the parcel")
+  })
+}
