@@ -1,0 +1,113 @@
+// The book changes while someone is typing in a dialog. sample_book.tests has the figures.
+import test_tabs { BrowserTab, css }
+import server/scenarios { TestClient, wait }
+import ./corrections { correct_bought, move_due_date, reopen_parcel, void_parcel }
+import ./jewelers { add_jeweler }
+import ./main { play }
+import ./parcels { lend_parcel, settle_parcel }
+import ./sample_book { fill_book, find_jeweler, open_jeweler }
+
+with scenarios, test_tabs
+
+type Screen = today | jeweler | parcel
+
+// Bhima's parcel 10 is due today.
+fn begin_settling(client: TestClient, screen: Screen) -> BrowserTab {
+  tab = match screen {
+    :today => client.open_tab("/")
+    :jeweler => open_jeweler(client, "Bhima Gold House")
+    :parcel => client.open_tab("/parcels/10")
+  }
+
+  tab.click("Settle #10")
+  tab.type("Bought (₹)", "777")
+  tab.type("Settled on, if not today", "2027-03-03")
+  tab
+}
+
+test "a settlement that's being typed outlasts its parcel's move to another list" {
+  (screen, is_extended) = (each(Screen.today, :jeweler, :parcel), each(false, true))
+  play(() => {
+    meera = fill_book().meera
+    wait(9h + 28m)
+    tab = begin_settling(meera, screen)
+    if is_extended { move_due_date(meera, 10, 25) }
+    wait(2m + 5s)
+    expect tab.count(css("dialog")) == 1
+    tab.click("Record the settlement")
+    if is_extended {
+      expect tab.has_text(css("dialog"), "changed since")
+        and tab.has_text(css("dialog"), "due 25 Mar")
+      tab.click("Record the settlement")
+    }
+
+    expect tab.count(css("dialog")) == 0 and meera.send(Server.parcels.one(10)).bought == 777
+  })
+}
+
+test "a settlement that can no longer be recorded stays, and says why, until it's cancelled" {
+  (screen, is_voided) = (each(Screen.today, :jeweler, :parcel), each(false, true))
+  play(() => {
+    team = fill_book()
+    tab = begin_settling(team.meera, screen)
+    if is_voided {
+      void_parcel(team.meera, 10)
+    } else {
+      _ = settle_parcel(team.vikram, 10, 5, day: 4)
+    }
+
+    wait(5s)
+    expect tab.count(css("dialog")) == 1
+    expect tab.has_text(
+      css("dialog"),
+      if is_voided { "has been voided" } else { "has already been settled" },
+    )
+    expect tab.value("Bought (₹)") == "777"
+      and tab.value("Settled on, if not today") == "2027-03-03"
+    tab.click("Cancel")
+    expect tab.count(css("dialog")) == 0
+  })
+}
+
+// The ways for Mehta to leave the ready list, and what a rep who then lends ₹20,000 is told.
+table Departure   | answer: Str {
+  filled          | "There's room for only ₹0."
+  overdue         | "has an overdue parcel"
+  reopened        | "There's room for only ₹10,000."
+  purchase_undone | "is out with Mehta Jewels."
+  crowded_out     | "is out with Mehta Jewels."
+}
+
+test "a parcel that's being typed outlasts each way of leaving the ready list" {
+  departure = Departure.all[each(0..Departure.all.size)]
+  play(() => {
+    team = fill_book()
+    mehta = find_jeweler(team.asha, "Mehta").id
+    wait(9h + 28m)
+    tab = team.asha.open_tab("/")
+    tab.click("Lend to Mehta Jewels")
+    tab.type("Stones", "Six ovals")
+    tab.type("Value (₹)", "20000")
+    match departure {
+      :filled => _ = lend_parcel(team.vikram, mehta, 250_000)
+      :overdue => _ = lend_parcel(team.vikram, mehta, 100, due: 4)
+      :reopened => reopen_parcel(team.meera, 6)
+      :purchase_undone => correct_bought(team.meera, 6, 0)
+      :crowded_out => {
+        _ = lend_parcel(team.vikram, mehta, 100)
+        for n in 1..=15 {
+          number = lend_parcel(team.vikram, add_jeweler(team.vikram, "Shop {n}"), 100)
+          _ = settle_parcel(team.vikram, number, 100, day: 4)
+        }
+      }
+    }
+
+    wait(2m + 5s)
+    expect not tab.texts(css("#ready .name")).has("Mehta Jewels")
+    expect tab.count(css("dialog")) == 1 and tab.value("Stones") == "Six ovals"
+    tab.click("Lend the parcel")
+    is_lent = departure is :purchase_undone | :crowded_out
+    expect tab.has_text(if is_lent { css("body") } else { css("dialog") }, departure.answer)
+    expect tab.is_visible("Lend the parcel") != is_lent
+  })
+}
