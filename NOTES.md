@@ -43,6 +43,7 @@ The app does what follows the question.
 - A manager's correction may undo lateness, as when an overdue parcel's due date is moved.
 - A jeweler can end up over their limit by dropping a rung, by a lower ladder or by a manager's correction. They keep what they hold, are marked, and get no more until there's room.
 - On Today, "Mine" means the parcels that you lent, and the jewelers that you've lent to.
+- A dialog for lending or settling stays open, with what was typed, until it's cancelled or its request succeeds, even if its row has gone. If the request is no longer allowed, it says why.
 - A note's follow-up shows on its author's Today from its day until it's marked done.
 - Two names are the same if only case, spaces, punctuation, bold or wide letters, or the script of their digits tell them apart. "And" may also be written as "&", or left out all through.
 - Two business names are also the same if they match without a first "M/s" (with its slash) or "Messrs", without any "Pvt", "Private", "Ltd", "Limited" or "LLP" at the end, and with "Jewellers" as "Jewelers" and "Jewellery" as "Jewelry". These are whole words, and none is left out if nothing would remain.

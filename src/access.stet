@@ -89,7 +89,7 @@ table status_refusal(action: ParcelAction, status: Status) -> Str? {
 }
 
 // Returns why `user` may not do this, or none if they may.
-fn parcel_refusal(user: User, saved: Parcel, action: ParcelAction, today: Date) -> Str? {
+pub fn parcel_refusal(user: User, saved: Parcel, action: ParcelAction, today: Date) -> Str? {
   role_refusal(action, relation(user, saved), was_lent_today: saved.lent_on == today)
     else status_refusal(action, saved.status)
 }

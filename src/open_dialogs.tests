@@ -64,7 +64,22 @@ test "a settlement that can no longer be recorded stays, and says why, until it'
     )
     expect tab.value("Bought (₹)") == "777"
       and tab.value("Settled on, if not today") == "2027-03-03"
+    expect tab.is_disabled("Record the settlement")
     tab.click("Cancel")
+    expect tab.count(css("dialog")) == 0
+  })
+}
+
+test "someone whose reply is lost isn't told that their own settlement stands in the way" {
+  play(() => {
+    tab = begin_settling(fill_book().meera, :today)
+    tab.set_network(:lost_reply(each(1, 3)))
+    tab.click("Record the settlement")
+    for _ in 0..60 {
+      expect not tab.has_text(css("body"), "already been settled")
+      wait(500ms)
+    }
+
     expect tab.count(css("dialog")) == 0
   })
 }
@@ -105,6 +120,7 @@ test "a parcel that's being typed outlasts each way of leaving the ready list" {
     wait(2m + 5s)
     expect not tab.texts(css("#ready .name")).has("Mehta Jewels")
     expect tab.count(css("dialog")) == 1 and tab.value("Stones") == "Six ovals"
+    expect tab.count(css("dialog .alert")) == if departure is :filled | :overdue { 1 } else { 0 }
     tab.click("Lend the parcel")
     is_lent = departure is :purchase_undone | :crowded_out
     expect tab.has_text(if is_lent { css("body") } else { css("dialog") }, departure.answer)

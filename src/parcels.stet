@@ -22,6 +22,18 @@ export query one(user: User, now: Now, db: State, number: Int) -> ParcelRow {
   ParcelRow(db, user, access.parcel(db, user, number, :read, today), today)
 }
 
+// `refusal` is why the user may not settle it.
+pub data ToSettle { parcel: ParcelRow, refusal: Text? }
+
+export query to_settle(user: User, now: Now, db: State, number: Int) -> ToSettle {
+  today = india.date(now)
+  saved = access.parcel(db, user, number, :read, today)
+  ToSettle {
+    parcel: ParcelRow(db, user, saved, today),
+    refusal: access.parcel_refusal(user, saved, :settle, today).map(reason => Text(reason)),
+  }
+}
+
 // Returns the parcel's number.
 export mutation lend(
   user: User,

@@ -10,9 +10,9 @@ pub view RupeeField(label: Str, ...input) {
   </div>
 }
 
-pub view Buttons(accept: Str, on.cancel) {
+pub view Buttons(accept: Str, is_refused: Bool = false, on.cancel) {
   <footer>
     <button type="button" on.click={on.cancel()}>"Cancel"</button>
-    <button class="primary">{accept}</button>
+    <button class="primary" disabled={is_refused}>{accept}</button>
   </footer>
 }

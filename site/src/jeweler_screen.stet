@@ -4,14 +4,16 @@ import ../../share/rupees { rupees }
 import ../../src/jeweler_row { JewelerRow }
 import ../../src/jewelers
 import ../../src/notes
+import ../../src/parcel_row { ParcelRow }
 import ./history_table { HistoryTable }
 import ./jeweler_forms { EditJewelerDialog }
 import ./layout { Shell }
 import ./lend_dialog { LendDialog }
-import ./marks { MarkBadge, RungMark }
+import ./marks { MarkBadge, RungMark, WhyNoRoom }
 import ./note_lists { JewelerNotes }
 import ./parcel_list { ParcelList }
 import ./rung_chart { RungChart }
+import ./settle_dialog { SettleDialog }
 
 view JewelerScreen(id: Text) at "/jewelers/{id}" in Shell {
   live record = await Server.jewelers.one(id)
@@ -20,6 +22,7 @@ view JewelerScreen(id: Text) at "/jewelers/{id}" in Shell {
   live details = @jeweler.details
   var is_lending = false
   var is_editing = false
+  var settling: ParcelRow? = none
 
   <title>{@details.name}</title>
   <header>
@@ -42,6 +45,7 @@ view JewelerScreen(id: Text) at "/jewelers/{id}" in Shell {
         parcels={@record.out}
         today={@record.today}
         empty="They aren't holding any stones."
+        on.settle={@settling = value}
       >
         view title(parcel) {
           <a class="name" href="/parcels/{parcel.number}">{parcel.stones}</a>
@@ -66,6 +70,9 @@ view JewelerScreen(id: Text) at "/jewelers/{id}" in Shell {
       on.close={@is_editing = false}
     />
   }
+  if @settling is some(parcel) {
+    <SettleDialog chosen={parcel} today={@record.today} on.close={@settling = none}/>
+  }
   if @is_lending {
     <LendDialog jeweler={@jeweler} today={@record.today} on.close={@is_lending = false}/>
   }
@@ -79,18 +86,6 @@ view ContactLine(details: jewelers.Details) {
       " · " <a href="tel:{details.phone.replace(" ", "")}">{details.phone}</a>
     }
   </p>
-}
-
-view WhyNoRoom(jeweler: JewelerRow) {
-  match jeweler.mark {
-    :overdue => <p class="alert danger">
-      "Nothing more can be lent until what's overdue is settled."
-    </p>
-    :over_limit => <p class="alert warning">
-      "They hold {rupees(jeweler.held - jeweler.limit)} more than their limit now allows, so nothing more can be lent."
-    </p>
-    else => <p class="alert">"They hold all that their limit allows."</p>
-  }
 }
 
 view Figures(jeweler: JewelerRow) {

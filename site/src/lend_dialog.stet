@@ -6,6 +6,7 @@ import ../../share/rupees { rupees }
 import ../../src/jeweler_row { JewelerRow }
 import ../../src/parcels
 import ./forms { Buttons, Field, RupeeField }
+import ./marks { WhyNoRoom }
 
 const usual_term_days = 7
 
@@ -28,6 +29,9 @@ pub view LendDialog(jeweler: JewelerRow, today: Date, on.close) {
           " of their {rupees(jeweler.limit)} limit."
         </p>
       </hgroup>
+      if jeweler.room == 0 and Server.parcels.lend.pending.is_empty() {
+        <WhyNoRoom jeweler={jeweler}/>
+      }
       <Field
         label="Stones"
         name="stones"

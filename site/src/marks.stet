@@ -1,4 +1,5 @@
 // The small signs that say how a jeweler or a parcel is doing.
+import ../../share/rupees { rupees }
 import ../../src/jeweler_row { JewelerRow, Mark }
 import ../../src/parcel_row { ParcelRow, Stage }
 import ./wording
@@ -32,6 +33,18 @@ pub view RungMark(jeweler: JewelerRow) {
     </span>
     {jeweler.rung_name}
   </span>
+}
+
+pub view WhyNoRoom(jeweler: JewelerRow) {
+  match jeweler.mark {
+    :overdue => <p class="alert danger">
+      "Nothing more can be lent until what's overdue is settled."
+    </p>
+    :over_limit => <p class="alert warning">
+      "They hold {rupees(jeweler.held - jeweler.limit)} more than their limit now allows, so nothing more can be lent."
+    </p>
+    else => <p class="alert">"They hold all that their limit allows."</p>
+  }
 }
 
 pub table stage_label(stage: Stage) -> Str {

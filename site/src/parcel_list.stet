@@ -6,7 +6,13 @@ import ./marks { StageBadge }
 import ./settle_dialog { SettleButton }
 
 // `title` draws what each row begins with.
-pub view ParcelList(parcels: [ParcelRow], today: Date, title: view(ParcelRow), empty: Str) {
+pub view ParcelList(
+  parcels: [ParcelRow],
+  today: Date,
+  title: view(ParcelRow),
+  empty: Str,
+  on.settle: ParcelRow,
+) {
   if parcels.is_empty() { <p class="empty">{empty}</p> }
   <ul class="list entries">
     for parcel in parcels {
@@ -22,7 +28,7 @@ pub view ParcelList(parcels: [ParcelRow], today: Date, title: view(ParcelRow), e
         </div>
         <div class="action">
           if parcel.may_settle {
-            <SettleButton parcel={parcel} today={today} class="small"/>
+            <SettleButton number={parcel.number} class="small" on.click={on.settle(parcel)}/>
           }
         </div>
       </li>

@@ -7,13 +7,14 @@ import ../../src/trail { Deed, Entry }
 import ./correction_menu { CorrectionMenu }
 import ./layout { Shell }
 import ./marks { StageBadge }
-import ./settle_dialog { SettleButton }
+import ./settle_dialog { SettleButton, SettleDialog }
 import ./wording
 
 view ParcelScreen(number: Int) at "/parcels/{number}" in Shell {
   live parcel = await Server.parcels.one(number)
   live entries = await Server.trail.of_parcel(number)
   live today = await Server.parcels.todays_date()
+  var is_settling = false
 
   <title>"Parcel #{number}"</title>
   <header>
@@ -26,7 +27,7 @@ view ParcelScreen(number: Int) at "/parcels/{number}" in Shell {
       }
       <CorrectionMenu parcel={@parcel}/>
       if @parcel.may_settle {
-        <SettleButton parcel={@parcel} today={@today} class="primary"/>
+        <SettleButton number={number} class="primary" on.click={@is_settling = true}/>
       }
     </div>
   </header>
@@ -34,6 +35,9 @@ view ParcelScreen(number: Int) at "/parcels/{number}" in Shell {
     <Memo parcel={@parcel}/>
     <Trail parcel={@parcel} entries={@entries}/>
   </div>
+  if @is_settling {
+    <SettleDialog chosen={@parcel} today={@today} on.close={@is_settling = false}/>
+  }
 }
 
 view Memo(parcel: ParcelRow) {

@@ -13,29 +13,37 @@ import ./wording
 
 data Entry { bought: Share, returned: Share, day: Date? }
 
-pub view SettleButton(parcel: ParcelRow, today: Date, ...button) {
-  live decision = calls.deciding_on(parcel.version)
-  var is_open = false
-
-  <button aria-label="Settle #{parcel.number}" on.click={@is_open = true} ...>"Settle"</button>
-  if @is_open {
-    <Dialog aria-label="Settle a parcel" on.close={@is_open = false}>
-      <SettleForm
-        parcel={parcel}
-        today={today}
-        on.cancel={@is_open = false}
-        on.settle={
-          name = copy parcel.jeweler
-          settled =
-            await Server.parcels.settle(@decision.seen, value.bought, value.returned, value.day)
-          toasts.show(news(name, settled), duration: 8s)
-        }
-      />
-    </Dialog>
-  }
+pub view SettleButton(number: Int, ...button) {
+  <button aria-label="Settle #{number}" ...>"Settle"</button>
 }
 
-view SettleForm(parcel: ParcelRow, today: Date, on.settle: Entry, on.cancel) {
+// Draw this from the screen, and not from the parcel's row, which may go while someone is typing.
+pub view SettleDialog(chosen: ParcelRow, today: Date, on.close) {
+  live latest = Server.parcels.to_settle(chosen.number)
+  live parcel = @latest?.parcel else chosen
+  live decision = calls.deciding_on(@parcel.version)
+
+  // Until its reply has come, their own settlement would look like someone else's.
+  live refusal = if Server.parcels.settle.pending.is_empty() { @latest?.refusal } else { none }
+
+  <Dialog aria-label="Settle a parcel" on.close={on.close()}>
+    <SettleForm
+      parcel={@parcel}
+      today={today}
+      refusal={@refusal}
+      on.cancel={on.close()}
+      on.settle={
+        name = copy @parcel.jeweler
+        settled =
+          await Server.parcels.settle(@decision.seen, value.bought, value.returned, value.day)
+        toasts.show(news(name, settled), duration: 8s)
+        on.close()
+      }
+    />
+  </Dialog>
+}
+
+view SettleForm(parcel: ParcelRow, today: Date, refusal: Text?, on.settle: Entry, on.cancel) {
   var bought: Share? = none
   var returned: Share? = none
   var earlier_day: Date? = none
@@ -57,15 +65,21 @@ view SettleForm(parcel: ParcelRow, today: Date, on.settle: Entry, on.cancel) {
       </p>
     </hgroup>
     <AmountFields total={parcel.value} bought={edit @bought} returned={edit @returned}/>
-    if parcel.may_backdate {
+    if parcel.may_backdate or @earlier_day is not none {
       <Field label="Settled on, if not today" type="date" value={edit @earlier_day}/>
     }
-    if (@bought else 0) > parcel.value {
+    if refusal is some(reason) {
+      <p class="alert danger" role="alert">{reason}</p>
+    } else if (@bought else 0) > parcel.value {
       <p class="alert danger" role="status">"That's more than the parcel is worth."</p>
     } else {
       <Forecast how={@bought.map(amount => outcome(parcel.due, @earlier_day else today, amount))}/>
     }
-    <Buttons accept="Record the settlement" on.cancel={on.cancel()}/>
+    <Buttons
+      accept="Record the settlement"
+      is_refused={refusal is not none}
+      on.cancel={on.cancel()}
+    />
   </form>
 }
 

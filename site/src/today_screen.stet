@@ -3,6 +3,7 @@ import time { Date }
 import widgets/tabs
 import ../../share/rupees { rupees }
 import ../../src/jeweler_row { JewelerRow }
+import ../../src/jewelers
 import ../../src/notes
 import ../../src/overview { Overview, Scope, Total }
 import ../../src/parcel_row { ParcelRow }
@@ -11,11 +12,16 @@ import ./lend_dialog { LendDialog }
 import ./marks { RungMark }
 import ./note_lists { FollowUps }
 import ./parcel_list { ParcelList }
+import ./settle_dialog { SettleDialog }
 import ./wording
 
 view TodayScreen(edit scope: Scope = :everyone) at "/" in Shell {
   live book = await Server.overview.get(@scope)
   live follow_ups = await Server.notes.to_follow_up()
+
+  // The dialogs are drawn here, since a row may leave its list while someone is typing.
+  var lending_to: JewelerRow? = none
+  var settling: ParcelRow? = none
 
   <title>"Today"</title>
   <header>
@@ -35,13 +41,26 @@ view TodayScreen(edit scope: Scope = :everyone) at "/" in Shell {
   <tabs.Panel id="scope" class="stack overview">
     <Figures book={@book}/>
     <div class="columns">
-      <ParcelsToChase book={@book}/>
+      <ParcelsToChase book={@book} on.settle={@settling = value}/>
       <div class="stack overview">
         if not @follow_ups.is_empty() { <FollowUps rows={@follow_ups}/> }
-        <ReadyList jewelers={@book.ready} today={@book.today}/>
+        <ReadyList jewelers={@book.ready} on.lend={@lending_to = value}/>
       </div>
     </div>
   </tabs.Panel>
+  if @lending_to is some(jeweler) {
+    <LiveLendDialog chosen={jeweler} today={@book.today} on.close={@lending_to = none}/>
+  }
+  if @settling is some(parcel) {
+    <SettleDialog chosen={parcel} today={@book.today} on.close={@settling = none}/>
+  }
+}
+
+// Follows the jeweler's room, whether or not they're still listed.
+view LiveLendDialog(chosen: JewelerRow, today: Date, on.close) {
+  live latest = Server.jewelers.one(chosen.id)
+
+  <LendDialog jeweler={@latest?.jeweler else chosen} today={today} on.close={on.close()}/>
 }
 
 view Figures(book: Overview) {
@@ -65,7 +84,7 @@ view Figure(label: Str, total: Total, is_urgent: Bool = false) {
   </div>
 }
 
-view ParcelsToChase(book: Overview) {
+view ParcelsToChase(book: Overview, on.settle: ParcelRow) {
   <div class="stack overview">
     <section id="overdue">
       <h2>"Overdue"</h2>
@@ -74,6 +93,7 @@ view ParcelsToChase(book: Overview) {
         today={book.today}
         title={JewelerLink}
         empty="Nobody is overdue."
+        on.settle={on.settle(value)}
       />
     </section>
     <section id="due-soon">
@@ -83,6 +103,7 @@ view ParcelsToChase(book: Overview) {
         today={book.today}
         title={JewelerLink}
         empty="Nothing falls due in the next seven days."
+        on.settle={on.settle(value)}
       />
     </section>
   </div>
@@ -94,7 +115,7 @@ view JewelerLink(parcel: ParcelRow) {
 
 const ready_shown_at_first = 15
 
-view ReadyList(jewelers: [JewelerRow], today: Date) {
+view ReadyList(jewelers: [JewelerRow], on.lend: JewelerRow) {
   var is_whole = false
 
   <section id="ready">
@@ -107,7 +128,7 @@ view ReadyList(jewelers: [JewelerRow], today: Date) {
     }
     <ul class="list entries">
       for i, jeweler in jewelers if @is_whole or i < ready_shown_at_first {
-        <ReadyRow jeweler={jeweler} today={today}/>
+        <ReadyRow jeweler={jeweler} on.lend={on.lend(jeweler)}/>
       }
     </ul>
     if not @is_whole and jewelers.size > ready_shown_at_first {
@@ -116,9 +137,7 @@ view ReadyList(jewelers: [JewelerRow], today: Date) {
   </section>
 }
 
-view ReadyRow(jeweler: JewelerRow, today: Date) {
-  var is_lending = false
-
+view ReadyRow(jeweler: JewelerRow, on.lend) {
   <li>
     <div>
       <a class="name" href="/jewelers/{jeweler.id}">{jeweler.details.name}</a>
@@ -129,16 +148,9 @@ view ReadyRow(jeweler: JewelerRow, today: Date) {
       if jeweler.latest_value is some(value) { <small>"Last had {rupees(value)}"</small> }
     </div>
     <div class="action">
-      <button
-        class="small"
-        aria-label="Lend to {jeweler.details.name}"
-        on.click={@is_lending = true}
-      >
+      <button class="small" aria-label="Lend to {jeweler.details.name}" on.click={on.lend()}>
         "Lend"
       </button>
-      if @is_lending {
-        <LendDialog jeweler={jeweler} today={today} on.close={@is_lending = false}/>
-      }
     </div>
   </li>
 }
