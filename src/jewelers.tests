@@ -176,3 +176,25 @@ test "a pair that's already in the book can have a phone changed, but can't be j
     was: none,
   ) fails _
 }
+
+// Each link is its text and the number that it dials.
+fn expect_phone_links(rep: TestClient, phone: Str, links: [(Text, Text)]) {
+  id = rep.send(Server.jewelers.add(Details { name: "Shah {phone}", city: "Pune", phone }))
+  tab = rep.open_tab("/jewelers/{id}")
+  expect tab.texts(css("header hgroup > p"))[0] == "Pune · {phone}"
+  expect tab.count(css("header hgroup a")) == links.size
+  for (text, number) in links {
+    expect tab.count(css("header hgroup a[href=\"tel:{number}\"]", text: text))
+      == links.count(it => it.0 == text)
+  }
+}
+
+test "each of a jeweler's phone numbers has its own link" with scenarios, test_tabs {
+  play(() => {
+    asha = joined("Asha")
+    expect_phone_links(asha, "98200 11223 / 020-2445 6677", [
+      ("98200 11223", "9820011223"), ("020-2445 6677", "02024456677"),
+    ])
+    expect_phone_links(asha, "020-2445 6677/78", [("020-2445 6677", "02024456677")])
+  })
+}
