@@ -198,3 +198,35 @@ test "each of a jeweler's phone numbers has its own link" with scenarios, test_t
     expect_phone_links(asha, "020-2445 6677/78", [("020-2445 6677", "02024456677")])
   })
 }
+
+// What people put in a phone field, and the number in it.
+table PhonePart | typed: Str         | number: Str? {
+  mobile        | "+91 98200 11223"  | "+919820011223"
+  landline      | "(020) 2445-6677"  | "02024456677"
+  seven_digits  | "244 5667"         | "2445667"
+  labeled       | "Shop: 2445 6677"  | "24456677"
+  extension     | "2445 6677 ext 12" | "24456677"
+  devanagari    | "९८२०० ११२२३"      | "9820011223"
+  odd_spacing   | "98200_11223"      | "9820011223"
+  six_digits    | "24-45-66"         | none
+  remark        | "after 11 am"      | none
+}
+
+table Separator | typed: Str {
+  slash         | "/"
+  spaced_slash  | " / "
+  comma         | ", "
+  semicolon     | ";"
+}
+
+test "a phone field shows as typed, and each number in it dials just itself" (
+  parts: [PhonePart; 3],
+  separators: [Separator; 2],
+) with scenarios, test_tabs {
+  play(() => {
+    phone =
+      parts[0].typed + separators[0].typed + parts[1].typed + separators[1].typed + parts[2].typed
+    links = parts.filter_map(part => (Text(part.typed), Text(try part.number)))
+    expect_phone_links(joined("Asha"), phone, links)
+  })
+}
