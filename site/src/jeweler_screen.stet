@@ -12,6 +12,7 @@ import ./lend_dialog { LendDialog }
 import ./marks { MarkBadge, RungMark, WhyNoRoom }
 import ./note_lists { JewelerNotes }
 import ./parcel_list { ParcelList }
+import ./phone_links { PhoneLinks }
 import ./rung_chart { RungChart }
 import ./settle_dialog { SettleDialog }
 
@@ -83,7 +84,7 @@ view ContactLine(details: jewelers.Details) {
     {details.city}
     if not details.contact.is_blank() { " · {details.contact}" }
     if not details.phone.is_blank() {
-      " · " <a href="tel:{details.phone.replace(" ", "")}">{details.phone}</a>
+      " · " <PhoneLinks phone={details.phone}/>
     }
   </p>
 }
