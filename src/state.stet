@@ -24,6 +24,8 @@ pub JewelerIndexes is store.Indexes<Text, Jeweler> {
   // A rule keeps these apart. With `add_unique`, a book wouldn't open if it already had two names
   // that an earlier release told apart.
   fn add_keys(edit self, _id: Text, saved: Jeweler) {
+    claim every reading: Reading { @identity.has(saved.details.identity(reading)) }
+
     @identity.add(saved.details.identity(:with_and))
     @identity.add(saved.details.identity(:without_and))
     @identity.add(saved.details.identity(:short_with_and))
