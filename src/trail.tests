@@ -192,6 +192,19 @@ test "the dialog for correcting amounts says what's wrong with them" {
   })
 }
 
+test "a manager who leaves a space for an amount is asked for it" {
+  play(() => {
+    tab = fill_book().meera.open_tab("/parcels/9")
+    tab.click("Correct")
+    tab.click("Correct the amounts…")
+    tab.type("Bought (₹)", "9000")
+    tab.type("Returned (₹)", " ")
+    tab.type("Reason", "A typo")
+    tab.click("Correct the amounts")
+    expect tab.has_text(css("dialog"), "Enter both amounts.")
+  })
+}
+
 test "the dialog for reopening says what it's for, and points to correcting the amounts" {
   play(() => {
     tab = fill_book().meera.open_tab("/parcels/9")
