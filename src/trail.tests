@@ -205,6 +205,31 @@ test "a manager who leaves a space for an amount is asked for it" {
   })
 }
 
+test "either dialog answers an amount that isn't one, and saves nothing" {
+  (is_correcting, typed) = (each(false, true), each("", " ", "half", "1.5", "-1"))
+  play(() => {
+    meera = fill_book().meera
+    number = if is_correcting { 9 } else { 10 }
+    (tab, seen) = (meera.open_tab("/parcels/{number}"), as_it_is(meera, number))
+    if is_correcting {
+      tab.click("Correct")
+      tab.click("Correct the amounts…")
+      tab.type("Reason", "A typo")
+    } else {
+      tab.click("Settle #10")
+    }
+
+    tab.type("Bought (₹)", typed)
+    tab.type("Returned (₹)", "40000")
+    before = tab.texts(css("dialog"))
+    tab.click(if is_correcting { "Correct the amounts" } else { "Record the settlement" })
+
+    // A browser's own message isn't part of the page, but it puts the focus back in the field.
+    expect tab.texts(css("dialog")) != before or tab.is_focused("Bought (₹)")
+    expect as_it_is(meera, number).value == seen.value
+  })
+}
+
 test "the dialog for reopening says what it's for, and points to correcting the amounts" {
   play(() => {
     tab = fill_book().meera.open_tab("/parcels/9")
