@@ -1,4 +1,5 @@
 // The fields for what was bought and returned, of a parcel that's worth `total`.
+import calls
 import ../../share/rupees { Share }
 import ./forms { RupeeField }
 
@@ -21,3 +22,6 @@ pub view AmountFields(total: Int, edit bought: Share?, edit returned: Share?) {
     <button type="button" class="small" on.click={buy(0)}>"Returned it all"</button>
   </div>
 }
+
+// A browser lets a required field through if it holds just a space.
+pub fn entered(amount: Share?) -> Share { amount else fail calls.invalid("Enter both amounts.") }

@@ -7,7 +7,7 @@ import widgets/menus { Menu, MenuItem }
 import ../../share/rupees { Share }
 import ../../src/corrections { Reason }
 import ../../src/parcel_row { ParcelRow, Version }
-import ./amount_fields { AmountFields }
+import ./amount_fields { AmountFields, entered }
 import ./forms { Buttons, Field }
 import ./wording
 
@@ -43,8 +43,8 @@ pub view CorrectionMenu(parcel: ParcelRow) {
       :void => await Server.corrections.void(@decision.seen, reason)
       :amounts => await Server.corrections.correct_amounts(
         @decision.seen,
-        @bought else panic("its field is required"),
-        @returned else panic("its field is required"),
+        entered(@bought),
+        entered(@returned),
         reason,
       )
       :reopen => await Server.corrections.reopen(@decision.seen, reason)

@@ -7,7 +7,7 @@ import ../../share/ladder { Outcome, outcome }
 import ../../share/rupees { Share, rupees }
 import ../../src/parcel_row { ParcelRow }
 import ../../src/parcels { Settled }
-import ./amount_fields { AmountFields }
+import ./amount_fields { AmountFields, entered }
 import ./forms { Buttons, Field }
 import ./wording
 
@@ -50,11 +50,11 @@ view SettleForm(parcel: ParcelRow, today: Date, refusal: Text?, on.settle: Entry
 
   <form
     key={parcel.number}
-    on.submit={
-      if @bought is some(bought) and @returned is some(returned) {
-        await on.settle(Entry { bought, returned, day: @earlier_day })
-      }
-    }
+    on.submit={await on.settle(Entry {
+      bought: entered(@bought),
+      returned: entered(@returned),
+      day: @earlier_day,
+    })}
   >
     <hgroup>
       <h2>"Settle with {parcel.jeweler}"</h2>
