@@ -10,7 +10,7 @@ import time
 import uuid
 from concurrent.futures import ThreadPoolExecutor
 
-JEWELERS, PARCELS_EACH = 1_000, 10
+JEWELERS, PARCELS_EACH, CORRECTIONS = 1_000, 10, 200
 ADMIN = {"email": "admin@example.com", "password": "a-long-password"}
 INDIA = datetime.timezone(datetime.timedelta(minutes=330))
 
@@ -97,6 +97,15 @@ def check_long_texts(client):
         check_prompt(client, "notes/about", jeweler_id=text)
 
 
+def check_many_corrections(client):
+    """Corrects the first parcel again and again, giving the longest reason each time."""
+    for count in range(CORRECTIONS):
+        seen = {"number": 1, "is_out": False, "corrections": count}
+        amounts = {"bought": count, "returned": 900 - count}
+        client.call("corrections/correct_amounts", seen=seen, reason="र" * 200, **amounts)
+    assert len(timed(client, "trail/of_parcel", number=1)) == 1 + CORRECTIONS
+
+
 def check_large_book():
     signing_in = Client()
     signing_in.call("account/sign_in", **ADMIN)
@@ -105,6 +114,7 @@ def check_large_book():
         list(pool.map(lambda n: add_history(Client(cookie), f"Shop {n}"), range(JEWELERS)))
 
     admin = Client(cookie)
+    check_many_corrections(admin)
     overview = timed(admin, "overview/get", scope="everyone")
     assert overview["out"] == {"value": 900 * JEWELERS, "parcel_count": JEWELERS}
     assert [row["rung"] for row in timed(admin, "jewelers/list")] == [5] * JEWELERS
