@@ -2,7 +2,9 @@
 
 A prospect book for a lab-grown diamond seller's sales team. Reps lend parcels of stones to jewelers, and record how much was bought or returned. A manager sets a ladder of limits, and the app works out each jeweler's rung from their history. It opens on who is overdue and who is ready for a larger parcel.
 
-NOTES.md has the rules, who may do what, and the questions that the brief left open.
+NOTES.md has the rules, who may do what, and any open question.
+
+One shop gets one limit, so a name that matches another in its city is refused. Matching ignores case, spaces, punctuation, "and", a first "M/s" or "Messrs", an ending such as "Pvt. Ltd.", and which way "Jewellers" or "Jewellery" is spelled. It guesses no further. So "M. S. Shah Jewellers", "Shah Jewellery", "Shah Jewellers L.L.P." and "Saha Jewellers" each get a limit of their own beside "Shah Jewellers", as does "Bombay" beside "Mumbai". Two entries can't be merged.
 
 ## Starting it
 
@@ -20,16 +22,18 @@ These hold for every change that the server can make. They're also checked on ev
 - No parcel is lent that takes a jeweler over their limit, counting every rep's parcels, or to a jeweler who has one overdue.
 - A parcel is never deleted, and its jeweler, rep, stones, value and day of lending never change.
 - A due date is never set in the past, or more than 90 days ahead.
-- A settlement is never dated in the future. It says who recorded it and when, and counts after the jeweler's earlier ones of that day, even if the clock has been set back.
-- A rep can only settle their own parcels, as of today, and only void what they lent today. Only a manager can move a due date, reopen a settlement, set the ladder, or rename a jeweler who has had a parcel.
-- Any edit to a parcel but settling it adds a correction that says exactly what was done, by whom and when, and keeps the earlier ones. A voided parcel never comes back, and a settlement that's undone stays on record.
-- No jeweler is given a name and city that match another's.
+- A settlement is never dated in the future. It says who recorded it and when, and counts after the jeweler's earlier ones of that day, even if the clock has been set back. While it stands, only its amounts can change.
+- A rep can only settle their own parcels, as of today, and only void what they lent today. Only a manager can move a due date, correct or reopen a settlement, set the ladder, or rename a jeweler who has had a parcel.
+- Any edit to a parcel but settling it adds a correction that says exactly what was done, by whom and when, and keeps the earlier ones. A voided parcel never comes back, and a settlement that's corrected or undone stays on record.
+- No jeweler is given a name and city that match another's, unless the two matched already.
+- Nobody is recorded as an invitation's sender by someone else.
 - Only its author can change or delete a note.
 
-These are proved of lending, settling and the three corrections.
+These are proved of lending, settling and the four corrections.
 
 - A request that keeps the rules in NOTES.md isn't refused, unless its jeweler or parcel isn't in the book, the parcel has changed since it was shown, or it would change nothing.
 - Each saves what was typed, and changes no other parcel.
+- Correcting amounts leaves a parcel settled, and keeps whether it was on time, and the day and the time of recording that give it its turn. It makes the same step on the ladder, unless an on-time purchase appears or vanishes.
 
 These are proved of the rung that sets the limit, and of the lists that the server sends.
 
@@ -42,20 +46,22 @@ These are proved of the rung that sets the limit, and of the lists that the serv
 
 - They take Stet's store and sign-in on trust. They say nothing of a request that panics, which saves nothing.
 - The rules about changes don't look at rows that an earlier release saved.
-- Which day it is in India, and which names match, are only tested. A different spelling doesn't match, so it gets a limit of its own.
-- The limit is checked when a parcel is lent. A reopened settlement can take a jeweler over it.
+- Which day it is in India, and which names match, are only tested.
+- The limit is checked when a parcel is lent. A corrected or reopened settlement can take a jeweler over it.
 - They end at the server's reply, and don't cover the page.
 
 ## What's checked on every save
 
 - Bought and returned add up to the parcel, and a ladder's limits rise. The saved types can't hold anything else.
 - Only a manager can set someone else's name.
+- No invitation is left waiting whose known sender could no longer send it. This is checked on managers' and admins' saves, since only they can invite, disable or give a role. It reads every invitation, which added 9 ms with 5,000 of them.
 
 ## What's only tested
 
 - The totals, the order of each list, that Today lists nothing twice, the other lists, a parcel's memo and trail, and the chart. They're compared with figures worked out by hand.
 - That the parts work together. Random runs of lending, settling and correcting are compared with a book kept by hand, in src/paper_book.tests.
-- That a fair change to a jeweler, a note or the ladder is accepted, and who may invite people and give out roles.
+- That a fair change to a jeweler, a note or the ladder is accepted, who may invite people and give out roles, and that each invitation's sender is recorded.
+- That a dialog stays open when its row goes, and which numbers a phone field dials.
 - That a visitor sees nothing, and that no reply tells anyone else what a note says, or that it was written. The compiler also checks that just one function can open a note.
 - Two people acting at once, lost replies, crashes and restarts.
 - A book of 1,000 jewelers and 10,000 parcels, on the built server. Its lists took under a tenth of a second each. They read every parcel, so they'll slow as the book grows, and each screen that's in view reruns its own every 2 seconds.
@@ -66,7 +72,7 @@ These are proved of the rung that sets the limit, and of the lists that the serv
 The page uses Stet's look, data tables, dialogs, menus, tabs, toasts and icons. The short lists on Today, a jeweler's open parcels and People are the look's lists and not data tables, since they have one order and no columns. There's no combobox, since lending starts from a jeweler's own row or page. The rung chart is drawn by hand, as there's no part for charts.
 
 ## Putting it online
-Stet's pages are experimental. After changing a saved type, run `stet accept` and commit what it writes.
+Stet's pages are experimental. After changing a saved type, run `stet accept` and commit what it writes. Take a backup before an upgrade, since an earlier release may refuse what a later one has saved.
 
 For a hosting service, run `stet release --verify --target x86_64-linux-gnu` and then `stet deploy docker`, which adds a Dockerfile and out/backup. Ship everything in out/, and give it these settings. `stet doc DEPLOY BACKUPS` has the rest.
 - HOST=0.0.0.0 serves other machines, and PORT is 8080 by default. HOSTS lists the names that people call it by, separated by commas, such as notes.example.com or a router's nas.lan or nas.fritz.box. The server refuses any other, apart from an address or a local name such as localhost.
