@@ -40,6 +40,11 @@ main.flow section { border-top-color: var(--primary-text) }
 .entries .amount { flex: none; display: grid; justify-items: end; gap: .15rem }
 .entries .action { flex: 0 0 4rem; display: grid }
 
+/* The look spaces a row differently if it has a button, and only some of these have a menu. */
+.people > li { align-items: center; flex-wrap: nowrap; gap: .75rem }
+.people > li > div { min-width: 0; overflow-wrap: anywhere }
+.people .menu-slot { flex: 0 0 2rem; display: grid; justify-content: center }
+
 /* Signing in */
 .entrance { display: grid; grid-template-columns: 1fr 1fr; min-height: 100dvh }
 .entrance > main { width: min(27rem, 100%); margin: auto; padding: 1.5rem }

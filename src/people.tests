@@ -223,3 +223,26 @@ test "People says who invited each person, and what to do to promote a manager's
     ]
   })
 }
+
+test "on People, names and roles line up whether or not a row has a menu"
+    with scenarios, test_tabs {
+  test_tabs.browser_only()
+  play(() => {
+    (meera, _) = invited("Meera", :manager)
+    accept(send_invitation(meera, "Asha"))
+    _ = send_invitation(meera, "Vikram")
+    tab = meera.open_tab("/people")
+    expect tab.count(css(".people > li")) == 4 and tab.count(css(".people button")) == 2
+    for width in [1280, 360] {
+      tab.resize(width, 800)
+      names = tab.bounding_boxes(css(".people > li > div"))
+      badges = tab.bounding_boxes(css(".people .badge:has(+ .menu-slot)"))
+      expect names.size == 4 and badges.size == 4
+      for i, name in names {
+        expect name.x == names[0].x
+        expect (badges[i].x + badges[i].width - badges[0].x - badges[0].width).abs() < 1.0
+        expect (badges[i].y + badges[i].height / 2.0 - name.y - name.height / 2.0).abs() < 1.0
+      }
+    }
+  })
+}

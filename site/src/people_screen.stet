@@ -17,7 +17,7 @@ view PeopleScreen() at "/people" in Shell {
   <div class="columns">
     <section class="wide">
       <h2>"The team"</h2>
-      <ul class="list">
+      <ul class="list people">
         for person in @everyone { <PersonRow person={person} is_admin={@is_admin}/> }
       </ul>
     </section>
@@ -63,7 +63,9 @@ view PersonRow(person: Person, is_admin: Bool) {
     if person.is_invited { <span class="badge warning">"invited"</span> }
     if person.is_disabled { <span class="badge danger">"disabled"</span> }
     <span class="badge">{person.role.name}</span>
-    if person.may_change { <PersonMenu person={person} is_admin={is_admin}/> }
+    <span class="menu-slot">
+      if person.may_change { <PersonMenu person={person} is_admin={is_admin}/> }
+    </span>
   </li>
 }
 
