@@ -37,6 +37,7 @@ main.flow section { border-top-color: var(--primary-text) }
 .entries > li > :first-child { flex: 1; min-width: 0 }
 .entries .name { color: inherit; font-weight: 600; text-decoration: none }
 .entries .name:hover { text-decoration: underline }
+.entries .phones a { display: inline-block }
 .entries .amount { flex: none; display: grid; justify-items: end; gap: .15rem }
 .entries .action { flex: 0 0 4rem; display: grid }
 

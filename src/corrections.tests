@@ -22,7 +22,7 @@ pub fn reopen_parcel(client: TestClient, number: Int) {
 
 // Whatever isn't bought is returned.
 pub fn correct_bought(client: TestClient, number: Int, bought: Int) {
-  shown = client.send(Server.parcels.one(number))
+  shown = client.send(Server.parcels.one(number)).parcel
   client.send(
     Server.corrections.correct_amounts(
       Seen.of(shown.version),
@@ -64,7 +64,7 @@ test "a due date can be moved to 90 days from today, and no further" with scenar
       Server.corrections.move_due(seen, last_day.plus_days(1) else never, "Holi")
     ) fails e and e.message == "Choose a due date within 90 days."
     meera.send(Server.corrections.move_due(seen, last_day, "Holi"))
-    expect "{meera.send(Server.parcels.one(7)).due}" == "2027-06-02"
+    expect "{meera.send(Server.parcels.one(7)).parcel.due}" == "2027-06-02"
   })
 }
 
@@ -117,7 +117,7 @@ test "the server refuses each correction that the page doesn't offer" with scena
     var offered = List<Text>()
     for (name, client) in [("Asha", team.asha), ("Vikram", team.vikram), ("Meera", team.meera)] {
       for number in [1, 5, 10] {
-        shown = client.send(Server.parcels.one(number))
+        shown = client.send(Server.parcels.one(number)).parcel
         if shown.may_void {
           offered.push("{name} voids {number}")
         } else {
@@ -166,7 +166,7 @@ test "a late settlement whose amounts are put right is still late, and keeps its
   play(() => {
     (_, meera) = settle_late_and_then_on_time()
     correct_bought(meera, 1, 15_000)
-    expect meera.send(Server.parcels.one(1)).stage == :late
+    expect meera.send(Server.parcels.one(1)).parcel.stage == :late
     shah = find_jeweler(meera, "Shah")
     expect (shah.rung, shah.held, shah.bought) == (2, 0, 35_000)
   })

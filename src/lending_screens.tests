@@ -118,7 +118,7 @@ test "a screen that lost its signal before midnight doesn't make a late settleme
     tab.click("Record the settlement")
     tab.set_network(:ok)
     wait(40s)
-    expect meera.send(Server.parcels.one(10)).stage == :late
+    expect meera.send(Server.parcels.one(10)).parcel.stage == :late
   })
 }
 
@@ -142,7 +142,7 @@ test "a settlement that nobody dated is of the day that it's recorded, from any 
     wait(outage)
     tab.set_network(:ok)
     wait(20s)
-    expect client.send(Server.parcels.one(4)).settled_on == march(day)
+    expect client.send(Server.parcels.one(4)).parcel.settled_on == march(day)
   })
 }
 

@@ -41,7 +41,7 @@ test "a settlement that's being typed outlasts its parcel's move to another list
       tab.click("Record the settlement")
     }
 
-    expect tab.count(css("dialog")) == 0 and meera.send(Server.parcels.one(10)).bought == 777
+    expect tab.count(css("dialog")) == 0 and meera.send(Server.parcels.one(10)).parcel.bought == 777
   })
 }
 

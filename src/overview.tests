@@ -1,7 +1,7 @@
 import test_tabs { BrowserTab, css }
 import server/scenarios { wait }
 import ./account { joined, signed_in }
-import ./jewelers { add_jeweler }
+import ./jewelers { Details, add_jeweler }
 import ./main { play }
 import ./parcels { lend_parcel, settle_parcel }
 import ./sample_book { fill_book }
@@ -118,5 +118,24 @@ test "a rep goes on lending to a jeweler who has left the ready list meanwhile" 
     tab.type("Value (₹)", "1,00,000")
     tab.click("Lend the parcel")
     expect tab.is_visible("Parcel #3 is out with Shah.") and not tab.is_visible("Lend the parcel")
+  })
+}
+
+test "a row that's due or overdue has a link for each of the jeweler's numbers" {
+  play(() => {
+    (asha, phone) = (joined("Asha"), "98200 11223 / 020-2445 6677")
+    shah = asha.send(Server.jewelers.add(Details { name: "Shah", city: "Pune", phone }))
+    _ = lend_parcel(asha, shah, 40_000, due: 2)
+    for list in ["#due-soon", "#overdue"] {
+      tab = asha.open_tab("/")
+      expect tab.texts(css("{list} .phones a")) == ["98200 11223", "020-2445 6677"]
+      expect tab.attribute("98200 11223", "href") == "tel:9820011223"
+      expect tab.attribute("020-2445 6677", "href") == "tel:02024456677"
+      expect tab.texts(css("{list} .number")) == ["₹40,000"]
+      tab.click("#1")
+      expect tab.has_text(css(".memo"), "Pune")
+      tab.close()
+      wait(48h)
+    }
   })
 }

@@ -18,6 +18,7 @@ pub data ParcelRow {
   version: Version,
   jeweler_id: Text,
   jeweler: Text,
+  phone: Text,
   rep: Text,
   stones: Text,
   value: Int,
@@ -59,11 +60,13 @@ pub fn stage_of(saved: Parcel, today: Date) -> Stage {
 
 pub fn ParcelRow.new(db: State, user: User, saved: Parcel, today: Date) -> ParcelRow {
   settlement = saved.settlement()
+  details = access.jeweler(db, user, saved.jeweler_id).details
   ParcelRow {
     number: saved.number,
     version: Version(saved),
     jeweler_id: saved.jeweler_id,
-    jeweler: access.jeweler(db, user, saved.jeweler_id).details.name,
+    jeweler: details.name,
+    phone: details.phone,
     rep: account.name_of(db, saved.rep_id),
     stones: saved.stones,
     value: saved.value,

@@ -17,9 +17,16 @@ pub type Stones = parcel.Stones
 // Forms start from this, since a device's own date may be another.
 export query todays_date(_: User, now: Now, _db: State) -> Date { india.date(now) }
 
-export query one(user: User, now: Now, db: State, number: Int) -> ParcelRow {
+// A parcel, and what else its memo shows.
+pub data ParcelRecord { parcel: ParcelRow, city: Text }
+
+export query one(user: User, now: Now, db: State, number: Int) -> ParcelRecord {
   today = india.date(now)
-  ParcelRow(db, user, access.parcel(db, user, number, :read, today), today)
+  saved = access.parcel(db, user, number, :read, today)
+  ParcelRecord {
+    parcel: ParcelRow(db, user, saved, today),
+    city: access.jeweler(db, user, saved.jeweler_id).details.city,
+  }
 }
 
 // `refusal` is why the user may not settle it.

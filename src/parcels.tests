@@ -13,12 +13,12 @@ pub fn lend_parcel(rep: TestClient, jeweler_id: Str, value: Int, due: Int = 10) 
 }
 
 pub fn as_it_is(client: TestClient, number: Int) -> Seen<Version> {
-  Seen.of(client.send(Server.parcels.one(number)).version)
+  Seen.of(client.send(Server.parcels.one(number)).parcel.version)
 }
 
 // Whatever isn't bought is returned. `day` is in March.
 pub fn settle_parcel(rep: TestClient, number: Int, bought: Int, day: Int = 1) -> Settled {
-  shown = rep.send(Server.parcels.one(number))
+  shown = rep.send(Server.parcels.one(number)).parcel
   rep.send(Server.parcels.settle(Seen.of(shown.version), bought, shown.value - bought, march(day)))
 }
 

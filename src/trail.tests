@@ -26,6 +26,7 @@ test "a parcel's page has its memo, and every correction in order" {
     tab = fill_book().meera.open_tab("/parcels/9")
     expect tab.texts(css(".memo dd")) == [
       "Bhima Gold House",
+      "Kochi",
       "Rounds",
       "₹40,000",
       "1 Mar 2027, by Asha",
@@ -100,7 +101,7 @@ test "a memo lends stones, and can be signed, just while its parcel is out" {
   play(() => {
     meera = fill_book().meera
     void_parcel(meera, 5)
-    parcels = List.filled_by(10, i => meera.send(Server.parcels.one(i + 1)))
+    parcels = List.filled_by(10, i => meera.send(Server.parcels.one(i + 1)).parcel)
     for stage in Stage.all {
       parcel = parcels.first_where(it => it.stage == stage) else panic("the book has every stage")
       tab = meera.open_tab("/parcels/{parcel.number}")
@@ -127,7 +128,7 @@ test "a manager mends a typo a month later, and the trail keeps all that the set
     tab.type("Bought (₹)", "1,20,000")
     tab.type("Reason", "Left out a zero")
     tab.click("Correct the amounts")
-    expect tab.texts(css(".memo dd"))[5..] == ["₹1,20,000", "₹80,000"]
+    expect tab.texts(css(".memo dd"))[6..] == ["₹1,20,000", "₹80,000"]
     row = find_jeweler(meera, "Shah")
     expect (row.rung, row.held, row.bought) == (3, 0, 130_000)
     expect meera.send(Server.overview.get(:everyone)).bought_this_month.value == 0

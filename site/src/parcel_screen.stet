@@ -2,7 +2,7 @@
 import icons { Icon }
 import ../../share/rupees { rupees }
 import ../../src/parcel_row { ParcelRow }
-import ../../src/parcels
+import ../../src/parcels { ParcelRecord }
 import ../../src/trail { Deed, Entry }
 import ./correction_menu { CorrectionMenu }
 import ./layout { Shell }
@@ -11,9 +11,10 @@ import ./settle_dialog { SettleButton, SettleDialog }
 import ./wording
 
 view ParcelScreen(number: Int) at "/parcels/{number}" in Shell {
-  live parcel = await Server.parcels.one(number)
+  live record = await Server.parcels.one(number)
   live entries = await Server.trail.of_parcel(number)
   live today = await Server.parcels.todays_date()
+  live parcel = @record.parcel
   var is_settling = false
 
   <title>"Parcel #{number}"</title>
@@ -32,7 +33,7 @@ view ParcelScreen(number: Int) at "/parcels/{number}" in Shell {
     </div>
   </header>
   <div class="columns">
-    <Memo parcel={@parcel}/>
+    <Memo record={@record}/>
     <Trail parcel={@parcel} entries={@entries}/>
   </div>
   if @is_settling {
@@ -40,11 +41,14 @@ view ParcelScreen(number: Int) at "/parcels/{number}" in Shell {
   }
 }
 
-view Memo(parcel: ParcelRow) {
+view Memo(record: ParcelRecord) {
+  parcel = record.parcel
+
   <article class="card memo">
     <h2><Icon name={icons.gem}/>"Approval memo"</h2>
     <dl>
       <dt>"Jeweler"</dt><dd><a href="/jewelers/{parcel.jeweler_id}">{parcel.jeweler}</a></dd>
+      <dt>"City"</dt><dd>{record.city}</dd>
       <dt>"Stones"</dt><dd>{parcel.stones}</dd>
       <dt>"Value"</dt><dd class="value">{rupees(parcel.value)}</dd>
       <dt>"Lent"</dt><dd>"{wording.date(parcel.lent_on)}, by {parcel.rep}"</dd>

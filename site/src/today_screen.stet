@@ -12,6 +12,7 @@ import ./lend_dialog { LendDialog }
 import ./marks { RungMark }
 import ./note_lists { FollowUps }
 import ./parcel_list { ParcelList }
+import ./phone_links { PhoneLinks }
 import ./settle_dialog { SettleDialog }
 import ./wording
 
@@ -91,7 +92,7 @@ view ParcelsToChase(book: Overview, on.settle: ParcelRow) {
       <ParcelList
         parcels={book.overdue}
         today={book.today}
-        title={JewelerLink}
+        title={WhomToCall}
         empty="Nobody is overdue."
         on.settle={on.settle(value)}
       />
@@ -101,7 +102,7 @@ view ParcelsToChase(book: Overview, on.settle: ParcelRow) {
       <ParcelList
         parcels={book.due_this_week}
         today={book.today}
-        title={JewelerLink}
+        title={WhomToCall}
         empty="Nothing falls due in the next seven days."
         on.settle={on.settle(value)}
       />
@@ -109,8 +110,11 @@ view ParcelsToChase(book: Overview, on.settle: ParcelRow) {
   </div>
 }
 
-view JewelerLink(parcel: ParcelRow) {
+view WhomToCall(parcel: ParcelRow) {
   <a class="name" href="/jewelers/{parcel.jeweler_id}">{parcel.jeweler}</a>
+  if not parcel.phone.is_blank() {
+    <small class="phones"><PhoneLinks phone={parcel.phone}/></small>
+  }
 }
 
 const ready_shown_at_first = 15
