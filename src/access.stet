@@ -79,19 +79,20 @@ table role_refusal(action: ParcelAction, who: Relation, was_lent_today: Bool) ->
   :reopen          | _        | _    => "Only a manager can reopen a settlement."
 }
 
-table status_refusal(action: ParcelAction, status: Status) -> Str? {
-  :read                       | _           => none
-  _                           | :voided     => "That parcel has been voided."
-  :correct_amounts or :reopen | :settled(_) => none
-  :correct_amounts or :reopen | :out        => "That parcel isn't settled."
-  _                           | :settled(_) => "That parcel has already been settled."
-  _                           | :out        => none
+table status_refusal(action: ParcelAction, status: Status, has_parts: Bool) -> Str? {
+  :read                       | _           | _    => none
+  _                           | :voided     | _    => "That parcel has been voided."
+  :correct_amounts or :reopen | :settled(_) | _    => none
+  :correct_amounts or :reopen | :out        | _    => "That parcel isn't settled."
+  _                           | :settled(_) | _    => "That parcel has already been settled."
+  :void                       | :out        | true => "A parcel that has a part can't be voided."
+  _                           | :out        | _    => none
 }
 
 // Returns why `user` may not do this, or none if they may.
 pub fn parcel_refusal(user: User, saved: Parcel, action: ParcelAction, today: Date) -> Str? {
   role_refusal(action, relation(user, saved), was_lent_today: saved.lent_on == today)
-    else status_refusal(action, saved.status)
+    else status_refusal(action, saved.status, has_parts: not saved.parts.is_empty())
 }
 
 fn relation(user: User, saved: Parcel) -> Relation {

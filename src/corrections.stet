@@ -21,6 +21,7 @@ export mutation void(user: User, edit db: State, edit tx: Tx, seen: Seen<Version
   claim succeeds
     == (as_seen(old db, seen) is some(was)
       and was.status is :out
+      and was.parts.is_empty()
       and (user.role >= Role.manager.rank()
         or (was.rep_id == user.id and was.lent_on == india.date(tx.now))))
   claim if succeeds { corrected(old db, db, seen, reason)?.status == :voided }
@@ -80,7 +81,7 @@ export mutation correct_amounts(
     == (as_seen(old db, seen) is some(was)
       and was.status is :settled(typed)
       and user.role >= Role.manager.rank()
-      and bought + returned == was.value
+      and bought + returned == typed.bought + typed.returned
       and (bought, returned) != (typed.bought, typed.returned))
   claim if succeeds {
     corrected(old db, db, seen, reason)?.status is some(:settled(kept))
@@ -95,8 +96,9 @@ export mutation correct_amounts(
 
   var saved = access.parcel(db, user, seen.value.number, :correct_amounts, india.date(tx.now))
   seen.check_unchanged(Version(saved))
-  check_amounts(saved, bought, returned)
   wrong = saved.settlement() else panic("only a settled parcel has amounts to correct")
+  whole = if saved.parts.is_empty() { "the parcel" } else { "the settlement" }
+  check_amounts(bought, returned, whole, worth: Int(wrong.bought) + wrong.returned)
   right = Settlement { ..wrong, bought, returned }
   if right == wrong { fail calls.invalid("Those are already its amounts.") }
   saved.status = :settled(right)
@@ -109,9 +111,10 @@ export mutation correct_amounts(
 spec fn counts_the_same(was: Parcel, now: Parcel) -> Bool {
   (:settled(first), :settled(second)) = (was.status, now.status) else return false
   now.held() == was.held()
+    and now.parts == was.parts
     and (second.day, second.recorded_at) == (first.day, first.recorded_at)
     and (now.outcome() == :late) == (was.outcome() == :late)
-    and (now.outcome() == was.outcome() or first.bought == 0 or second.bought == 0)
+    and (now.outcome() == was.outcome() or now.has_purchase() != was.has_purchase())
 }
 
 // Takes back a settlement that didn't happen, or has the wrong day. The limit isn't checked, since

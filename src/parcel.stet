@@ -14,6 +14,26 @@ pub data Settlement {
   recorded_at: Moment,
 }
 
+// It's empty if nobody said which.
+pub type PartStones = Text where it.char_count() <= 200, "Say which stones in up to 200 characters."
+
+// Some of a parcel that was bought or returned ahead of its settlement.
+pub data Part {
+  number: Int,  // This counts from 1, in the order recorded.
+  day: Date,
+  bought: Share,
+  returned: Share,
+  stones: PartStones,
+  recorded_by: Text,
+  recorded_at: Moment,
+  // This gives it its place in the trail, which a clock that's set back couldn't.
+  corrections_before: Int,
+} where bought + returned >= 1
+
+pub fn Part.total(self) -> Int { Int(@bought) + @returned }
+
+fn total_of(parts: [Part]) -> Int { parts.sum(part => part.total()) }
+
 pub type Status = out | settled(Settlement) | voided
 
 pub type Reason = Text
@@ -45,10 +65,15 @@ pub data Parcel {
   due: Date,
   status: Status = :out,
   corrections: List<Correction> = [],
+  parts: List<Part> = [],  // in the order recorded
 }
   where lent_on <= due,
-    status is not :settled(settlement) or settlement.bought + settlement.returned == value,
-    status is not :settled(settlement) or lent_on <= settlement.day
+    total_of(parts) < value,
+    status is not :settled(settlement)
+      or total_of(parts) + settlement.bought + settlement.returned == value,
+    status is not :settled(settlement) or lent_on <= settlement.day,
+    status is not :settled(settlement) or parts.all(part => part.day <= settlement.day),
+    status is not :voided or parts.is_empty()
 
 pub fn Parcel.settlement(self) -> Settlement? {
   if @status is :settled(settlement) { settlement } else { none }
@@ -56,18 +81,41 @@ pub fn Parcel.settlement(self) -> Settlement? {
 
 // How much of it the jeweler still has on approval.
 pub fn Parcel.held(self) -> Int {
-  if @status is :out { @value } else { 0 }
+  if @status is :out { @value - total_of(@parts) } else { 0 }
+}
+
+// This and `returned` count the parts and any settlement.
+pub fn Parcel.bought(self) -> Int {
+  @parts.sum(part => Int(part.bought)) + (@settlement()?.bought else 0)
+}
+
+pub fn Parcel.returned(self) -> Int {
+  @parts.sum(part => Int(part.returned)) + (@settlement()?.returned else 0)
 }
 
 pub fn Parcel.is_overdue(self, today: Date) -> Bool { @status is :out and @due < today }
 
 pub fn Parcel.outcome(self) -> Outcome? {
   settlement = try @settlement()
-  ladder.outcome(@due, settlement.day, settlement.bought)
+  ladder.outcome(@due, settlement.day, @bought())
 }
 
 pub proof fn no_rupee_goes_missing(parcel: Parcel) {
-  claim if parcel.status is :settled(settlement) {
-    settlement.bought + settlement.returned == parcel.value
+  claim if parcel.status is not :voided {
+    parcel.bought() + parcel.returned() + parcel.held() == parcel.value
+      and (parcel.status is :settled(_)) == (parcel.held() == 0)
   }
+
+  // A part never frees more room than its parcel took.
+  claim 0 <= parcel.held() <= parcel.value
+}
+
+// Claims use these two, so that they don't share a slip in `held` or `bought`.
+pub spec fn Parcel.still_out(self) -> Int {
+  if @status is :out { @value - @parts.sum(part => part.bought + part.returned) } else { 0 }
+}
+
+pub spec fn Parcel.has_purchase(self) -> Bool {
+  (@status is :settled(settlement) and settlement.bought > 0)
+    or any part in @parts { part.bought > 0 }
 }

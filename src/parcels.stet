@@ -121,7 +121,8 @@ export mutation settle(
     == ((old db).parcels.row(seen.value.number) is some(was)
       and was.status is :out
       and seen.value == Version(was)
-      and bought + returned == was.value
+      and bought + returned == was.still_out()
+      and (every part in was.parts { part.day <= dated })
       and was.lent_on <= dated <= india.date(tx.now)
       and (user.role >= Role.manager.rank()
         or (was.rep_id == user.id and dated == india.date(tx.now))))
@@ -156,24 +157,37 @@ export mutation settle(
 
 fn check_settlement(saved: Parcel, settlement: Settlement, today: Date) {
   claim succeeds
-    == (settlement.bought + settlement.returned == saved.value
-      and saved.lent_on <= settlement.day <= today)
+    == (settlement.bought + settlement.returned == saved.held()
+      and saved.lent_on <= settlement.day <= today
+      and every part in saved.parts { part.day <= settlement.day })
 
-  check_amounts(saved, settlement.bought, settlement.returned)
-  if settlement.day > today {
+  whole = if saved.parts.is_empty() { "the parcel" } else { "what's still out" }
+  check_amounts(settlement.bought, settlement.returned, whole, worth: saved.held())
+  check_day(saved, settlement.day, today)
+  if saved.parts.any(part => part.day > settlement.day) {
+    fail calls.invalid(
+      "A settlement can't be dated before one of the parcel's parts.",
+      field: "day",
+    )
+  }
+}
+
+pub fn check_day(saved: Parcel, day: Date, today: Date) {
+  if day > today {
     fail calls.invalid("That day hasn't come yet.", field: "day")
   }
 
-  if settlement.day < saved.lent_on {
+  if day < saved.lent_on {
     fail calls.invalid("That's before the parcel was lent.", field: "day")
   }
 }
 
-pub fn check_amounts(saved: Parcel, bought: Share, returned: Share) {
+// `whole` names what they have to add up to.
+pub fn check_amounts(bought: Share, returned: Share, whole: Str, worth: Int) {
   total = Int(bought) + returned
-  if total != saved.value {
+  if total != worth {
     fail calls.invalid(
-      "Bought and returned come to {rupees(total)}, but the parcel is worth {rupees(saved.value)}."
+      "Bought and returned come to {rupees(total)}, but {whole} is worth {rupees(worth)}."
     )
   }
 }

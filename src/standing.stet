@@ -18,7 +18,7 @@ fn event_of(parcel: Parcel) -> Event? {
     (event.number, event.day, event.recorded_at)
         == (parcel.number, settled.day, settled.recorded_at)
       and (event.outcome == :late) == (settled.day > parcel.due)
-      and (event.outcome == :bought) == (settled.day <= parcel.due and settled.bought > 0)
+      and (event.outcome == :bought) == (settled.day <= parcel.due and parcel.has_purchase())
   }
 
   settlement = try parcel.settlement()
@@ -88,11 +88,14 @@ pub fn history(ladder: Ladder, parcels: [Parcel]) -> List<Move> {
       == ladder.step(if i == 0 { 1 } else { result[i - 1].rung }, result[i].event.outcome)
   }
 
+  // However many parts it has, a parcel makes one step once it's settled, and none before.
+  claim result.size == parcels.count(parcel => parcel.status is :settled(_))
+
   climb(ladder, events(parcels))
 }
 
 spec fn was_bought_on_time(parcel: Parcel) -> Bool {
-  parcel.status is :settled(settled) and settled.bought > 0 and settled.day <= parcel.due
+  parcel.status is :settled(settled) and parcel.has_purchase() and settled.day <= parcel.due
 }
 
 spec fn was_late(parcel: Parcel) -> Bool {
@@ -104,7 +107,7 @@ pub fn Standing.new(ladder: Ladder, parcels: [Parcel], today: Date) -> Standing 
     and result.limit == ladder.rungs[result.rung - 1].limit
   claim result.rung == (history(ladder, parcels).last()?.rung else 1)
   claim is_earned(result.rung, ladder, parcels.count(was_bought_on_time), parcels.count(was_late))
-  claim result.held == parcels.sum(parcel => if parcel.status is :out { parcel.value } else { 0 })
+  claim result.held == parcels.sum(parcel => parcel.still_out())
   claim (result.overdue_count > 0)
     == any parcel in parcels { parcel.status is :out and today > parcel.due }
 

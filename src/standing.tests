@@ -1,5 +1,5 @@
 import ../share/ladder { Rung }
-import ./parcel { Settlement }
+import ./parcel { Part, Settlement }
 
 const three_rungs = Ladder {
   rungs: [
@@ -30,12 +30,30 @@ pub fn settled(parcel: Parcel, day: Int, bought: Int, recorded_after: Duration =
   settlement = Settlement {
     day: march(day),
     bought,
-    returned: parcel.value - bought,
+    returned: parcel.held() - bought,
     recorded_by: "asha",
     recorded_at: march(day).start_of_day() + recorded_after,
   }
 
   Parcel { ..parcel, status: :settled(settlement) }
+}
+
+// The part that Asha would record next, on a day in March.
+pub fn next_part(parcel: Parcel, day: Int, bought: Int, returned: Int) -> Part {
+  Part {
+    number: parcel.parts.size + 1,
+    day: march(day),
+    bought,
+    returned,
+    stones: "Pears",
+    recorded_by: "asha",
+    recorded_at: march(day).start_of_day(),
+    corrections_before: parcel.corrections.size,
+  }
+}
+
+pub fn with_part(parcel: Parcel, day: Int, bought: Int, returned: Int) -> Parcel {
+  Parcel { ..parcel, parts: parcel.parts + [next_part(parcel, day, bought, returned)] }
 }
 
 // Parcels worth 100 that were settled on one day, a minute apart, in these ways.
@@ -99,4 +117,24 @@ test "a jeweler is only ready while there's room for more than their latest parc
   climbed = settled(lent(1, 20), 2, 10)
   expect is_ready([climbed, lent(2, 99)]) and not is_ready([climbed, lent(2, 100)])
   expect not is_ready([climbed, lent(2, 10)], day: 11)
+}
+
+test "a part frees room at once, but what's left can still be overdue" {
+  parcels = [with_part(lent(1, 100), 2, 20, 79)]
+  expect Standing(three_rungs, parcels, march(10)).room() == 99
+  expect Standing(three_rungs, parcels, march(11)).room() == 0
+}
+
+test "a parcel with parts makes one step, by the day of its settlement" {
+  parcel = with_part(with_part(with_part(lent(1, 100), 2, 20, 0), 3, 30, 0), 4, 0, 10)
+  expect rung_after([parcel]) == 1 and not is_ready([parcel])
+  expect rung_after([settled(parcel, 10, each(0, 40))]) == 2
+  expect rung_after([settled(lent(2, 10), 1, 10), settled(parcel, 11, 0)]) == 1
+  expect rung_after([settled(with_part(lent(1, 100), 2, 0, 20), 10, 0)]) == 1
+}
+
+test "being ready goes by the latest parcel's full value, however much of it is back" {
+  (climbed, latest) = (settled(lent(1, 20), 2, 10), lent(2, 150))
+  expect not is_ready([climbed, with_part(latest, 3, 0, 100)])
+  expect is_ready([climbed, with_part(latest, 3, 0, 101)])
 }

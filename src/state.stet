@@ -107,7 +107,7 @@ pub fn State.standing_of(self, jeweler_id: Str, today: Date) -> Standing {
   spec theirs = @parcels_of(jeweler_id)
   claim result.rung == (standing.history(@ladder, theirs).last()?.rung else 1)
     and result.limit == @ladder.rungs[result.rung - 1].limit
-  claim result.held == theirs.sum(parcel => if parcel.status is :out { parcel.value } else { 0 })
+  claim result.held == theirs.sum(parcel => parcel.still_out())
   claim (result.overdue_count > 0)
     == any parcel in theirs { parcel.status is :out and today > parcel.due }
 
