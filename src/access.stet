@@ -61,6 +61,7 @@ pub fn lapsed_invitations(db: State, team: Members) -> List<Text> {
   db.inviters.all().keys().filter(id => has_lapsed_invitation(db, team, id))
 }
 
+// Recording a part counts as settling.
 pub type ParcelAction = read | settle | backdate | void | move_due | correct_amounts | reopen
 
 type Relation = manager | lender | colleague
@@ -73,7 +74,7 @@ table role_refusal(action: ParcelAction, who: Relation, was_lent_today: Bool) ->
   :settle          | _        | _    => "Only the rep who lent it, or a manager, can settle it."
   :void            | :lender  | true => none
   :void            | _        | _    => "A rep can only void what they lent today. Ask a manager."
-  :backdate        | _        | _    => "Only a manager can date a settlement before today."
+  :backdate        | _        | _    => "Only a manager can date a settlement or a part before today."
   :move_due        | _        | _    => "Only a manager can move a due date."
   :correct_amounts | _        | _    => "Only a manager can correct a settlement's amounts."
   :reopen          | _        | _    => "Only a manager can reopen a settlement."

@@ -20,6 +20,7 @@ test "each route keeps users apart" with scenarios {
     :shared("/_calls/reset/*"),
     :shared("/_calls/jewelers/*"),
     :shared("/_calls/parcels/*"),
+    :shared("/_calls/parts/*"),
     :shared("/_calls/register/*"),
     :shared("/_calls/limits/summary"),
     :shared("/_calls/limits/current"),

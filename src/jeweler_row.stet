@@ -47,7 +47,7 @@ pub fn JewelerRow.new(db: State, user: User, id: Str, saved: Jeweler, today: Dat
     limit: standing.limit,
     held: standing.held,
     room: standing.room(),
-    bought: parcels.sum(parcel => Int(parcel.settlement()?.bought else 0)),
+    bought: parcels.sum(parcel => parcel.bought()),
     latest_value: latest_value(parcels),
   }
 }

@@ -93,6 +93,8 @@ pub fn Parcel.returned(self) -> Int {
   @parts.sum(part => Int(part.returned)) + (@settlement()?.returned else 0)
 }
 
+pub fn Parcel.next_part_number(self) -> Int { @parts.size + 1 }
+
 pub fn Parcel.is_overdue(self, today: Date) -> Bool { @status is :out and @due < today }
 
 pub fn Parcel.outcome(self) -> Outcome? {

@@ -11,7 +11,7 @@ pub type Stage = overdue | out | bought | all_returned | late | voided
 
 // The page passes this back in place of a number, so that nobody acts on a parcel that has changed
 // since they saw it.
-pub data Version { number: Int, is_out: Bool, corrections: Int }
+pub data Version { number: Int, is_out: Bool, corrections: Int, parts: Int = 0 }
 
 pub data ParcelRow {
   key number: Int,
@@ -22,6 +22,7 @@ pub data ParcelRow {
   rep: Text,
   stones: Text,
   value: Int,
+  still_out: Int,
   lent_on: Date,
   due: Date,
   stage: Stage,
@@ -45,6 +46,7 @@ pub fn Version.new(saved: Parcel) -> Version {
     number: saved.number,
     is_out: saved.status is :out,
     corrections: saved.corrections.size,
+    parts: saved.parts.size,
   }
 }
 
@@ -70,6 +72,7 @@ pub fn ParcelRow.new(db: State, user: User, saved: Parcel, today: Date) -> Parce
     rep: account.name_of(db, saved.rep_id),
     stones: saved.stones,
     value: saved.value,
+    still_out: saved.held(),
     lent_on: saved.lent_on,
     due: saved.due,
     stage: stage_of(saved, today),

@@ -19,7 +19,8 @@ pub fn as_it_is(client: TestClient, number: Int) -> Seen<Version> {
 // Whatever isn't bought is returned. `day` is in March.
 pub fn settle_parcel(rep: TestClient, number: Int, bought: Int, day: Int = 1) -> Settled {
   shown = rep.send(Server.parcels.one(number)).parcel
-  rep.send(Server.parcels.settle(Seen.of(shown.version), bought, shown.value - bought, march(day)))
+  returned = if shown.version.is_out { shown.still_out - bought } else { shown.value - bought }
+  rep.send(Server.parcels.settle(Seen.of(shown.version), bought, returned, march(day)))
 }
 
 test "parcels from different reps can fill a limit, but can't pass it" with scenarios {

@@ -9,6 +9,7 @@ import ./limits
 import ./notes
 import ./overview
 import ./parcels
+import ./parts
 import ./people
 import ./register
 import ./reset
@@ -31,6 +32,7 @@ pub fn add(edit router: backend.Router) {
   notes.add_routes(edit router)
   overview.add_routes(edit router)
   parcels.add_routes(edit router)
+  parts.add_routes(edit router)
   people.add_routes(edit router)
   register.add_routes(edit router)
   reset.add_routes(edit router)

@@ -17,6 +17,7 @@ pub fn loans_are_genuine(before: State, after: State, tx: Tx) -> Bool {
     number == before.next_number
       and parcel.number == number
       and parcel.status is :out
+      and parcel.parts.is_empty()
       and parcel.rep_id == tx.user_id
       and parcel.lent_on == india.date(tx.now)
       and after.jewelers.has(parcel.jeweler_id)
@@ -89,7 +90,7 @@ fn lender_may_make(was: Parcel, now: Parcel, tx: Tx) -> Bool {
   match now.status {
     :settled(settlement) => settlement.day == india.date(tx.now)
     :voided => was.lent_on == india.date(tx.now)
-    :out => false
+    :out => now.corrections == was.corrections and now.parts.last()?.day == india.date(tx.now)
   }
 }
 
@@ -101,8 +102,8 @@ pub fn corrections_are_kept(before: State, after: State, tx: Tx) -> Bool {
   })
 }
 
-// Any edit but a plain settlement has to add a correction that says just what it did, and leave the
-// earlier ones alone.
+// Any edit but a plain settlement or a new part has to add a correction that says just what it did,
+// and leave the earlier ones alone.
 fn is_on_record(was: Parcel, now: Parcel, tx: Tx) -> Bool {
   // Nobody can bring back a voided parcel, or touch a settled one and lose what it said.
   claim if was.status is :voided { not result }
@@ -115,12 +116,14 @@ fn is_on_record(was: Parcel, now: Parcel, tx: Tx) -> Bool {
     Version(now).corrections > Version(was).corrections
       or (Version(now).corrections == Version(was).corrections
         and Version(was).is_out
-        and not Version(now).is_out)
+        and (not Version(now).is_out or Version(now).parts > Version(was).parts))
   }
 
   if was.status is :out and now.status is :settled(_) and now.due == was.due {
-    return now.corrections == was.corrections
+    return now.corrections == was.corrections and now.parts == was.parts
   }
+
+  if now.parts.size > was.parts.size { return only_adds_a_part(was, now, tx) }
 
   added = now.corrections.last() else return false
   describes(added.change, was, now)
@@ -129,7 +132,23 @@ fn is_on_record(was: Parcel, now: Parcel, tx: Tx) -> Bool {
     and now.corrections[..now.corrections.size - 1] == was.corrections
 }
 
+// The part can't be dated ahead, and has to say who recorded it and when.
+fn only_adds_a_part(was: Parcel, now: Parcel, tx: Tx) -> Bool {
+  added = now.parts.last() else return false
+  was.status is :out
+    and now.status is :out
+    and now.due == was.due
+    and now.corrections == was.corrections
+    and now.parts[..now.parts.size - 1] == was.parts
+    and was.lent_on <= added.day <= india.date(tx.now)
+    and added.recorded_by == tx.user_id
+    and added.recorded_at == tx.now
+    and added.number == was.next_part_number()
+    and added.corrections_before == was.corrections.size
+}
+
 fn describes(change: Change, was: Parcel, now: Parcel) -> Bool {
+  if now.parts != was.parts { return false }
   match change {
     :voided => was.status is :out and now.status is :voided and now.due == was.due
     :due_moved(from, to) =>

@@ -227,13 +227,13 @@ pub State is saved_state.Stored {
     proved require kept_permanent
 
     kept_allowed = tx.keeps_rule(
-      "a rep only closes their own parcels, as of today",
+      "a rep only closes or adds a part to their own parcels, as of today",
       rules.parcel_edits_are_allowed(before, after, tx),
     )
     proved require kept_allowed
 
     kept_corrections = tx.keeps_rule(
-      "every correction is kept, and says what was done",
+      "every part and correction is kept, and says what was done",
       rules.corrections_are_kept(before, after, tx),
     )
     proved require kept_corrections

@@ -2,8 +2,8 @@
 // rule were weakened or removed. Each bad edit is a fair one with a single thing wrong, or another
 // rule could refuse it and hide the loss.
 import ./jeweler { Details }
-import ./parcel { Change, Correction, Settlement }
-import ./standing { lent, march, settled }
+import ./parcel { Change, Correction, Part, Settlement }
+import ./standing { lent, march, next_part, settled, with_part }
 
 // Shah is on the first rung, and holds this parcel of Asha's, which is due on 10 March.
 fn first_parcel() -> Parcel { lent(1, 60_000) }
@@ -274,6 +274,49 @@ test "an earlier correction is never dropped or reworded" {
     reworded.corrections[0].reason = "Holi"
     expect may_save("asha", fair, was: was)
     expect not may_save("asha", dropped, was: was) and not may_save("asha", reworded, was: was)
+  }
+}
+
+fn holding(parts: [Part]) -> Parcel { Parcel { ..first_parcel(), parts } }
+
+test "a rep only records a part of their own parcel, as of today" {
+  (user_id, day) = (each("asha", "vikram", "meera"), each(4, 5))
+  part = Part { ..next_part(first_parcel(), 5, 10, 20), day: march(day), recorded_by: user_id }
+  expect may_save(user_id, holding([part]), day: 5)
+    == (user_id == "meera" or (user_id == "asha" and day == 5))
+}
+
+test "a part is dated from the loan to today, and says who recorded it, when and in what order" {
+  fair = Part { ..next_part(first_parcel(), 5, 10, 20), recorded_by: "meera" }
+  expect may_save("meera", holding([fair]), day: 5)
+  unfair = each(
+    Part { ..fair, day: march(6) },
+    Part { ..fair, day: march(1).plus_days(-1) else never },
+    Part { ..fair, recorded_by: "asha" },
+    Part { ..fair, recorded_at: fair.recorded_at + 1ms },
+    Part { ..fair, number: 2 },
+    Part { ..fair, corrections_before: 1 },
+  )
+  expect not may_save("meera", holding([unfair]), day: 5)
+}
+
+test "a part is a change of its own" {
+  fair = holding([Part { ..next_part(first_parcel(), 1, 10, 20), recorded_by: "meera" }])
+  expect may_save("meera", fair)
+  expect not may_save("meera", Parcel { ..fair, due: march(20) })
+  expect not may_save("meera", noting(fair, :voided))
+  expect not may_save("asha", settled(with_part(first_parcel(), 1, 10, 20), 1, 0))
+  expect not may_save("asha", with_part(lent(2, 100), 1, 10, 20))
+}
+
+test "no other change drops or rewords a part" {
+  was = with_part(first_parcel(), 1, 10, 20)
+  reworded = holding([Part { ..was.parts[0], stones: "Ovals" }])
+  for now in [was, reworded, first_parcel()] {
+    moved = noting(Parcel { ..now, due: march(20) }, :due_moved(march(10), march(20)))
+    expect may_save("meera", moved, was: was) == (now == was)
+    expect may_save("asha", settled(now, 1, 0), was: was) == (now == was)
+    expect may_save("asha", with_part(now, 1, 5, 5), was: was) == (now == was)
   }
 }
 

@@ -1,0 +1,163 @@
+import tasks
+import server/scenarios { TestClient, kill, start, wait }
+import ./account { joined }
+import ./corrections { reopen_parcel, void_parcel }
+import ./jewelers { add_jeweler }
+import ./main { play }
+import ./parcels { as_it_is, lend_parcel, settle_parcel }
+import ./people { invited }
+import ./sample_book { Team, find_jeweler }
+import ./standing { march }
+
+with scenarios
+
+// Starts a book in which Asha has lent parcel 1 to Shah. Also returns Shah's id.
+pub fn lend_to_shah(value: Int, due: Int) -> (Team, Text) {
+  team = Team {
+    asha: joined("Asha"),
+    vikram: joined("Vikram"),
+    meera: invited("Meera", :manager).0,
+  }
+
+  shah = add_jeweler(team.asha, "Shah")
+  _ = lend_parcel(team.asha, shah, value, due)
+  (team, shah)
+}
+
+// `day` is in March.
+pub fn record_part(
+  client: TestClient,
+  number: Int,
+  bought: Int,
+  returned: Int,
+  stones: Str = "",
+  day: Int? = none,
+) {
+  client.send(
+    Server.parts.record(as_it_is(client, number), bought, returned, stones, day.map(march))
+  )
+}
+
+// Shah's rung, what they hold and what they've bought.
+pub fn shahs_figures(client: TestClient) -> (Int, Int, Int) {
+  row = find_jeweler(client, "Shah")
+  (row.rung, row.held, row.bought)
+}
+
+test "a part frees room for another rep, and its purchase climbs one rung when the rest is settled" {
+  play(() => {
+    (team, shah) = lend_to_shah(100_000, due: 15)
+    wait(48h)
+    record_part(team.asha, 1, 20_000, 70_000)
+    expect shahs_figures(team.asha) == (1, 10_000, 20_000)
+    expect lend_parcel(team.vikram, shah, 90_001, due: 20) fails e
+      and e.message.contains("only ₹90,000")
+    _ = lend_parcel(team.vikram, shah, 90_000, due: 20)
+
+    wait(24h * 12)
+    expect team.asha.send(
+      Server.parcels.settle(as_it_is(team.asha, 1), 20_000, 80_000, none)
+    ) fails e
+      and e.message
+        == "Bought and returned come to ₹1,00,000, but what's still out is worth ₹10,000."
+    _ = settle_parcel(team.asha, 1, 0, day: 15)
+    row = find_jeweler(team.asha, "Shah")
+    expect (row.rung, row.held, row.mark, row.room) == (2, 90_000, :ready, 160_000)
+    expect record_part(team.meera, 1, 1, 0) fails e
+      and e.message == "That parcel has already been settled."
+  })
+}
+
+test "a part that's refused saves nothing, and nobody voids a parcel that has one" {
+  play(() => {
+    (Team { asha, vikram, meera }, _) = lend_to_shah(60_000, due: 10)
+    stale = as_it_is(asha, 1)
+    record_part(asha, 1, 0, 10_000)
+    before = asha.send(Server.parcels.one(1))
+
+    expect record_part(asha, 1, 0, 0) fails e and e.message.contains("at least ₹1")
+    expect record_part(asha, 1, 20_000, 30_000) fails e and e.message.contains("use Settle")
+    expect record_part(asha, 1, 0, 50_001) fails e
+      and e.message.contains("only ₹50,000 is still out")
+    expect record_part(vikram, 1, 0, 1) fails e and e.message.starts_with("Only the rep who lent")
+    expect meera.send(
+      Server.parts.record(as_it_is(meera, 1), 0, 1, "", Date.of(2027, 2, 28))
+    ) fails e and e.message == "That's before the parcel was lent."
+    expect record_part(meera, 1, 0, 1, day: 2) fails e and e.message == "That day hasn't come yet."
+    expect asha.send(Server.parts.record(stale, 0, 1, "", none)) fails e
+      and e.code == "changed_elsewhere"
+    expect asha.send(Server.parcels.settle(stale, 0, 50_000, none)) fails e
+      and e.code == "changed_elsewhere"
+    for client in [asha, meera] {
+      expect void_parcel(client, 1) fails e
+        and e.message == "A parcel that has a part can't be voided."
+    }
+
+    expect asha.send(Server.parcels.one(1)) == before
+  })
+}
+
+test "a part's stones may have 200 characters, and no more" {
+  size = each(200, 201)
+  play(() => {
+    reply = lend_to_shah(900, due: 10).0.asha.post(
+      "/_calls/parts/record",
+      `{"seen":{"number":1,"is_out":true,"corrections":0},"bought":1,"returned":0,"stones":"?"}`.replace(
+        "?",
+        "💎".repeat(size),
+      ),
+    )
+    expect reply.status() == if size == 200 { 200 } else { 400 }
+    expect reply.contains("up to 200 characters") == (size == 201)
+  })
+}
+
+test "an overdue parcel takes parts, blocks lending to its last rupee, and is late by its settlement" {
+  play(() => {
+    (Team { asha, vikram, meera }, shah) = lend_to_shah(50_000, due: 10)
+    expect settle_parcel(asha, 1, 10_000).rung == 2
+    _ = lend_parcel(asha, shah, 200_000, due: 5)
+    wait(72h)
+    record_part(asha, 2, 150_000, 0)
+    wait(48h)
+    record_part(asha, 2, 0, 49_999)
+    expect shahs_figures(asha) == (2, 1, 160_000)
+    expect lend_parcel(vikram, shah, 1) fails e and e.message.contains("has an overdue parcel")
+    expect settle_parcel(meera, 2, 0, day: 5) fails e
+      and e.message.contains("before one of the parcel's parts")
+    _ = settle_parcel(asha, 2, 0, day: 6)
+    expect shahs_figures(asha) == (1, 0, 160_000)
+  })
+}
+
+test "correcting or reopening a settlement leaves the parts as they are" {
+  play(() => {
+    (Team { asha, meera, .. }, _) = lend_to_shah(900, due: 10)
+    record_part(asha, 1, 100, 200)
+    _ = settle_parcel(asha, 1, 600)
+    expect meera.send(
+      Server.corrections.correct_amounts(as_it_is(meera, 1), 0, 900, "A typo")
+    ) fails e and e.message == "Bought and returned come to ₹900, but the settlement is worth ₹600."
+    meera.send(Server.corrections.correct_amounts(as_it_is(meera, 1), 0, 600, "A typo"))
+    expect shahs_figures(asha) == (2, 0, 100)
+    reopen_parcel(meera, 1)
+    expect shahs_figures(asha) == (1, 600, 100)
+  })
+}
+
+test "of two parts that are sent at once from the same screen, just one is saved" {
+  play(() => {
+    (Team { asha, meera, .. }, _) = lend_to_shah(60_000, due: 10)
+    senders = [asha, meera]
+    recording = Server.parts.record(as_it_is(asha, 1), 0, 20_000, "", none)
+    simulate(only: [], () => {
+      replies = tasks.map_index(senders.size, i => senders[i].post_call(recording))
+      expect replies.count(reply => reply.contains("changed_elsewhere")) == 1
+    })
+
+    expect shahs_figures(asha) == (1, 40_000, 0)
+    kill()
+    start([])
+    expect shahs_figures(asha) == (1, 40_000, 0)
+  })
+}
