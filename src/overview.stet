@@ -61,7 +61,7 @@ export query get(user: User, now: Now, db: State, scope: Scope) -> Overview {
   out = rows_out(db, user, parcels, today)
   Overview {
     today,
-    out: Total { value: out.sum(row => row.value), parcel_count: out.size },
+    out: Total { value: out.sum(row => row.still_out), parcel_count: out.size },
     bought_this_month: bought_in(parcels, today.year_month()),
     overdue: out.filter(row => row.stage is :overdue),
     due_this_week: out.filter(row => -7 <= row.days_late <= 0),
@@ -111,10 +111,19 @@ fn rows_out(db: State, user: User, parcels: [Parcel], today: Date) -> List<Parce
 }
 
 fn bought_in(parcels: [Parcel], month: time.YearMonth) -> Total {
-  sales = parcels
-    .filter_map(parcel => parcel.settlement())
-    .filter(settlement => settlement.bought > 0 and settlement.day.year_month() == month)
-  Total { value: sales.sum(sale => Int(sale.bought)), parcel_count: sales.size }
+  sales = parcels.map(parcel => bought_of(parcel, month))
+  Total { value: sales.sum(), parcel_count: sales.count(sale => sale > 0) }
+}
+
+// Each part and settlement counts in its own month.
+fn bought_of(parcel: Parcel, month: time.YearMonth) -> Int {
+  var bought =
+    parcel.parts.sum(part => if part.day.year_month() == month { Int(part.bought) } else { 0 })
+  if parcel.status is :settled(settlement) and settlement.day.year_month() == month {
+    bought += settlement.bought
+  }
+
+  bought
 }
 
 // Of the jewelers who were lent these parcels, those who are ready for a larger one.

@@ -3,7 +3,9 @@ import server/scenarios { wait }
 import ./account { joined, signed_in }
 import ./jewelers { Details, add_jeweler }
 import ./main { play }
-import ./parcels { lend_parcel, settle_parcel }
+import ./parcels { as_it_is, lend_parcel, settle_parcel }
+import ./parts { record_part, shahs_figures }
+import ./people { invited }
 import ./sample_book { fill_book }
 
 with scenarios, test_tabs
@@ -137,5 +139,52 @@ test "a row that's due or overdue has a link for each of the jeweler's numbers" 
       tab.close()
       wait(48h)
     }
+  })
+}
+
+test "the totals count what's still out, and a part is the lender's whoever recorded it" {
+  play(() => {
+    team = fill_book()
+    record_part(team.meera, 7, 9_000, 60_999)
+    record_part(team.vikram, 4, 0, 30_000)
+    tab = team.asha.open_tab("/")
+    expect figures(tab) == [
+      "₹4,95,001 in 4 parcels",
+      "₹1 in 1 parcel",
+      "₹2,20,000 in 2 parcels",
+      "₹2,22,000 in 6 parcels",
+    ]
+    expect tab.texts(css("#overdue .amount")) == ["₹1 of ₹70,000 2 days overdue"]
+    expect tab.texts(css("#due-soon .number")) == ["₹1,50,000", "₹70,000 of ₹1,00,000"]
+
+    tab.click("Mine")
+    expect figures(tab)
+      == ["₹2,75,001 in 2 parcels", "₹1 in 1 parcel", "₹0 in 0 parcels", "₹1,77,000 in 5 parcels"]
+    expect team.meera.send(Server.overview.get(:mine)).bought_this_month.value == 0
+  })
+}
+
+// Parcel 1 gets parts of 31 March, 2 April and then 30 March, and is settled on 2 April.
+pub fn settle_across_two_months() {
+  (lender, _) = (joined("Asha"), invited("Meera", :manager))
+  due = Date.of(2027, 4, 10) else never
+  _ = lender.send(Server.parcels.lend(add_jeweler(lender, "Shah"), "Rounds", 90_000, due))
+  wait(24h * 30)
+  (asha, meera) = (signed_in("Asha"), signed_in("Meera"))
+  record_part(asha, 1, 30_000, 0)
+  wait(48h)
+  record_part(asha, 1, 10_000, 0)
+  expect record_part(asha, 1, 5_000, 0, day: 30) fails e
+    and e.message.starts_with("Only a manager can date")
+  record_part(meera, 1, 5_000, 0, day: 30)
+  _ = asha.send(Server.parcels.settle(as_it_is(asha, 1), 15_000, 30_000, none))
+}
+
+test "each part and settlement is bought in its own month, and their parcel counts once" {
+  play(() => {
+    settle_across_two_months()
+    asha = signed_in("Asha")
+    expect shahs_figures(asha) == (2, 0, 60_000)
+    expect figures(asha.open_tab("/"))[3] == "₹25,000 in 1 parcel"
   })
 }

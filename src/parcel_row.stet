@@ -29,6 +29,7 @@ pub data ParcelRow {
   // This counts up to the day it was settled, or else to today. It's negative before the due date.
   days_late: Int,
   settled_on: Date?,
+  // These include its parts, and are none until it has a part or a settlement.
   bought: Int?,
   returned: Int?,
   may_settle: Bool,
@@ -62,6 +63,7 @@ pub fn stage_of(saved: Parcel, today: Date) -> Stage {
 
 pub fn ParcelRow.new(db: State, user: User, saved: Parcel, today: Date) -> ParcelRow {
   settlement = saved.settlement()
+  is_any_back = settlement is not none or not saved.parts.is_empty()
   details = access.jeweler(db, user, saved.jeweler_id).details
   ParcelRow {
     number: saved.number,
@@ -78,8 +80,8 @@ pub fn ParcelRow.new(db: State, user: User, saved: Parcel, today: Date) -> Parce
     stage: stage_of(saved, today),
     days_late: time.days_between(saved.due, settlement?.day else today),
     settled_on: settlement?.day,
-    bought: settlement?.bought,
-    returned: settlement?.returned,
+    bought: if is_any_back { saved.bought() } else { none },
+    returned: if is_any_back { saved.returned() } else { none },
     may_settle: access.may(user, saved, :settle, today),
     may_backdate: access.may(user, saved, :backdate, today),
     may_void: access.may(user, saved, :void, today),
@@ -91,4 +93,5 @@ pub fn ParcelRow.new(db: State, user: User, saved: Parcel, today: Date) -> Parce
 
 pub spec fn ParcelRow.shows(self, saved: Parcel) -> Bool {
   (@number, @jeweler_id, @value, @due) == (saved.number, saved.jeweler_id, saved.value, saved.due)
+    and @still_out == saved.still_out()
 }

@@ -4,6 +4,7 @@ import ./jewelers { add_jeweler }
 import ./main { play }
 import ./parcel_row { Stage }
 import ./parcels
+import ./parts { record_part }
 import ./sample_book { fill_book, table_rows }
 import ./standing { march }
 
@@ -43,5 +44,15 @@ test "a parcel is found by all of the longest name and stones, with every stage 
     number = asha.send(Server.parcels.lend(add_jeweler(asha, name), stones, 900, march(10)))
     filter = Stage.all.map(stage => Text("stage:{stage.name}")).join(",")
     expect numbers(asha, Query { search: "{name} {stones}", filter, sort: "-jeweler" }) == [number]
+  })
+}
+
+test "a parcel that's still out shows, and is sorted by, what its parts have bought"
+    with test_tabs {
+  play(() => {
+    asha = fill_book().asha
+    for bought in [100_000, 25_000] { record_part(asha, 5, bought, 1_000) }
+    expect table_rows(asha.open_tab("/parcels?sort=-bought"))[0]
+      == "Shah & Sons Rounds | #5 | Asha | 12 Mar 2027 | Due in 8 days | ₹2,75,000 | ₹1,25,000"
   })
 }

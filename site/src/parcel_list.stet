@@ -24,7 +24,11 @@ pub view ParcelList(
           </small>
         </div>
         <div class="amount">
-          <strong class="number">{rupees(parcel.value)}</strong> <StageBadge parcel={parcel}/>
+          <span class="number">
+            <strong>{rupees(parcel.still_out)}</strong>
+            if parcel.still_out < parcel.value { " of {rupees(parcel.value)}" }
+          </span>
+          <StageBadge parcel={parcel}/>
         </div>
         <div class="action">
           if parcel.may_settle {

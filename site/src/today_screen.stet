@@ -74,7 +74,7 @@ view Figures(book: Overview) {
 }
 
 fn total_of(parcels: [ParcelRow]) -> Total {
-  Total { value: parcels.sum(parcel => parcel.value), parcel_count: parcels.size }
+  Total { value: parcels.sum(parcel => parcel.still_out), parcel_count: parcels.size }
 }
 
 view Figure(label: Str, total: Total, is_urgent: Bool = false) {
