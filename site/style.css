@@ -37,9 +37,18 @@ main.flow section { border-top-color: var(--primary-text) }
 .entries > li > :first-child { flex: 1; min-width: 0 }
 .entries .name { color: inherit; font-weight: 600; text-decoration: none }
 .entries .name:hover { text-decoration: underline }
+.entries .phones { white-space: normal }
 .entries .phones a { display: inline-block }
 .entries .amount { flex: none; display: grid; justify-items: end; gap: .15rem }
 .entries .action { flex: 0 0 4rem; display: grid }
+
+/* A parcel has two buttons, which get a line of their own on a phone. */
+.parcels .action { flex-basis: 7rem; gap: .35rem }
+@media (max-width: 32rem) {
+  .parcels > li { flex-wrap: wrap; row-gap: .5rem }
+  .parcels .action { flex-basis: 100%; grid-template-columns: 1fr 1fr; gap: .5rem }
+  .parcels .action:not(:has(button)) { display: none }
+}
 
 /* The look spaces a row differently if it has a button, and only some of these have a menu. */
 .people > li { align-items: center; flex-wrap: nowrap; gap: .75rem }

@@ -29,8 +29,8 @@ test "a rep is told that a parcel is too large, and lends a smaller one" {
     expect figures(tab) == ["₹5,00,000", "₹4,00,000", "₹1,00,000", "₹1,50,000"]
     expect tab.texts(css("#out li")) == [
       "Rounds #4 · Lent by Vikram ₹1,00,000 Due in 7 days",
-      "Six ovals #11 · Lent by Asha ₹25,000 Due in 7 days Settle",
-      "Rounds #5 · Lent by Asha ₹2,75,000 Due in 8 days Settle",
+      "Six ovals #11 · Lent by Asha ₹25,000 Due in 7 days Settle Record a part",
+      "Rounds #5 · Lent by Asha ₹2,75,000 Due in 8 days Settle Record a part",
     ]
   })
 }

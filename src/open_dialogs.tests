@@ -77,6 +77,7 @@ test "someone whose reply is lost isn't told that their own settlement stands in
     tab.click("Record the settlement")
     for _ in 0..60 {
       expect not tab.has_text(css("body"), "already been settled")
+      expect not tab.has_text(css("body"), "That's more than")
       wait(500ms)
     }
 

@@ -25,7 +25,7 @@ test "the first screen lists who is overdue, due soon and ready, for the team or
       "₹2,13,000 in 5 parcels",
     ]
     expect tab.texts(css("#overdue li"))
-      == ["Kothari Gems #7 · Lent by Asha ₹70,000 2 days overdue Settle"]
+      == ["Kothari Gems #7 · Lent by Asha ₹70,000 2 days overdue Settle Record a part"]
     expect tab.texts(css("#due-soon li")) == [
       "Bhima Gold House #10 · Lent by Vikram ₹1,50,000 Due today",
       "Shah & Sons #4 · Lent by Vikram ₹1,00,000 Due in 7 days",

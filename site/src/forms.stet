@@ -4,9 +4,11 @@
 // the div.
 pub view Field(label: Str, ...input) {<div><label>{label} <input .../></label></div>}
 
-pub view RupeeField(label: Str, ...input) {
+pub view RupeeField(label: Str, is_required: Bool = true, ...input) {
   <div>
-    <label>"{label} (₹)" <input inputmode="numeric" autocomplete="off" required .../></label>
+    <label>
+      "{label} (₹)" <input inputmode="numeric" autocomplete="off" required={is_required} .../>
+    </label>
   </div>
 }
 

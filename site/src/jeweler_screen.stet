@@ -12,6 +12,7 @@ import ./lend_dialog { LendDialog }
 import ./marks { MarkBadge, RungMark, WhyNoRoom }
 import ./note_lists { JewelerNotes }
 import ./parcel_list { ParcelList }
+import ./part_dialog { PartDialog }
 import ./phone_links { PhoneLinks }
 import ./rung_chart { RungChart }
 import ./settle_dialog { SettleDialog }
@@ -24,6 +25,7 @@ view JewelerScreen(id: Text) at "/jewelers/{id}" in Shell {
   var is_lending = false
   var is_editing = false
   var settling: ParcelRow? = none
+  var recording_part_of: ParcelRow? = none
 
   <title>{@details.name}</title>
   <header>
@@ -47,6 +49,7 @@ view JewelerScreen(id: Text) at "/jewelers/{id}" in Shell {
         today={@record.today}
         empty="They aren't holding any stones."
         on.settle={@settling = value}
+        on.record_part={@recording_part_of = value}
       >
         view title(parcel) {
           <a class="name" href="/parcels/{parcel.number}">{parcel.stones}</a>
@@ -70,6 +73,9 @@ view JewelerScreen(id: Text) at "/jewelers/{id}" in Shell {
       may_rename={@record.may_rename}
       on.close={@is_editing = false}
     />
+  }
+  if @recording_part_of is some(parcel) {
+    <PartDialog chosen={parcel} on.close={@recording_part_of = none}/>
   }
   if @settling is some(parcel) {
     <SettleDialog chosen={parcel} today={@record.today} on.close={@settling = none}/>

@@ -1,8 +1,9 @@
-// A list of parcels that are out, each with its button for settling.
+// A list of parcels that are out, each with its buttons for settling it or recording a part.
 import time { Date }
 import ../../share/rupees { rupees }
 import ../../src/parcel_row { ParcelRow }
 import ./marks { StageBadge }
+import ./part_dialog { PartButton }
 import ./settle_dialog { SettleButton }
 
 // `title` draws what each row begins with.
@@ -12,9 +13,10 @@ pub view ParcelList(
   title: view(ParcelRow),
   empty: Str,
   on.settle: ParcelRow,
+  on.record_part: ParcelRow,
 ) {
   if parcels.is_empty() { <p class="empty">{empty}</p> }
-  <ul class="list entries">
+  <ul class="list entries parcels">
     for parcel in parcels {
       <li>
         <div>
@@ -33,6 +35,7 @@ pub view ParcelList(
         <div class="action">
           if parcel.may_settle {
             <SettleButton number={parcel.number} class="small" on.click={on.settle(parcel)}/>
+            <PartButton number={parcel.number} class="small" on.click={on.record_part(parcel)}/>
           }
         </div>
       </li>

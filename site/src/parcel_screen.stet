@@ -7,6 +7,7 @@ import ../../src/trail { Deed, Entry }
 import ./correction_menu { CorrectionMenu }
 import ./layout { Shell }
 import ./marks { StageBadge }
+import ./part_dialog { PartButton, PartDialog }
 import ./settle_dialog { SettleButton, SettleDialog }
 import ./wording
 
@@ -16,6 +17,7 @@ view ParcelScreen(number: Int) at "/parcels/{number}" in Shell {
   live today = await Server.parcels.todays_date()
   live parcel = @record.parcel
   var is_settling = false
+  var is_recording_part = false
 
   <title>"Parcel #{number}"</title>
   <header>
@@ -28,6 +30,7 @@ view ParcelScreen(number: Int) at "/parcels/{number}" in Shell {
       }
       <CorrectionMenu parcel={@parcel}/>
       if @parcel.may_settle {
+        <PartButton number={number} on.click={@is_recording_part = true}/>
         <SettleButton number={number} class="primary" on.click={@is_settling = true}/>
       }
     </div>
@@ -36,6 +39,9 @@ view ParcelScreen(number: Int) at "/parcels/{number}" in Shell {
     <Memo record={@record}/>
     <Trail parcel={@parcel} entries={@entries}/>
   </div>
+  if @is_recording_part {
+    <PartDialog chosen={@parcel} on.close={@is_recording_part = false}/>
+  }
   if @is_settling {
     <SettleDialog chosen={@parcel} today={@today} on.close={@is_settling = false}/>
   }

@@ -47,6 +47,8 @@ view SettleForm(parcel: ParcelRow, today: Date, refusal: Text?, on.settle: Entry
   var bought: Share? = none
   var returned: Share? = none
   var earlier_day: Date? = none
+  live has_parts = parcel.version.parts > 0
+  live bought_in_all = @bought.map(amount => (parcel.bought else 0) + amount)
 
   <form
     key={parcel.number}
@@ -59,21 +61,37 @@ view SettleForm(parcel: ParcelRow, today: Date, refusal: Text?, on.settle: Entry
     <hgroup>
       <h2>"Settle with {parcel.jeweler}"</h2>
       <p>
-        "Parcel #{parcel.number}, worth "
-        <strong>{rupees(parcel.value)}</strong>
+        if @has_parts {
+          "Parcel #{parcel.number}, with "
+          <strong>{rupees(parcel.still_out)}</strong>
+          " of {rupees(parcel.value)} still out"
+        } else {
+          "Parcel #{parcel.number}, worth " <strong>{rupees(parcel.value)}</strong>
+        }
         ", due {wording.date(parcel.due)}."
       </p>
     </hgroup>
-    <AmountFields total={parcel.value} bought={edit @bought} returned={edit @returned}/>
+    <AmountFields total={parcel.still_out} bought={edit @bought} returned={edit @returned}/>
     if parcel.may_backdate or @earlier_day is not none {
       <Field label="Settled on, if not today" type="date" value={edit @earlier_day}/>
     }
     if refusal is some(reason) {
       <p class="alert danger" role="alert">{reason}</p>
-    } else if (@bought else 0) > parcel.value {
-      <p class="alert danger" role="status">"That's more than the parcel is worth."</p>
+    } else if not parcel.version.is_out {
+      // Nothing is out any more, and their reply is still to come.
+      <p class="alert" role="status">"Recording the settlement…"</p>
+    } else if (@bought else 0) > parcel.still_out {
+      <p class="alert danger" role="status">
+        if @has_parts {
+          "That's more than is still out."
+        } else {
+          "That's more than the parcel is worth."
+        }
+      </p>
     } else {
-      <Forecast how={@bought.map(amount => outcome(parcel.due, @earlier_day else today, amount))}/>
+      <Forecast
+        how={@bought_in_all.map(amount => outcome(parcel.due, @earlier_day else today, amount))}
+      />
     }
     <Buttons
       accept="Record the settlement"

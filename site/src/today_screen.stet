@@ -12,6 +12,7 @@ import ./lend_dialog { LendDialog }
 import ./marks { RungMark }
 import ./note_lists { FollowUps }
 import ./parcel_list { ParcelList }
+import ./part_dialog { PartDialog }
 import ./phone_links { PhoneLinks }
 import ./settle_dialog { SettleDialog }
 import ./wording
@@ -23,6 +24,7 @@ view TodayScreen(edit scope: Scope = :everyone) at "/" in Shell {
   // The dialogs are drawn here, since a row may leave its list while someone is typing.
   var lending_to: JewelerRow? = none
   var settling: ParcelRow? = none
+  var recording_part_of: ParcelRow? = none
 
   <title>"Today"</title>
   <header>
@@ -42,7 +44,11 @@ view TodayScreen(edit scope: Scope = :everyone) at "/" in Shell {
   <tabs.Panel id="scope" class="stack overview">
     <Figures book={@book}/>
     <div class="columns">
-      <ParcelsToChase book={@book} on.settle={@settling = value}/>
+      <ParcelsToChase
+        book={@book}
+        on.settle={@settling = value}
+        on.record_part={@recording_part_of = value}
+      />
       <div class="stack overview">
         if not @follow_ups.is_empty() { <FollowUps rows={@follow_ups}/> }
         <ReadyList jewelers={@book.ready} on.lend={@lending_to = value}/>
@@ -51,6 +57,9 @@ view TodayScreen(edit scope: Scope = :everyone) at "/" in Shell {
   </tabs.Panel>
   if @lending_to is some(jeweler) {
     <LiveLendDialog chosen={jeweler} today={@book.today} on.close={@lending_to = none}/>
+  }
+  if @recording_part_of is some(parcel) {
+    <PartDialog chosen={parcel} on.close={@recording_part_of = none}/>
   }
   if @settling is some(parcel) {
     <SettleDialog chosen={parcel} today={@book.today} on.close={@settling = none}/>
@@ -85,7 +94,7 @@ view Figure(label: Str, total: Total, is_urgent: Bool = false) {
   </div>
 }
 
-view ParcelsToChase(book: Overview, on.settle: ParcelRow) {
+view ParcelsToChase(book: Overview, on.settle: ParcelRow, on.record_part: ParcelRow) {
   <div class="stack overview">
     <section id="overdue">
       <h2>"Overdue"</h2>
@@ -95,6 +104,7 @@ view ParcelsToChase(book: Overview, on.settle: ParcelRow) {
         title={WhomToCall}
         empty="Nobody is overdue."
         on.settle={on.settle(value)}
+        on.record_part={on.record_part(value)}
       />
     </section>
     <section id="due-soon">
@@ -105,6 +115,7 @@ view ParcelsToChase(book: Overview, on.settle: ParcelRow) {
         title={WhomToCall}
         empty="Nothing falls due in the next seven days."
         on.settle={on.settle(value)}
+        on.record_part={on.record_part(value)}
       />
     </section>
   </div>
