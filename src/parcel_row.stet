@@ -4,7 +4,7 @@ import time { Date }
 import server/backend { User }
 import ./access
 import ./account
-import ./parcel { Parcel }
+import ./parcel { Parcel, Part }
 import ./state { State }
 
 pub type Stage = overdue | out | bought | all_returned | late | voided
@@ -41,6 +41,13 @@ pub data ParcelRow {
 }
 
 pub ParcelRow is fields.Fields
+
+pub data PartRow { key number: Int, day: Date, bought: Int, returned: Int, stones: Text }
+
+pub fn PartRow.new(saved: Part) -> PartRow {
+  Part { number, day, bought, returned, stones, .. } = saved
+  PartRow { number, day, bought, returned, stones }
+}
 
 pub fn Version.new(saved: Parcel) -> Version {
   Version {

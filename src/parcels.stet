@@ -7,7 +7,7 @@ import ../share/rupees { Share, Value, rupees }
 import ../share/terms
 import ./access
 import ./parcel { Parcel, Settlement }
-import ./parcel_row { ParcelRow, Version }
+import ./parcel_row { ParcelRow, PartRow, Version }
 import ./roles { Role }
 import ./standing { Standing }
 import ./state { State }
@@ -17,8 +17,8 @@ pub type Stones = parcel.Stones
 // Forms start from this, since a device's own date may be another.
 export query todays_date(_: User, now: Now, _db: State) -> Date { india.date(now) }
 
-// A parcel, and what else its memo shows.
-pub data ParcelRecord { parcel: ParcelRow, city: Text }
+// A parcel, and what else its memo shows. The parts are by day, and then in the order recorded.
+pub data ParcelRecord { parcel: ParcelRow, city: Text, parts: List<PartRow> }
 
 export query one(user: User, now: Now, db: State, number: Int) -> ParcelRecord {
   today = india.date(now)
@@ -26,6 +26,7 @@ export query one(user: User, now: Now, db: State, number: Int) -> ParcelRecord {
   ParcelRecord {
     parcel: ParcelRow(db, user, saved, today),
     city: access.jeweler(db, user, saved.jeweler_id).details.city,
+    parts: saved.parts.map(part => PartRow(part)).sorted_by(row => row.day),
   }
 }
 

@@ -4,12 +4,14 @@ import server/backend { Now, User }
 import ../share/india
 import ./access
 import ./account { name_of }
-import ./parcel { Settlement }
+import ./parcel { Part, Settlement }
+import ./parcel_row { PartRow }
 import ./state { State }
 
 pub data Amounts { bought: Int, returned: Int }
 
 pub type Deed =
+  | part_recorded(PartRow)
   | settled(day: Date, bought: Int, returned: Int)
   | amounts_corrected(from: Amounts, to: Amounts)
   | due_moved(from: Date, to: Date)
@@ -22,10 +24,16 @@ pub data Entry { recorded_on: Date, person: Text, deed: Deed, reason: Text? = no
 export query of_parcel(user: User, now: Now, db: State, number: Int) -> List<Entry> {
   saved = access.parcel(db, user, number, :read, india.date(now))
   var entries = List<Entry>()
+  var parts_to_list = saved.parts.reversed()
 
   // Each settlement is listed once, with the amounts that it was first given.
   var is_listed = false
-  for correction in saved.corrections {
+  for position, correction in saved.corrections {
+    while parts_to_list.last()?.corrections_before == position
+        and parts_to_list.pop() is some(part) {
+      entries.push(recording(db, part))
+    }
+
     if not is_listed and correction.change.replaced() is some(first) {
       entries.push(settling(db, first))
     }
@@ -44,11 +52,20 @@ export query of_parcel(user: User, now: Now, db: State, number: Int) -> List<Ent
     })
   }
 
+  for part in reverse parts_to_list { entries.push(recording(db, part)) }
   if not is_listed and saved.settlement() is some(settlement) {
     entries.push(settling(db, settlement))
   }
 
   entries
+}
+
+fn recording(db: State, part: Part) -> Entry {
+  Entry {
+    recorded_on: india.date(part.recorded_at),
+    person: name_of(db, part.recorded_by),
+    deed: :part_recorded(PartRow(part)),
+  }
 }
 
 fn settling(db: State, settlement: Settlement) -> Entry {

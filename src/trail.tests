@@ -1,5 +1,5 @@
 import test_tabs { BrowserTab, css }
-import server/scenarios { wait }
+import server/scenarios { move_clock, wait }
 import ./account { joined, signed_in }
 import ./jewelers { add_jeweler }
 import ./main { play }
@@ -8,8 +8,9 @@ import ./parcels { as_it_is, lend_parcel, settle_parcel }
 import ./people { invited }
 import ./sample_book { fill_book, find_jeweler }
 import ./standing { march }
-import ./corrections { correct_bought, reopen_parcel, void_parcel }
-import ./overview
+import ./corrections { correct_bought, move_due_date, reopen_parcel, void_parcel }
+import ./overview { settle_across_two_months }
+import ./parts { lend_to_shah, record_part }
 
 with scenarios, test_tabs
 
@@ -243,5 +244,57 @@ test "the dialog for reopening says what it's for, and points to correcting the 
     ] {
       expect tab.has_text(css("dialog"), advice)
     }
+  })
+}
+
+test "a memo with a part says what's still out, and can be signed again" {
+  play(() => {
+    asha = lend_to_shah(100_000, due: 15).0.asha
+    wait(48h)
+    record_part(asha, 1, 20_000, 70_000, "All but the two pears")
+    tab = asha.open_tab("/parcels/1")
+    expect tab.texts(css(".memo :is(dt, dd)"))[12..]
+      == ["Bought", "₹20,000", "Returned", "₹70,000", "Still out", "₹10,000"]
+    expect tab.texts(css(".memo li"))
+      == ["Part 1, 3 Mar 2027 ₹20,000 bought, ₹70,000 returned All but the two pears"]
+    expect tab.count(css(".memo:has(.signatures)")) == 1 and tab.is_visible("Print")
+  })
+}
+
+test "the memo has the parts by day, and the trail has them as they were recorded" {
+  play(() => {
+    settle_across_two_months()
+    tab = signed_in("Asha").open_tab("/parcels/1")
+    expect tab.texts(css(".memo li small"))
+      == ["Part 3, 30 Mar 2027", "Part 1, 31 Mar 2027", "Part 2, 2 Apr 2027"]
+    expect tab.texts(css(".memo dd"))[6..] == ["₹60,000", "₹30,000"]
+    expect tab.texts(css("main ol li")) == [
+      "Lent ₹90,000 Asha · 1 Mar 2027",
+      "Part 1, 31 Mar 2027: ₹30,000 bought, ₹0 returned Asha · 31 Mar 2027",
+      "Part 2, 2 Apr 2027: ₹10,000 bought, ₹0 returned Asha · 2 Apr 2027",
+      "Part 3, 30 Mar 2027: ₹5,000 bought, ₹0 returned Meera · 2 Apr 2027",
+      "Settled on 2 Apr 2027: ₹15,000 bought, ₹30,000 returned Asha · 2 Apr 2027",
+    ]
+  })
+}
+
+test "parts keep their places among the corrections, even if the clock keeps going back" {
+  play(() => {
+    meera = lend_to_shah(900, due: 10).0.meera
+    for step in 0..8 {
+      match step {
+        1 => move_due_date(meera, 1, 20)
+        4 | 7 => _ = settle_parcel(meera, 1, 0)
+        5 => reopen_parcel(meera, 1)
+        else => record_part(meera, 1, 0, 10)
+      }
+
+      move_clock(-10m)
+    }
+
+    expect meera.open_tab("/parcels/1")
+        .texts(css("main ol li"))[1..]
+        .map(line => Text(line.first_bytes(7)))
+      == ["Part 1,", "Due dat", "Part 2,", "Part 3,", "Settled", "Settlem", "Part 4,", "Settled"]
   })
 }

@@ -5,6 +5,9 @@
 .memo dt { color: var(--muted-foreground) }
 .memo .value { font-size: 1.5rem; font-weight: 600 }
 
+.parts { border-block: 1px solid var(--border); overflow-wrap: anywhere }
+.parts li { break-inside: avoid }
+
 .signatures { display: none; gap: 3rem; margin-top: 4rem }
 .signatures span { flex: 1; padding-top: .4rem; border-top: 1px solid }
 

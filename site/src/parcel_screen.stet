@@ -1,7 +1,7 @@
 // One parcel: its approval memo, which can be printed and signed, and what has happened to it.
 import icons { Icon }
 import ../../share/rupees { rupees }
-import ../../src/parcel_row { ParcelRow }
+import ../../src/parcel_row { ParcelRow, PartRow }
 import ../../src/parcels { ParcelRecord }
 import ../../src/trail { Deed, Entry }
 import ./correction_menu { CorrectionMenu }
@@ -49,6 +49,7 @@ view ParcelScreen(number: Int) at "/parcels/{number}" in Shell {
 
 view Memo(record: ParcelRecord) {
   parcel = record.parcel
+  is_partly_back = parcel.version.is_out and not record.parts.is_empty()
 
   <article class="card memo">
     <h2><Icon name={icons.gem}/>"Approval memo"</h2>
@@ -56,17 +57,22 @@ view Memo(record: ParcelRecord) {
       <dt>"Jeweler"</dt><dd><a href="/jewelers/{parcel.jeweler_id}">{parcel.jeweler}</a></dd>
       <dt>"City"</dt><dd>{record.city}</dd>
       <dt>"Stones"</dt><dd>{parcel.stones}</dd>
-      <dt>"Value"</dt><dd class="value">{rupees(parcel.value)}</dd>
+      <dt>"Value"</dt><dd class.value={not is_partly_back}>{rupees(parcel.value)}</dd>
       <dt>"Lent"</dt><dd>"{wording.date(parcel.lent_on)}, by {parcel.rep}"</dd>
       <dt>"Due"</dt><dd>{wording.date(parcel.due)}</dd>
       if parcel.bought is some(bought) and parcel.returned is some(returned) {
         <dt>"Bought"</dt><dd>{rupees(bought)}</dd>
         <dt>"Returned"</dt><dd>{rupees(returned)}</dd>
       }
+      if is_partly_back {
+        <dt>"Still out"</dt><dd class="value">{rupees(parcel.still_out)}</dd>
+      }
     </dl>
+    if not record.parts.is_empty() { <Parts parts={record.parts}/> }
     if parcel.version.is_out {
       <p class="muted">
-        "These stones are lent for inspection, to be bought or returned by the due date."
+        if is_partly_back { "The stones still out" } else { "These stones" }
+        " are lent for inspection, to be bought or returned by the due date."
       </p>
       <div class="signatures"><span>"Received by"</span><span>"For the seller"</span></div>
     } else {
@@ -74,6 +80,20 @@ view Memo(record: ParcelRecord) {
       <p class="muted">"This parcel has been {ending}, so no stones are out on this memo."</p>
     }
   </article>
+}
+
+view Parts(parts: [PartRow]) {
+  <ul class="list parts" aria-label="Parts">
+    for part in parts {
+      <li>
+        <div>
+          <small>{wording.part_title(part)}</small>
+          {wording.amounts(part.bought, part.returned)}
+          if not part.stones.is_blank() { <p>{part.stones}</p> }
+        </div>
+      </li>
+    }
+  </ul>
 }
 
 view Trail(parcel: ParcelRow, entries: [Entry]) {
@@ -103,6 +123,10 @@ view Trail(parcel: ParcelRow, entries: [Entry]) {
 
 fn describe(deed: Deed) -> Text {
   match deed {
+    :part_recorded(part) => {
+      stones: Text = if part.stones.is_blank() { "" } else { ", “{part.stones}”" }
+      "{wording.part_title(part)}: {wording.amounts(part.bought, part.returned)}{stones}"
+    }
     :settled(day, bought, returned) =>
       "Settled on {wording.date(day)}: {wording.amounts(bought, returned)}"
     :amounts_corrected(from, to) => "Amounts corrected from {wording.amounts(from.bought, from.returned)} to {wording.amounts(to.bought, to.returned)}"

@@ -1,6 +1,7 @@
 // How the screens put dates and amounts into words.
 import time { Date }
 import ../../share/rupees { rupees }
+import ../../src/parcel_row { PartRow }
 
 // The day comes first, as it does in India, whatever the device's language.
 pub fn date(day: Date) -> Text {
@@ -22,3 +23,5 @@ expect due(-2) == "Due in 2 days" and due(-1) == "Due tomorrow" and due(1) == "1
 pub fn amounts(bought: Int, returned: Int) -> Text {
   "{rupees(bought)} bought, {rupees(returned)} returned"
 }
+
+pub fn part_title(part: PartRow) -> Text { "Part {part.number}, {date(part.day)}" }
