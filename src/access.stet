@@ -62,7 +62,16 @@ pub fn lapsed_invitations(db: State, team: Members) -> List<Text> {
 }
 
 // Recording a part counts as settling.
-pub type ParcelAction = read | settle | backdate | void | move_due | correct_amounts | reopen
+pub type ParcelAction =
+  | read
+  | settle
+  | backdate
+  | void
+  | move_due
+  | correct_amounts
+  | reopen
+  | correct_part
+  | strike_out_part
 
 type Relation = manager | lender | colleague
 
@@ -78,11 +87,14 @@ table role_refusal(action: ParcelAction, who: Relation, was_lent_today: Bool) ->
   :move_due        | _        | _    => "Only a manager can move a due date."
   :correct_amounts | _        | _    => "Only a manager can correct a settlement's amounts."
   :reopen          | _        | _    => "Only a manager can reopen a settlement."
+  :correct_part    | _        | _    => "Only a manager can correct a part's amounts."
+  :strike_out_part | _        | _    => "Only a manager can strike out a part."
 }
 
 table status_refusal(action: ParcelAction, status: Status, has_parts: Bool) -> Str? {
   :read                       | _           | _    => none
   _                           | :voided     | _    => "That parcel has been voided."
+  :correct_part               | _           | _    => none
   :correct_amounts or :reopen | :settled(_) | _    => none
   :correct_amounts or :reopen | :out        | _    => "That parcel isn't settled."
   _                           | :settled(_) | _    => "That parcel has already been settled."

@@ -8,7 +8,7 @@ import ../share/india
 import ../share/rupees { Share }
 import ../share/terms
 import ./access
-import ./parcel { Change, Correction, Parcel, Settlement }
+import ./parcel { Change, Correction, Parcel, Part, Settlement }
 import ./parcel_row { Version }
 import ./parcels { check_amounts }
 import ./roles { Role }
@@ -129,6 +129,9 @@ export mutation reopen(
   claim succeeds
     == (as_seen(old db, seen)?.status is some(:settled(_)) and user.role >= Role.manager.rank())
   claim if succeeds { corrected(old db, db, seen, reason)?.status == :out }
+  claim if succeeds {
+    corrected(old db, db, seen, reason)?.parts == as_seen(old db, seen)?.parts
+  }
 
   var saved = access.parcel(db, user, seen.value.number, :reopen, india.date(tx.now))
   seen.check_unchanged(Version(saved))
@@ -136,6 +139,88 @@ export mutation reopen(
   saved.status = :out
   saved.corrections.push(correction(tx, :reopened(wrong), reason))
   db.parcels.put(seen.value.number, saved)
+}
+
+// For a part that was mistyped. It keeps its total, its day, its stones and who recorded it.
+export mutation correct_part(
+  user: User,
+  edit db: State,
+  edit tx: Tx,
+  seen: Seen<Version>,
+  part_number: Int,
+  bought: Share,
+  returned: Share,
+  reason: Reason,
+) {
+  claim succeeds
+    == (as_seen(old db, seen) is some(was)
+      and numbered(was, part_number) is some(typed)
+      and user.role >= Role.manager.rank()
+      and bought + returned == typed.bought + typed.returned
+      and (bought, returned) != (typed.bought, typed.returned))
+
+  // The jeweler holds as much, and any settlement is as late as it was, and takes the same turn.
+  claim if succeeds {
+    as_seen(old db, seen) is some(was)
+      and corrected(old db, db, seen, reason) is some(now)
+      and (any kept in now.parts {
+        (kept.number, kept.bought, kept.returned) == (part_number, bought, returned)
+      })
+      and now.still_out() == was.still_out()
+      and now.status == was.status
+      and now.due == was.due
+  }
+
+  var saved = access.parcel(db, user, seen.value.number, :correct_part, india.date(tx.now))
+  seen.check_unchanged(Version(saved))
+  position = position_of(saved, part_number)
+  wrong = saved.parts[position]
+  check_amounts(bought, returned, "the part", worth: wrong.total())
+  right = Part { ..wrong, bought, returned }
+  if right == wrong { fail calls.invalid("Those are already its amounts.") }
+  saved.corrections.push(correction(tx, :part_corrected(wrong, right, saved.settlement()), reason))
+  saved.parts[position] = right
+  db.parcels.put(seen.value.number, saved)
+}
+
+// Takes back a part that didn't happen, or has the wrong day or total. As with reopening, the limit
+// isn't checked.
+export mutation strike_out_part(
+  user: User,
+  edit db: State,
+  edit tx: Tx,
+  seen: Seen<Version>,
+  part_number: Int,
+  reason: Reason,
+) {
+  claim succeeds
+    == (as_seen(old db, seen) is some(was)
+      and was.status is :out
+      and numbered(was, part_number) is not none
+      and user.role >= Role.manager.rank())
+  claim if succeeds {
+    as_seen(old db, seen) is some(was)
+      and numbered(was, part_number) is some(struck)
+      and corrected(old db, db, seen, reason) is some(now)
+      and now.corrections.last()?.change == :part_struck_out(struck)
+      and now.still_out() == was.still_out() + struck.bought + struck.returned
+  }
+
+  var saved = access.parcel(db, user, seen.value.number, :strike_out_part, india.date(tx.now))
+  seen.check_unchanged(Version(saved))
+  position = position_of(saved, part_number)
+  saved.corrections.push(correction(tx, :part_struck_out(saved.parts[position]), reason))
+  saved.parts.remove(position)
+  db.parcels.put(seen.value.number, saved)
+}
+
+fn position_of(saved: Parcel, part_number: Int) -> Int {
+  saved.find_part(part_number)
+    else fail calls.invalid("That part has been struck out, or was never recorded.")
+}
+
+spec fn numbered(saved: Parcel, part_number: Int) -> Part? {
+  saved.parts.first_where(part => part.number == part_number)
 }
 
 fn correction(tx: Tx, change: Change, reason: Reason) -> Correction {

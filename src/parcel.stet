@@ -44,12 +44,23 @@ pub type Change =
   | due_moved(from: Date, to: Date)
   | reopened(Settlement)
   | amounts_corrected(from: Settlement, to: Settlement)
+  // `settlement` is the one that stood at the time, which the trail has to list first.
+  | part_corrected(from: Part, to: Part, settlement: Settlement?)
+  | part_struck_out(Part)
 
 // The settlement that this took off the parcel.
 pub fn Change.replaced(self) -> Settlement? {
   match self {
     :reopened(settlement) | :amounts_corrected(settlement, _) => settlement
-    :voided | :due_moved(_, _) => none
+    :voided | :due_moved(_, _) | :part_corrected(_, _, _) | :part_struck_out(_) => none
+  }
+}
+
+// The part that this took off the parcel.
+pub fn Change.replaced_part(self) -> Part? {
+  match self {
+    :part_struck_out(part) | :part_corrected(part, _, _) => part
+    :voided | :due_moved(_, _) | :reopened(_) | :amounts_corrected(_, _) => none
   }
 }
 
@@ -65,7 +76,8 @@ pub data Parcel {
   due: Date,
   status: Status = :out,
   corrections: List<Correction> = [],
-  parts: List<Part> = [],  // in the order recorded
+  // These are in the order recorded. One that's struck out is only kept in its correction.
+  parts: List<Part> = [],
 }
   where lent_on <= due,
     total_of(parts) < value,
@@ -93,7 +105,14 @@ pub fn Parcel.returned(self) -> Int {
   @parts.sum(part => Int(part.returned)) + (@settlement()?.returned else 0)
 }
 
-pub fn Parcel.next_part_number(self) -> Int { @parts.size + 1 }
+pub fn Parcel.next_part_number(self) -> Int {
+  @parts.size + @corrections.count(kept => kept.change is :part_struck_out(_)) + 1
+}
+
+// Returns the part's position in `parts`.
+pub fn Parcel.find_part(self, number: Int) -> Int? {
+  @parts.find_where(part => part.number == number)
+}
 
 pub fn Parcel.is_overdue(self, today: Date) -> Bool { @status is :out and @due < today }
 

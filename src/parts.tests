@@ -8,6 +8,7 @@ import ./parcels { as_it_is, lend_parcel, settle_parcel }
 import ./people { invited }
 import ./sample_book { Team, find_jeweler }
 import ./standing { march }
+import ./trail
 
 with scenarios
 
@@ -36,6 +37,16 @@ pub fn record_part(
   client.send(
     Server.parts.record(as_it_is(client, number), bought, returned, stones, day.map(march))
   )
+}
+
+pub fn correct_part(client: TestClient, number: Int, part: Int, bought: Int, returned: Int) {
+  client.send(
+    Server.corrections.correct_part(as_it_is(client, number), part, bought, returned, "A typo")
+  )
+}
+
+pub fn strike_out_part(client: TestClient, number: Int, part: Int) {
+  client.send(Server.corrections.strike_out_part(as_it_is(client, number), part, "Wrong parcel"))
 }
 
 // Shah's rung, what they hold and what they've bought.
@@ -159,5 +170,82 @@ test "of two parts that are sent at once from the same screen, just one is saved
     kill()
     start([])
     expect shahs_figures(asha) == (1, 40_000, 0)
+  })
+}
+
+// ## Mistakes
+
+test "a part's correction that's refused saves nothing, and a part that's struck out is gone" {
+  play(() => {
+    (Team { asha, meera, .. }, _) = lend_to_shah(60_000, due: 10)
+    record_part(asha, 1, 0, 10_000)
+    stale = as_it_is(meera, 1)
+    correct_part(meera, 1, 1, 1, 9_999)
+    before = asha.send(Server.parcels.one(1))
+
+    expect correct_part(asha, 1, 1, 10_000, 0) fails e and e.message.starts_with("Only a manager")
+    expect strike_out_part(asha, 1, 1) fails e and e.message.starts_with("Only a manager")
+    expect correct_part(meera, 1, 1, 1, 9_999) fails e
+      and e.message == "Those are already its amounts."
+    expect correct_part(meera, 1, 1, 0, 0) fails e
+      and e.message.ends_with("the part is worth ₹10,000.")
+    expect meera.send(Server.corrections.correct_part(stale, 1, 10_000, 0, "A typo")) fails e
+      and e.code == "changed_elsewhere"
+    expect meera.send(Server.corrections.strike_out_part(stale, 1, "A slip")) fails e
+      and e.code == "changed_elsewhere"
+    unexplained =
+      `"seen":{"number":1,"is_out":true,"corrections":1,"parts":1},"part_number":1,"reason":" "`
+    for (call, amounts) in [
+      ("correct_part", `,"bought":10000,"returned":0`),
+      ("strike_out_part", ""),
+    ] {
+      reply = meera.post("/_calls/corrections/{call}", "\{{unexplained}{amounts}\}")
+      expect reply.status() == 400 and reply.contains("Give a reason")
+    }
+
+    expect asha.send(Server.parcels.one(1)) == before
+    strike_out_part(meera, 1, 1)
+    expect correct_part(meera, 1, 1, 10_000, 0) fails e and e.message.contains("struck out")
+    expect strike_out_part(meera, 1, 1) fails e and e.message.contains("struck out")
+    void_parcel(asha, 1)
+    expect record_part(asha, 1, 0, 1) fails e and e.message == "That parcel has been voided."
+  })
+}
+
+test "a part that's struck out neither holds back a settlement's day nor makes it a purchase" {
+  play(() => {
+    (Team { asha, meera, .. }, _) = lend_to_shah(900, due: 10)
+    record_part(asha, 1, 0, 100)
+    wait(48h)
+    record_part(asha, 1, 200, 0)
+    strike_out_part(meera, 1, 2)
+    _ = settle_parcel(meera, 1, 0, day: 2)
+    expect shahs_figures(asha) == (1, 0, 0)
+    expect strike_out_part(meera, 1, 1) fails e
+      and e.message == "That parcel has already been settled."
+  })
+}
+
+test "striking out a part leaves the others their numbers, and an old screen still out of date" {
+  play(() => {
+    meera = lend_to_shah(900, due: 10).0.meera
+    for returned in [10, 20] { record_part(meera, 1, 0, returned) }
+    stale = as_it_is(meera, 1)
+    strike_out_part(meera, 1, 1)
+    record_part(meera, 1, 0, 30)
+    expect meera.send(Server.parts.record(stale, 0, 1, "", none)) fails e
+      and e.code == "changed_elsewhere"
+    correct_part(meera, 1, 2, 5, 15)
+    expect meera.send(Server.parcels.one(1)).parts.map(part => (part.number, part.returned))
+      == [(2, 15), (3, 30)]
+
+    deeds = meera.send(Server.trail.of_parcel(1)).map(entry => entry.deed)
+    expect deeds is [
+      :part_recorded(first),
+      :part_recorded(second),
+      :part_struck_out(_),
+      :part_recorded(third),
+      :part_corrected(_, _),
+    ] and (first.returned, second.returned, third.returned) == (10, 20, 30)
   })
 }

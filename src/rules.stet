@@ -4,7 +4,7 @@ import server/saved_state { Tx }
 import ../share/india
 import ../share/terms
 import ./jeweler { Reading }
-import ./parcel { Change, Parcel }
+import ./parcel { Change, Parcel, Part }
 import ./parcel_row { Version }
 import ./roles { Role }
 import ./state { State }
@@ -111,6 +111,13 @@ fn is_on_record(was: Parcel, now: Parcel, tx: Tx) -> Bool {
     now.due == was.due and any kept in now.corrections { kept.change.replaced() == settlement }
   }
 
+  // What a part says stays on the parcel or goes into a correction, and no correction is lost.
+  claim if result {
+    (every part in was.parts {
+      now.parts.has(part) or any kept in now.corrections { kept.change.replaced_part() == part }
+    }) and every kept in was.corrections { now.corrections.has(kept) }
+  }
+
   // Each edit moves the Version on, so an old screen's never matches again.
   claim if result {
     Version(now).corrections > Version(was).corrections
@@ -148,7 +155,7 @@ fn only_adds_a_part(was: Parcel, now: Parcel, tx: Tx) -> Bool {
 }
 
 fn describes(change: Change, was: Parcel, now: Parcel) -> Bool {
-  if now.parts != was.parts { return false }
+  if change.replaced_part() is none and now.parts != was.parts { return false }
   match change {
     :voided => was.status is :out and now.status is :voided and now.due == was.due
     :due_moved(from, to) =>
@@ -159,7 +166,24 @@ fn describes(change: Change, was: Parcel, now: Parcel) -> Bool {
       and now.status == :settled(to)
       and from != to
       and now.due == was.due
+    :part_corrected(from, to, settlement) => now.status == was.status
+      and now.due == was.due
+      and settlement == was.settlement()
+      and from != to
+      and to.total() == from.total()
+      and to == Part { ..from, bought: to.bought, returned: to.returned }
+      and swaps_one_part(was, now, from, [to])
+    :part_struck_out(struck) => was.status is :out
+      and now.status is :out
+      and now.due == was.due
+      and swaps_one_part(was, now, struck, [])
   }
+}
+
+fn swaps_one_part(was: Parcel, now: Parcel, gone: Part, in_its_place: [Part]) -> Bool {
+  position = was.find_part(gone.number) else return false
+  was.parts[position] == gone
+    and now.parts == was.parts[..position] + in_its_place + was.parts[position + 1..]
 }
 
 // A second entry for one business would give it a second limit.

@@ -320,6 +320,77 @@ test "no other change drops or rewords a part" {
   }
 }
 
+test "only a manager corrects a part, on the record, and only how its total is split" {
+  was = with_part(with_part(first_parcel(), 1, 10, 20), 1, 30, 40)
+  (typed, other) = (was.parts[0], was.parts[1])
+  fair = Part { ..typed, bought: 0, returned: 30 }
+  (mended, change) = (holding([fair, other]), Change.part_corrected(typed, fair, none))
+  expect may_save("meera", noting(mended, change), was: was)
+  expect not may_save("asha", noting(mended, change, "asha"), was: was)
+  expect not may_save("meera", mended, was: was) and not may_save("asha", mended, was: was)
+  for now in [
+    was,
+    holding([fair]),
+    holding([other, fair]),
+    settled(mended, 1, 0),
+    Parcel { ..mended, due: march(20) },
+  ] {
+    expect not may_save("meera", noting(now, change), was: was)
+  }
+
+  expect not may_save(
+    "meera",
+    noting(mended, :part_corrected(Part { ..typed, bought: 20, returned: 10 }, fair, none)),
+    was: was,
+  )
+  for unfair in [
+    typed,
+    Part { ..fair, returned: 31 },
+    Part { ..fair, day: march(2) },
+    Part { ..fair, stones: "Ovals" },
+    Part { ..fair, recorded_by: "meera" },
+  ] {
+    expect not may_save(
+      "meera",
+      noting(holding([unfair, other]), :part_corrected(typed, unfair, none)),
+      was: was,
+    )
+  }
+}
+
+test "a settled parcel's part is corrected only with a true note of the settlement" {
+  was = settled(with_part(first_parcel(), 1, 10, 20), 1, 0)
+  (fair, noted) = (Part { ..was.parts[0], bought: 0, returned: 30 }, each(was.settlement(), none))
+  now = noting(Parcel { ..was, parts: [fair] }, :part_corrected(was.parts[0], fair, noted))
+  expect may_save("meera", now, was: was) == (noted is not none)
+}
+
+test "only a manager strikes out a part, on the record, and only while its parcel is out" {
+  was = with_part(with_part(first_parcel(), 1, 10, 20), 1, 30, 40)
+  (struck, rest) = (was.parts[0], holding([was.parts[1]]))
+  change = Change.part_struck_out(struck)
+  expect may_save("meera", noting(rest, change), was: was)
+  expect not may_save("asha", noting(rest, change, "asha"), was: was)
+  expect not may_save("meera", rest, was: was) and not may_save("asha", rest, was: was)
+  expect not may_save("meera", noting(rest, change), was: settled(was, 1, 0))
+  expect not may_save(
+    "meera",
+    noting(rest, :part_struck_out(Part { ..struck, bought: 9 })),
+    was: was,
+  )
+  for now in [was, first_parcel(), holding([struck]), Parcel { ..rest, due: march(20) }] {
+    expect not may_save("meera", noting(now, change), was: was)
+  }
+}
+
+test "a part that's struck out can't be brought back" {
+  struck = next_part(first_parcel(), 1, 10, 20)
+  was = noting(first_parcel(), :part_struck_out(struck))
+  number = each(1, 2)
+  now = Parcel { ..was, parts: [Part { ..struck, number, corrections_before: 1 }] }
+  expect may_save("asha", now, was: was) == (number == 2)
+}
+
 test "only a manager sets the ladder" {
   (user_id, generous) =
     (each("asha", "meera"), Ladder { rungs: [Rung { name: "All", limit: 900_000 }] })

@@ -4,7 +4,7 @@ import server/backend { Now, User }
 import ../share/india
 import ./access
 import ./account { name_of }
-import ./parcel { Part, Settlement }
+import ./parcel { Change, Parcel, Part, Settlement }
 import ./parcel_row { PartRow }
 import ./state { State }
 
@@ -14,6 +14,8 @@ pub type Deed =
   | part_recorded(PartRow)
   | settled(day: Date, bought: Int, returned: Int)
   | amounts_corrected(from: Amounts, to: Amounts)
+  | part_corrected(from: PartRow, to: PartRow)
+  | part_struck_out(PartRow)
   | due_moved(from: Date, to: Date)
   | reopened
   | voided
@@ -24,7 +26,7 @@ pub data Entry { recorded_on: Date, person: Text, deed: Deed, reason: Text? = no
 export query of_parcel(user: User, now: Now, db: State, number: Int) -> List<Entry> {
   saved = access.parcel(db, user, number, :read, india.date(now))
   var entries = List<Entry>()
-  var parts_to_list = saved.parts.reversed()
+  var parts_to_list = parts_as_first_typed(saved).reversed()
 
   // Each settlement is listed once, with the amounts that it was first given.
   var is_listed = false
@@ -34,17 +36,19 @@ export query of_parcel(user: User, now: Now, db: State, number: Int) -> List<Ent
       entries.push(recording(db, part))
     }
 
-    if not is_listed and correction.change.replaced() is some(first) {
+    if not is_listed and settlement_before(correction.change) is some(first) {
       entries.push(settling(db, first))
     }
 
-    is_listed = correction.change is :amounts_corrected(_, _)
+    is_listed = correction.change is :amounts_corrected(_, _) | :part_corrected(_, _, some(_))
     entries.push(Entry {
       recorded_on: india.date(correction.made_at),
       person: name_of(db, correction.made_by),
       deed: match correction.change {
         :due_moved(from, to) => :due_moved(from, to)
         :amounts_corrected(from, to) => :amounts_corrected(amounts_of(from), amounts_of(to))
+        :part_corrected(from, to, _) => :part_corrected(PartRow(from), PartRow(to))
+        :part_struck_out(part) => :part_struck_out(PartRow(part))
         :reopened(_) => :reopened
         :voided => :voided
       },
@@ -58,6 +62,20 @@ export query of_parcel(user: User, now: Now, db: State, number: Int) -> List<Ent
   }
 
   entries
+}
+
+// This includes those that have been struck out, and gives the oldest first.
+fn parts_as_first_typed(saved: Parcel) -> List<Part> {
+  var by_number = Map.of(saved.parts, part => (part.number, part))
+  for correction in reverse saved.corrections {
+    if correction.change.replaced_part() is some(earlier) { by_number[earlier.number] = earlier }
+  }
+
+  by_number.values().sorted_by(part => part.number)
+}
+
+fn settlement_before(change: Change) -> Settlement? {
+  if change is :part_corrected(_, _, settlement) { settlement } else { change.replaced() }
 }
 
 fn recording(db: State, part: Part) -> Entry {
