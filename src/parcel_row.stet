@@ -38,6 +38,8 @@ pub data ParcelRow {
   may_move_due: Bool,
   may_correct_amounts: Bool,
   may_reopen: Bool,
+  may_correct_part: Bool,
+  may_strike_out_part: Bool,
 }
 
 pub ParcelRow is fields.Fields
@@ -70,7 +72,8 @@ pub fn stage_of(saved: Parcel, today: Date) -> Stage {
 
 pub fn ParcelRow.new(db: State, user: User, saved: Parcel, today: Date) -> ParcelRow {
   settlement = saved.settlement()
-  is_any_back = settlement is not none or not saved.parts.is_empty()
+  has_parts = not saved.parts.is_empty()
+  is_any_back = has_parts or settlement is not none
   details = access.jeweler(db, user, saved.jeweler_id).details
   ParcelRow {
     number: saved.number,
@@ -95,6 +98,8 @@ pub fn ParcelRow.new(db: State, user: User, saved: Parcel, today: Date) -> Parce
     may_move_due: access.may(user, saved, :move_due, today),
     may_correct_amounts: access.may(user, saved, :correct_amounts, today),
     may_reopen: access.may(user, saved, :reopen, today),
+    may_correct_part: has_parts and access.may(user, saved, :correct_part, today),
+    may_strike_out_part: has_parts and access.may(user, saved, :strike_out_part, today),
   }
 }
 

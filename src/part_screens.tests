@@ -5,7 +5,7 @@ import ./corrections { void_parcel }
 import ./jewelers { Details }
 import ./main { play }
 import ./parcels { lend_parcel, settle_parcel }
-import ./parts { lend_to_shah, record_part, shahs_figures }
+import ./parts { lend_to_shah, record_part, shahs_figures, strike_out_part }
 import ./sample_book { table_rows }
 
 with scenarios, test_tabs
@@ -183,6 +183,102 @@ test "a row with two numbers, a part and both buttons fits a phone" {
       for i, box in boxes {
         expect box.x + box.width <= F64(width) and not boxes[..i].any(other => other.overlaps(box))
       }
+    }
+  })
+}
+
+// ## Mistakes
+
+fn begin_correcting(tab: BrowserTab, title: Str, part: Int? = none) {
+  tab.click("Correct")
+  tab.click("{title}…")
+  if part is some(number) { tab.type(css("dialog select"), "{number}") }
+  tab.type("Reason", "A slip")
+}
+
+test "a manager corrects a settled parcel's part, reopens the parcel and strikes the part out" {
+  play(() => {
+    (team, shah) = lend_to_shah(100_000, due: 15)
+    wait(48h)
+    record_part(team.asha, 1, 20_000, 70_000, "All but the two pears")
+    _ = lend_parcel(team.vikram, shah, 90_000, due: 20)
+    wait(24h * 12)
+    _ = settle_parcel(team.asha, 1, 0, day: 15)
+
+    tab = team.meera.open_tab("/parcels/1")
+    tab.click("Correct")
+    expect tab.texts(css("[role=menuitem]")) == ["Correct the amounts…", "Reopen the settlement…"]
+    tab.press("escape")
+    begin_correcting(tab, "Correct the amounts", part: 1)
+    tab.click("Returned it all")
+    tab.click("Correct the amounts")
+    expect shahs_figures(team.meera) == (1, 90_000, 0)
+
+    begin_correcting(tab, "Correct the amounts", part: 1)
+    tab.type("Bought (₹)", "5000")
+    tab.type("Returned (₹)", "80000")
+    tab.click("Correct the amounts")
+    expect tab.has_text(css("dialog"), "come to ₹85,000, but the part is worth ₹90,000.")
+    tab.type("Returned (₹)", "85000")
+    tab.click("Correct the amounts")
+    expect shahs_figures(team.meera) == (2, 90_000, 5_000)
+
+    for (title, figures) in [
+      ("Reopen the settlement", (1, 100_000, 5_000)),
+      ("Strike out a part", (1, 190_000, 0)),
+    ] {
+      begin_correcting(tab, title)
+      tab.click(title)
+      expect shahs_figures(team.meera) == figures
+    }
+
+    expect tab.count(css(".memo li")) == 0 and not tab.has_text(css(".memo"), "Bought")
+    expect tab.texts(css("main ol li")) == [
+      "Lent ₹1,00,000 Asha · 1 Mar 2027",
+      "Part 1, 3 Mar 2027: ₹20,000 bought, ₹70,000 returned, “All but the two pears” Asha · 3 Mar 2027",
+      "Settled on 15 Mar 2027: ₹0 bought, ₹10,000 returned Asha · 15 Mar 2027",
+      "Part 1 corrected from ₹20,000 bought, ₹70,000 returned to ₹0 bought, ₹90,000 returned Meera · 15 Mar 2027 · “A slip”",
+      "Part 1 corrected from ₹0 bought, ₹90,000 returned to ₹5,000 bought, ₹85,000 returned Meera · 15 Mar 2027 · “A slip”",
+      "Settlement reopened Meera · 15 Mar 2027 · “A slip”",
+      "Part 1 struck out, so ₹90,000 is out again Meera · 15 Mar 2027 · “A slip”",
+    ]
+    tab.click("Shah")
+    expect tab.is_visible("Over limit")
+  })
+}
+
+test "correcting a settlement that follows a part starts from the settlement's own amounts" {
+  play(() => {
+    meera = lend_to_shah(900, due: 10).0.meera
+    record_part(meera, 1, 100, 200)
+    _ = settle_parcel(meera, 1, 50)
+    tab = meera.open_tab("/parcels/1")
+    begin_correcting(tab, "Correct the amounts", part: 1)
+    expect tab.is_visible("The book has ₹100 bought, ₹200 returned.")
+    tab.type(css("dialog select"), "The settlement")
+    expect tab.is_visible("The book has ₹50 bought, ₹550 returned.")
+    tab.click("Bought it all")
+    tab.click("Correct the amounts")
+    expect shahs_figures(meera) == (2, 0, 700)
+  })
+}
+
+test "a manager never strikes out a part that they didn't choose, and a rep isn't offered to" {
+  play(() => {
+    (team, _) = lend_to_shah(900, due: 10)
+    for returned in [100, 200] { record_part(team.asha, 1, 0, returned) }
+    expect not team.asha.open_tab("/parcels/1").is_visible("Correct")
+    tab = team.meera.open_tab("/parcels/1")
+    begin_correcting(tab, "Strike out a part")
+    tab.click("Strike out a part")
+    expect shahs_figures(team.asha).1 == 600
+
+    tab.type(css("dialog select"), "1")
+    strike_out_part(team.meera, 1, 1)
+    wait(5s)
+    for answer in ["changed since", "That part has been struck out"] {
+      tab.click("Strike out a part")
+      expect tab.has_text(css("dialog"), answer) and shahs_figures(team.asha).1 == 700
     }
   })
 }

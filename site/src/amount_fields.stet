@@ -1,4 +1,4 @@
-// The fields for what was bought and returned, of a parcel that's worth `total`.
+// The fields for what was bought and returned, which should add up to `total`.
 import calls
 import ../../share/rupees { Share }
 import ./forms { RupeeField }

@@ -6,27 +6,37 @@ import widgets/dialog { Dialog }
 import widgets/menus { Menu, MenuItem }
 import ../../share/rupees { Share }
 import ../../src/corrections { Reason }
-import ../../src/parcel_row { ParcelRow, Version }
+import ../../src/parcel_row { ParcelRow, PartRow, Version }
 import ./amount_fields { AmountFields, entered }
 import ./forms { Buttons, Field }
 import ./wording
 
-table Kind | title: Str              | effect: Str {
-  move_due | "Move the due date"     | "They'll be judged by the new date."
-  void     | "Void this parcel"      | "This is for a parcel that was recorded by mistake, and can't be undone."
-  amounts  | "Correct the amounts"   | "The settlement keeps its day and its turn. Their rung changes only if an on-time purchase appears or vanishes."
-  reopen   | "Reopen the settlement" | "This is for a settlement that didn't happen or has the wrong day. The parcel is out again, and its next settlement counts as new, which can change their rung. For a mistyped amount, use “Correct the amounts” instead."
+table Kind   | title: Str              | effect: Str {
+  move_due   | "Move the due date"     | "They'll be judged by the new date."
+  void       | "Void this parcel"      | "This is for a parcel that was recorded by mistake, and can't be undone."
+  amounts    | "Correct the amounts"   | "It keeps its total, its day and its turn. Their rung changes only if an on-time purchase appears or vanishes."
+  strike_out | "Strike out a part"     | "This is for a part that didn't happen, or has the wrong day or total. Its value is out again, even if that takes them over their limit, and it can't be brought back."
+  reopen     | "Reopen the settlement" | "This is for a settlement that didn't happen or has the wrong day. The parcel is out again, less any parts, and its next settlement counts as new, which can change their rung. For a mistyped amount, use “Correct the amounts” instead."
 }
 
-pub view CorrectionMenu(parcel: ParcelRow) {
+pub view CorrectionMenu(parcel: ParcelRow, parts: [PartRow]) {
   live decision = calls.deciding_on(parcel.version)
   live offered = Kind.all.filter(kind => is_allowed(parcel, kind))
   var chosen: Kind? = none
   var bought: Share? = none
   var returned: Share? = none
 
+  // With none, it's the settlement whose amounts are corrected.
+  var part_number: Int? = none
+  live amounts = amounts_in_book(parcel, parts, @part_number)
+
   fn choose(kind: Kind) {
     @chosen = kind
+    choose_part(if parcel.version.is_out and parts is [only] { only.number } else { none })
+  }
+
+  fn choose_part(number: Int?) {
+    @part_number = number
     @bought = none
     @returned = none
   }
@@ -41,12 +51,23 @@ pub view CorrectionMenu(parcel: ParcelRow) {
         reason,
       )
       :void => await Server.corrections.void(@decision.seen, reason)
+      :amounts if @part_number is some(number) => await Server.corrections.correct_part(
+        @decision.seen,
+        number,
+        entered(@bought),
+        entered(@returned),
+        reason,
+      )
       :amounts => await Server.corrections.correct_amounts(
         @decision.seen,
         entered(@bought),
         entered(@returned),
         reason,
       )
+      :strike_out => {
+        number = @part_number else fail calls.invalid("Choose a part.")
+        await Server.corrections.strike_out_part(@decision.seen, number, reason)
+      }
       :reopen => await Server.corrections.reopen(@decision.seen, reason)
     }
 
@@ -68,11 +89,20 @@ pub view CorrectionMenu(parcel: ParcelRow) {
         if kind is :move_due {
           <Field label="New due date" name="due" type="date" value={parcel.due} required/>
         }
+        if kind is :amounts | :strike_out and (not parts.is_empty() or @part_number is not none) {
+          <PartPicker
+            parts={parts}
+            chosen={@part_number}
+            offers_settlement={kind is :amounts and parcel.may_correct_amounts}
+            on.choose={choose_part(value)}
+          />
+        }
+        if kind is :amounts and @amounts is some((was_bought, was_returned)) {
+          <p>"The book has {wording.amounts(was_bought, was_returned)}."</p>
+        }
         if kind is :amounts {
-          if parcel.bought is some(was_bought) and parcel.returned is some(was_returned) {
-            <p>"The book has {wording.amounts(was_bought, was_returned)}."</p>
-          }
-          <AmountFields total={parcel.value} bought={edit @bought} returned={edit @returned}/>
+          total = @amounts.map(pair => pair.0 + pair.1) else parcel.still_out
+          <AmountFields total={total} bought={edit @bought} returned={edit @returned}/>
         }
         <Field label="Reason" name="reason" required autocomplete="off"/>
         <Buttons accept={kind.title} on.cancel={@chosen = none}/>
@@ -81,11 +111,47 @@ pub view CorrectionMenu(parcel: ParcelRow) {
   }
 }
 
+view PartPicker(parts: [PartRow], chosen: Int?, offers_settlement: Bool, on.choose: Int?) {
+  <label>
+    "Which one"
+    <select value={chosen} required={not offers_settlement} on.change={on.choose(value)}>
+      <option value="">
+        {if offers_settlement { "The settlement" } else { "Choose a part" }}
+      </option>
+      for part in parts {
+        <option value={part.number}>
+          "{wording.part_title(part)}: {wording.amounts(part.bought, part.returned)}"
+        </option>
+      }
+      // If someone else strikes it out meanwhile, another part mustn't seem to be chosen.
+      if chosen is some(number) and not parts.any(part => part.number == number) {
+        <option value={number}>"Part {number}, which has been struck out"</option>
+      }
+    </select>
+    if parts.first_where(part => part.number == chosen) is some(shown) {
+      <small>{shown.stones}</small>
+    }
+  </label>
+}
+
+// What was bought and returned in that part, or else in the settlement.
+fn amounts_in_book(parcel: ParcelRow, parts: [PartRow], part_number: Int?) -> (Int, Int)? {
+  if part_number is some(number) {
+    found = try parts.first_where(part => part.number == number)
+    return (found.bought, found.returned)
+  }
+
+  if parcel.version.is_out { return none }
+  (bought, returned) = (try parcel.bought, try parcel.returned)
+  (bought - parts.sum(part => part.bought), returned - parts.sum(part => part.returned))
+}
+
 fn is_allowed(parcel: ParcelRow, kind: Kind) -> Bool {
   match kind {
     :move_due => parcel.may_move_due
     :void => parcel.may_void
-    :amounts => parcel.may_correct_amounts
+    :amounts => parcel.may_correct_amounts or parcel.may_correct_part
+    :strike_out => parcel.may_strike_out_part
     :reopen => parcel.may_reopen
   }
 }

@@ -28,7 +28,7 @@ view ParcelScreen(number: Int) at "/parcels/{number}" in Shell {
       if @parcel.version.is_out {
         <button class="ghost" on.click={Window.print()}><Icon name={icons.printer}/>"Print"</button>
       }
-      <CorrectionMenu parcel={@parcel}/>
+      <CorrectionMenu parcel={@parcel} parts={@record.parts}/>
       if @parcel.may_settle {
         <PartButton number={number} on.click={@is_recording_part = true}/>
         <SettleButton number={number} class="primary" on.click={@is_settling = true}/>
