@@ -42,9 +42,10 @@ main.flow section { border-top-color: var(--primary-text) }
 .entries .amount { flex: none; display: grid; justify-items: end; gap: .15rem }
 .entries .action { flex: 0 0 4rem; display: grid }
 
-/* A parcel has two buttons, which get a line of their own on a phone. */
+/* A parcel has two buttons, which get a line of their own on a phone or in a narrow column. */
+.parcels { container-type: inline-size }
 .parcels .action { flex-basis: 7rem; gap: .35rem }
-@media (max-width: 32rem) {
+@container (max-width: 28rem) {
   .parcels > li { flex-wrap: wrap; row-gap: .5rem }
   .parcels .action { flex-basis: 100%; grid-template-columns: 1fr 1fr; gap: .5rem }
   .parcels .action:not(:has(button)) { display: none }

@@ -166,7 +166,7 @@ test "a part that's being typed outlasts its row, on any screen, and says if it'
   })
 }
 
-test "a row with two numbers, a part and both buttons fits a phone" {
+test "a row with two numbers, a part and both buttons fits a phone, or a narrow column" {
   test_tabs.browser_only()
   play(() => {
     asha = lend_to_shah(900, due: 20).0.asha
@@ -175,7 +175,7 @@ test "a row with two numbers, a part and both buttons fits a phone" {
     record_part(asha, number, 5_000, 10_000)
     wait(48h)
     tab = asha.open_tab("/")
-    for width in [320, 390] {
+    for width in [320, 390, 1000, 1280] {
       tab.resize(width, 800)
       expect not tab.overflows_horizontally(css("html, #overdue li, #overdue li > *"))
       boxes = tab.bounding_boxes(css("#overdue :is(.name, .phones a, .amount, button)"))
