@@ -22,15 +22,10 @@ pub fn reopen_parcel(client: TestClient, number: Int) {
 
 // Whatever isn't bought is returned.
 pub fn correct_bought(client: TestClient, number: Int, bought: Int) {
-  shown = client.send(Server.parcels.one(number)).parcel
-  client.send(
-    Server.corrections.correct_amounts(
-      Seen.of(shown.version),
-      bought,
-      shown.value - bought,
-      "A typo",
-    )
-  )
+  shown = client.send(Server.parcels.one(number))
+  total = shown.parcel.value - shown.parts.sum(part => part.bought + part.returned)
+  seen = Seen.of(shown.parcel.version)
+  client.send(Server.corrections.correct_amounts(seen, bought, total - bought, "A typo"))
 }
 
 test "a rep voids today's slip, but can't make an overdue parcel vanish" with scenarios {

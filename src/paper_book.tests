@@ -10,11 +10,15 @@ import ./parcels { as_it_is, lend_parcel, settle_parcel }
 import ./people { invited }
 import ./corrections { correct_bought, move_due_date, reopen_parcel, void_parcel }
 import ./overview { Scope }
+import ./parts { correct_part, record_part, strike_out_part }
+import ./trail
 
 const paper_limits: List<Int> = [100, 150, 200]
 
 type Person = asha | vikram | manager
 type Fate = out | voided | settled(day: Int, bought: Int)
+
+data Slip { day: Int, bought: Int, returned: Int, is_struck_out: Bool = false }
 
 // Each date is a day in March.
 data Line {
@@ -25,12 +29,31 @@ data Line {
   lent_on: Int,
   due: Int,
   fate: Fate = :out,
+  slips: List<Slip> = [],  // one for each part
+  deeds: List<Deed> = [],
+}
+
+fn Line.parts(self) -> List<Slip> { @slips.filter(slip => not slip.is_struck_out) }
+
+// What the parts have left for the settlement.
+fn Line.rest(self) -> Int { @value - @parts().sum(slip => slip.bought + slip.returned) }
+
+fn Line.bought(self) -> Int {
+  @parts().sum(slip => slip.bought) + if @fate is :settled(_, bought) { bought } else { 0 }
 }
 
 // `recorded` has the numbers of the settled parcels, in the order that they were written down.
 data PaperBook { today: Int = 1, lines: List<Line> = [], recorded: List<Int> = [] }
 
-type Deed = settle(day: Int, bought: Int) | void | move_due(Int) | correct(bought: Int) | reopen
+type Deed =
+  | settle(day: Int, bought: Int)
+  | void
+  | move_due(Int)
+  | correct(bought: Int)
+  | reopen
+  | part(day: Int, bought: Int, returned: Int)
+  | correct_part(slip: Int, bought: Int, returned: Int)
+  | strike_out(slip: Int)
 
 data Tally { rung: Int, held: Int, room: Int, is_ready: Bool }
 
@@ -51,11 +74,11 @@ fn PaperBook.settled(self, shop: Int) -> List<Line> {
 fn PaperBook.tally(self, shop: Int) -> Tally {
   var rung = 1, has_earned_more = false
   for line in @settled(shop) {
-    :settled(day, bought) = line.fate else never
+    :settled(day, _) = line.fate else never
     if day > line.due {
       rung = max(rung - 1, 1)
       has_earned_more = false
-    } else if bought > 0 {
+    } else if line.bought() > 0 {
       rung = min(rung + 1, paper_limits.size)
       has_earned_more = true
     }
@@ -63,7 +86,7 @@ fn PaperBook.tally(self, shop: Int) -> Tally {
 
   theirs = @lines.filter(line => line.shop == shop and line.fate != :voided)
   out = theirs.filter(line => line.fate == :out)
-  held = out.sum(line => line.value)
+  held = out.sum(line => line.rest())
   room = if out.any(line => line.due < @today) { 0 } else { max(paper_limits[rung - 1] - held, 0) }
   Tally { rung, held, room, is_ready: has_earned_more and room > theirs[theirs.size - 1].value }
 }
@@ -79,12 +102,18 @@ fn PaperBook.apply(edit self, who: Person, number: Int, deed: Deed) -> Bool {
   edit line = @lines[number - 1]
   (is_manager, is_lender) = (who == :manager, who == line.lender)
   is_allowed = match (deed, line.fate) {
-    (:settle(day, _), :out) => if is_manager {
-      line.lent_on <= day <= @today
-    } else {
-      is_lender and day == @today
-    }
-    (:void, :out) => is_manager or (is_lender and line.lent_on == @today)
+    (:settle(day, _), :out) =>
+      may_date(who, line, day, @today) and line.parts().all(slip => slip.day <= day)
+    (:part(day, bought, returned), :out) =>
+      may_date(who, line, day, @today) and 0 < bought + returned < line.rest()
+    (:correct_part(slip, bought, returned), _) => is_manager
+      and line.slips.get(slip - 1) is some(was)
+      and not was.is_struck_out
+      and bought + returned == was.bought + was.returned
+      and bought != was.bought
+    (:strike_out(slip), :out) => is_manager and line.slips.get(slip - 1)?.is_struck_out == false
+    (:void, :out) =>
+      (is_manager or (is_lender and line.lent_on == @today)) and line.parts().is_empty()
     (:move_due(due), :out) => is_manager and due >= @today and due != line.due
     (:correct(bought), :settled(_, was)) => is_manager and bought != was
     (:reopen, :settled(_, _)) => is_manager
@@ -92,11 +121,19 @@ fn PaperBook.apply(edit self, who: Person, number: Int, deed: Deed) -> Bool {
   }
 
   if not is_allowed { return false }
+  line.deeds.push(deed)
   match deed {
     :settle(day, bought) => {
       line.fate = :settled(day, bought)
       @recorded.push(number)
     }
+    :part(day, bought, returned) => line.slips.push(Slip { day, bought, returned })
+    :correct_part(slip, bought, returned) => line.slips[slip - 1] = Slip {
+      ..line.slips[slip - 1],
+      bought,
+      returned,
+    }
+    :strike_out(slip) => line.slips[slip - 1].is_struck_out = true
     :void => line.fate = :voided
     :move_due(due) => line.due = due
     :correct(bought) => if line.fate is :settled(day, _) { line.fate = :settled(day, bought) }
@@ -109,9 +146,16 @@ fn PaperBook.apply(edit self, who: Person, number: Int, deed: Deed) -> Bool {
   true
 }
 
+fn may_date(who: Person, line: Line, day: Int, today: Int) -> Bool {
+  if who == :manager { line.lent_on <= day <= today } else { who == line.lender and day == today }
+}
+
 fn send_deed(client: TestClient, number: Int, deed: Deed) {
   match deed {
     :settle(day, bought) => _ = settle_parcel(client, number, bought, day)
+    :part(day, bought, returned) => record_part(client, number, bought, returned, day: day)
+    :correct_part(slip, bought, returned) => correct_part(client, number, slip, bought, returned)
+    :strike_out(slip) => strike_out_part(client, number, slip)
     :void => void_parcel(client, number)
     :move_due(due) => move_due_date(client, number, due)
     :correct(bought) => correct_bought(client, number, bought)
@@ -136,11 +180,16 @@ fn expect_same_screens(book: PaperBook, client: TestClient, who: Person, shops: 
     expect Tally { rung: row.rung, held: row.held, room: row.room, is_ready: row.mark == :ready }
       == book.tally(shop)
 
+    expect row.bought == book.lines.filter(line => line.shop == shop).sum(line => line.bought())
+
     settled = record.past.reversed().filter_map(past => {
-      (past.parcel.number, Fate.settled(try past.parcel.settled_on?.day, try past.parcel.bought))
+      (past.parcel.number, Int(try past.parcel.settled_on?.day), try past.parcel.bought)
     })
 
-    expect settled == book.settled(shop).map(line => (line.number, line.fate))
+    expect settled == book.settled(shop).map(line => {
+      :settled(day, _) = line.fate else never
+      (line.number, day, line.bought())
+    })
   }
 
   for scope in Scope.all {
@@ -148,9 +197,9 @@ fn expect_same_screens(book: PaperBook, client: TestClient, who: Person, shops: 
     lines =
       book.lines.filter(line => line.fate != :voided and (scope == :everyone or line.lender == who))
     out = lines.filter(line => line.fate == :out).sorted_by(line => line.due)
-    expect shown.out.value == out.sum(line => line.value)
-    expect shown.bought_this_month.value
-      == lines.sum(line => if line.fate is :settled(_, bought) { bought } else { 0 })
+    expect shown.out.value == out.sum(line => line.rest())
+    expect shown.bought_this_month.value == lines.sum(line => line.bought())
+    expect shown.bought_this_month.parcel_count == lines.count(line => line.bought() > 0)
     expect shown.overdue.map(row => row.number)
       == out.filter(line => line.due < book.today).map(line => line.number)
     for shop, id in shops {
@@ -158,6 +207,31 @@ fn expect_same_screens(book: PaperBook, client: TestClient, who: Person, shops: 
       expect shown.ready.count(row => row.id == id) == if is_listed { 1 } else { 0 }
     }
   }
+}
+
+fn expect_same_memo_and_trail(line: Line, client: TestClient) {
+  memo = client.send(Server.parcels.one(line.number))
+  expect memo.parts.map(part => Slip {
+    day: part.day.day,
+    bought: part.bought,
+    returned: part.returned,
+  }) == line.parts().sorted_by(slip => slip.day)
+
+  expect (memo.parcel.bought else 0) + (memo.parcel.returned else 0) + memo.parcel.still_out
+    == if line.fate == :voided { 0 } else { line.value }
+
+  told = client.send(Server.trail.of_parcel(line.number)).map(entry => match entry.deed {
+    :settled(day, bought, _) => Deed.settle(day.day, bought)
+    :part_recorded(part) => :part(part.day.day, part.bought, part.returned)
+    :part_corrected(_, to) => :correct_part(to.number, to.bought, to.returned)
+    :part_struck_out(part) => :strike_out(part.number)
+    :amounts_corrected(_, to) => :correct(to.bought)
+    :due_moved(_, to) => :move_due(to.day)
+    :reopened => :reopen
+    :voided => :void
+  })
+
+  expect told == line.deeds
 }
 
 // The steps come from a seed, since a generated list is seldom long enough to climb the ladder.
@@ -168,29 +242,40 @@ test "the server agrees with a book kept by hand" (seed: u64) with scenarios {
     shops = [add_jeweler(team[0], "Shah"), add_jeweler(team[1], "Mehta")]
     set_limits(team[2], paper_limits)
     var book = PaperBook {}, dice = random.new(seed)
-    for _ in 0..100 {
+    for _ in 0..150 {
       who = Person.all[dice.below(3)]
       (client, day) = (team[Int(who)], max(book.today - 1 + dice.below(3), 1))
-      match dice.below(10) {
+      match dice.below(15) {
         0..=3 => {
           (shop, value) = (dice.below(2), 25 * (1 + dice.below(4)))
           expect is_accepted(() => { _ = lend_parcel(client, shops[shop], value, due: day) })
             == book.lend(who, shop, value, day)
         }
-        4..=8 => if not book.lines.is_empty() {
+        4..=13 => if not book.lines.is_empty() {
           number = book.lines.size - dice.below(min(book.lines.size, 4))
+          (rest, slip_count) = (book.lines[number - 1].rest(), book.lines[number - 1].slips.size)
+          (slip, some_of_ten) = (1 + dice.below(max(slip_count, 1)), 5 * dice.below(3))
           deeds: [Deed] = [
             :settle(book.today, 5),
-            :settle(book.today, 25),
+            :settle(book.today, min(25, rest)),
             :settle(book.today, 0),
             :settle(day, 5),
             :void,
             :move_due(day),
-            :correct(5 * dice.below(3)),
+            :correct(min(some_of_ten, rest)),
             :reopen,
+            :part(book.today, some_of_ten, 10 - some_of_ten),
+            :part(book.today, 0, 10),
+            :part(day, some_of_ten, 0),
+            :part(day, some_of_ten, rest - 5),
+            :correct_part(slip, some_of_ten, 10 - some_of_ten),
+            :correct_part(slip, 5, 5),
+            :strike_out(slip),
+            :strike_out(slip_count),
           ]
           deed = deeds[dice.below(deeds.size)]
           expect is_accepted(() => send_deed(client, number, deed)) == book.apply(who, number, deed)
+          expect_same_memo_and_trail(book.lines[number - 1], client)
         }
         else => if book.today < 7 {
           wait(24h)
