@@ -10,7 +10,7 @@ import time
 import uuid
 from concurrent.futures import ThreadPoolExecutor
 
-JEWELERS, PARCELS_EACH, CORRECTIONS = 1_000, 10, 200
+JEWELERS, PARCELS_EACH, CORRECTIONS, PARTS = 1_000, 10, 200, 500
 ADMIN = {"email": "admin@example.com", "password": "a-long-password"}
 INDIA = datetime.timezone(datetime.timedelta(minutes=330))
 
@@ -106,6 +106,29 @@ def check_many_corrections(client):
     assert len(timed(client, "trail/of_parcel", number=1)) == 1 + CORRECTIONS
 
 
+def check_many_parts(client):
+    """Takes a parcel back a rupee at a time, naming the longest stones, and mends two parts."""
+    jeweler_id = client.call("jewelers/add", details={"name": "Piecemeal", "city": "Surat"})
+    number = client.call(
+        "parcels/lend", jeweler_id=jeweler_id, stones="Melee", value=PARTS + 1, due=day(7)
+    )
+
+    def seen(parts, corrections=0):
+        return {"number": number, "is_out": True, "corrections": corrections, "parts": parts}
+
+    part = {"bought": 0, "returned": 1, "stones": "💎" * 200}
+    for count in range(PARTS - 1):
+        client.call("parts/record", seen=seen(count), **part)
+    timed(client, "parts/record", seen=seen(PARTS - 1), **part)
+    mended = {"part_number": PARTS, "bought": 1, "returned": 0, "reason": "A typo"}
+    timed(client, "corrections/correct_part", seen=seen(PARTS), **mended)
+    timed(client, "corrections/strike_out_part", seen=seen(PARTS, 1), part_number=1, reason="Twice")
+    settled = timed(client, "parcels/settle", seen=seen(PARTS - 1, 2), bought=0, returned=2)
+    assert settled["rung"] == 2
+    assert len(timed(client, "parcels/one", number=number)["parts"]) == PARTS - 1
+    assert len(timed(client, "trail/of_parcel", number=number)) == PARTS + 3
+
+
 def check_large_book():
     signing_in = Client()
     signing_in.call("account/sign_in", **ADMIN)
@@ -120,6 +143,7 @@ def check_large_book():
     assert [row["rung"] for row in timed(admin, "jewelers/list")] == [5] * JEWELERS
     found = timed(admin, "register/page", query={"search": "rounds", "sort": "jeweler"})
     assert found["total"] == JEWELERS * PARCELS_EACH
+    check_many_parts(admin)
     check_long_texts(admin)
 
 
