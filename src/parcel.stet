@@ -93,11 +93,15 @@ pub fn Parcel.settlement(self) -> Settlement? {
 
 // How much of it the jeweler still has on approval.
 pub fn Parcel.held(self) -> Int {
+  claim result == @still_out()
+
   if @status is :out { @value - total_of(@parts) } else { 0 }
 }
 
 // This and `returned` count the parts and any settlement.
 pub fn Parcel.bought(self) -> Int {
+  claim (result > 0) == @has_purchase()
+
   @parts.sum(part => Int(part.bought)) + (@settlement()?.bought else 0)
 }
 

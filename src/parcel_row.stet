@@ -71,6 +71,8 @@ pub fn stage_of(saved: Parcel, today: Date) -> Stage {
 }
 
 pub fn ParcelRow.new(db: State, user: User, saved: Parcel, today: Date) -> ParcelRow {
+  claim if succeeds { result.shows(saved) }
+
   settlement = saved.settlement()
   has_parts = not saved.parts.is_empty()
   is_any_back = has_parts or settlement is not none

@@ -108,7 +108,9 @@ fn is_on_record(was: Parcel, now: Parcel, tx: Tx) -> Bool {
   // Nobody can bring back a voided parcel, or touch a settled one and lose what it said.
   claim if was.status is :voided { not result }
   claim if result and was.status is :settled(settlement) {
-    now.due == was.due and any kept in now.corrections { kept.change.replaced() == settlement }
+    now.due == was.due
+      and (now.status == was.status
+        or any kept in now.corrections { kept.change.replaced() == settlement })
   }
 
   // What a part says stays on the parcel or goes into a correction, and no correction is lost.

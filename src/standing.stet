@@ -38,6 +38,7 @@ spec fn are_in_order(first: Event, second: Event) -> Bool {
 fn events(parcels: [Parcel]) -> List<Event> {
   claim is_permutation(result, parcels.filter_map(event_of))
   claim every i in 1..result.size { are_in_order(result[i - 1], result[i]) }
+  claim result.size == parcels.count(is_settled)
   claim result.count(event => event.outcome == :bought) == parcels.count(was_bought_on_time)
   claim result.count(event => event.outcome == :late) == parcels.count(was_late)
 
@@ -89,10 +90,12 @@ pub fn history(ladder: Ladder, parcels: [Parcel]) -> List<Move> {
   }
 
   // However many parts it has, a parcel makes one step once it's settled, and none before.
-  claim result.size == parcels.count(parcel => parcel.status is :settled(_))
+  claim result.size == parcels.count(is_settled)
 
   climb(ladder, events(parcels))
 }
+
+spec fn is_settled(parcel: Parcel) -> Bool { parcel.status is :settled(_) }
 
 spec fn was_bought_on_time(parcel: Parcel) -> Bool {
   parcel.status is :settled(settled) and parcel.has_purchase() and settled.day <= parcel.due
