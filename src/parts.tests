@@ -1,4 +1,5 @@
 import tasks
+import test_tabs { css }
 import server/scenarios { TestClient, kill, start, wait }
 import ./account { joined }
 import ./corrections { reopen_parcel, void_parcel }
@@ -123,7 +124,8 @@ test "a part's stones may have 200 characters, and no more" {
   })
 }
 
-test "an overdue parcel takes parts, blocks lending to its last rupee, and is late by its settlement" {
+test "an overdue parcel takes parts, blocks lending to its last rupee, and is late by its settlement"
+    with test_tabs {
   play(() => {
     (Team { asha, vikram, meera }, shah) = lend_to_shah(50_000, due: 10)
     expect settle_parcel(asha, 1, 10_000).rung == 2
@@ -133,6 +135,9 @@ test "an overdue parcel takes parts, blocks lending to its last rupee, and is la
     wait(48h)
     record_part(asha, 2, 0, 49_999)
     expect shahs_figures(asha) == (2, 1, 160_000)
+    tab = asha.open_tab("/")
+    expect tab.texts(css("#overdue .amount")) == ["₹1 of ₹2,00,000 1 day overdue"]
+    expect tab.texts(css(".stats .danger")) == ["₹1"]
     expect lend_parcel(vikram, shah, 1) fails e and e.message.contains("has an overdue parcel")
     expect settle_parcel(meera, 2, 0, day: 5) fails e
       and e.message.contains("before one of the parcel's parts")
