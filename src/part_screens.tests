@@ -77,6 +77,25 @@ test "in a part, a blank amount is ₹0, and one that isn't an amount saves noth
   })
 }
 
+test "the next part starts from an empty dialog" {
+  is_reloaded = each(false, true)
+  play(() => {
+    tab = lend_to_shah(900, due: 10).0.asha.open_tab("/parcels/1")
+    fill_in_part(tab, "100", "200", "The ovals")
+    wait(5s)
+    tab.click("Record the part")
+    if is_reloaded { tab.reload() }
+    tab.click("Record a part of #1")
+    for field in ["Bought (₹)", "Returned (₹)", "Which stones (optional)"] {
+      expect tab.value(field) == ""
+    }
+
+    tab.type("Returned (₹)", "50")
+    tab.click("Record the part")
+    expect tab.texts(css(".memo .value")) == ["₹550"]
+  })
+}
+
 test "a part's dialog says what's wrong with it" {
   play(() => {
     tab = lend_to_shah(900, due: 10).0.meera.open_tab("/parcels/1")
