@@ -7,13 +7,17 @@ There are none.
 ### Lending and settling
 - No parcel is lent that takes a jeweler over their limit, counting what they hold from every rep.
 - Nothing is lent to a jeweler who has an overdue parcel.
+- Passing stones on is lending, so it's refused if the second jeweler has no room for them or has an overdue parcel.
+- When stones are passed on, the settlement and the new parcel are saved together, or neither is.
+- A parcel that's passed on is worth exactly what its settlement returned when it was recorded, which leaves out earlier parts.
+- Its memo mentions neither the parcel that it came from nor that parcel's jeweler.
 - Unless a parcel is voided, what's bought, returned and still out add up to it, and it's settled exactly when nothing is still out. A jeweler holds only what's still out.
 - A jeweler starts on the first rung. Settling on time with a purchase, however small, climbs one rung. Settling late drops one, even with a purchase. Returning everything on time does neither. Nobody goes off either end of the ladder.
 - However many parts it has, a parcel makes at most one step on the ladder, and none until it's settled. The settlement's day alone decides lateness and its turn, and a purchase in any part counts as its purchase.
 - Nobody sets a rung by hand. It's worked out from the history.
 - Each rung's limit is higher than the one below it.
 - No jeweler is entered twice under one name and city, which would double their limit.
-- A parcel is never deleted. Its jeweler, rep, stones, value and day of lending never change.
+- A parcel is never deleted. Its jeweler, rep, stones, value, day of lending and which parcel it was passed on from never change.
 - Every correction to a parcel is kept, with what it did, who made it and why. What a settlement or a part once said is never lost.
 - Correcting amounts never changes what a jeweler holds, whether a settlement was on time, or the order of their settlements.
 - A settlement or a part is dated from the day of lending to today, and says who recorded it and when. Only a manager dates one before today. A settlement is never dated before one of its parcel's parts.
@@ -25,6 +29,7 @@ There are none.
 - **A rep** sees every jeweler and parcel, and the ladder. They add jewelers, edit their details, and lend to any of them in their own name. They settle their own parcels and record their parts, and may void one on the day that they lent it.
 - **A manager** may also set the ladder, settle, void or record a part of anyone's parcel, move a due date, correct the amounts of a settlement or a part, reopen a settlement, strike out a part, change the name or city of a jeweler who has had a parcel, and invite or disable reps.
 - **An admin** may also give out roles.
+- Whoever may settle a parcel may pass its returned stones on.
 - Nobody joins by an invitation whose known sender could no longer send it. So promoting an invitee beyond what their sender could give is refused, and the admin is told to invite them again with that role.
 - A note about a jeweler is seen and changed only by whoever wrote it.
 
@@ -36,6 +41,9 @@ There are none.
 - A due date is from today to 90 days ahead, so that a mistyped year can't keep a parcel from ever being late. It's never before the day of lending, even if the clock is set back.
 - A parcel that's out may have any number of parts, even once it's overdue. It stays out, with its due date, and the settlement is for the rest.
 - A part is at least ₹1 and less than what's still out. One for all of it is refused, and points to Settle. It may name its stones, in up to 200 characters. In its dialog, a blank amount is ₹0.
+- Settle's dialog offers to pass the returned stones on to another jeweler, who is picked by name and city. The stones start as the parcel's own, and the due date as a week from today. The new parcel is lent today, by whoever records it, and the message afterwards gives its number and jeweler.
+- Passing on is refused if the settlement returns ₹0 or is dated before today, or if the second jeweler is the first.
+- A parcel that was passed on links to the one that it came from, in its trail. Correcting, reopening or voiding either leaves the other alone, so a parcel that's reopened can be passed on again.
 - Settlements count in the order of their dates, and those of one day in the order that they were recorded.
 - Amounts are corrected in the settlement or in one part, whether the parcel is out or settled, and have to differ from what's there. That entry keeps its total, its day and who recorded it, so the new amounts count in its own month, and the rung changes only if an on-time purchase appears or vanishes.
 - Reopening is for a settlement that didn't happen or has the wrong day. The parts stay, and the next settlement counts as new.
