@@ -68,27 +68,44 @@ export mutation lend(
       and db.parcels.differs_only_at(old db.parcels, result)
   }
 
+  loan = checked_loan(db, user, tx, jeweler_id, stones, value, due, room_field: "value")
+  save_loan(edit db, loan)
+}
+
+// Returns the parcel that the book would gain. If there's no room, `room_field` is told so.
+pub fn checked_loan(
+  db: State,
+  user: User,
+  tx: Tx,
+  jeweler_id: Str,
+  stones: Stones,
+  value: Value,
+  due: Date,
+  room_field: Str,
+) -> Parcel {
   today = india.date(tx.now)
   jeweler = access.jeweler(db, user, jeweler_id)
   terms.check_due(due, today)
-  check_room(jeweler.details.name, db.standing_of(jeweler_id, today), value)
-
-  number = db.next_number
-  db.next_number += 1
-  db.parcels.insert(number, Parcel {
-    number,
+  check_room(jeweler.details.name, db.standing_of(jeweler_id, today), value, room_field)
+  Parcel {
+    number: db.next_number,
     jeweler_id,
     rep_id: tx.user_id,
     stones,
     value,
     lent_on: today,
     due,
-  })
-
-  number
+  }
 }
 
-fn check_room(name: Str, standing: Standing, value: Value) {
+// Returns the parcel's number.
+pub fn save_loan(edit db: State, loan: Parcel) -> Int {
+  db.next_number += 1
+  db.parcels.insert(loan.number, loan)
+  loan.number
+}
+
+fn check_room(name: Str, standing: Standing, value: Value, field: Str) {
   claim succeeds == (standing.overdue_count == 0 and standing.held + value <= standing.limit)
 
   if standing.overdue_count > 0 {
@@ -97,10 +114,7 @@ fn check_room(name: Str, standing: Standing, value: Value) {
 
   if value > standing.room() {
     holding = "{name} holds {rupees(standing.held)} against a limit of {rupees(standing.limit)}"
-    fail calls.invalid(
-      "There's room for only {rupees(standing.room())}. {holding}.",
-      field: "value",
-    )
+    fail calls.invalid("There's room for only {rupees(standing.room())}. {holding}.", field: field)
   }
 }
 
@@ -134,6 +148,20 @@ export mutation settle(
       and db.parcels.differs_only_at(old db.parcels, seen.value.number)
   }
 
+  settled = checked_settlement(db, user, tx, seen, bought, returned, day)
+  save_settlement(edit db, seen.value.number, settled, india.date(tx.now))
+}
+
+// Returns the parcel as it would be once it's settled.
+pub fn checked_settlement(
+  db: State,
+  user: User,
+  tx: Tx,
+  seen: Seen<Version>,
+  bought: Share,
+  returned: Share,
+  day: Date?,
+) -> Parcel {
   (number, today) = (seen.value.number, india.date(tx.now))
   settled_on = day else today
   saved =
@@ -149,10 +177,13 @@ export mutation settle(
   }
 
   check_settlement(saved, settlement, today)
+  Parcel { ..saved, status: :settled(settlement) }
+}
 
-  old_rung = db.standing_of(saved.jeweler_id, today).rung
-  db.parcels.put(number, Parcel { ..saved, status: :settled(settlement) })
-  Standing { rung, limit, .. } = db.standing_of(saved.jeweler_id, today)
+pub fn save_settlement(edit db: State, number: Int, settled: Parcel, today: Date) -> Settled {
+  old_rung = db.standing_of(settled.jeweler_id, today).rung
+  db.parcels.put(number, settled)
+  Standing { rung, limit, .. } = db.standing_of(settled.jeweler_id, today)
   Settled { old_rung, rung, rung_name: db.ladder.rung(rung).name, limit }
 }
 
