@@ -78,6 +78,8 @@ pub data Parcel {
   corrections: List<Correction> = [],
   // These are in the order recorded. One that's struck out is only kept in its correction.
   parts: List<Part> = [],
+  // The number of the parcel whose settlement returned these stones. Only the trail shows it.
+  passed_on_from: Int? = none,
 }
   where lent_on <= due,
     total_of(parts) < value,

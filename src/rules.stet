@@ -30,14 +30,30 @@ pub fn loans_fit(before: State, after: State, tx: Tx) -> Bool {
     standing = before.standing_of(parcel.jeweler_id, india.date(tx.now))
     standing.overdue_count == 0
       and standing.held + parcel.value <= standing.limit
-      and only_lends(before, after)
+      and keeps_the_room(before, after, parcel)
   })
 }
 
-// The standing from before a change only holds if that doesn't also reopen a parcel or cut a limit.
-fn only_lends(before: State, after: State) -> Bool {
+// The standing from before a change only holds if that doesn't also cut a limit, or edit one of the
+// jeweler's parcels. So a loan may only edit the parcel that it's passed on from.
+fn keeps_the_room(before: State, after: State, loan: Parcel) -> Bool {
   after.ladder == before.ladder
-    and after.parcels.all_changes(before.parcels, (_, old_parcel, _) => old_parcel is none)
+    and after.parcels.all_changes(before.parcels, (number, old_parcel, _) => {
+      was = old_parcel else return true
+      number == loan.passed_on_from and was.jeweler_id != loan.jeweler_id
+    })
+}
+
+// Stones are passed on in the very change that settles their parcel, as of today.
+pub fn passes_are_genuine(before: State, after: State, tx: Tx) -> Bool {
+  after.parcels.all_changes(before.parcels, (_, old_parcel, new_parcel) => {
+    (none, some(parcel)) = (old_parcel, new_parcel) else return true
+    first = parcel.passed_on_from else return true
+    before.parcels.get(first)?.status is some(:out)
+      and after.parcels.get(first)?.status is some(:settled(settlement))
+      and settlement.day == india.date(tx.now)
+      and settlement.returned == parcel.value
+  })
 }
 
 pub fn due_dates_are_in_term(before: State, after: State, tx: Tx) -> Bool {
@@ -75,6 +91,7 @@ pub fn loans_are_permanent(before: State, after: State) -> Bool {
       and now.stones == was.stones
       and now.value == was.value
       and now.lent_on == was.lent_on
+      and now.passed_on_from == was.passed_on_from
   })
 }
 

@@ -210,6 +210,12 @@ pub State is saved_state.Stored {
     )
     proved require kept_limit
 
+    kept_passes = tx.keeps_rule(
+      "a parcel that's passed on is saved with its settlement, and is worth what that returned",
+      rules.passes_are_genuine(before, after, tx),
+    )
+    proved require kept_passes
+
     kept_term = tx.keeps_rule(
       "a due date is never set in the past, or beyond the longest term",
       rules.due_dates_are_in_term(before, after, tx),

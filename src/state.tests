@@ -121,6 +121,79 @@ test "nothing is lent to someone overdue" {
     == (day == 10)
 }
 
+// What Meera would lend Mehta on 5 March, out of the first parcel.
+fn passed_on(value: Int) -> Parcel {
+  Parcel {
+    ..lent(3, value),
+    jeweler_id: "mehta",
+    rep_id: "meera",
+    lent_on: march(5),
+    passed_on_from: 1,
+  }
+}
+
+// Meera settles it on 5 March, as of `day`.
+fn returning(parcel: Parcel, returned: Int, day: Int = 5) -> Parcel {
+  settlement = Settlement {
+    day: march(day),
+    bought: parcel.held() - returned,
+    returned,
+    recorded_by: "meera",
+    recorded_at: march(5).start_of_day(),
+  }
+
+  Parcel { ..parcel, status: :settled(settlement) }
+}
+
+fn mehtas_parcel(value: Int = 100, due: Int = 10) -> Parcel {
+  Parcel { ..lent(2, value), jeweler_id: "mehta", due: march(due) }
+}
+
+// Whether Meera may save these together on 5 March. `book` replaces Shah's parcel, or Mehta's.
+fn may_save_all(parcels: [Parcel], book: [Parcel] = []) -> Bool {
+  var before = book_with(first_parcel())
+  before.jewelers.insert("mehta", Jeweler {
+    ..shah(),
+    details: Details { name: "Mehta", city: "Pune" },
+  })
+
+  before.parcels.insert(2, mehtas_parcel())
+  before.next_number = 3
+  for parcel in book { before.parcels.put(parcel.number, parcel) }
+  var after = copy before
+  for parcel in parcels { after.parcels.put(parcel.number, parcel) }
+  passes_rules(before, after, "meera", day: 5)
+}
+
+test "a parcel that's passed on is worth what its settlement returned, without earlier parts" {
+  was = with_part(first_parcel(), 1, 0, 5_000)
+  value = each(19_999, 20_000, 20_001, 25_000, 35_000, 55_000, 60_000)
+  expect may_save_all([returning(was, 20_000), passed_on(value)], book: [was]) == (value == 20_000)
+}
+
+test "stones are only passed on in the change that settles their parcel, as of today" {
+  (first, second) = (returning(first_parcel(), 500), passed_on(500))
+  expect may_save_all([first, second])
+  expect not may_save_all([second]) and not may_save_all([second], book: [first])
+  expect not may_save_all([Parcel { ..second, passed_on_from: each(3, 9) }])
+  expect not may_save_all([returning(first_parcel(), 500, day: 4), second])
+}
+
+test "stones are only passed on to another jeweler, who has room and nothing overdue" {
+  both = [returning(first_parcel(), 500), passed_on(500)]
+  expect may_save_all(both, book: [mehtas_parcel(99_500, due: 5)])
+  expect not may_save_all(both, book: [each(mehtas_parcel(99_501), mehtas_parcel(due: 4))])
+  expect not may_save_all([both[0], Parcel { ..both[1], jeweler_id: "shah" }])
+}
+
+test "a loan edits no parcel but the one that it's passed on from" {
+  (first, second) = (returning(first_parcel(), 500), passed_on(500))
+  expect not may_save_all([first, Parcel { ..second, passed_on_from: none }])
+  other = returning(Parcel { ..mehtas_parcel(), jeweler_id: each("shah", "mehta") }, 100)
+  book = [Parcel { ..other, status: :out }]
+  expect may_save_all([other], book) and not may_save_all([first, second, other], book)
+}
+
 test "what was lent is never rewritten, even by a manager" {
   expect not is_allowed("meera", current => current.parcels.remove(1))
 
@@ -132,6 +205,7 @@ test "what was lent is never rewritten, even by a manager" {
     expect not may_save("meera", Parcel { ..parcel, jeweler_id: "mehta" })
     expect not may_save("meera", Parcel { ..parcel, stones: "Ovals" })
     expect not may_save("meera", Parcel { ..parcel, lent_on: march(2) })
+    expect not may_save("meera", Parcel { ..parcel, passed_on_from: 2 })
     expect not is_allowed("meera", current => current.parcels.put(1, Parcel {
       ..parcel,
       number: 2,
