@@ -21,6 +21,7 @@ test "each route keeps users apart" with scenarios {
     :shared("/_calls/jewelers/*"),
     :shared("/_calls/parcels/*"),
     :shared("/_calls/parts/*"),
+    :shared("/_calls/passing_on/*"),
     :shared("/_calls/register/*"),
     :shared("/_calls/limits/summary"),
     :shared("/_calls/limits/current"),

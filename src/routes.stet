@@ -10,6 +10,7 @@ import ./notes
 import ./overview
 import ./parcels
 import ./parts
+import ./passing_on
 import ./people
 import ./register
 import ./reset
@@ -33,6 +34,7 @@ pub fn add(edit router: backend.Router) {
   overview.add_routes(edit router)
   parcels.add_routes(edit router)
   parts.add_routes(edit router)
+  passing_on.add_routes(edit router)
   people.add_routes(edit router)
   register.add_routes(edit router)
   reset.add_routes(edit router)
