@@ -228,6 +228,7 @@ fn expect_same_memo_and_trail(line: Line, client: TestClient) {
     :amounts_corrected(_, to) => :correct(to.bought)
     :due_moved(_, to) => :move_due(to.day)
     :reopened => :reopen
+    :passed_on_from(_) => panic("nothing is passed on here")
     :voided => :void
   })
 

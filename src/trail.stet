@@ -11,6 +11,7 @@ import ./state { State }
 pub data Amounts { bought: Int, returned: Int }
 
 pub type Deed =
+  | passed_on_from(number: Int)
   | part_recorded(PartRow)
   | settled(day: Date, bought: Int, returned: Int)
   | amounts_corrected(from: Amounts, to: Amounts)
@@ -26,6 +27,11 @@ pub data Entry { recorded_on: Date, person: Text, deed: Deed, reason: Text? = no
 export query of_parcel(user: User, now: Now, db: State, number: Int) -> List<Entry> {
   saved = access.parcel(db, user, number, :read, india.date(now))
   var entries = List<Entry>()
+  if saved.passed_on_from is some(first) {
+    person = name_of(db, saved.rep_id)
+    entries.push(Entry { recorded_on: saved.lent_on, person, deed: :passed_on_from(first) })
+  }
+
   var parts_to_list = parts_as_first_typed(saved).reversed()
 
   // Each settlement is listed once, with the amounts that it was first given.

@@ -10,6 +10,7 @@ import ./sample_book { fill_book, find_jeweler }
 import ./standing { march }
 import ./corrections { correct_bought, move_due_date, reopen_parcel, void_parcel }
 import ./overview { settle_across_two_months }
+import ./passing_on { pass_on, pass_ovals_to_mehta }
 import ./parts { lend_to_shah, record_part }
 
 with scenarios, test_tabs
@@ -296,5 +297,30 @@ test "parts keep their places among the corrections, even if the clock keeps goi
         .texts(css("main ol li"))[1..]
         .map(line => Text(line.first_bytes(7)))
       == ["Part 1,", "Due dat", "Part 2,", "Part 3,", "Settled", "Settlem", "Part 4,", "Settled"]
+  })
+}
+
+test "a parcel that was passed on links to the last in its trail, and its memo keeps quiet" {
+  play(() => {
+    (team, shops) = pass_ovals_to_mehta()
+    wait(48h)
+    record_part(team.asha, 2, 10_000, 15_000)
+    tab = team.vikram.open_tab("/parcels/2")
+    expect not tab.has_text(css(".memo"), each("Shah", "#1", "Pune", "assed"))
+    _ = pass_on(team.meera, 2, 0, 25_000, shops.kothari)
+    tab.visit("/parcels/3")
+    expect tab.texts(css(".memo dd"))
+      == ["Kothari", "Jaipur", "Five ovals", "₹25,000", "5 Mar 2027, by Meera", "17 Mar 2027"]
+    expect tab.texts(css("main ol li"))
+      == ["Lent ₹25,000 Meera · 5 Mar 2027", "Passed on from #2 Meera · 5 Mar 2027"]
+    tab.click("#2")
+    expect tab.texts(css("main ol li")) == [
+      "Lent ₹50,000 Asha · 3 Mar 2027",
+      "Passed on from #1 Asha · 3 Mar 2027",
+      "Part 1, 5 Mar 2027: ₹10,000 bought, ₹15,000 returned Asha · 5 Mar 2027",
+      "Settled on 5 Mar 2027: ₹0 bought, ₹25,000 returned Meera · 5 Mar 2027",
+    ]
+    tab.click("#1")
+    expect tab.address() == "/parcels/1" and tab.count(css("main ol a")) == 0
   })
 }

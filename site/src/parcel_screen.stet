@@ -109,7 +109,7 @@ view Trail(parcel: ParcelRow, entries: [Entry]) {
       for i, entry in entries key i {
         <li>
           <div>
-            {describe(entry.deed)}
+            <Description deed={entry.deed}/>
             <small>
               "{entry.person} · {wording.date(entry.recorded_on)}"
               if entry.reason is some(reason) { " · “{reason}”" }
@@ -121,8 +121,11 @@ view Trail(parcel: ParcelRow, entries: [Entry]) {
   </section>
 }
 
-fn describe(deed: Deed) -> Text {
+view Description(deed: Deed) {
   match deed {
+    :passed_on_from(number) => {
+      "Passed on from " <a href="/parcels/{number}">"#{number}"</a>
+    }
     :part_recorded(part) => {
       stones: Text = if part.stones.is_blank() { "" } else { ", “{part.stones}”" }
       "{wording.part_title(part)}: {wording.amounts(part.bought, part.returned)}{stones}"
