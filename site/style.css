@@ -32,6 +32,10 @@ main.flow section { border-top-color: var(--primary-text) }
 .rung-fields input { width: 100% }
 .field-pair { display: grid; grid-template-columns: 1fr 1fr; gap: 1rem }
 
+/* A long name mustn't push its city out of sight. */
+.next-jeweler input { width: 100% }
+.next-jeweler [role=option] { white-space: normal; overflow-wrap: anywhere }
+
 /* A list whose rows have a title, an amount and perhaps a button */
 .entries > li { align-items: center; flex-wrap: nowrap; gap: .75rem }
 .entries > li > :first-child { flex: 1; min-width: 0 }

@@ -9,7 +9,6 @@ import ./overview { Total }
 import ./parcels { as_it_is, lend_parcel, settle_parcel }
 import ./parts { record_part, shahs_figures }
 import ./people { invited }
-import ./register
 import ./sample_book { Team, find_jeweler }
 import ./standing { march }
 

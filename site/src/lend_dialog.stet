@@ -5,10 +5,8 @@ import widgets/toasts
 import ../../share/rupees { rupees }
 import ../../src/jeweler_row { JewelerRow }
 import ../../src/parcels
-import ./forms { Buttons, Field, RupeeField }
+import ./forms { Buttons, DueField, Field, RupeeField }
 import ./marks { WhyNoRoom }
-
-const usual_term_days = 7
 
 pub view LendDialog(jeweler: JewelerRow, today: Date, on.close) {
   <Dialog aria-label="Lend a parcel" on.close={on.close()}>
@@ -41,13 +39,7 @@ pub view LendDialog(jeweler: JewelerRow, today: Date, on.close) {
       />
       <div class="field-pair">
         <RupeeField label="Value" name="value"/>
-        <Field
-          label="Due date"
-          name="due"
-          type="date"
-          value={today.plus_days(usual_term_days)}
-          required
-        />
+        <DueField today={today}/>
       </div>
       <Buttons accept="Lend the parcel" on.cancel={on.close()}/>
     </form>

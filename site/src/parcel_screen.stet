@@ -130,12 +130,18 @@ view Description(deed: Deed) {
       stones: Text = if part.stones.is_blank() { "" } else { ", “{part.stones}”" }
       "{wording.part_title(part)}: {wording.amounts(part.bought, part.returned)}{stones}"
     }
-    :settled(day, bought, returned) =>
-      "Settled on {wording.date(day)}: {wording.amounts(bought, returned)}"
-    :amounts_corrected(from, to) => "Amounts corrected from {wording.amounts(from.bought, from.returned)} to {wording.amounts(to.bought, to.returned)}"
-    :part_corrected(from, to) => "Part {from.number} corrected from {wording.amounts(from.bought, from.returned)} to {wording.amounts(to.bought, to.returned)}"
-    :part_struck_out(part) =>
-      "Part {part.number} struck out, so {rupees(part.bought + part.returned)} is out again"
+    :settled(
+      day, bought, returned,
+    ) => "Settled on {wording.date(day)}: {wording.amounts(bought, returned)}"
+    :amounts_corrected(
+      from, to,
+    ) => "Amounts corrected from {wording.amounts(from.bought, from.returned)} to {wording.amounts(to.bought, to.returned)}"
+    :part_corrected(
+      from, to,
+    ) => "Part {from.number} corrected from {wording.amounts(from.bought, from.returned)} to {wording.amounts(to.bought, to.returned)}"
+    :part_struck_out(
+      part
+    ) => "Part {part.number} struck out, so {rupees(part.bought + part.returned)} is out again"
     :due_moved(from, to) => "Due date moved from {wording.date(from)} to {wording.date(to)}"
     :reopened => "Settlement reopened"
     :voided => "Voided"

@@ -7,11 +7,13 @@ import ../../share/ladder { Outcome, outcome }
 import ../../share/rupees { Share, rupees }
 import ../../src/parcel_row { ParcelRow }
 import ../../src/parcels { Settled }
+import ../../src/passing_on { Onward }
 import ./amount_fields { AmountFields, entered }
 import ./forms { Buttons, Field }
+import ./onward_fields { OnwardFields }
 import ./wording
 
-data Entry { bought: Share, returned: Share, day: Date? }
+data Entry { bought: Share, returned: Share, day: Date?, onward: Onward? }
 
 pub view SettleButton(number: Int, ...button) {
   <button aria-label="Settle #{number}" ...>"Settle"</button>
@@ -24,7 +26,9 @@ pub view SettleDialog(chosen: ParcelRow, today: Date, on.close) {
   live decision = calls.deciding_on(@parcel.version)
 
   // Until its reply has come, their own settlement would look like someone else's.
-  live refusal = if Server.parcels.settle.pending.is_empty() { @latest?.refusal } else { none }
+  live is_idle =
+    Server.parcels.settle.pending.is_empty() and Server.passing_on.record.pending.is_empty()
+  live refusal = if @is_idle { @latest?.refusal } else { none }
 
   <Dialog aria-label="Settle a parcel" on.close={on.close()}>
     <SettleForm
@@ -34,9 +38,16 @@ pub view SettleDialog(chosen: ParcelRow, today: Date, on.close) {
       on.cancel={on.close()}
       on.settle={
         name = copy @parcel.jeweler
-        settled =
-          await Server.parcels.settle(@decision.seen, value.bought, value.returned, value.day)
-        toasts.show(news(name, settled), duration: 8s)
+        Entry { bought, returned, day, onward } = value
+        if onward is some(next) {
+          passed = await Server.passing_on.record(@decision.seen, bought, returned, day, next)
+          lent = "Parcel #{passed.number} is out with {passed.jeweler}."
+          toasts.show("{news(name, passed.settled)} {lent}", duration: 8s)
+        } else {
+          settled = await Server.parcels.settle(@decision.seen, bought, returned, day)
+          toasts.show(news(name, settled), duration: 8s)
+        }
+
         on.close()
       }
     />
@@ -47,16 +58,20 @@ view SettleForm(parcel: ParcelRow, today: Date, refusal: Text?, on.settle: Entry
   var bought: Share? = none
   var returned: Share? = none
   var earlier_day: Date? = none
+  var is_passing_on = false
   live has_parts = parcel.version.parts > 0
   live bought_in_all = @bought.map(amount => (parcel.bought else 0) + amount)
 
+  fn entry(onward: Onward?) -> Entry {
+    Entry { bought: entered(@bought), returned: entered(@returned), day: @earlier_day, onward }
+  }
+
+  fn pass_on(onward: Onward) { await on.settle(entry(onward)) }
+
+  // allow(unchecked-edit): the named fields add a parcel, and only suggest its stones and due date.
   <form
     key={parcel.number}
-    on.submit={await on.settle(Entry {
-      bought: entered(@bought),
-      returned: entered(@returned),
-      day: @earlier_day,
-    })}
+    on.submit={if @is_passing_on { await pass_on(form) } else { await on.settle(entry(none)) }}
   >
     <hgroup>
       <h2>"Settle with {parcel.jeweler}"</h2>
@@ -75,26 +90,31 @@ view SettleForm(parcel: ParcelRow, today: Date, refusal: Text?, on.settle: Entry
     if parcel.may_backdate or @earlier_day is not none {
       <Field label="Settled on, if not today" type="date" value={edit @earlier_day}/>
     }
-    if refusal is some(reason) {
-      <p class="alert danger" role="alert">{reason}</p>
-    } else if not parcel.version.is_out {
-      // Nothing is out any more, and their reply is still to come.
-      <p class="alert" role="status">"Recording the settlement…"</p>
-    } else if (@bought else 0) > parcel.still_out {
-      <p class="alert danger" role="status">
-        if @has_parts {
-          "That's more than is still out."
-        } else {
-          "That's more than the parcel is worth."
-        }
-      </p>
-    } else {
-      <Forecast
-        how={@bought_in_all.map(amount => outcome(parcel.due, @earlier_day else today, amount))}
-      />
+    if refusal is none {
+      if not parcel.version.is_out {
+        // Nothing is out any more, and their reply is still to come.
+        <p class="alert" role="status">"Recording the settlement…"</p>
+      } else if (@bought else 0) > parcel.still_out {
+        <p class="alert danger" role="status">
+          if @has_parts {
+            "That's more than is still out."
+          } else {
+            "That's more than the parcel is worth."
+          }
+        </p>
+      } else {
+        <Forecast
+          how={@bought_in_all.map(amount => outcome(parcel.due, @earlier_day else today, amount))}
+        />
+      }
     }
+    <label>
+      <input type="checkbox" checked={edit @is_passing_on}/> "Pass the returned stones on"
+    </label>
+    if @is_passing_on { <OnwardFields parcel={parcel} today={today}/> }
+    if refusal is some(reason) { <p class="alert danger" role="alert">{reason}</p> }
     <Buttons
-      accept="Record the settlement"
+      accept={if @is_passing_on { "Settle and pass on" } else { "Record the settlement" }}
       is_refused={refusal is not none}
       on.cancel={on.cancel()}
     />
