@@ -11,6 +11,7 @@ import ./people { invited }
 import ./corrections { correct_bought, move_due_date, reopen_parcel, void_parcel }
 import ./overview { Scope }
 import ./parts { correct_part, record_part, strike_out_part }
+import ./passing_on { passing }
 import ./trail
 
 const paper_limits: List<Int> = [100, 150, 200]
@@ -30,6 +31,7 @@ data Line {
   due: Int,
   fate: Fate = :out,
   slips: List<Slip> = [],  // one for each part
+  came_from: Int? = none,
   deeds: List<Deed> = [],
 }
 
@@ -91,7 +93,7 @@ fn PaperBook.tally(self, shop: Int) -> Tally {
   Tally { rung, held, room, is_ready: has_earned_more and room > theirs[theirs.size - 1].value }
 }
 
-// This and `apply` return false for what has to be refused.
+// This, `apply` and `pass_on` return false for what has to be refused.
 fn PaperBook.lend(edit self, lender: Person, shop: Int, value: Int, due: Int) -> Bool {
   if due < @today or value > @tally(shop).room { return false }
   @lines.push(Line { number: @lines.size + 1, shop, lender, value, lent_on: @today, due })
@@ -143,6 +145,26 @@ fn PaperBook.apply(edit self, who: Person, number: Int, deed: Deed) -> Bool {
     }
   }
 
+  true
+}
+
+// It's a settlement and then a loan, written on a spare copy until both are known to be allowed.
+fn PaperBook.pass_on(
+  edit self,
+  who: Person,
+  number: Int,
+  day: Int,
+  bought: Int,
+  shop: Int,
+  due: Int,
+) -> Bool {
+  returned = @lines[number - 1].rest() - bought
+  if returned == 0 or day < @today or shop == @lines[number - 1].shop { return false }
+  var spare = copy self
+  if not spare.apply(who, number, :settle(day, bought)) { return false }
+  if not spare.lend(who, shop, returned, due) { return false }
+  spare.lines[@lines.size].came_from = number
+  self = spare
   true
 }
 
@@ -220,7 +242,9 @@ fn expect_same_memo_and_trail(line: Line, client: TestClient) {
   expect (memo.parcel.bought else 0) + (memo.parcel.returned else 0) + memo.parcel.still_out
     == if line.fate == :voided { 0 } else { line.value }
 
-  told = client.send(Server.trail.of_parcel(line.number)).map(entry => match entry.deed {
+  var entries = client.send(Server.trail.of_parcel(line.number))
+  if line.came_from is some(first) { expect entries.remove(0).deed == :passed_on_from(first) }
+  told = entries.map(entry => match entry.deed {
     :settled(day, bought, _) => Deed.settle(day.day, bought)
     :part_recorded(part) => :part(part.day.day, part.bought, part.returned)
     :part_corrected(_, to) => :correct_part(to.number, to.bought, to.returned)
@@ -228,7 +252,7 @@ fn expect_same_memo_and_trail(line: Line, client: TestClient) {
     :amounts_corrected(_, to) => :correct(to.bought)
     :due_moved(_, to) => :move_due(to.day)
     :reopened => :reopen
-    :passed_on_from(_) => panic("nothing is passed on here")
+    :passed_on_from(_) => panic("only the first entry of a parcel that was passed on says so")
     :voided => :void
   })
 
@@ -240,13 +264,19 @@ test "the server agrees with a book kept by hand" (seed: u64) with scenarios {
   set_time_limit(5m)
   play(() => {
     team = [joined("Asha"), joined("Vikram"), invited("Meera", :manager).0]
-    shops = [add_jeweler(team[0], "Shah"), add_jeweler(team[1], "Mehta")]
+
+    // Kothari only gets what's passed on, and so often has room for it.
+    shops = [
+      add_jeweler(team[0], "Shah"),
+      add_jeweler(team[1], "Mehta"),
+      add_jeweler(team[1], "Kothari"),
+    ]
     set_limits(team[2], paper_limits)
     var book = PaperBook {}, dice = random.new(seed)
-    for _ in 0..150 {
+    for _ in 0..180 {
       who = Person.all[dice.below(3)]
       (client, day) = (team[Int(who)], max(book.today - 1 + dice.below(3), 1))
-      match dice.below(15) {
+      match dice.below(18) {
         0..=3 => {
           (shop, value) = (dice.below(2), 25 * (1 + dice.below(4)))
           expect is_accepted(() => { _ = lend_parcel(client, shops[shop], value, due: day) })
@@ -277,6 +307,23 @@ test "the server agrees with a book kept by hand" (seed: u64) with scenarios {
           deed = deeds[dice.below(deeds.size)]
           expect is_accepted(() => send_deed(client, number, deed)) == book.apply(who, number, deed)
           expect_same_memo_and_trail(book.lines[number - 1], client)
+        }
+        14..=16 => if not book.lines.is_empty() {
+          number = book.lines.last_where(line => line.fate == :out)?.number else book.lines.size
+          (rest, shop) = (book.lines[number - 1].rest(), dice.below(3))
+          (bought, dated) =
+            ([0, 5, 5, rest][dice.below(4)], [book.today, book.today, day][dice.below(3)])
+          call = passing(
+            as_it_is(client, number),
+            bought,
+            rest - bought,
+            shops[shop],
+            due: day,
+            day: dated,
+          )
+          expect is_accepted(() => { _ = client.send(call) })
+            == book.pass_on(who, number, dated, bought, shop, due: day)
+          for line in book.lines[number - 1..] { expect_same_memo_and_trail(line, client) }
         }
         else => if book.today < 7 {
           wait(24h)
