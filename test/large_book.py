@@ -10,7 +10,7 @@ import time
 import uuid
 from concurrent.futures import ThreadPoolExecutor
 
-JEWELERS, PARCELS_EACH, CORRECTIONS, PARTS = 1_000, 10, 200, 500
+JEWELERS, PARCELS_EACH, CORRECTIONS, PARTS, PASSES = 1_000, 10, 200, 500, 500
 ADMIN = {"email": "admin@example.com", "password": "a-long-password"}
 INDIA = datetime.timezone(datetime.timedelta(minutes=330))
 
@@ -129,6 +129,24 @@ def check_many_parts(client):
     assert len(timed(client, "trail/of_parcel", number=number)) == PARTS + 3
 
 
+def check_long_chain(client):
+    """Passes one lot from shop to shop, with the longest stones, and each buys a rupee of it."""
+    shops = client.call("jewelers/list")[:PASSES + 1]
+    before = client.call("overview/get", scope="everyone")["out"]
+    number = client.call(
+        "parcels/lend", jeweler_id=shops[0]["id"], stones="Melee", value=PASSES + 1, due=day(7)
+    )
+    for passed, shop in enumerate(shops[1:]):
+        seen = {"number": number, "is_out": True, "corrections": 0}
+        onward = {"jeweler_id": shop["id"], "stones": "💎" * 200, "due": day(90)}
+        arguments = {"seen": seen, "bought": 1, "returned": PASSES - passed, "onward": onward}
+        send = timed if shop is shops[-1] else Client.call
+        number = send(client, "passing_on/record", **arguments)["number"]
+    after = client.call("overview/get", scope="everyone")["out"]
+    assert after == {"value": before["value"] + 1, "parcel_count": before["parcel_count"] + 1}
+    assert len(timed(client, "trail/of_parcel", number=number)) == 1
+
+
 def check_large_book():
     signing_in = Client()
     signing_in.call("account/sign_in", **ADMIN)
@@ -143,6 +161,7 @@ def check_large_book():
     assert [row["rung"] for row in timed(admin, "jewelers/list")] == [5] * JEWELERS
     found = timed(admin, "register/page", query={"search": "rounds", "sort": "jeweler"})
     assert found["total"] == JEWELERS * PARCELS_EACH
+    check_long_chain(admin)
     check_many_parts(admin)
     check_long_texts(admin)
 
