@@ -42,6 +42,7 @@ There are none.
 - A parcel that's out may have any number of parts, even once it's overdue. It stays out, with its due date, and the settlement is for the rest.
 - A part is at least ₹1 and less than what's still out. One for all of it is refused, and points to Settle. It may name its stones, in up to 200 characters. In its dialog, a blank amount is ₹0.
 - Settle's dialog offers to pass the returned stones on to another jeweler, who is picked by name and city. The stones start as the parcel's own, and the due date as a week from today. The new parcel is lent today, by whoever records it, and the message afterwards gives its number and jeweler.
+- The list to pick from leaves out the jeweler who is settling. It shows up to 100 at a time, and typing a name or a city finds the rest.
 - Passing on is refused if the settlement returns ₹0 or is dated before today, or if the second jeweler is the first.
 - A parcel that was passed on links to the one that it came from, in its trail. Correcting, reopening or voiding either leaves the other alone, so a parcel that's reopened can be passed on again.
 - Settlements count in the order of their dates, and those of one day in the order that they were recorded.
@@ -56,7 +57,7 @@ There are none.
 - Today's totals of what's out, overdue and due count what's still out. There and on a jeweler's page, a parcel that's partly back shows as "₹10,000 of ₹1,00,000".
 - A part counts at once in Bought so far, and in its parcel's bought and returned. Bought this month counts each part and settlement in its own month, and each parcel once.
 - On Today, "Mine" means the parcels that you lent, whoever recorded their parts, and the jewelers that you've lent to.
-- A dialog for lending, settling or recording a part stays open, with what was typed, until it's cancelled or its request succeeds, even if its row has gone. If the request is no longer allowed, it says why.
+- A dialog for lending, settling, passing on or recording a part stays open, with what was typed, until it's cancelled or its request succeeds, even if its row has gone. If the request is no longer allowed, it says why.
 - A note's follow-up shows on its author's Today from its day until it's marked done.
 - Two names are the same if only case, spaces, punctuation, bold or wide letters, or the script of their digits tell them apart. "And" may also be written as "&", or left out all through.
 - Two business names are also the same if they match without a first "M/s" (with its slash) or "Messrs", without any "Pvt", "Private", "Ltd", "Limited" or "LLP" at the end, and with "Jewellers" as "Jewelers" and "Jewellery" as "Jewelry". These are whole words, and none is left out if nothing would remain.

@@ -1,6 +1,6 @@
 # Diamonds Out on Approval
 
-A prospect book for a lab-grown diamond seller's sales team. Reps lend parcels of stones to jewelers, and record how much was bought or returned, all at once or in parts. A manager sets a ladder of limits, and the app works out each jeweler's rung from their history. It opens on who is overdue and who is ready for a larger parcel.
+A prospect book for a lab-grown diamond seller's sales team. Reps lend parcels of stones to jewelers, and record how much was bought or returned, all at once or in parts. What a settlement returns can be passed straight on to the next jeweler. A manager sets a ladder of limits, and the app works out each jeweler's rung from their history. It opens on who is overdue and who is ready for a larger parcel.
 
 NOTES.md has the rules, who may do what, and any open question.
 
@@ -19,8 +19,9 @@ To work on it, use `stet run --watch`, `stet test` and `stet prove`, with Node 2
 
 These hold for every change that the server can make. They're also checked on every save.
 
-- No parcel is lent that takes a jeweler over their limit, counting what's still out of every rep's parcels, or to a jeweler who has one overdue.
-- A parcel is never deleted, and its jeweler, rep, stones, value and day of lending never change.
+- No parcel is lent that takes a jeweler over their limit, counting what's still out of every rep's parcels, or to a jeweler who has one overdue. That includes one that's passed on.
+- A parcel that's passed on is saved in the same change as its settlement, which is of that day and by another jeweler. It's worth exactly what that settlement returned.
+- A parcel is never deleted, and its jeweler, rep, stones, value, day of lending and which parcel it was passed on from never change.
 - A due date is never set in the past, or more than 90 days ahead.
 - A settlement is never dated in the future. It says who recorded it and when, and counts after the jeweler's earlier ones of that day, even if the clock has been set back. While it stands, only its amounts can change.
 - A part is only added to a parcel that's out, which stays out with its due date. It's dated from the day of lending to today, and says who recorded it and when. While it stands, only the split between its bought and returned can change. It's only struck out while its parcel is out.
@@ -35,10 +36,11 @@ These are proved of every parcel, and the saved type can't hold anything else.
 - Unless it's voided, what's bought, returned and still out add up to its value, and it's settled exactly when nothing is still out.
 - Its settlement isn't dated before any of its parts, and if it's voided it has none.
 
-These are proved of lending, recording a part, settling and the six corrections.
+These are proved of lending, recording a part, settling, passing on and the six corrections.
 
 - A request that keeps the rules in NOTES.md isn't refused, unless its jeweler, parcel or part isn't in the book, the parcel has changed since it was shown, or it would change nothing.
 - Each saves what was typed, and changes no other parcel.
+- Passing on saves both the settlement and the new parcel, which then has out all that was still out and wasn't bought. It's refused if nothing is returned.
 - Recording a part takes just its total off what's still out, and striking it out puts just that back. Correcting one changes neither what's still out, the due date nor any settlement.
 - Correcting a settlement's amounts leaves a parcel settled, and keeps whether it was on time, and the day and the time of recording that give it its turn. It makes the same step on the ladder, unless an on-time purchase appears or vanishes.
 
@@ -52,7 +54,7 @@ These are proved of the rung that sets the limit, and of the lists that the serv
 
 ### Where the proofs stop
 
-- They take Stet's store and sign-in on trust. They say nothing of a request that panics, which saves nothing.
+- They take Stet's store and sign-in on trust, including that a change is saved whole or not at all. They say nothing of a request that panics, which saves nothing.
 - The rules about changes don't look at rows that an earlier release saved.
 - Which day it is in India, and which names match, are only tested.
 - The limit is checked when a parcel is lent. Corrected amounts, a reopened settlement or a part that's struck out can take a jeweler over it.
@@ -67,20 +69,23 @@ These are proved of the rung that sets the limit, and of the lists that the serv
 ## What's only tested
 
 - The totals, the order of each list, that Today lists nothing twice, the other lists, a parcel's memo and trail, and the chart. They're compared with figures worked out by hand.
-- That it all works together. Random runs of lending, recording parts, settling and correcting are compared with a book kept by hand, in src/paper_book.tests.
+- That it all works together. Random runs of lending, recording parts, settling, passing on and correcting are compared with a book kept by hand, in src/paper_book.tests.
 - That a parcel's parts never share a number, which is what keeps one that's struck out from being corrected or struck out again.
 - That a fair change to a jeweler, a note or the ladder is accepted, who may invite people and give out roles, and that each invitation's sender is recorded.
 - That a dialog stays open when its row goes, and which numbers a phone field dials.
-- That a parcel's row fits a phone, and that People lines up. These two tests need a layout, so only `stet test --browser` runs them.
+- That the memo of a parcel that was passed on mentions neither the first parcel nor its jeweler.
+- The list of jewelers in Settle's dialog, and the message afterwards.
+- That a parcel's row and Settle's dialog fit a phone, that a printed memo leaves out the trail and any message, and that People lines up. These four tests need a layout, so only `stet test --browser` runs them.
 - That a visitor sees nothing, and that no reply tells anyone else what a note says, or that it was written. The compiler also checks that just one function can open a note.
 - Two people acting at once, lost replies, crashes and restarts.
 - A book of 1,000 jewelers and 10,000 parcels, on the built server. Its lists took under a tenth of a second each. They read every parcel, so they'll slow as the book grows, and each screen that's in view reruns its own every 2 seconds.
+- One lot passed through 500 shops of that book, which took about 2 ms each time.
 - A parcel with 500 parts, on the built server. Each change logs its whole parcel, so the log grows with the square of one parcel's parts. By hand, 3,000 parts with the longest stones took about 20 ms each at the end, and over 3 GB of disk.
 - That no query is slowed by a very long text. Nothing limits how many jewelers, parcels, parts or notes one account can add.
 
 ## Stet's parts
 
-The page uses Stet's look, data tables, dialogs, menus, tabs, toasts and icons. The short lists on Today, a jeweler's open parcels, a memo's parts and People are the look's lists and not data tables, since they have one order and no columns. There's no combobox, since lending starts from a jeweler's own row or page, and a parcel's few parts fit a plain select. The rung chart is drawn by hand, as there's no part for charts.
+The page uses Stet's look, data tables, dialogs, menus, tabs, toasts and icons, and its combobox to pick the jeweler that stones are passed on to. The short lists on Today, a jeweler's open parcels, a memo's parts and People are the look's lists and not data tables, since they have one order and no columns. Nothing else needs a combobox, since lending starts from a jeweler's own row or page, and a parcel's few parts fit a plain select. The rung chart is drawn by hand, as there's no part for charts.
 
 ## Putting it online
 Stet's pages are experimental. After changing a saved type, run `stet accept` and commit what it writes. Take a backup before an upgrade, since an earlier release may refuse what a later one has saved.
