@@ -20,35 +20,36 @@ To work on it, use `stet run --watch`, `stet test` and `stet prove`, with Node 2
 These hold for every change that the server can make. They're also checked on every save.
 
 - No parcel is lent that takes a jeweler over their limit, counting what's still out of every rep's parcels, or to a jeweler who has one overdue. That includes one that's passed on.
-- A parcel that's passed on is saved in the same change as its settlement, which is of that day and by another jeweler. It's worth exactly what that settlement returned.
-- A parcel is never deleted, and its jeweler, rep, stones, value, day of lending and which parcel it was passed on from never change.
+- When stones are passed on, the settlement and the new parcel are saved together. Both are dated that day, and the new parcel goes to a different jeweler. It's worth exactly what the settlement returned when it was recorded.
+- A parcel is never deleted. Its jeweler, rep, stones, value and day of lending never change, and nor does which parcel it was passed on from.
 - A due date is never set in the past, or more than 90 days ahead.
 - A settlement is never dated in the future. It says who recorded it and when, and counts after the jeweler's earlier ones of that day, even if the clock has been set back. While it stands, only its amounts can change.
 - A part is only added to a parcel that's out, which stays out with its due date. It's dated from the day of lending to today, and says who recorded it and when. While it stands, only the split between its bought and returned can change. It's only struck out while its parcel is out.
 - A rep can only settle their own parcels or record their parts, as of today, and only void what they lent today. Only a manager can move a due date, correct or reopen a settlement, correct or strike out a part, set the ladder, or rename a jeweler who has had a parcel.
-- Any edit to a parcel but settling it or recording a part adds a correction that says exactly what was done, by whom and when, and keeps the earlier ones. A voided parcel never comes back, and a settlement or a part that's corrected or undone stays on record.
+- Apart from a settlement or a new part, every edit to a parcel is kept as a correction, which says exactly what was done, by whom and when. A voided parcel never comes back, and a settlement or a part that's corrected or undone stays on record.
 - No jeweler is given a name and city that match another's, unless the two matched already.
-- Nobody is recorded as an invitation's sender by someone else.
+- Nobody can record an invitation as sent by someone else.
 - Only its author can change or delete a note.
 
 These are proved of every parcel, and the saved type can't hold anything else.
 
 - Unless it's voided, what's bought, returned and still out add up to its value, and it's settled exactly when nothing is still out.
-- Its settlement isn't dated before any of its parts, and if it's voided it has none.
+- Its settlement isn't dated before any of its parts.
+- If it's voided, it has no parts.
 
-These are proved of lending, recording a part, settling, passing on and the six corrections.
+These are proved of lending, recording a part, settling, passing on and each kind of correction.
 
 - A request that keeps the rules in NOTES.md isn't refused, unless its jeweler, parcel or part isn't in the book, the parcel has changed since it was shown, or it would change nothing.
-- Each saves what was typed, and changes no other parcel.
-- Passing on saves both the settlement and the new parcel, which then has out all that was still out and wasn't bought. It's refused if nothing is returned.
+- Each saves what the page sent, and changes no other parcel.
+- Passing on moves all that was still out to the new parcel, less what was bought. It's refused if nothing is returned.
 - Recording a part takes just its total off what's still out, and striking it out puts just that back. Correcting one changes neither what's still out, the due date nor any settlement.
-- Correcting a settlement's amounts leaves a parcel settled, and keeps whether it was on time, and the day and the time of recording that give it its turn. It makes the same step on the ladder, unless an on-time purchase appears or vanishes.
+- Correcting a settlement's amounts doesn't change whether it was on time, or its place among the jeweler's settlements. The parcel stays settled, and makes the same step on the ladder, unless an on-time purchase appears or vanishes.
 
-These are proved of the rung that sets the limit, and of the lists that the server sends.
+These are proved of a jeweler's rung, of Today and of the lists of notes.
 
 - A jeweler's rung is where their settlements lead from the first rung, taken in order of date and then of recording. An on-time purchase climbs one, a late settlement drops one, a full return on time does neither, and nobody goes off the ladder.
 - However many parts it has, a parcel counts on the ladder once when it's settled, and not before. The settlement's day decides whether it's late, and a purchase in any part counts as its purchase.
-- Each rung above the first takes an on-time purchase of its own, and only a late settlement costs one.
+- Each rung above the first takes an on-time purchase of its own, and no settlement but a late one costs a rung.
 - Today lists every overdue parcel and no other, and every jeweler who is ready for more and no other, for the team or for one rep. It gives an overdue parcel's jeweler, value, what's still out and days overdue, and a ready jeweler's rung and room, as the book has them.
 - A rep's lists of notes have only their own, and miss none that's about that jeweler or due a follow-up.
 
@@ -56,9 +57,11 @@ These are proved of the rung that sets the limit, and of the lists that the serv
 
 - They take Stet's store and sign-in on trust, including that a change is saved whole or not at all. They say nothing of a request that panics, which saves nothing.
 - The rules about changes don't look at rows that an earlier release saved.
-- Which day it is in India, and which names match, are only tested.
-- The limit is checked when a parcel is lent. Corrected amounts, a reopened settlement or a part that's struck out can take a jeweler over it.
-- They end at the server's reply, and don't cover the page.
+- Which day it is in India is only tested.
+- Which names match is only tested too. The rules hold for each entry in the book, so a shop that gets in under two names has two limits, and can borrow on one while it's overdue on the other.
+- The limit is proved only at the moment of lending. A late settlement, a new ladder or a manager's correction can leave a jeweler over it. A new ladder or a correction can also change a rung that they'd earned.
+- Once stones are passed on, nothing keeps the two parcels in step. Correcting the first doesn't change the second's value, and reopening the first counts the same stones as out twice.
+- The proofs end at the server's reply, and don't cover the page.
 
 ## What's checked on every save
 
