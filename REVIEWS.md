@@ -1,5 +1,36 @@
 # Reviews
 
+## 8 January 2027, second review, at 05fd8a2
+
+Two more bugs. I looked where the review below didn't, and found nothing wrong with the amounts, the rungs or who may do what. The code hasn't changed since that review, so its two bugs stand too.
+
+### Bugs, worst first
+
+**1. The app can't be released, so it can't be put online as README.md says.**
+- Input: in a fresh clone, follow "Putting it online". Run `stet release --verify --target x86_64-linux-gnu`, and then `stet deploy docker`.
+- Right answer: a release in out/, a Dockerfile and out/backup, as README.md says. That backup program is the only way that it gives to back up the book.
+- What it did: after about six minutes, the release ended with "FAILED: 7 errors. Nothing was built." The errors are `unproved`, at lines 31, 104, 177, 179, 182, 212 and 213 of src/corrections.stet. The deploy then said "out/ has no release of this program".
+- A plain `stet release` fails too, and so does `stet release --no-tests`. `stet build` and `stet prove --thorough` both pass, so the gate doesn't notice.
+
+**2. The City filter splits one city, and leaves out some of its jewelers.**
+- Input: add Mehta Gems of "Surat", Bhima of "Surat " and Kothari of "surat". The second ends in a space, as a phone's keyboard leaves after a suggested word, and the form saves that. On Jewelers, open City and tick Surat.
+- Right answer: one Surat, with all three. NOTES.md says that names are the same if only case or spaces tell them apart, and the book matches cities that way when it refuses a second entry.
+- What it did: it offered "surat", "Surat" and "Surat", the last two looking just alike. Ticking "Surat" listed Mehta Gems alone. A rep can't mend the city of a jeweler who has had a parcel.
+
+### For the owner to decide
+I saw each of these. They may be deliberate, but could hurt someone.
+
+1. **Typing Bought replaces a Returned that was typed first.** On a parcel of ₹60,000, Asha types ₹40,000 as returned, and then ₹2,000 as bought, a slip for ₹20,000. Returned becomes ₹58,000, and that's saved. What she typed didn't add up, but she's never told. Should a figure that she typed herself stay?
+2. **Namesakes look the same where a rep lends to them.** Zaveri Brothers of Pune and Zaveri Brothers of Kochi had identical rows in "Ready for a larger parcel". Neither those rows, Lend's dialog nor Parcels gives a city, so a parcel can go against the wrong shop's limit. Should they give it?
+3. **Settle's dialog can promise a climb that doesn't come.** A jeweler on rung 1 settles one parcel late on 6 March. Meera then settles another, on time and with a purchase, and dates it 5 March. The dialog says "They climb a rung, unless they're at the top", and they stay on rung 1. The rung is as NOTES.md says, since the late one now counts second. Should the dialog allow for later settlements?
+4. **Follow-ups that pile up slow Today.** With 200 ms of delay on a plain HTTP connection, Done took 0.3 s with 5 follow-ups due, each about a different jeweler. It took 2 s with about 50, and 5 s with about 100. With about 270 it took 9 to 15 s, and the page said that it "couldn't be brought up to date". Will a rep let that many wait?
+
+### What I tried
+- **Shipping and the data:** README.md's release steps, a second server on one folder, a folder reached through a link or replaced while in use, and DATA_THERE with no folder. A random book of 311 parcels from the first release opened with the same Today, jewelers, trails, notes and people, and its sessions and invitation still worked. I couldn't try out/backup, because of bug 1.
+- **The page, in Chromium:** two people editing the ladder or one jeweler at once, a rename while someone else lends, and a correction while its parcel is reopened or its due date moves. Half-typed dates, twelve odd amounts, a double click on Done, and typing a note while the last one saves. Searches, the City filter, long text on a phone, and memos printed with 25 parts or in dark mode.
+- **Accounts and private notes:** signing out and going Back, the next person at the same device, and a session that ends under an open dialog. A changed password with a second session open, a reset link from before its owner was disabled, and odd addresses to invite.
+- **Names:** 27 more pairs, with Indian scripts, accents, look-alike letters and control characters. One more gets past, like those in the first review's bug 1: "Shah Jewellers Ltd" with a soft hyphen inside "Jewellers", beside "Shah Jewellers".
+
 ## 8 January 2027, at a2f23d3
 
 Two bugs, both older than passing stones on. I found none in passing on, the amounts, the rungs or who may do what.
