@@ -1,53 +1,13 @@
 #!/usr/bin/env python3
 """Fills the built server with years of business, then checks its totals and times its screens."""
-import datetime
-import http.client
 import itertools
-import json
 import os
-import subprocess
 import time
-import uuid
 from concurrent.futures import ThreadPoolExecutor
 
+from built_server import FIRST_START, Client, day, running, signed_in
+
 JEWELERS, PARCELS_EACH, CORRECTIONS, PARTS, PASSES = 1_000, 10, 200, 500, 500
-ADMIN = {"email": "admin@example.com", "password": "a-long-password"}
-INDIA = datetime.timezone(datetime.timedelta(minutes=330))
-
-
-def connect():
-    return http.client.HTTPConnection("127.0.0.1", int(os.environ["PORT"]), timeout=60)
-
-
-def wait_for_server():
-    for _ in range(600):
-        try:
-            return connect().connect()
-        except ConnectionError:
-            time.sleep(0.1)
-    raise SystemExit("the server didn't start")
-
-
-class Client:
-    def __init__(self, cookie=""):
-        self.connection, self.cookie = connect(), cookie
-
-    def post(self, export, arguments):
-        headers = {
-            "content-type": "application/json",
-            "cookie": self.cookie,
-            "origin": os.environ["URL"].rstrip("/"),
-            "idempotency-key": str(uuid.uuid4()),
-        }
-        self.connection.request("POST", f"/_calls/{export}", json.dumps(arguments), headers)
-        reply = self.connection.getresponse()
-        return reply, reply.read()
-
-    def call(self, export, **arguments):
-        reply, body = self.post(export, arguments)
-        assert reply.status < 300, (export, reply.status, body)
-        self.cookie = reply.getheader("set-cookie", self.cookie).split(";")[0]
-        return json.loads(body or "null")
 
 
 def add_history(client, name):
@@ -60,10 +20,6 @@ def add_history(client, name):
         if left > 0:
             seen = {"number": number, "is_out": True, "corrections": 0}
             client.call("parcels/settle", seen=seen, bought=300, returned=600)
-
-
-def day(days_ahead):
-    return str(datetime.datetime.now(INDIA).date() + datetime.timedelta(days=days_ahead))
 
 
 def timed(client, export, **arguments):
@@ -148,9 +104,7 @@ def check_long_chain(client):
 
 
 def check_large_book():
-    signing_in = Client()
-    signing_in.call("account/sign_in", **ADMIN)
-    cookie = signing_in.cookie
+    cookie = signed_in().cookie
     with ThreadPoolExecutor(8) as pool:
         list(pool.map(lambda n: add_history(Client(cookie), f"Shop {n}"), range(JEWELERS)))
 
@@ -166,12 +120,5 @@ def check_large_book():
     check_long_texts(admin)
 
 
-settings = {**os.environ, "ADMIN_EMAIL": ADMIN["email"], "ADMIN_PASSWORD": ADMIN["password"]}
-with open("server.log", "w") as log:
-    server = subprocess.Popen([os.environ["PROGRAM"]], env=settings, stdout=log, stderr=log)
-    try:
-        wait_for_server()
-        check_large_book()
-    finally:
-        server.terminate()
-        server.wait()
+with running(os.environ["PROGRAM"], **FIRST_START):
+    check_large_book()
