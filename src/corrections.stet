@@ -8,6 +8,7 @@ import ../share/india
 import ../share/rupees { Share }
 import ../share/terms
 import ./access
+import ./mending
 import ./parcel { Change, Correction, Parcel, Part, Settlement }
 import ./parcel_row { Version }
 import ./parcels { check_amounts }
@@ -28,7 +29,7 @@ export mutation void(user: User, edit db: State, edit tx: Tx, seen: Seen<Version
 
   var saved = access.parcel(db, user, seen.value.number, :void, india.date(tx.now))
   seen.check_unchanged(Version(saved))
-  saved.status = :voided
+  mending.void(edit saved)
   saved.corrections.push(correction(tx, :voided, reason))
   db.parcels.put(seen.value.number, saved)
 }
@@ -101,7 +102,7 @@ export mutation correct_amounts(
   check_amounts(bought, returned, whole, worth: Int(wrong.bought) + wrong.returned)
   right = Settlement { ..wrong, bought, returned }
   if right == wrong { fail calls.invalid("Those are already its amounts.") }
-  saved.status = :settled(right)
+  mending.replace_settlement(edit saved, right)
   saved.corrections.push(correction(tx, :amounts_corrected(wrong, right), reason))
   db.parcels.put(seen.value.number, saved)
 }
@@ -179,7 +180,7 @@ export mutation correct_part(
   right = Part { ..wrong, bought, returned }
   if right == wrong { fail calls.invalid("Those are already its amounts.") }
   saved.corrections.push(correction(tx, :part_corrected(wrong, right, saved.settlement()), reason))
-  saved.parts[position] = right
+  mending.replace_part(edit saved, position, right)
   db.parcels.put(seen.value.number, saved)
 }
 
@@ -210,7 +211,7 @@ export mutation strike_out_part(
   seen.check_unchanged(Version(saved))
   position = position_of(saved, part_number)
   saved.corrections.push(correction(tx, :part_struck_out(saved.parts[position]), reason))
-  saved.parts.remove(position)
+  mending.remove_part(edit saved, position)
   db.parcels.put(seen.value.number, saved)
 }
 

@@ -117,6 +117,8 @@ pub fn Parcel.next_part_number(self) -> Int {
 
 // Returns the part's position in `parts`.
 pub fn Parcel.find_part(self, number: Int) -> Int? {
+  claim if result is some(position) { 0 <= position < @parts.size }
+
   @parts.find_where(part => part.number == number)
 }
 

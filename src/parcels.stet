@@ -216,6 +216,8 @@ pub fn check_day(saved: Parcel, day: Date, today: Date) {
 
 // `whole` names what they have to add up to.
 pub fn check_amounts(bought: Share, returned: Share, whole: Str, worth: Int) {
+  claim succeeds == (bought + returned == worth)
+
   total = Int(bought) + returned
   if total != worth {
     fail calls.invalid(
