@@ -81,6 +81,7 @@ These are proved of a jeweler's rung, of Today and of the lists of notes.
 - That a parcel's row and Settle's dialog fit a phone, that a printed memo leaves out the trail and any message, and that People lines up. These four tests need a layout, so only `stet test --browser` runs them.
 - That a visitor sees nothing, and that no reply tells anyone else what a note says, or that it was written. The compiler also checks that just one function can open a note.
 - Two people acting at once, lost replies, crashes and restarts.
+- That a backup is whole, and has the book as it was at one moment. slow/put_online.py follows "Putting it online" in a fresh clone, and starts the server on backups that were taken while it was lending. It takes minutes, so the gate doesn't run it. Nothing builds the Dockerfile's image.
 - A book of 1,000 jewelers and 10,000 parcels, on the built server. Its lists took under a tenth of a second each. They read every parcel, so they'll slow as the book grows, and each screen that's in view reruns its own every 2 seconds.
 - One lot passed through 500 shops of that book, which took about 2 ms each time.
 - A parcel with 500 parts, on the built server. Each change logs its whole parcel, so the log grows with the square of one parcel's parts. By hand, 3,000 parts with the longest stones took about 20 ms each at the end, and over 3 GB of disk.
@@ -93,9 +94,15 @@ The page uses Stet's look, data tables, dialogs, menus, tabs, toasts and icons, 
 ## Putting it online
 Stet's pages are experimental. After changing a saved type, run `stet accept` and commit what it writes. Take a backup before an upgrade, since an earlier release may refuse what a later one has saved.
 
-For a hosting service, run `stet release --verify --target x86_64-linux-gnu` and then `stet deploy docker`, which adds a Dockerfile and out/backup. Ship everything in out/, and give it these settings. `stet doc DEPLOY BACKUPS` has the rest.
+Run `stet release --verify --target x86_64-linux-gnu`, which takes several minutes. It writes the server to out/main, and the backup program to out/backup. Without Stet's extra tools it ends with "passed, but not verified": the proofs and tests have passed, but the machine code wasn't compared with the source.
+
+Ship everything in out/. For a hosting service, the Dockerfile packs that folder into an image. It sets HOST, saves in /data, and runs as the user nobody, who has to own the disk that you mount there. Give the server these settings.
 - HOST=0.0.0.0 serves other machines, and PORT is 8080 by default. HOSTS lists the names that people call it by, separated by commas, such as notes.example.com or a router's nas.lan or nas.fritz.box. The server refuses any other, apart from an address or a local name such as localhost.
 - STET_BEHIND_PROXY=https says that a proxy in front of it handles TLS. With no proxy, as on a local network, set it to `none`. Passwords and cookies then travel unencrypted.
-- DATA is the folder that it saves in, which has to be on a disk that lasts. After the first start, set DATA_THERE=1, so that it won't start empty if that disk is missing. Back it up with `out/backup --from FOLDER --to NEW_FOLDER`, and never with cp.
+- DATA is the folder that it saves in, which has to be on a disk that lasts. After the first start, set DATA_THERE=1, so that it won't start empty if that disk is missing.
 - ADMIN_EMAIL and ADMIN_PASSWORD add an admin. Use an address that's yours, since its mail can reset the password. If no admin can sign in, a new address adds another.
 - SMTP is the mail relay's HOST:PORT, and SMTP_LOGIN is user:password@HOST if it needs a login. MAIL_FROM is the sender's address, and SITE_URL is where a mail's links lead.
+
+Back up the DATA folder with `out/backup --from FOLDER --to NEW_FOLDER`, and never with cp. The server may be running. The backup needs a moment in which nothing is saved, and fails after 60 tries if there's none. Keep the new folder on another machine, and keep it private, since it has everyone's notes and sessions. The server's log says that it knows of no backup, even when you've made one.
+
+To restore a backup, stop the server, and start it with DATA set to a copy of that folder. Accounts go back with the book, so disable again anyone who has left since, and have people change any password that they'd changed.
