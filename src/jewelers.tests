@@ -156,11 +156,49 @@ test "a shop gets no second limit from a title, a legal ending or the other spel
   })
 }
 
+test "a shop gets no second limit from an apostrophe or a space as well as a title or an ending"
+    with scenarios {
+  play(() => {
+    asha = joined("Asha")
+    for name in ["Soni Jewellers", "Kothari"] { _ = add_jeweler(asha, name) }
+    refusal = "Soni Jewellers of Jaipur is already in the book."
+    for name in [
+      "M/s Soni Jeweller's",
+      "Soni Jeweler’s Pvt. Ltd.",
+      "M/s SoniJewellers",
+      "Soni Jewel\u{ad}lers Ltd",
+    ] {
+      expect add_jeweler(asha, name) fails e and e.message == refusal
+      expect rename(asha, "Kothari", name) fails e and e.message == refusal
+    }
+
+    for other in ["Soni Jewellery", "Soni Jeweller", "Soni Jewellers (P) Ltd"] {
+      _ = add_jeweler(asha, other)
+    }
+
+    _ = add_jeweler(asha, "M/s Soni Jeweller's", city: "Pune")
+    expect add_jeweler(asha, "M/s SoniJewellery") fails e
+      and e.message == "Soni Jewellery of Jaipur is already in the book."
+  })
+}
+
+test "a shop that was entered with an apostrophe gets no second limit without it" with scenarios {
+  play(() => {
+    asha = joined("Asha")
+    _ = add_jeweler(asha, "Soni Jeweller's")
+    for name in ["Soni Jewelers", "Soni Jewellers Pvt. Ltd."] {
+      expect add_jeweler(asha, name) fails e
+        and e.message == "Soni Jeweller's of Jaipur is already in the book."
+    }
+  })
+}
+
 test "a pair that's already in the book can have a phone changed, but can't be joined by a third" {
-  pair = [
-    Details { name: "Shah Jewellers", city: "Surat" },
-    Details { name: "M/s Shah Jewelers", city: "Surat" },
-  ]
+  (first, second, third) = each(
+    ("Shah Jewellers", "M/s Shah Jewelers", "Shah Jewellers LLP"),
+    ("Soni Jewellers", "M/s Soni Jeweller's", "Soni Jewelers LLP"),
+  )
+  pair = [first, second].map(name => Details { name, city: "Surat" })
   var book = State {}
   for i, details in pair {
     book.jewelers.insert("{i}", Jeweler { details, added_by: "asha" })
@@ -170,11 +208,7 @@ test "a pair that's already in the book can have a phone changed, but can't be j
     check_not_listed(book, Details { ..details, phone: "98200 11223" }, was: details)
   }
 
-  expect check_not_listed(
-    book,
-    Details { name: "Shah Jewellers LLP", city: "Surat" },
-    was: none,
-  ) fails _
+  expect check_not_listed(book, Details { name: third, city: "Surat" }, was: none) fails _
 }
 
 // Each link is its text and the number that it dials.
