@@ -191,3 +191,51 @@ test "names that only spacing or punctuation tells apart match, whatever their w
   name = typist.enter_formally(shop, trade, style).name
   expect names_match(name, name.replace("/", "").replace(".", "").replace(" ", ""))
 }
+
+table Mark    | text: Str {
+  nothing     | ""
+  space       | " "
+  wide_space  | "\u{3000}"
+  apostrophe  | "'"
+  curly       | "’"
+  modifier    | "\u{2bc}"
+  dot         | "."
+  slash       | "/"
+  ampersand   | "&"
+  soft_hyphen | "\u{ad}"
+  zero_width  | "\u{200d}"
+  selector    | "\u{fe0f}"
+}
+
+// One way to type "Jewellers" or "Jewellery". A mark goes before each letter, and after the last.
+data Spelling { is_british: Bool, lettering: Lettering, marks: [Mark; 10] }
+
+fn Spelling.of(self, trade: Trade) -> Text {
+  typist = Typist { lettering: @lettering, numerals: :latin, filler: :nothing, joiner: :left_out }
+  letters = if @is_british { trade.british } else { trade.american }
+  var typed = ""
+  for i in 0..letters.size { typed.add(@marks[i].text + typist.write(letters[i..i + 1])) }
+  typed + @marks[9].text
+}
+
+test "a trade is the same however it's spelled, spaced or punctuated, and no other is" (
+  one: (Title, Trade, Spelling, Ending?),
+  other: (Title, Trade, Spelling, Ending?),
+) {
+  (before, after) = each(("Soni", ""), ("", "Point"), ("Soni & Sons", "House"))
+  names = [one, other].map(((title, trade, spelling, ending)) => {
+    Text("{title.text}{before}{spelling.of(trade)}{after} {ending?.name else ""}")
+  })
+
+  expect names_match(names[0], names[1]) == (one.1 == other.1)
+}
+
+test "the spellings match even where a title or an ending runs into them, and so isn't one" (
+  trade: Trade,
+  one: Spelling,
+  other: Spelling,
+) {
+  (before, after) = each(("Soni", "Ltd"), ("M/s", "Point"), ("Messrs", "LLP"))
+  expect names_match(before + one.of(trade) + after, before + other.of(trade) + after)
+  expect not names_match("Soni {trade.british}Ltd", "Soni {one.of(trade)}")
+}
