@@ -16,7 +16,7 @@ There are none.
 - However many parts it has, a parcel makes at most one step on the ladder, and none until it's settled. The settlement's day alone decides lateness and its turn, and a purchase in any part counts as its purchase.
 - Nobody sets a rung by hand. It's worked out from the history.
 - Each rung's limit is higher than the one below it.
-- No jeweler is entered twice under one name and city, which would double their limit.
+- No jeweler is entered twice under one name and city, which would double their limit. No way of spacing or punctuating "Jewellers" or "Jewellery" makes a name new.
 - A parcel is never deleted. Its jeweler, rep, stones, value, day of lending and which parcel it was passed on from never change.
 - Every correction to a parcel is kept, with what it did, who made it and why. What a settlement or a part once said is never lost.
 - Correcting amounts never changes what a jeweler holds, whether a settlement was on time, or the order of their settlements.
@@ -60,7 +60,8 @@ There are none.
 - A dialog for lending, settling, passing on or recording a part stays open, with what was typed, until it's cancelled or its request succeeds, even if its row has gone. If the request is no longer allowed, it says why.
 - A note's follow-up shows on its author's Today from its day until it's marked done.
 - Two names are the same if only case, spaces, punctuation, bold or wide letters, or the script of their digits tell them apart. "And" may also be written as "&", or left out all through.
-- Two business names are also the same if they match without a first "M/s" (with its slash) or "Messrs", without any "Pvt", "Private", "Ltd", "Limited" or "LLP" at the end, and with "Jewellers" as "Jewelers" and "Jewellery" as "Jewelry". These are whole words, and none is left out if nothing would remain.
+- Two business names are also the same if they match without a first "M/s" (with its slash) or "Messrs", without any "Pvt", "Private", "Ltd", "Limited" or "LLP" at the end. These are whole words, so "Soni JewellersLtd" has no ending, and none is left out if nothing would remain.
+- In a business name, "Jewellers" is the same as "Jewelers", and "Jewellery" as "Jewelry", whatever spaces, punctuation or hidden characters are in them or beside them. "Jeweller" is another word.
 - Names are compared when a jeweler is added or renamed. Matching entries that an earlier release let in all stay, and can be lent to and edited, so long as an edit makes no new match.
 - An invitation that hasn't been accepted ends, as if withdrawn, when whoever last sent it is disabled or given a role that couldn't send it. It doesn't come back with them. Those who have joined stay.
 - People shows who last invited each person. An invitation from before senders were recorded has none, and stays.

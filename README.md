@@ -4,7 +4,7 @@ A prospect book for a lab-grown diamond seller's sales team. Reps lend parcels o
 
 NOTES.md has the rules, who may do what, and any open question.
 
-One shop gets one limit, so a name that matches another in its city is refused. Matching ignores case, spaces, punctuation, "and", a first "M/s" or "Messrs", an ending such as "Pvt. Ltd.", and which way "Jewellers" or "Jewellery" is spelled. It guesses no further. So "M. S. Shah Jewellers", "Shah Jewellery", "Shah Jewellers L.L.P." and "Saha Jewellers" each get a limit of their own beside "Shah Jewellers", as does "Bombay" beside "Mumbai". Two entries can't be merged.
+One shop gets one limit, so a name that matches another in its city is refused. Matching ignores case, spaces, punctuation, "and", a first "M/s" or "Messrs", an ending such as "Pvt. Ltd.", and which way "Jewellers" or "Jewellery" is spelled or punctuated. A title or an ending has to be a word of its own. It guesses no further. So "M. S. Shah Jewellers", "Shah Jewellery", "Shah Jewellers L.L.P." and "Saha Jewellers" each get a limit of their own beside "Shah Jewellers", as does "Bombay" beside "Mumbai". Two entries can't be merged.
 
 ## Starting it
 

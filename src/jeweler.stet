@@ -37,21 +37,22 @@ pub type Identity = (Int, Text, Text)
 // Two entries are for the same business if this is equal for any reading.
 pub fn Details.identity(self, reading: Reading) -> Identity {
   name = if reading.is_short { short_name(@name, reading) } else { words_of(@name, reading) }
-  (Int(reading), comparable(name), comparable(words_of(@city, reading)))
+  (Int(reading), in_one_spelling(comparable(name)), comparable(words_of(@city, reading)))
 }
 
-// The words of a business's name, in one spelling, and without its title or its legal ending.
+// This takes the letters run together, so that no space or punctuation can hide a spelling.
+fn in_one_spelling(letters: Str) -> Text {
+  letters.replace("jewellers", "jewelers").replace("jewellery", "jewelry")
+}
+
+// The words of a business's name, without its title or its legal ending.
 fn short_name(name: Str, reading: Reading) -> List<Text> {
   all = words_of(name, reading)
   start = if begins_with_m_s(name) { 2 } else if all.first() == "messrs" { 1 } else { 0 }
   last = all.find_last_where(word => word is not "pvt" | "private" | "ltd" | "limited" | "llp")
     else return all
   if last < start { return all }
-  all[start..=last].map(word => match word {
-    "jewellers" => "jewelers"
-    "jewellery" => "jewelry"
-    else => word
-  })
+  all[start..=last]
 }
 
 // Without the slash, which may be a wide one, those letters are someone's initials.

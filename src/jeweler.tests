@@ -148,7 +148,7 @@ test "a title or an ending doesn't make two shops one" (
   ) == (changed == shop and trade == :people)
 }
 
-test "only whole words are left out or respelled, and only in their place in a business's name" {
+test "only whole words are left out, and only in their place in a business's name" {
   expect not names_match(
     "Shah",
     each(
@@ -169,7 +169,7 @@ test "only whole words are left out or respelled, and only in their place in a b
     each("Shah Private Gems", "Shah Messrs Gems", "Shah M/s Gems"),
   )
   expect not names_match("Shah Unlimited", "Shah Un")
-  expect not names_match("ShahJewellers", "ShahJewelers")
+  expect names_match("ShahJewellers", "ShahJewelers")
   expect not are_same(
     Details { name: "Shah", city: "Pune" },
     Details { name: "Shah", city: each("M/s Pune", "Pune Ltd") },
