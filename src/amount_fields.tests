@@ -2,7 +2,8 @@
 import test_tabs { BrowserTab, css }
 import server/scenarios
 import ./main { play }
-import ./parts { lend_to_shah, shahs_figures }
+import ./parcels { settle_parcel }
+import ./parts { lend_to_shah, record_part, shahs_figures }
 
 with scenarios, test_tabs
 
@@ -61,5 +62,81 @@ test "Returned follows Bought only while it's blank, or has the app's own figure
     expect amounts(tab) == ("60000", "0")
     tab.type("Bought (₹)", "15000")
     expect amounts(tab) == ("15000", "45000")
+  })
+}
+
+// `rest` is what that leaves of ₹600.
+table Typed | text: Str | rest: Str {
+  blank     | ""        | ""
+  space     | " "       | ""
+  zero      | "0"       | "600"
+  hundred   | "100"     | "500"
+  five      | "500"     | "100"
+  too_much  | "700"     | ""
+  paise     | "1.5"     | ""
+}
+
+type Step = bought(Typed) | returned(Typed) | bought_it_all | returned_it_all
+type Steps = List<Step> where it.size <= 12
+type Place = settling | correcting_a_settlement | correcting_a_part
+
+// Opens a dialog whose amounts should come to ₹600.
+fn open_dialog(place: Place) -> BrowserTab {
+  meera = lend_to_shah(1_200, due: 10).0.meera
+  record_part(meera, 1, 300, 300)
+  if place is not :settling { _ = settle_parcel(meera, 1, 300) }
+  tab = meera.open_tab("/parcels/1")
+  if place is :settling { tab.click("Settle #1") } else { begin_correcting(tab) }
+  if place is :correcting_a_part {
+    // What was typed for the settlement goes when the part is chosen.
+    tab.type("Returned (₹)", "1")
+    tab.type(css("dialog select"), "1")
+  }
+
+  tab
+}
+
+fn check_typing(tab: BrowserTab, steps: [Step]) {
+  var bought = "", returned = "", is_theirs = false
+  for step in steps {
+    match step {
+      :bought(typed) => {
+        tab.type("Bought (₹)", typed.text)
+        bought = typed.text
+        if not is_theirs { returned = typed.rest }
+      }
+      :returned(typed) => {
+        tab.type("Returned (₹)", typed.text)
+        (returned, is_theirs) = (typed.text, not typed.text.is_blank())
+      }
+      :bought_it_all => {
+        tab.click("Bought it all")
+        (bought, returned, is_theirs) = ("600", "0", false)
+      }
+      :returned_it_all => {
+        tab.click("Returned it all")
+        (bought, returned, is_theirs) = ("0", "600", false)
+      }
+    }
+
+    shown = amounts(tab)
+    expect shown.0.trim() == bought.trim() and shown.1.trim() == returned.trim()
+  }
+}
+
+test "typing one amount never changes another that was typed" (place: Place, steps: Steps) {
+  play(() => check_typing(open_dialog(place), steps))
+}
+
+test "whatever is typed as returned stays, even the app's own figure or a slip" {
+  play(() => {
+    tab = open_dialog(each(Place.settling, :correcting_a_settlement, :correcting_a_part))
+    check_typing(tab, Typed.all.flat_map(typed => [
+      Step.bought(:hundred),
+      :returned(typed),
+      :bought(:zero),
+      :bought(:blank),
+      :returned_it_all,
+    ]))
   })
 }
