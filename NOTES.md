@@ -21,6 +21,7 @@ There are none.
 - Every correction to a parcel is kept, with what it did, who made it and why. What a settlement or a part once said is never lost.
 - Correcting amounts never changes what a jeweler holds, whether a settlement was on time, or the order of their settlements.
 - A settlement or a part is dated from the day of lending to today, and says who recorded it and when. Only a manager dates one before today. A settlement is never dated before one of its parcel's parts.
+- Typing one amount never changes another that was typed.
 - A part that's struck out counts for nothing in any rule, and can't be corrected or brought back.
 - Nobody voids a parcel that has a part.
 
@@ -41,6 +42,7 @@ There are none.
 - A due date is from today to 90 days ahead, so that a mistyped year can't keep a parcel from ever being late. It's never before the day of lending, even if the clock is set back.
 - A parcel that's out may have any number of parts, even once it's overdue. It stays out, with its due date, and the settlement is for the rest.
 - A part is at least ₹1 and less than what's still out. One for all of it is refused, and points to Settle. It may name its stones, in up to 200 characters. In its dialog, a blank amount is ₹0.
+- In settling or correcting amounts, typing Bought fills in Returned only while that's blank or has a figure that the app put there. "Bought it all" and "Returned it all" set both, and their figures count as the app's.
 - Settle's dialog offers to pass the returned stones on to another jeweler, who is picked by name and city. The stones start as the parcel's own, and the due date as a week from today. The new parcel is lent today, by whoever records it, and the message afterwards gives its number and jeweler.
 - The list to pick from leaves out the jeweler who is settling. It shows up to 100 at a time, and typing a name or a city finds the rest.
 - Passing on is refused if the settlement returns ₹0 or is dated before today, or if the second jeweler is the first.

@@ -20,6 +20,7 @@ test "a slip in Bought leaves the Returned that was typed, and so is refused" {
     asha = team.asha.open_tab("/parcels/1")
     asha.click("Settle #1")
     asha.type("Returned (₹)", "40000")
+    expect asha.is_visible("Enter what they bought.")
     asha.type("Bought (₹)", "2000")
     expect amounts(asha) == ("2000", "40000")
     asha.click("Record the settlement")

@@ -42,6 +42,7 @@ test "a rep records a part, and later settles just the rest" {
     later.type("Returned (₹)", "80000")
     later.click("Record the settlement")
     expect later.has_text(css("dialog"), "but what's still out is worth ₹10,000.")
+    later.type("Returned (₹)", "")
     later.type("Bought (₹)", "0")
     expect later.value("Returned (₹)") == "10000" and later.has_text(css("dialog"), "They climb")
     later.click("Record the settlement")

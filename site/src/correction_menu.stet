@@ -102,7 +102,12 @@ pub view CorrectionMenu(parcel: ParcelRow, parts: [PartRow]) {
         }
         if kind is :amounts {
           total = @amounts.map(pair => pair.0 + pair.1) else parcel.still_out
-          <AmountFields total={total} bought={edit @bought} returned={edit @returned}/>
+          <AmountFields
+            key={@part_number}
+            total={total}
+            bought={edit @bought}
+            returned={edit @returned}
+          />
         }
         <Field label="Reason" name="reason" required autocomplete="off"/>
         <Buttons accept={kind.title} on.cancel={@chosen = none}/>

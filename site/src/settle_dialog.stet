@@ -105,6 +105,7 @@ view SettleForm(parcel: ParcelRow, today: Date, refusal: Text?, on.settle: Entry
       } else {
         <Forecast
           how={@bought_in_all.map(amount => outcome(parcel.due, @earlier_day else today, amount))}
+          has_returned={@returned is not none}
         />
       }
     }
@@ -121,9 +122,10 @@ view SettleForm(parcel: ParcelRow, today: Date, refusal: Text?, on.settle: Entry
   </form>
 }
 
-view Forecast(how: Outcome?) {
+view Forecast(how: Outcome?, has_returned: Bool) {
   <p class="alert" class.success={how == :bought} class.warning={how == :late} role="status">
     match how {
+      none if has_returned => "Enter what they bought."
       none => "Enter what they bought, and the rest is filled in as returned."
       some(:bought) => "On time, with a purchase. They climb a rung, unless they're at the top."
       some(:all_returned) => "On time, with nothing bought. They stay on their rung."
