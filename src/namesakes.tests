@@ -1,6 +1,6 @@
 // Telling two shops of one name apart.
 import test_tabs { BrowserTab, css }
-import server/scenarios { wait }
+import server/scenarios { TestClient, wait }
 import ./account { joined }
 import ./jewelers { add_jeweler }
 import ./main { play }
@@ -38,5 +38,55 @@ test "a rep lends to the right one of two namesakes, and can tell whose parcel i
     wait(48h)
     expect cities(asha.open_tab("/"), "#overdue li") == ["Kochi"]
     expect cities(asha.open_tab("/parcels"), "tbody tr") == ["Kochi", "Kochi", "Pune"]
+  })
+}
+
+table Town | city: Str {
+  pune     | "Pune"
+  kochi    | "Kochi"
+  surat    | "Surat"
+}
+
+type Position = overdue | due | ready
+data Shop { is_zaveri: Bool, town: Town, position: Position }
+type Shops = List<Shop> where 1 <= it.size <= 4
+
+fn Shop.name(self) -> Str {
+  if @is_zaveri { "Zaveri" } else { "Shah" }
+}
+
+// Gives the shop one parcel, which puts it in that list on 3 March. Returns its id.
+fn enter(rep: TestClient, name: Str, city: Str, position: Position) -> Text {
+  id = add_jeweler(rep, name, city: city)
+  number = lend_parcel(rep, id, 50_000, due: if position is :overdue { 2 } else { 5 })
+  if position is :ready { _ = settle_parcel(rep, number, 10_000) }
+  id
+}
+
+fn expect_to_name(tab: BrowserTab, selector: Str, shop: Shop) {
+  [text] = tab.texts(css(selector)) else panic("there should be one {selector}")
+  expect text.contains(shop.name())
+  expect Town.all.filter(town => text.contains(town.city)) == [shop.town]
+}
+
+test "every row, and Lend's dialog, gives its own jeweler's name and city, and no other city" (
+  drawn: Shops,
+) {
+  shops = Map.of(drawn, shop => ((shop.is_zaveri, shop.town), shop)).values()
+  play(() => {
+    asha = joined("Asha")
+    ids = shops.map(shop => enter(asha, shop.name(), shop.town.city, shop.position))
+    wait(48h)
+    (today, parcels) = (asha.open_tab("/"), asha.open_tab("/parcels"))
+    for i, shop in shops {
+      expect_to_name(parcels, "tbody tr:has([href=\"/parcels/{i + 1}\"])", shop)
+      row: Text = "main li:has([href=\"/jewelers/{ids[i]}\"])"
+      expect_to_name(today, row, shop)
+      if shop.position is :ready {
+        today.click(css("{row} button"))
+        expect_to_name(today, "dialog", shop)
+        today.click("Cancel")
+      }
+    }
   })
 }
