@@ -58,6 +58,7 @@ There are none.
 - A jeweler can end up over their limit by dropping a rung, by a lower ladder or by a manager's correction. They keep what they hold, are marked, and get no more until there's room.
 - Today's totals of what's out, overdue and due count what's still out. There and on a jeweler's page, a parcel that's partly back shows as "₹10,000 of ₹1,00,000".
 - A part counts at once in Bought so far, and in its parcel's bought and returned. Bought this month counts each part and settlement in its own month, and each parcel once.
+- A jeweler's city is always given with their name in Today's overdue, due and ready rows, in Lend's dialog and in each row of Parcels.
 - On Today, "Mine" means the parcels that you lent, whoever recorded their parts, and the jewelers that you've lent to.
 - A dialog for lending, settling, passing on or recording a part stays open, with what was typed, until it's cancelled or its request succeeds, even if its row has gone. If the request is no longer allowed, it says why.
 - A note's follow-up shows on its author's Today from its day until it's marked done.

@@ -50,7 +50,7 @@ These are proved of a jeweler's rung, of Today and of the lists of notes.
 - A jeweler's rung is where their settlements lead from the first rung, taken in order of date and then of recording. An on-time purchase climbs one, a late settlement drops one, a full return on time does neither, and nobody goes off the ladder.
 - However many parts it has, a parcel counts on the ladder once when it's settled, and not before. The settlement's day decides whether it's late, and a purchase in any part counts as its purchase.
 - Each rung above the first takes an on-time purchase of its own, and no settlement but a late one costs a rung.
-- Today lists every overdue parcel and no other, and every jeweler who is ready for more and no other, for the team or for one rep. It gives an overdue parcel's jeweler, value, what's still out and days overdue, and a ready jeweler's rung and room, as the book has them.
+- Today lists every overdue parcel and no other, and every jeweler who is ready for more and no other, for the team or for one rep. It gives an overdue parcel's jeweler, city, value, what's still out and days overdue, and a ready jeweler's rung and room, as the book has them.
 - A rep's lists of notes have only their own, and miss none that's about that jeweler or due a follow-up.
 
 ### Where the proofs stop
@@ -77,8 +77,9 @@ These are proved of a jeweler's rung, of Today and of the lists of notes.
 - That a fair change to a jeweler, a note or the ladder is accepted, who may invite people and give out roles, and that each invitation's sender is recorded.
 - That a dialog stays open when its row goes, and which numbers a phone field dials.
 - That the memo of a parcel that was passed on mentions neither the first parcel nor its jeweler.
+- That typing one amount never changes another that was typed, and that each row and Lend's dialog show the right city.
 - The list of jewelers in Settle's dialog, and the message afterwards.
-- That a parcel's row and Settle's dialog fit a phone, that a printed memo leaves out the trail and any message, and that People lines up. These four tests need a layout, so only `stet test --browser` runs them.
+- That Today, Parcels and the dialogs for lending and settling fit a phone, that a printed memo leaves out the trail and any message, and that People lines up. These five tests need a layout, so only `stet test --browser` runs them.
 - That a visitor sees nothing, and that no reply tells anyone else what a note says, or that it was written. The compiler also checks that just one function can open a note.
 - Two people acting at once, lost replies, crashes and restarts.
 - That a backup is whole, and has the book as it was at one moment. slow/put_online.py follows "Putting it online" in a fresh clone, and starts the server on backups that were taken while it was lending. It takes minutes, so the gate doesn't run it. Nothing builds the Dockerfile's image.

@@ -33,6 +33,7 @@ main.flow section { border-top-color: var(--primary-text) }
 .field-pair { display: grid; grid-template-columns: 1fr 1fr; gap: 1rem }
 
 /* A long name mustn't push its city out of sight. */
+dialog h2 { overflow-wrap: anywhere }
 .next-jeweler input { width: 100% }
 .next-jeweler [role=option] { white-space: normal; overflow-wrap: anywhere }
 
@@ -41,6 +42,7 @@ main.flow section { border-top-color: var(--primary-text) }
 .entries > li > :first-child { flex: 1; min-width: 0 }
 .entries .name { color: inherit; font-weight: 600; text-decoration: none }
 .entries .name:hover { text-decoration: underline }
+.entries .city { white-space: normal; overflow-wrap: anywhere }
 .entries .phones { white-space: normal }
 .entries .phones a { display: inline-block }
 .entries .amount { flex: none; display: grid; justify-items: end; gap: .15rem }

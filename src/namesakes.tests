@@ -90,3 +90,28 @@ test "every row, and Lend's dialog, gives its own jeweler's name and city, and n
     }
   })
 }
+
+test "Today, Lend's dialog and Parcels fit a phone, and cut off no name or city" {
+  test_tabs.browser_only()
+  set_time_limit(120s)
+  (name, city) = each(
+    ("W".repeat(79), "W".repeat(40)),
+    (Text("Zaveri ").repeat(12).first_bytes(79), Text("Navi Mumbai ").repeat(4).first_bytes(40)),
+  )
+  play(() => {
+    asha = joined("Asha")
+    for position in Position.all { _ = enter(asha, "{name}{Int(position)}", city, position) }
+    wait(48h)
+    (today, parcels) = (asha.open_tab("/"), asha.open_tab("/parcels"))
+    for width in [320, 390] {
+      for tab in [today, parcels] { tab.resize(width, 800) }
+      expect not today.overflows_horizontally(css("html, main li, main li > *, .name, .city"))
+      expect today.bounding_boxes(css(".city")).count(box => box.x + box.width <= F64(width)) == 3
+      expect not parcels.overflows_horizontally(css("html, tbody tr, tbody td, tbody td div"))
+      expect parcels.bounding_boxes(css("tbody td")).all(box => box.x + box.width <= F64(width))
+      today.click(css("#ready button"))
+      expect not today.overflows_horizontally(css("html, dialog, dialog h2"))
+      today.click("Cancel")
+    }
+  })
+}

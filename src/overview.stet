@@ -71,6 +71,7 @@ export query get(user: User, now: Now, db: State, scope: Scope) -> Overview {
 
 spec fn says_whom_to_chase(row: ParcelRow, db: State, today: Date) -> Bool {
   db.jewelers.row(row.jeweler_id)?.details.name == row.jeweler
+    and db.jewelers.row(row.jeweler_id)?.details.city == row.city
     and row.days_late == time.days_between(row.due, today)
 }
 

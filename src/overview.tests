@@ -25,13 +25,13 @@ test "the first screen lists who is overdue, due soon and ready, for the team or
       "₹2,13,000 in 5 parcels",
     ]
     expect tab.texts(css("#overdue li"))
-      == ["Kothari Gems #7 · Lent by Asha ₹70,000 2 days overdue Settle Record a part"]
+      == ["Kothari Gems Jaipur #7 · Lent by Asha ₹70,000 2 days overdue Settle Record a part"]
     expect tab.texts(css("#due-soon li")) == [
-      "Bhima Gold House #10 · Lent by Vikram ₹1,50,000 Due today",
-      "Shah & Sons #4 · Lent by Vikram ₹1,00,000 Due in 7 days",
+      "Bhima Gold House Kochi #10 · Lent by Vikram ₹1,50,000 Due today",
+      "Shah & Sons Pune #4 · Lent by Vikram ₹1,00,000 Due in 7 days",
     ]
     expect tab.texts(css("#ready li"))
-      == ["Mehta Jewels Trial Up to ₹2,50,000 Last had ₹90,000 Lend"]
+      == ["Mehta Jewels Mumbai Trial Up to ₹2,50,000 Last had ₹90,000 Lend"]
 
     tab.click("Mine")
     expect figures(tab) == [

@@ -18,6 +18,7 @@ pub data ParcelRow {
   version: Version,
   jeweler_id: Text,
   jeweler: Text,
+  city: Text,
   phone: Text,
   rep: Text,
   stones: Text,
@@ -82,6 +83,7 @@ pub fn ParcelRow.new(db: State, user: User, saved: Parcel, today: Date) -> Parce
     version: Version(saved),
     jeweler_id: saved.jeweler_id,
     jeweler: details.name,
+    city: details.city,
     phone: details.phone,
     rep: account.name_of(db, saved.rep_id),
     stones: saved.stones,

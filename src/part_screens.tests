@@ -46,7 +46,8 @@ test "a rep records a part, and later settles just the rest" {
     later.type("Bought (₹)", "0")
     expect later.value("Returned (₹)") == "10000" and later.has_text(css("dialog"), "They climb")
     later.click("Record the settlement")
-    expect later.texts(css("#ready li")) == ["Shah Trial Up to ₹1,60,000 Last had ₹90,000 Lend"]
+    expect later.texts(css("#ready li"))
+      == ["Shah Jaipur Trial Up to ₹1,60,000 Last had ₹90,000 Lend"]
     later.visit("/jewelers/{shah}")
     expect table_rows(later) == [
       "#1 · Rounds | 15 Mar 2027 | Asha | ₹1,00,000 | ₹20,000 | ₹80,000 | Bought on time | Trial",

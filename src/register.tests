@@ -20,9 +20,9 @@ test "a search shows the parcels that match, newest first" with test_tabs {
     tab.type("Search", "vikram")
     wait(2s)
     expect table_rows(tab) == [
-      "Bhima Gold House Rounds | #10 | Vikram | 4 Mar 2027 | Due today | ₹1,50,000 | –",
-      "Mehta Jewels Rounds | #6 | Vikram | 10 Mar 2027 | Bought on time | ₹90,000 | ₹45,000",
-      "Shah & Sons Rounds | #4 | Vikram | 11 Mar 2027 | Due in 7 days | ₹1,00,000 | –",
+      "Bhima Gold House, Kochi Rounds | #10 | Vikram | 4 Mar 2027 | Due today | ₹1,50,000 | –",
+      "Mehta Jewels, Mumbai Rounds | #6 | Vikram | 10 Mar 2027 | Bought on time | ₹90,000 | ₹45,000",
+      "Shah & Sons, Pune Rounds | #4 | Vikram | 11 Mar 2027 | Due in 7 days | ₹1,00,000 | –",
     ]
   })
 }
@@ -53,6 +53,6 @@ test "a parcel that's still out shows, and is sorted by, what its parts have bou
     asha = fill_book().asha
     for bought in [100_000, 25_000] { record_part(asha, 5, bought, 1_000) }
     expect table_rows(asha.open_tab("/parcels?sort=-bought"))[0]
-      == "Shah & Sons Rounds | #5 | Asha | 12 Mar 2027 | Due in 8 days | ₹2,75,000 | ₹1,25,000"
+      == "Shah & Sons, Pune Rounds | #5 | Asha | 12 Mar 2027 | Due in 8 days | ₹2,75,000 | ₹1,25,000"
   })
 }

@@ -20,7 +20,7 @@ pub view LendDialog(jeweler: JewelerRow, today: Date, on.close) {
       }
     >
       <hgroup>
-        <h2>"Lend to {jeweler.details.name}"</h2>
+        <h2>"Lend to {jeweler.details.name} of {jeweler.details.city}"</h2>
         <p>
           "There's room for "
           <strong>{rupees(jeweler.room)}</strong>

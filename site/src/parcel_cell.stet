@@ -7,7 +7,11 @@ import ./wording
 pub view ParcelCell(parcel: ParcelRow, field: Text) {
   match field {
     "number" => <a class="row-link" href="/parcels/{parcel.number}">"#{parcel.number}"</a>
-    "jeweler" => <div><div>{parcel.jeweler}</div> <small class="muted">{parcel.stones}</small></div>
+    "jeweler" => <div>
+      <div>"{parcel.jeweler.trim()}, {parcel.city}"</div> <small class="muted">
+        {parcel.stones}
+      </small>
+    </div>
     "stones" => <a class="row-link" href="/parcels/{parcel.number}">
       "#{parcel.number} · {parcel.stones}"
     </a>

@@ -123,6 +123,7 @@ view ParcelsToChase(book: Overview, on.settle: ParcelRow, on.record_part: Parcel
 
 view WhomToCall(parcel: ParcelRow) {
   <a class="name" href="/jewelers/{parcel.jeweler_id}">{parcel.jeweler}</a>
+  <small class="city">{parcel.city}</small>
   if not parcel.phone.is_blank() {
     <small class="phones"><PhoneLinks phone={parcel.phone}/></small>
   }
@@ -156,6 +157,7 @@ view ReadyRow(jeweler: JewelerRow, on.lend) {
   <li>
     <div>
       <a class="name" href="/jewelers/{jeweler.id}">{jeweler.details.name}</a>
+      <small class="city" id="city-of-{jeweler.id}">{jeweler.details.city}</small>
       <small><RungMark jeweler={jeweler}/></small>
     </div>
     <div class="amount">
@@ -163,7 +165,12 @@ view ReadyRow(jeweler: JewelerRow, on.lend) {
       if jeweler.latest_value is some(value) { <small>"Last had {rupees(value)}"</small> }
     </div>
     <div class="action">
-      <button class="small" aria-label="Lend to {jeweler.details.name}" on.click={on.lend()}>
+      <button
+        class="small"
+        aria-label="Lend to {jeweler.details.name}"
+        aria-describedby="city-of-{jeweler.id}"
+        on.click={on.lend()}
+      >
         "Lend"
       </button>
     </div>
