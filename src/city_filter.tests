@@ -40,3 +40,70 @@ test "a city is one choice, however its jewelers' entries spell it" {
     expect listed(tab) == ["Bhima", "Jain", "Kothari", "Mehta Gems"]
   })
 }
+
+table Town    | spelled: Str {
+  navi_mumbai | "Navi Mumbai"
+  mumbai      | "Mumbai"
+  anand       | "An and"
+  an          | "An"
+  unknown     | "? ?"
+}
+
+type Habit = as_given | lower | run_together | hyphen | ampersand
+
+table Padding | text: Str {
+  nothing     | ""
+  space       | " "
+  no_break    | "\u{a0}"
+}
+
+data Entry { town: Town, habit: Habit, before: Padding, after: Padding }
+type Entries = List<Entry> where 1 <= it.size <= 9
+
+fn Entry.spelling(self) -> Text {
+  match @habit {
+    :as_given => @town.spelled
+    :lower => @town.spelled.lower_ascii()
+    :run_together => @town.spelled.replace(" ", "")
+    :hyphen => "{@town.spelled.replace(" ", "-")}."
+    :ampersand => @town.spelled.replace(" ", " & ")
+  }
+}
+
+test "each city is one choice, in its commonest spelling, and lists just its own jewelers" (
+  entries: Entries,
+) {
+  play(() => {
+    asha = joined("Asha")
+    for i, entry in entries {
+      _ = add_jeweler(
+        asha,
+        "Shop {i}",
+        city: entry.before.text + entry.spelling() + entry.after.text,
+      )
+    }
+
+    tab = asha.open_tab("/jewelers")
+    tab.click("Filter by City")
+    offered = choices(tab)
+    towns = Town.all.filter(town => entries.any(entry => entry.town == town))
+    expect offered.size == towns.size
+    for town in towns {
+      spellings = entries.filter(entry => entry.town == town).map(entry => entry.spelling())
+      most = spellings.map(one => spellings.count(other => other == one)).max()
+      commonest = spellings.filter(one => spellings.count(other => other == one) == most)
+      theirs =
+        offered.filter(choice => commonest.any(label => choice == "{label} {spellings.size}"))
+      expect theirs.size == 1
+
+      var names = List<Text>()
+      for i, entry in entries {
+        if entry.town == town { names.push("Shop {i}") }
+      }
+
+      tab.click(css("label", text: theirs[0]))
+      expect listed(tab) == names
+      tab.click(css("label", text: theirs[0]))
+    }
+  })
+}
