@@ -65,6 +65,7 @@ There are none.
 - Two names are the same if only case, spaces, punctuation, bold or wide letters, or the script of their digits tell them apart. "And" may also be written as "&", or left out all through.
 - Two business names are also the same if they match without a first "M/s" (with its slash) or "Messrs", without any "Pvt", "Private", "Ltd", "Limited" or "LLP" at the end. These are whole words, so "Soni JewellersLtd" has no ending, and none is left out if nothing would remain.
 - In a business name, "Jewellers" is the same as "Jewelers", and "Jewellery" as "Jewelry", whatever spaces, punctuation or hidden characters are in them or beside them. "Jeweller" is another word.
+- On Jewelers, cities that differ only in case, spaces or punctuation are one choice in the City filter, and sort together. The choice is labeled with its commonest spelling, less any spaces at its ends, and each row shows its own. There "&" is just punctuation, so "Daman & Diu" and "Daman and Diu" are two choices.
 - Names are compared when a jeweler is added or renamed. Matching entries that an earlier release let in all stay, and can be lent to and edited, so long as an edit makes no new match.
 - An invitation that hasn't been accepted ends, as if withdrawn, when whoever last sent it is disabled or given a role that couldn't send it. It doesn't come back with them. Those who have joined stay.
 - People shows who last invited each person. An invitation from before senders were recorded has none, and stays.

@@ -77,7 +77,7 @@ These are proved of a jeweler's rung, of Today and of the lists of notes.
 - That a fair change to a jeweler, a note or the ladder is accepted, who may invite people and give out roles, and that each invitation's sender is recorded.
 - That a dialog stays open when its row goes, and which numbers a phone field dials.
 - That the memo of a parcel that was passed on mentions neither the first parcel nor its jeweler.
-- That typing one amount never changes another that was typed, and that each row and Lend's dialog show the right city.
+- That typing one amount never changes another that was typed, that each row and Lend's dialog show the right city, and the City filter.
 - The list of jewelers in Settle's dialog, and the message afterwards.
 - That Today, Parcels and the dialogs for lending and settling fit a phone, that a printed memo leaves out the trail and any message, and that People lines up. These five tests need a layout, so only `stet test --browser` runs them.
 - That a visitor sees nothing, and that no reply tells anyone else what a note says, or that it was written. The compiler also checks that just one function can open a note.

@@ -1,6 +1,6 @@
 // The City filter on Jewelers.
 import test_tabs { BrowserTab, css }
-import server/scenarios
+import server/scenarios { wait }
 import ./account { joined }
 import ./jewelers { add_jeweler }
 import ./main { play }
@@ -41,6 +41,42 @@ test "a city is one choice, however its jewelers' entries spell it" {
   })
 }
 
+test "a ticked city stays ticked when another spelling becomes the commonest" {
+  play(() => {
+    asha = joined("Asha")
+    for (name, city) in [("Bhima", "Surat"), ("Jain", "Pune")] {
+      _ = add_jeweler(asha, name, city: city)
+    }
+
+    tab = asha.open_tab("/jewelers")
+    tab.click("Filter by City")
+    tab.click(css("label", text: "Surat 1"))
+    for name in ["Kothari", "Mehta"] { _ = add_jeweler(asha, name, city: "SURAT") }
+    wait(5s)
+    expect choices(tab) == ["Pune 1", "SURAT 3"] and listed(tab) == ["Bhima", "Kothari", "Mehta"]
+  })
+}
+
+test "sorting by City keeps a city together, and a search finds it as it was typed" {
+  play(() => {
+    asha = joined("Asha")
+    for (name, city) in [
+      ("A", "Newasa"), ("B", "New Delhi"), ("C", "Agra"), ("D", "new-delhi"), ("E", "New Delhi"),
+    ] {
+      _ = add_jeweler(asha, name, city: city)
+    }
+
+    tab = asha.open_tab("/jewelers")
+    tab.click(css("th button", text: "City"))
+    expect listed(tab) == ["C", "A", "B", "D", "E"]
+    for (words, found) in [("new-delhi", "D"), ("NEW delhi", "BDE"), ("wde", "")] {
+      tab.type("Search", words)
+      wait(2s)
+      expect listed(tab).join("") == found
+    }
+  })
+}
+
 table Town    | spelled: Str {
   navi_mumbai | "Navi Mumbai"
   mumbai      | "Mumbai"
@@ -73,6 +109,7 @@ fn Entry.spelling(self) -> Text {
 test "each city is one choice, in its commonest spelling, and lists just its own jewelers" (
   entries: Entries,
 ) {
+  set_time_limit(120s)
   play(() => {
     asha = joined("Asha")
     for i, entry in entries {

@@ -40,6 +40,13 @@ pub fn Details.identity(self, reading: Reading) -> Identity {
   (Int(reading), in_one_spelling(comparable(name)), comparable(words_of(@city, reading)))
 }
 
+// This is equal for cities that differ only in case, spaces or punctuation, which includes "&".
+// It's never empty, since a table's filter can't choose a blank.
+pub fn Details.city_key(self) -> Text {
+  letters = comparable(words_of(@city.replace("&", " "), :with_and))
+  if letters.is_empty() { "-" } else { letters }
+}
+
 // This takes the letters run together, so that no space or punctuation can hide a spelling.
 fn in_one_spelling(letters: Str) -> Text {
   letters.replace("jewellers", "jewelers").replace("jewellery", "jewelry")

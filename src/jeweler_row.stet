@@ -14,6 +14,7 @@ pub type Mark = overdue | over_limit | ready | holding | nothing_out | prospect
 pub data JewelerRow {
   key id: Text,
   details: Details,
+  city_key: Text,
   mark: Mark,
   rung: Int,
   top_rung: Int,
@@ -40,6 +41,7 @@ pub fn JewelerRow.new(db: State, user: User, id: Str, saved: Jeweler, today: Dat
   JewelerRow {
     id,
     details: saved.details,
+    city_key: saved.details.city_key(),
     mark: mark_of(standing, parcels),
     rung: standing.rung,
     top_rung: db.ladder.top(),

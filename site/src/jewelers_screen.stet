@@ -1,5 +1,7 @@
 // The prospect book: every jeweler, in one table.
 import icons { Icon }
+import locale
+import unicode
 import extra/data_table { DataTable, FilterOption, Query, column }
 import ../../share/ladder { Ladder }
 import ../../share/rupees { rupees }
@@ -10,7 +12,24 @@ import ./jeweler_forms { NewJewelerDialog }
 import ./layout { Shell }
 import ./marks { MarkBadge, RungMark, mark_label }
 
-fn columns(ladder: Ladder) -> List<data_table.Column> {
+// The address keeps a city's key, so a choice stays ticked if its commonest spelling changes.
+fn cities(rows: [JewelerRow]) -> List<FilterOption> {
+  var spellings = Map<Text, Map<Text, Int>>()
+  for row in rows {
+    edit counts = spellings.get_or_insert(row.city_key, Map())
+    counts.get_or_insert(unicode.trim(row.details.city), 0) += 1
+  }
+
+  var options = spellings.map((key, counts) => FilterOption {
+    value: key,
+    label: counts.keys().max_by(spelling => counts[spelling]) else panic("each city has a row"),
+  })
+
+  locale.sort_by(edit options, option => option.label)
+  options
+}
+
+fn columns(ladder: Ladder, rows: [JewelerRow]) -> List<data_table.Column> {
   marks = Mark.all.map(mark => FilterOption { value: mark.name, label: mark_label(mark) })
   rungs = List.filled_by(ladder.rungs.size, i => FilterOption {
     value: "{i + 1}",
@@ -18,8 +37,10 @@ fn columns(ladder: Ladder) -> List<data_table.Column> {
   })
 
   [
-    column("details.name", "Jeweler", cell_class: "wrap", also_shows: ["details.contact"]),
-    column("details.city", "City", filter: true),
+    column("details.name", "Jeweler", cell_class: "wrap", also_shows: [
+      "details.contact", "details.city",
+    ]),
+    column("city_key", "City", options: cities(rows), searchable: false),
     column("mark", "Status", options: marks, cell_class: "card-top"),
     column("rung", "Rung", options: rungs),
     column("held", "Holding"),
@@ -48,7 +69,7 @@ view JewelersScreen(
   live table = data_table.table(
     @rows,
     row => row.id,
-    columns(@ladder),
+    columns(@ladder, @rows),
     @query,
     default_sort: "details.name",
     on.query: (@search, @filter, @sort, @page, @page_size) = value.parts(),
@@ -76,7 +97,7 @@ view JewelersScreen(
 view Cell(jeweler: JewelerRow, field: Text) {
   match field {
     "details.name" => <a class="row-link" href="/jewelers/{jeweler.id}">{jeweler.details.name}</a>
-    "details.city" => "{jeweler.details.city}"
+    "city_key" => "{jeweler.details.city}"
     "mark" => <MarkBadge mark={jeweler.mark}/>
     "rung" => <RungMark jeweler={jeweler}/>
     "held" => "{rupees(jeweler.held)}"
