@@ -69,7 +69,7 @@ There are none.
 - Names are compared when a jeweler is added or renamed. Matching entries that an earlier release let in all stay, and can be lent to and edited, so long as an edit makes no new match.
 - An invitation that hasn't been accepted ends, as if withdrawn, when whoever last sent it is disabled or given a role that couldn't send it. It doesn't come back with them. Those who have joined stay.
 - People shows who last invited each person. An invitation from before senders were recorded has none, and stays.
-- A phone field shows as typed, on the jeweler's page and in Today's overdue and due rows. It's split at "/", "," and ";", and each part with seven digits or more is a link. That dials the part's first number, and leaves out a label or an "ext 12".
+- A phone field shows as typed, on the jeweler's page and in Today's overdue and due rows. It's split at "/", "," and ";", and each part with seven digits or more is a link. That dials the part's first number. Digits are dialed along with a number unless a letter, "/", "," or ";" comes between them. So "ext 12" is left out, but "9820011223 9820044556" dials both as one, and "Mob 1: 9820011223" dials the 1.
 - A search of the parcels is refused if it's over 4,000 bytes.
 - A jeweler can't be removed from the book.
 - A voided parcel counts for nothing, and can't be brought back. It stays on record, so it still takes a manager to rename its jeweler.

@@ -6,6 +6,8 @@ NOTES.md has the rules, who may do what, and any open question.
 
 One shop gets one limit, so a name that matches another in its city is refused. Matching ignores case, spaces, punctuation, "and", a first "M/s" or "Messrs", an ending such as "Pvt. Ltd.", and which way "Jewellers" or "Jewellery" is spelled or punctuated. A title or an ending has to be a word of its own. It guesses no further. So "M. S. Shah Jewellers", "Shah Jewellery", "Shah Jewellers L.L.P." and "Saha Jewellers" each get a limit of their own beside "Shah Jewellers", as does "Bombay" beside "Mumbai". Two entries can't be merged.
 
+A jeweler's phone numbers are links. Digits are dialed along with a number unless a letter, "/", "," or ";" comes between them, so put one of those between two numbers.
+
 ## Starting it
 
     stet build
