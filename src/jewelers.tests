@@ -1,9 +1,12 @@
 import test_tabs { css }
+import server/saved_state
 import server/scenarios { TestClient }
 import ./account { joined }
 import ./main { play }
+import ./parcel { Parcel }
 import ./parcels { lend_parcel, settle_parcel }
 import ./sample_book { fill_book, find_jeweler, open_jeweler, table_rows }
+import ./standing { lent, march }
 
 // Returns the jeweler's id.
 pub fn add_jeweler(rep: TestClient, name: Str, city: Str = "Jaipur") -> Text {
@@ -209,6 +212,29 @@ test "a pair that's already in the book can have a phone changed, but can't be j
   }
 
   expect check_not_listed(book, Details { name: third, city: "Surat" }, was: none) fails _
+}
+
+test "each of a pair that's already in the book keeps its holding and its own limit" {
+  var book = State { next_number: 3 }
+  for i, name in ["Soni Jewellers", "M/s Soni Jeweller's"] {
+    book.jewelers.insert("{i}", Jeweler {
+      details: Details { name, city: "Jaipur" },
+      added_by: "asha",
+    })
+
+    book.parcels.insert(i + 1, Parcel { ..lent(i + 1, 40_000), jeweler_id: "{i}" })
+  }
+
+  asha = backend.fake_user("asha")
+  for id in ["0", "1"] {
+    before = copy book
+    var tx = saved_state.fake_tx("asha", march(2).start_of_day())
+    was = access.jeweler(book, asha, id).details
+    _ = update(asha, edit book, id, Edit.of(was, Details { ..was, phone: "98200 11223" }))
+    _ = parcels.lend(asha, edit book, edit tx, id, "Ovals", 60_000, march(10))
+    saved_state.run_rules(before, book, edit tx)
+    expect tx.broken_rule is none and book.standing_of(id, march(2)).held == 100_000
+  }
 }
 
 // Each link is its text and the number that it dials.
