@@ -8,9 +8,8 @@ pub view ParcelCell(parcel: ParcelRow, field: Text) {
   match field {
     "number" => <a class="row-link" href="/parcels/{parcel.number}">"#{parcel.number}"</a>
     "jeweler" => <div>
-      <div>"{parcel.jeweler.trim()}, {parcel.city}"</div> <small class="muted">
-        {parcel.stones}
-      </small>
+      <div>"{parcel.jeweler.trim()}, {parcel.city}"</div>
+      <small class="muted">{parcel.stones}</small>
     </div>
     "stones" => <a class="row-link" href="/parcels/{parcel.number}">
       "#{parcel.number} · {parcel.stones}"
