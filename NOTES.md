@@ -1,7 +1,7 @@
 # Notes
 
 ## Open questions for the owner
-There are none.
+- Should an ending count when it's run into "Jewellers"? Endings have to be whole words, so "Soni JewellersLtd" is let in beside "Soni Jewellers", and so is "M/s Soni JewellersLtd" beside "Soni Jewellers Ltd".
 
 ## Rules that always hold
 ### Lending and settling
@@ -16,7 +16,7 @@ There are none.
 - However many parts it has, a parcel makes at most one step on the ladder, and none until it's settled. The settlement's day alone decides lateness and its turn, and a purchase in any part counts as its purchase.
 - Nobody sets a rung by hand. It's worked out from the history.
 - Each rung's limit is higher than the one below it.
-- No jeweler is entered twice under one name and city, which would double their limit. No way of spacing or punctuating "Jewellers" or "Jewellery" makes a name new.
+- No jeweler is entered twice under one name and city, which would double their limit. No way of spacing or punctuating "Jewellers" or "Jewellery" makes a name new, so long as any title or ending stays a word of its own.
 - A parcel is never deleted. Its jeweler, rep, stones, value, day of lending and which parcel it was passed on from never change.
 - Every correction to a parcel is kept, with what it did, who made it and why. What a settlement or a part once said is never lost.
 - Correcting amounts never changes what a jeweler holds, whether a settlement was on time, or the order of their settlements.
