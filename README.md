@@ -2,11 +2,7 @@
 
 A prospect book for a lab-grown diamond seller's sales team. Reps lend parcels of stones to jewelers, and record how much was bought or returned, all at once or in parts. What a settlement returns can be passed straight on to the next jeweler. A manager sets a ladder of limits, and the app works out each jeweler's rung from their history. It opens on who is overdue and who is ready for a larger parcel.
 
-NOTES.md has the rules, who may do what, and any open question.
-
-One shop gets one limit, so a name that matches another in its city is refused. Matching ignores case, spaces, punctuation, "and", a first "M/s" or "Messrs", an ending such as "Pvt. Ltd.", and which way "Jewellers" or "Jewellery" is spelled or punctuated. A title or an ending has to be a word of its own. It guesses no further. So "M. S. Shah Jewellers", "Shah Jewellery", "Shah Jewellers L.L.P." and "Saha Jewellers" each get a limit of their own beside "Shah Jewellers", as does "Bombay" beside "Mumbai". Two entries can't be merged.
-
-A jeweler's phone numbers are links. Digits are dialed along with a number unless a letter, "/", "," or ";" comes between them, so put one of those between two numbers.
+NOTES.md has the rules, and who may do what.
 
 ## Starting it
 
@@ -16,6 +12,31 @@ A jeweler's phone numbers are links. Digits are dialed along with a number unles
 Open http://127.0.0.1:8080 and sign in. Set your limits under Ladder, and invite the team under People. `SMTP=log` prints each invitation's link in place of mailing it. The server also starts with no settings, but nobody can sign in until it has been given an admin. Any admin can demote or disable another.
 
 To work on it, use `stet run --watch`, `stet test` and `stet prove`, with Node 22.15 or later. Start reading at src/state.stet for the data and its rules, src/standing.stet for the rungs, and src/access.stet for who may do what. The page is in site/, and share/ has what both sides use.
+
+## Limits
+
+**What can be entered**
+- Amounts are whole rupees, up to ₹100 crore. A ladder has 1 to 10 rungs.
+- A parcel is lent on the day that it's recorded, so older history can't be entered. Its due date is from today to 90 days ahead.
+- A name may have 80 characters for a jeweler, 40 for a city, 20 for a rung and 100 for someone on the team. A contact or a phone field may have 60, stones or a reason 200, and a note 1,000. A search of the parcels is refused if it's over 4,000 bytes.
+
+**Jewelers**
+- A jeweler can't be removed, and two entries can't be merged.
+- A name that matches another in its city is refused, but matching goes no further than NOTES.md says. "M. S. Shah Jewellers", "Shah Jeweller", "Shah Jewellery", "Shah JewellersLtd", "Shah Jewellers (P) Ltd" and "Shah Jewellers L.L.P." are all let in beside "Shah Jewellers", as is "Bombay" beside "Mumbai". A shop that gets in twice has two limits, and can borrow on one while it's overdue on the other.
+- The City filter takes "&" for punctuation, so "Daman & Diu" and "Daman and Diu" are two choices.
+- A phone link dials other digits along with a number unless a letter, "/", "," or ";" comes between them. So "ext 12" is left out, but "9820011223 9820044556" is dialed as one number, and "Mob 1: 9820011223" dials the 1.
+
+**Settling and passing on**
+- A limit is checked only when a parcel is lent. A late settlement, a new ladder or a manager's correction can leave a jeweler over it. They then keep what they hold, are marked, and get no more until there's room.
+- Settle's forecast can be wrong for a backdated settlement. It may promise a climb that a later settlement has already undone. The message afterwards gives the true rung.
+- The stones that are suggested for passing on are the first parcel's description, which may name the first jeweler. Edit them, or that name will be on the next jeweler's memo.
+- The list of jewelers to pass stones on to shows 100 at a time, and typing finds the rest. A jeweler who is renamed after being picked still gets the stones.
+- Nothing keeps a parcel in step with the one that it was passed on from. Correcting, reopening or voiding either leaves the other alone, so reopening the first counts the same stones as out twice.
+
+**Speed and space**
+- Many waiting follow-ups slow Today. Over a slow connection, marking one done took about 2 seconds with 50 waiting, and 5 seconds with 100.
+- The lists read every parcel, so they slow as the book grows. With 1,000 jewelers and 10,000 parcels, each took under a tenth of a second. Nothing limits how much one account can add.
+- The disk that a parcel takes grows with the square of its parts. One with 3,000 parts took over 3 GB.
 
 ## What's proved
 
