@@ -1,7 +1,7 @@
 // Scenes get their users from `joined`, `signed_in` and `join_by_form`, and from people.tests.
-import test_tabs { BrowserTab, open_tab }
+import test_tabs { BrowserTab, css, open_tab }
 import server/scenarios {
-  Checkpoint, Reply, TestClient, anonymous, as_user, becomes_true, checkpoint, last_as_reply,
+  Checkpoint, Reply, TestClient, anonymous, as_user, becomes_true, checkpoint, last_as_reply, wait,
 }
 import ./main { play }
 import ./people { invited }
@@ -72,13 +72,19 @@ test "signing in takes the right password, which its owner can change" with scen
   })
 }
 
-test "nobody joins without the code that was mailed to their address" with scenarios {
+test "a visitor is offered no way to join, and a request to is refused" with scenarios, test_tabs {
+  code: Text? = each(none, "123456")
   play(() => {
+    tab = open_tab("/")
+    expect tab.texts(css("main :is(button, a)")) == ["Sign in", "Forgot your password?"]
+    expect tab.is_visible("New to the team? Ask your manager for an invitation.")
+
     since = checkpoint()
-    _ = post_join("ann", none)
-    code = if anyone_may_join { mailed_code("ann", since) } else { "" }
-    refusal = if anyone_may_join { "That code is wrong" } else { "You need an invitation" }
-    expect post_join("bo", code).contains(refusal)
-    expect anonymous().send(Server.account.sign_in("bo@example.com", "a-password")) fails _
+    reply = post_join("ann", code)
+    expect reply.status() == 403 and reply.contains("You need an invitation to join.")
+    wait(1m)
+    expect since.outgoing_calls("MAIL {address_of("ann")}").is_empty()
+    expect signed_in("admin").send(Server.people.list()).map(person => person.name) == ["Admin"]
+    expect anonymous().send(Server.account.sign_in("ann@example.com", "a-password")) fails _
   })
 }

@@ -73,6 +73,21 @@ test "an admin can disable another, even the first, but not themselves" with sce
   })
 }
 
+test "a withdrawn invitation's link is dead, and a new one lets her in" with scenarios, test_tabs {
+  play(() => {
+    (meera, _) = invited("Meera", :manager)
+    withdrawn = send_invitation(meera, "Asha")
+    office = meera.open_tab("/people")
+    office.click("Manage asha@example.com")
+    office.click("Withdraw the invitation")
+    expect not office.has_text(css(".people"), "Asha")
+    expect accept(withdrawn) fails e and e.message == "This link has been used or has expired."
+
+    accept(send_invitation(meera, "Asha"))
+    expect signed_in("Asha").send(Server.account.my_name()) == "Asha"
+  })
+}
+
 test "a disabled manager's invitation ends, and doesn't come back with her" with scenarios {
   play(() => {
     (admin, (meera, meera_id)) = (signed_in("admin"), invited("Meera", :manager))
