@@ -1,2 +1,0 @@
-// Whoever has an account sees the whole book, so a manager has to invite each of them.
-pub const anyone_may_join = false
