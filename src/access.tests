@@ -2,14 +2,14 @@ import calls { Edit }
 import server/access_test { Customer }
 import server/scenarios { anonymous }
 import server/two_worlds
-import ./account { joined, signed_in }
 import ./jewelers { add_jeweler }
-import ./main { play }
-import ./parcels { lend_parcel }
-import ./people { invited }
-import ./standing { march }
-import ./notes
 import ./limits { ladder_of }
+import ./main { play }
+import ./notes
+import ./parcels { lend_parcel }
+import ./people
+import ./testing/records { march }
+import ./testing/team { invited, joined, signed_in }
 
 // This fails if a user can see or change what's another's, or use what's only for staff. It finds
 // each export by itself. What the whole team shares is listed here.

@@ -1,9 +1,9 @@
 // The City filter on Jewelers.
 import test_tabs { BrowserTab, css }
 import server/scenarios { wait }
-import ./account { joined }
 import ./jewelers { add_jeweler }
 import ./main { play }
+import ./testing/team { joined }
 
 with scenarios, test_tabs
 

@@ -1,12 +1,11 @@
 import tasks
 import server/scenarios { TestClient, move_clock, wait }
-import ./account { joined }
 import ./jewelers { add_jeweler }
 import ./main { play }
 import ./parcels { as_it_is, lend_parcel, settle_parcel }
-import ./people { invited }
 import ./sample_book { fill_book, find_jeweler }
-import ./standing { march }
+import ./testing/records { march }
+import ./testing/team { joined }
 
 pub fn void_parcel(client: TestClient, number: Int) {
   client.send(Server.corrections.void(as_it_is(client, number), "A slip"))
@@ -153,7 +152,7 @@ fn settle_late_and_then_on_time() -> (TestClient, TestClient) {
   wait(72h)
   _ = settle_parcel(asha, late, 10_000, day: 4)
   expect settle_parcel(asha, on_time, 20_000, day: 4).rung == 2
-  (asha, invited("Meera", :manager).0)
+  (asha, joined("Meera", :manager))
 }
 
 test "a late settlement whose amounts are put right is still late, and keeps its turn"
@@ -199,7 +198,7 @@ test "a correction of amounts that's refused saves nothing" with scenarios {
 test "of two managers who correct the same amounts at once, one is told that they've changed"
     with scenarios {
   play(() => {
-    managers = [settle_late_and_then_on_time().1, invited("Ravi", :manager).0]
+    managers = [settle_late_and_then_on_time().1, joined("Ravi", :manager)]
     seen = as_it_is(managers[0], 1)
     corrections = [
       Server.corrections.correct_amounts(seen, 15_000, 25_000, "A typo"),

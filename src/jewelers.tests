@@ -1,12 +1,12 @@
 import test_tabs { css }
 import server/saved_state
 import server/scenarios { TestClient }
-import ./account { joined }
 import ./main { play }
 import ./parcel { Parcel }
 import ./parcels { lend_parcel, settle_parcel }
 import ./sample_book { fill_book, find_jeweler, open_jeweler, table_rows }
-import ./standing { lent, march }
+import ./testing/records { lent, march }
+import ./testing/team { joined }
 
 // Returns the jeweler's id.
 pub fn add_jeweler(rep: TestClient, name: Str, city: Str = "Jaipur") -> Text {

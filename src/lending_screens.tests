@@ -1,10 +1,10 @@
 // Lending and settling through the page. sample_book.tests has the figures that these start from.
 import test_tabs { BrowserTab, css }
-import server/scenarios { TestClient, becomes_true, wait }
+import server/scenarios { becomes_true, wait }
 import ./main { play }
 import ./parcels
 import ./sample_book { fill_book, open_jeweler }
-import ./standing { march }
+import ./testing/records { march }
 
 with scenarios, test_tabs
 

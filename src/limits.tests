@@ -1,9 +1,9 @@
 import test_tabs { css }
 import server/scenarios { TestClient, wait }
-import ./account
 import ./main { play }
 import ./parcels { lend_parcel }
 import ./sample_book { fill_book, find_jeweler }
+import ./testing/team { signed_in }
 
 with scenarios
 
@@ -74,7 +74,7 @@ test "one manager's ladder doesn't overwrite another's unseen" {
   play(() => {
     meera = fill_book().meera
     stale = meera.send(Server.limits.current())
-    set_limits(account.signed_in("admin"), [500])
+    set_limits(signed_in("admin"), [500])
     expect meera.send(Server.limits.set(Edit.of(stale, ladder_of([900])))) fails e
       and e.code == "changed_elsewhere"
   })

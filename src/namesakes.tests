@@ -1,10 +1,10 @@
 // Telling two shops of one name apart.
 import test_tabs { BrowserTab, css }
 import server/scenarios { TestClient, wait }
-import ./account { joined }
 import ./jewelers { add_jeweler }
 import ./main { play }
 import ./parcels { lend_parcel, settle_parcel }
+import ./testing/team { joined }
 
 with scenarios, test_tabs
 

@@ -1,10 +1,10 @@
 import test_tabs { css }
 import server/scenarios { anonymous, wait }
 import server/two_worlds
-import ./account { joined, signed_in }
 import ./jewelers { add_jeweler }
 import ./main { play }
-import ./standing { march }
+import ./testing/records { march }
+import ./testing/team { joined, signed_in }
 
 with scenarios
 

@@ -1,12 +1,11 @@
 import test_tabs { BrowserTab, css }
 import server/scenarios { wait }
-import ./account { joined, signed_in }
 import ./jewelers { Details, add_jeweler }
 import ./main { play }
 import ./parcels { as_it_is, lend_parcel, settle_parcel }
 import ./parts { record_part, shahs_figures }
-import ./people { invited }
 import ./sample_book { fill_book }
+import ./testing/team { joined, new_team, signed_in }
 
 with scenarios, test_tabs
 
@@ -166,7 +165,7 @@ test "the totals count what's still out, and a part is the lender's whoever reco
 
 // Parcel 1 gets parts of 31 March, 2 April and then 30 March, and is settled on 2 April.
 pub fn settle_across_two_months() {
-  (lender, _) = (joined("Asha"), invited("Meera", :manager))
+  lender = new_team().asha
   due = Date.of(2027, 4, 10) else never
   _ = lender.send(Server.parcels.lend(add_jeweler(lender, "Shah"), "Rounds", 90_000, due))
   wait(24h * 30)

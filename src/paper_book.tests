@@ -2,17 +2,16 @@
 import calls
 import random
 import server/scenarios { TestClient, kill, start, wait }
-import ./account { joined }
+import ./corrections { correct_bought, move_due_date, reopen_parcel, void_parcel }
 import ./jewelers { add_jeweler }
 import ./limits { set_limits }
 import ./main { play }
-import ./parcels { as_it_is, lend_parcel, settle_parcel }
-import ./people { invited }
-import ./corrections { correct_bought, move_due_date, reopen_parcel, void_parcel }
 import ./overview { Scope }
+import ./parcels { as_it_is, lend_parcel, settle_parcel }
 import ./parts { correct_part, record_part, strike_out_part }
 import ./passing_on { passing }
 import ./trail
+import ./testing/team { Team, new_team }
 
 const paper_limits: List<Int> = [100, 150, 200]
 
@@ -263,7 +262,8 @@ fn expect_same_memo_and_trail(line: Line, client: TestClient) {
 test "the server agrees with a book kept by hand" (seed: u64) with scenarios {
   set_time_limit(5m)
   play(() => {
-    team = [joined("Asha"), joined("Vikram"), invited("Meera", :manager).0]
+    Team { asha, vikram, meera } = new_team()
+    team = [asha, vikram, meera]
 
     // Kothari only gets what's passed on, and so often has room for it.
     shops = [

@@ -1,11 +1,10 @@
 // These call the server directly, as anyone could. A scene starts on 1 March, at 14:30 in India.
 import tasks
 import server/scenarios { TestClient, anonymous, kill, move_clock, start, wait }
-import ./account { joined }
 import ./jewelers { add_jeweler }
 import ./main { play }
-import ./people { invited }
-import ./standing { march }
+import ./testing/records { march }
+import ./testing/team { Team, joined, new_team }
 
 // `due` is a day in March. Returns the parcel's number.
 pub fn lend_parcel(rep: TestClient, jeweler_id: Str, value: Int, due: Int = 10) -> Int {
@@ -138,7 +137,7 @@ test "bought and returned have to add up to the parcel" with scenarios {
 
 test "a rep settles only their own parcels, and only a manager can backdate" with scenarios {
   play(() => {
-    (asha, vikram, (meera, _)) = (joined("Asha"), joined("Vikram"), invited("Meera", :manager))
+    Team { asha, vikram, meera } = new_team()
     shah = add_jeweler(asha, "Shah")
     wait(24h)
     number = lend_parcel(asha, shah, 900, due: 2)
@@ -157,7 +156,7 @@ test "a rep settles only their own parcels, and only a manager can backdate" wit
 
 test "a parcel that two people settle at once climbs one rung" with scenarios {
   play(() => {
-    team = [joined("Asha"), invited("Meera", :manager).0]
+    team = [joined("Asha"), joined("Meera", :manager)]
     shah = add_jeweler(team[0], "Shah")
     settling =
       Server.parcels.settle(as_it_is(team[0], lend_parcel(team[0], shah, 900)), 900, 0, march(1))

@@ -1,6 +1,6 @@
 // Settling a parcel in parts, through the page.
 import test_tabs { BrowserTab, css }
-import server/scenarios { becomes_true, wait }
+import server/scenarios { wait }
 import ./corrections { void_parcel }
 import ./jewelers { Details }
 import ./main { play }

@@ -1,26 +1,20 @@
 import tasks
 import test_tabs { css }
 import server/scenarios { TestClient, kill, start, wait }
-import ./account { joined }
 import ./corrections { reopen_parcel, void_parcel }
 import ./jewelers { add_jeweler }
 import ./main { play }
 import ./parcels { as_it_is, lend_parcel, settle_parcel }
-import ./people { invited }
-import ./sample_book { Team, find_jeweler }
-import ./standing { march }
+import ./sample_book { find_jeweler }
 import ./trail
+import ./testing/records { march }
+import ./testing/team { Team, new_team }
 
 with scenarios
 
 // Starts a book in which Asha has lent parcel 1 to Shah. Also returns Shah's id.
 pub fn lend_to_shah(value: Int, due: Int) -> (Team, Text) {
-  team = Team {
-    asha: joined("Asha"),
-    vikram: joined("Vikram"),
-    meera: invited("Meera", :manager).0,
-  }
-
+  team = new_team()
   shah = add_jeweler(team.asha, "Shah")
   _ = lend_parcel(team.asha, shah, value, due)
   (team, shah)

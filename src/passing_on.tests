@@ -1,30 +1,28 @@
 // These call the server directly, as anyone could. passing_on_screens.tests goes through the page.
 import tasks
 import server/scenarios { TestClient, kill, start, wait }
-import ./account { joined }
 import ./corrections { correct_bought, reopen_parcel, void_parcel }
 import ./jewelers { add_jeweler }
 import ./main { play }
 import ./overview { Total }
-import ./parcels { as_it_is, lend_parcel, settle_parcel }
+import ./parcels { as_it_is, lend_parcel }
 import ./parts { record_part, shahs_figures }
-import ./people { invited }
-import ./sample_book { Team, find_jeweler }
-import ./standing { march }
+import ./testing/records { march }
+import ./testing/team { Team, new_team }
 
 with scenarios
 
 pub data Shops { shah: Text, mehta: Text, kothari: Text }
 
 pub fn new_book() -> (Team, Shops) {
-  (asha, vikram) = (joined("Asha"), joined("Vikram"))
+  team = new_team()
   shops = Shops {
-    shah: add_jeweler(asha, "Shah", city: "Pune"),
-    mehta: add_jeweler(asha, "Mehta", city: "Mumbai"),
-    kothari: add_jeweler(asha, "Kothari", city: "Jaipur"),
+    shah: add_jeweler(team.asha, "Shah", city: "Pune"),
+    mehta: add_jeweler(team.asha, "Mehta", city: "Mumbai"),
+    kothari: add_jeweler(team.asha, "Kothari", city: "Jaipur"),
   }
 
-  (Team { asha, vikram, meera: invited("Meera", :manager).0 }, shops)
+  (team, shops)
 }
 
 // `due` and `day` are in March.

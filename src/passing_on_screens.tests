@@ -8,8 +8,8 @@ import ./parcels { lend_parcel }
 import ./parts { record_part }
 import ./passing_on { new_book, pass_ovals_to_mehta, whole_book }
 import ./sample_book { find_jeweler }
-import ./standing { march }
 import ./trail
+import ./testing/records { march }
 
 with scenarios, test_tabs
 

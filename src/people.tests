@@ -1,34 +1,13 @@
 import random
 import tasks
-import test_tabs { css, open_tab }
-import server/scenarios { TestClient, anonymous, checkpoint, wait }
-import ./account { address_of, mailed_code, signed_in }
+import test_tabs { css }
+import server/scenarios { anonymous, checkpoint, wait }
+import ./account
 import ./main { play }
-import ./people
 import ./reset
 import ./roles { Role }
-
-// Returns someone whom the admin has invited, and their account's id.
-pub fn invited(name: Str, role: Role = :rep) -> (TestClient, Text) {
-  admin = signed_in("admin")
-  accept(send_invitation(admin, name, role))
-  (signed_in(name), id_of(admin, name))
-}
-
-// Returns the code in the link that's mailed to them.
-fn send_invitation(sender: TestClient, name: Str, role: Role = :rep) -> Text {
-  since = checkpoint()
-  sender.send(Server.people.invite(name, address_of(name), role))
-  mailed_code(name, since)
-}
-
-fn accept(code: Str) {
-  anonymous().send(Server.reset.set_password(code, "a-password"))
-}
-
-fn id_of(staff: TestClient, name: Str) -> Text {
-  everyone = staff.send(Server.people.list())
-  copy (everyone.first_where(it => it.email == address_of(name)) else panic("not listed")).id
+import ./testing/team {
+  accept, address_of, id_of, invited, joined, mailed_code, send_invitation, signed_in,
 }
 
 test "an admin invites someone as a manager, demotes them, and disables them"
@@ -75,7 +54,7 @@ test "an admin can disable another, even the first, but not themselves" with sce
 
 test "a withdrawn invitation's link is dead, and a new one lets her in" with scenarios, test_tabs {
   play(() => {
-    (meera, _) = invited("Meera", :manager)
+    meera = joined("Meera", :manager)
     withdrawn = send_invitation(meera, "Asha")
     office = meera.open_tab("/people")
     office.click("Manage asha@example.com")
@@ -243,7 +222,7 @@ test "on People, names and roles line up whether or not a row has a menu"
     with scenarios, test_tabs {
   test_tabs.browser_only()
   play(() => {
-    (meera, _) = invited("Meera", :manager)
+    meera = joined("Meera", :manager)
     accept(send_invitation(meera, "Asha"))
     _ = send_invitation(meera, "Vikram")
     tab = meera.open_tab("/people")

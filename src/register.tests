@@ -6,7 +6,7 @@ import ./parcel_row { Stage }
 import ./parcels
 import ./parts { record_part }
 import ./sample_book { fill_book, table_rows }
-import ./standing { march }
+import ./testing/records { march }
 
 with scenarios
 

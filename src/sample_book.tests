@@ -1,17 +1,15 @@
 // A small book with a jeweler in each kind of standing, for the page's tests to read back.
 import test_tabs { BrowserTab, css }
 import server/scenarios { TestClient, wait }
-import ./account { joined }
 import ./jeweler_row { JewelerRow }
 import ./jewelers { add_jeweler }
 import ./parcels { lend_parcel, settle_parcel }
-import ./people { invited }
+import ./testing/team { Team, new_team }
 
-pub data Team { asha: TestClient, vikram: TestClient, meera: TestClient }
-
-// Leaves the clock at 4 March. Meera is the manager.
+// Leaves the clock at 4 March.
 pub fn fill_book() -> Team {
-  (asha, vikram) = (joined("Asha"), joined("Vikram"))
+  team = new_team()
+  Team { asha, vikram, .. } = team
   bhima = add_jeweler(asha, "Bhima Gold House", city: "Kochi")
   kothari = add_jeweler(asha, "Kothari Gems")
   mehta = add_jeweler(vikram, "Mehta Jewels", city: "Mumbai")
@@ -33,7 +31,7 @@ pub fn fill_book() -> Team {
   wait(72h)
   _ = settle_parcel(asha, kept_too_long, 8_000, day: 4)
 
-  Team { asha, vikram, meera: invited("Meera", :manager).0 }
+  team
 }
 
 pub fn open_jeweler(client: TestClient, name: Str) -> BrowserTab {

@@ -1,5 +1,5 @@
 import ../share/ladder { Rung }
-import ./parcel { Part, Settlement }
+import ./testing/records { lent, march, settled, with_part }
 
 const three_rungs = Ladder {
   rungs: [
@@ -7,53 +7,6 @@ const three_rungs = Ladder {
     Rung { name: "Mid", limit: 200 },
     Rung { name: "Top", limit: 400 },
   ],
-}
-
-pub fn march(day: Int) -> Date {
-  Date.of(2027, 3, day) else panic("that's not a day in March")
-}
-
-// A parcel that's out, and is due on 10 March.
-pub fn lent(number: Int, value: Int) -> Parcel {
-  Parcel {
-    number,
-    jeweler_id: "shah",
-    rep_id: "asha",
-    stones: "Rounds",
-    value,
-    lent_on: march(1),
-    due: march(10),
-  }
-}
-
-pub fn settled(parcel: Parcel, day: Int, bought: Int, recorded_after: Duration = 0s) -> Parcel {
-  settlement = Settlement {
-    day: march(day),
-    bought,
-    returned: parcel.held() - bought,
-    recorded_by: "asha",
-    recorded_at: march(day).start_of_day() + recorded_after,
-  }
-
-  Parcel { ..parcel, status: :settled(settlement) }
-}
-
-// The part that Asha would record next, on a day in March.
-pub fn next_part(parcel: Parcel, day: Int, bought: Int, returned: Int) -> Part {
-  Part {
-    number: parcel.parts.size + 1,
-    day: march(day),
-    bought,
-    returned,
-    stones: "Pears",
-    recorded_by: "asha",
-    recorded_at: march(day).start_of_day(),
-    corrections_before: parcel.corrections.size,
-  }
-}
-
-pub fn with_part(parcel: Parcel, day: Int, bought: Int, returned: Int) -> Parcel {
-  Parcel { ..parcel, parts: parcel.parts + [next_part(parcel, day, bought, returned)] }
 }
 
 // Parcels worth 100 that were settled on one day, a minute apart, in these ways.

@@ -3,7 +3,7 @@
 // rule could refuse it and hide the loss.
 import ./jeweler { Details }
 import ./parcel { Change, Correction, Part, Settlement }
-import ./standing { lent, march, next_part, settled, with_part }
+import ./testing/records { lent, march, next_part, settled, with_part }
 
 // Shah is on the first rung, and holds this parcel of Asha's, which is due on 10 March.
 fn first_parcel() -> Parcel { lent(1, 60_000) }

@@ -1,17 +1,16 @@
 import test_tabs { BrowserTab, css }
 import server/scenarios { move_clock, wait }
-import ./account { joined, signed_in }
+import ./corrections { correct_bought, move_due_date, reopen_parcel, void_parcel }
 import ./jewelers { add_jeweler }
 import ./main { play }
+import ./overview { settle_across_two_months }
 import ./parcel_row { Stage }
 import ./parcels { as_it_is, lend_parcel, settle_parcel }
-import ./people { invited }
-import ./sample_book { fill_book, find_jeweler }
-import ./standing { march }
-import ./corrections { correct_bought, move_due_date, reopen_parcel, void_parcel }
-import ./overview { settle_across_two_months }
-import ./passing_on { pass_on, pass_ovals_to_mehta }
 import ./parts { lend_to_shah, record_part }
+import ./passing_on { pass_on, pass_ovals_to_mehta }
+import ./sample_book { fill_book, find_jeweler }
+import ./testing/records { march }
+import ./testing/team { new_team, signed_in }
 
 with scenarios, test_tabs
 
@@ -116,7 +115,7 @@ test "a memo lends stones, and can be signed, just while its parcel is out" {
 
 test "a manager mends a typo a month later, and the trail keeps all that the settlement has said" {
   play(() => {
-    (asha, _) = (joined("Asha"), invited("Meera", :manager))
+    asha = new_team().asha
     shah = add_jeweler(asha, "Shah")
     _ = settle_parcel(asha, lend_parcel(asha, shah, 50_000), 10_000)
     expect settle_parcel(asha, lend_parcel(asha, shah, 200_000, due: 2), 12_000).rung == 3
