@@ -2,13 +2,12 @@ import calls { Edit }
 import server/access_test { Customer }
 import server/scenarios { anonymous }
 import server/two_worlds
-import ./jewelers { add_jeweler }
-import ./limits { ladder_of }
+import ./limits
 import ./main { play }
 import ./notes
-import ./parcels { lend_parcel }
 import ./people
 import ./testing/records { march }
+import ./testing/requests { add_jeweler, ladder_of, lend_parcel }
 import ./testing/team { invited, joined, signed_in }
 
 // This fails if a user can see or change what's another's, or use what's only for staff. It finds

@@ -2,8 +2,8 @@
 import test_tabs { BrowserTab, css }
 import server/scenarios
 import ./main { play }
-import ./parcels { settle_parcel }
-import ./parts { lend_to_shah, record_part, shahs_figures }
+import ./parts { lend_to_shah }
+import ./testing/requests { record_part, rung_held_bought, settle_parcel }
 
 with scenarios, test_tabs
 
@@ -25,7 +25,7 @@ test "a slip in Bought leaves the Returned that was typed, and so is refused" {
     expect amounts(asha) == ("2000", "40000")
     asha.click("Record the settlement")
     expect asha.has_text(css("dialog"), "come to ₹42,000")
-    expect shahs_figures(team.asha) == (1, 60_000, 0)
+    expect rung_held_bought(team.asha, "Shah") == (1, 60_000, 0)
     asha.type("Bought (₹)", "20000")
     asha.click("Record the settlement")
     expect asha.texts(css(".memo dd"))[6..] == ["₹20,000", "₹40,000"]
@@ -37,7 +37,7 @@ test "a slip in Bought leaves the Returned that was typed, and so is refused" {
     meera.type("Bought (₹)", "2500")
     meera.click("Correct the amounts")
     expect meera.has_text(css("dialog"), "come to ₹37,500")
-    expect shahs_figures(team.asha) == (2, 0, 20_000)
+    expect rung_held_bought(team.asha, "Shah") == (2, 0, 20_000)
     meera.type("Bought (₹)", "25000")
     meera.click("Correct the amounts")
     expect meera.texts(css(".memo dd"))[6..] == ["₹25,000", "₹35,000"]

@@ -1,8 +1,8 @@
 // The City filter on Jewelers.
 import test_tabs { BrowserTab, css }
 import server/scenarios { wait }
-import ./jewelers { add_jeweler }
 import ./main { play }
+import ./testing/requests { add_jeweler }
 import ./testing/team { joined }
 
 with scenarios, test_tabs

@@ -1,31 +1,15 @@
 import tasks
 import server/scenarios { TestClient, move_clock, wait }
-import ./jewelers { add_jeweler }
+import ./jewelers
 import ./main { play }
-import ./parcels { as_it_is, lend_parcel, settle_parcel }
-import ./sample_book { fill_book, find_jeweler }
+import ./parcels
+import ./sample_book { fill_book }
 import ./testing/records { march }
+import ./testing/requests {
+  add_jeweler, as_it_is, correct_bought, find_jeweler, lend_parcel, move_due_date, reopen_parcel,
+  rung_held_bought, settle_parcel, void_parcel,
+}
 import ./testing/team { joined }
-
-pub fn void_parcel(client: TestClient, number: Int) {
-  client.send(Server.corrections.void(as_it_is(client, number), "A slip"))
-}
-
-pub fn move_due_date(client: TestClient, number: Int, day: Int) {
-  client.send(Server.corrections.move_due(as_it_is(client, number), march(day), "Holi"))
-}
-
-pub fn reopen_parcel(client: TestClient, number: Int) {
-  client.send(Server.corrections.reopen(as_it_is(client, number), "Wrong parcel"))
-}
-
-// Whatever isn't bought is returned.
-pub fn correct_bought(client: TestClient, number: Int, bought: Int) {
-  shown = client.send(Server.parcels.one(number))
-  total = shown.parcel.value - shown.parts.sum(part => part.bought + part.returned)
-  seen = Seen.of(shown.parcel.version)
-  client.send(Server.corrections.correct_amounts(seen, bought, total - bought, "A typo"))
-}
 
 test "a rep voids today's slip, but can't make an overdue parcel vanish" with scenarios {
   play(() => {
@@ -78,8 +62,7 @@ test "reopening a settlement takes back its rung, and the stones count as held" 
   play(() => {
     meera = fill_book().meera
     reopen_parcel(meera, 6)
-    mehta = find_jeweler(meera, "Mehta")
-    expect (mehta.rung, mehta.held, mehta.bought) == (1, 90_000, 0)
+    expect rung_held_bought(meera, "Mehta") == (1, 90_000, 0)
   })
 }
 
@@ -161,8 +144,7 @@ test "a late settlement whose amounts are put right is still late, and keeps its
     (_, meera) = settle_late_and_then_on_time()
     correct_bought(meera, 1, 15_000)
     expect meera.send(Server.parcels.one(1)).parcel.stage == :late
-    shah = find_jeweler(meera, "Shah")
-    expect (shah.rung, shah.held, shah.bought) == (2, 0, 35_000)
+    expect rung_held_bought(meera, "Shah") == (2, 0, 35_000)
   })
 }
 

@@ -3,15 +3,11 @@ import server/saved_state
 import server/scenarios { TestClient }
 import ./main { play }
 import ./parcel { Parcel }
-import ./parcels { lend_parcel, settle_parcel }
-import ./sample_book { fill_book, find_jeweler, open_jeweler, table_rows }
+import ./parcels
+import ./sample_book { fill_book, open_jeweler, table_rows }
 import ./testing/records { lent, march }
+import ./testing/requests { add_jeweler, find_jeweler, lend_parcel, settle_parcel }
 import ./testing/team { joined }
-
-// Returns the jeweler's id.
-pub fn add_jeweler(rep: TestClient, name: Str, city: Str = "Jaipur") -> Text {
-  rep.send(Server.jewelers.add(Details { name, city }))
-}
 
 test "a rep adds a jeweler, and the rest of the team sees them" with scenarios, test_tabs {
   play(() => {

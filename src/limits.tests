@@ -1,21 +1,11 @@
 import test_tabs { css }
-import server/scenarios { TestClient, wait }
+import server/scenarios { wait }
 import ./main { play }
-import ./parcels { lend_parcel }
-import ./sample_book { fill_book, find_jeweler }
+import ./sample_book { fill_book }
+import ./testing/requests { find_jeweler, ladder_of, lend_parcel, set_limits }
 import ./testing/team { signed_in }
 
 with scenarios
-
-pub fn ladder_of(limits: [Int]) -> Ladder {
-  Ladder { rungs: limits.map(limit => Rung { name: "A rung", limit }) }
-}
-
-pub fn set_limits(client: TestClient, limits: [Int]) {
-  _ = client.send(
-    Server.limits.set(Edit.of(client.send(Server.limits.current()), ladder_of(limits)))
-  )
-}
 
 test "a rep sees who is on each rung, but can't change the ladder" with test_tabs {
   play(() => {

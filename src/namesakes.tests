@@ -1,9 +1,9 @@
 // Telling two shops of one name apart.
 import test_tabs { BrowserTab, css }
 import server/scenarios { TestClient, wait }
-import ./jewelers { add_jeweler }
+import ./jewelers
 import ./main { play }
-import ./parcels { lend_parcel, settle_parcel }
+import ./testing/requests { add_jeweler, lend_parcel, settle_parcel }
 import ./testing/team { joined }
 
 with scenarios, test_tabs

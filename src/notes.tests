@@ -1,9 +1,9 @@
 import test_tabs { css }
 import server/scenarios { anonymous, wait }
 import server/two_worlds
-import ./jewelers { add_jeweler }
 import ./main { play }
 import ./testing/records { march }
+import ./testing/requests { add_jeweler }
 import ./testing/team { joined, signed_in }
 
 with scenarios

@@ -1,11 +1,13 @@
 // The book changes while someone is typing in a dialog. sample_book.tests has the figures.
 import test_tabs { BrowserTab, css }
 import server/scenarios { TestClient, wait }
-import ./corrections { correct_bought, move_due_date, reopen_parcel, void_parcel }
-import ./jewelers { add_jeweler }
 import ./main { play }
-import ./parcels { lend_parcel, settle_parcel }
-import ./sample_book { fill_book, find_jeweler, open_jeweler }
+import ./parcels
+import ./sample_book { fill_book, open_jeweler }
+import ./testing/requests {
+  add_jeweler, correct_bought, find_jeweler, lend_parcel, move_due_date, reopen_parcel,
+  settle_parcel, void_parcel,
+}
 
 with scenarios, test_tabs
 

@@ -1,10 +1,12 @@
 import test_tabs { BrowserTab, css }
 import server/scenarios { wait }
-import ./jewelers { Details, add_jeweler }
+import ./jewelers { Details }
 import ./main { play }
-import ./parcels { as_it_is, lend_parcel, settle_parcel }
-import ./parts { record_part, shahs_figures }
+import ./parcels
 import ./sample_book { fill_book }
+import ./testing/requests {
+  add_jeweler, as_it_is, lend_parcel, record_part, rung_held_bought, settle_parcel,
+}
 import ./testing/team { joined, new_team, signed_in }
 
 with scenarios, test_tabs
@@ -183,7 +185,7 @@ test "each part and settlement is bought in its own month, and their parcel coun
   play(() => {
     settle_across_two_months()
     asha = signed_in("Asha")
-    expect shahs_figures(asha) == (2, 0, 60_000)
+    expect rung_held_bought(asha, "Shah") == (2, 0, 60_000)
     expect figures(asha.open_tab("/"))[3] == "₹25,000 in 1 parcel"
   })
 }

@@ -2,15 +2,15 @@
 import calls
 import random
 import server/scenarios { TestClient, kill, start, wait }
-import ./corrections { correct_bought, move_due_date, reopen_parcel, void_parcel }
-import ./jewelers { add_jeweler }
-import ./limits { set_limits }
+import ./jewelers
 import ./main { play }
 import ./overview { Scope }
-import ./parcels { as_it_is, lend_parcel, settle_parcel }
-import ./parts { correct_part, record_part, strike_out_part }
-import ./passing_on { passing }
+import ./parcels
 import ./trail
+import ./testing/requests {
+  add_jeweler, as_it_is, correct_bought, correct_part, lend_parcel, move_due_date, passing,
+  record_part, reopen_parcel, set_limits, settle_parcel, strike_out_part, void_parcel,
+}
 import ./testing/team { Team, new_team }
 
 const paper_limits: List<Int> = [100, 150, 200]

@@ -1,26 +1,10 @@
 // These call the server directly, as anyone could. A scene starts on 1 March, at 14:30 in India.
 import tasks
-import server/scenarios { TestClient, anonymous, kill, move_clock, start, wait }
-import ./jewelers { add_jeweler }
+import server/scenarios { anonymous, kill, move_clock, start, wait }
 import ./main { play }
 import ./testing/records { march }
+import ./testing/requests { add_jeweler, as_it_is, lend_parcel, settle_parcel }
 import ./testing/team { Team, joined, new_team }
-
-// `due` is a day in March. Returns the parcel's number.
-pub fn lend_parcel(rep: TestClient, jeweler_id: Str, value: Int, due: Int = 10) -> Int {
-  rep.send(Server.parcels.lend(jeweler_id, "Rounds", value, march(due)))
-}
-
-pub fn as_it_is(client: TestClient, number: Int) -> Seen<Version> {
-  Seen.of(client.send(Server.parcels.one(number)).parcel.version)
-}
-
-// Whatever isn't bought is returned. `day` is in March.
-pub fn settle_parcel(rep: TestClient, number: Int, bought: Int, day: Int = 1) -> Settled {
-  shown = rep.send(Server.parcels.one(number)).parcel
-  returned = if shown.version.is_out { shown.still_out - bought } else { shown.value - bought }
-  rep.send(Server.parcels.settle(Seen.of(shown.version), bought, returned, march(day)))
-}
 
 test "parcels from different reps can fill a limit, but can't pass it" with scenarios {
   play(() => {

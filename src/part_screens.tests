@@ -1,12 +1,13 @@
 // Settling a parcel in parts, through the page.
 import test_tabs { BrowserTab, css }
 import server/scenarios { wait }
-import ./corrections { void_parcel }
 import ./jewelers { Details }
 import ./main { play }
-import ./parcels { lend_parcel, settle_parcel }
-import ./parts { lend_to_shah, record_part, shahs_figures, strike_out_part }
+import ./parts { lend_to_shah }
 import ./sample_book { table_rows }
+import ./testing/requests {
+  lend_parcel, record_part, rung_held_bought, settle_parcel, strike_out_part, void_parcel,
+}
 
 with scenarios, test_tabs
 
@@ -74,7 +75,7 @@ test "in a part, a blank amount is ₹0, and one that isn't an amount saves noth
     fill_in_part(tab, typed, "300")
     expect not tab.is_visible("Its day, if not today")
     tab.click("Record the part")
-    expect (tab.count(css("dialog")), shahs_figures(asha).1)
+    expect (tab.count(css("dialog")), rung_held_bought(asha, "Shah").1)
       == if typed.is_blank() { (0, 600) } else { (1, 900) }
   })
 }
@@ -125,7 +126,7 @@ test "of two people who send a part at once, the slower keeps what they typed, a
     meera.click("Record the part")
     asha.click("Record the part")
     wait(10s)
-    expect asha.count(css("dialog")) == 0 and shahs_figures(team.asha) == (1, 40_000, 0)
+    expect asha.count(css("dialog")) == 0 and rung_held_bought(team.asha, "Shah") == (1, 40_000, 0)
     expect meera.has_text(css("dialog"), "This parcel has changed")
       and meera.has_text(css("dialog"), "₹40,000 still out")
     expect meera.value("Returned (₹)") == "20000"
@@ -143,7 +144,7 @@ test "a part is stopped once by a change that came while it was being typed" {
     tab.click("Record the part")
     expect tab.has_text(css("dialog"), "This parcel has changed")
     tab.click("Record the part")
-    expect shahs_figures(team.asha) == (1, 600, 100) and tab.count(css("dialog")) == 0
+    expect rung_held_bought(team.asha, "Shah") == (1, 600, 100) and tab.count(css("dialog")) == 0
   })
 }
 
@@ -155,7 +156,7 @@ test "a part is recorded once, whatever the network does" {
     tab.set_network(each(:lost_request(1), :lost_reply(1), :repeat(5s)))
     tab.click("Record the part")
     wait(45s)
-    expect shahs_figures(asha) == (1, 600, 100) and tab.count(css("dialog")) == 0
+    expect rung_held_bought(asha, "Shah") == (1, 600, 100) and tab.count(css("dialog")) == 0
   })
 }
 
@@ -176,7 +177,7 @@ test "a part that's being typed outlasts its row, on any screen, and says if it'
     expect tab.value("Bought (₹)") == "100" and tab.value("Its day, if not today") == "2027-03-01"
     if meanwhile is :overdue {
       tab.click("Record the part")
-      expect shahs_figures(team.asha) == (1, 600, 100)
+      expect rung_held_bought(team.asha, "Shah") == (1, 600, 100)
     } else {
       expect tab.has_text(css("dialog"), "been {meanwhile.name}.")
         and tab.is_disabled("Record the part")
@@ -233,7 +234,7 @@ test "a manager corrects a settled parcel's part, reopens the parcel and strikes
     begin_correcting(tab, "Correct the amounts", part: 1)
     tab.click("Returned it all")
     tab.click("Correct the amounts")
-    expect shahs_figures(team.meera) == (1, 90_000, 0)
+    expect rung_held_bought(team.meera, "Shah") == (1, 90_000, 0)
 
     begin_correcting(tab, "Correct the amounts", part: 1)
     tab.type("Bought (₹)", "5000")
@@ -242,7 +243,7 @@ test "a manager corrects a settled parcel's part, reopens the parcel and strikes
     expect tab.has_text(css("dialog"), "come to ₹85,000, but the part is worth ₹90,000.")
     tab.type("Returned (₹)", "85000")
     tab.click("Correct the amounts")
-    expect shahs_figures(team.meera) == (2, 90_000, 5_000)
+    expect rung_held_bought(team.meera, "Shah") == (2, 90_000, 5_000)
 
     for (title, figures) in [
       ("Reopen the settlement", (1, 100_000, 5_000)),
@@ -250,7 +251,7 @@ test "a manager corrects a settled parcel's part, reopens the parcel and strikes
     ] {
       begin_correcting(tab, title)
       tab.click(title)
-      expect shahs_figures(team.meera) == figures
+      expect rung_held_bought(team.meera, "Shah") == figures
     }
 
     expect tab.count(css(".memo li")) == 0 and not tab.has_text(css(".memo"), "Bought")
@@ -280,7 +281,7 @@ test "correcting a settlement that follows a part starts from the settlement's o
     expect tab.is_visible("The book has ₹50 bought, ₹550 returned.")
     tab.click("Bought it all")
     tab.click("Correct the amounts")
-    expect shahs_figures(meera) == (2, 0, 700)
+    expect rung_held_bought(meera, "Shah") == (2, 0, 700)
   })
 }
 
@@ -292,14 +293,14 @@ test "a manager never strikes out a part that they didn't choose, and a rep isn'
     tab = team.meera.open_tab("/parcels/1")
     begin_correcting(tab, "Strike out a part")
     tab.click("Strike out a part")
-    expect shahs_figures(team.asha).1 == 600
+    expect rung_held_bought(team.asha, "Shah").1 == 600
 
     tab.type(css("dialog select"), "1")
     strike_out_part(team.meera, 1, 1)
     wait(5s)
     for answer in ["changed since", "That part has been struck out"] {
       tab.click("Strike out a part")
-      expect tab.has_text(css("dialog"), answer) and shahs_figures(team.asha).1 == 700
+      expect tab.has_text(css("dialog"), answer) and rung_held_bought(team.asha, "Shah").1 == 700
     }
   })
 }

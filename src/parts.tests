@@ -1,13 +1,14 @@
 import tasks
 import test_tabs { css }
-import server/scenarios { TestClient, kill, start, wait }
-import ./corrections { reopen_parcel, void_parcel }
-import ./jewelers { add_jeweler }
+import server/scenarios { kill, start, wait }
+import ./corrections
 import ./main { play }
-import ./parcels { as_it_is, lend_parcel, settle_parcel }
-import ./sample_book { find_jeweler }
+import ./parcels
 import ./trail
-import ./testing/records { march }
+import ./testing/requests {
+  add_jeweler, as_it_is, correct_part, find_jeweler, lend_parcel, record_part, reopen_parcel,
+  rung_held_bought, settle_parcel, strike_out_part, void_parcel,
+}
 import ./testing/team { Team, new_team }
 
 with scenarios
@@ -20,42 +21,12 @@ pub fn lend_to_shah(value: Int, due: Int) -> (Team, Text) {
   (team, shah)
 }
 
-// `day` is in March.
-pub fn record_part(
-  client: TestClient,
-  number: Int,
-  bought: Int,
-  returned: Int,
-  stones: Str = "",
-  day: Int? = none,
-) {
-  client.send(
-    Server.parts.record(as_it_is(client, number), bought, returned, stones, day.map(march))
-  )
-}
-
-pub fn correct_part(client: TestClient, number: Int, part: Int, bought: Int, returned: Int) {
-  client.send(
-    Server.corrections.correct_part(as_it_is(client, number), part, bought, returned, "A typo")
-  )
-}
-
-pub fn strike_out_part(client: TestClient, number: Int, part: Int) {
-  client.send(Server.corrections.strike_out_part(as_it_is(client, number), part, "Wrong parcel"))
-}
-
-// Shah's rung, what they hold and what they've bought.
-pub fn shahs_figures(client: TestClient) -> (Int, Int, Int) {
-  row = find_jeweler(client, "Shah")
-  (row.rung, row.held, row.bought)
-}
-
 test "a part frees room for another rep, and its purchase climbs one rung when the rest is settled" {
   play(() => {
     (team, shah) = lend_to_shah(100_000, due: 15)
     wait(48h)
     record_part(team.asha, 1, 20_000, 70_000)
-    expect shahs_figures(team.asha) == (1, 10_000, 20_000)
+    expect rung_held_bought(team.asha, "Shah") == (1, 10_000, 20_000)
     expect lend_parcel(team.vikram, shah, 90_001, due: 20) fails e
       and e.message.contains("only ₹90,000")
     _ = lend_parcel(team.vikram, shah, 90_000, due: 20)
@@ -128,7 +99,7 @@ test "an overdue parcel takes parts, blocks lending to its last rupee, and is la
     record_part(asha, 2, 150_000, 0)
     wait(48h)
     record_part(asha, 2, 0, 49_999)
-    expect shahs_figures(asha) == (2, 1, 160_000)
+    expect rung_held_bought(asha, "Shah") == (2, 1, 160_000)
     tab = asha.open_tab("/")
     expect tab.texts(css("#overdue .amount")) == ["₹1 of ₹2,00,000 1 day overdue"]
     expect tab.texts(css(".stats .danger")) == ["₹1"]
@@ -136,7 +107,7 @@ test "an overdue parcel takes parts, blocks lending to its last rupee, and is la
     expect settle_parcel(meera, 2, 0, day: 5) fails e
       and e.message.contains("before one of the parcel's parts")
     _ = settle_parcel(asha, 2, 0, day: 6)
-    expect shahs_figures(asha) == (1, 0, 160_000)
+    expect rung_held_bought(asha, "Shah") == (1, 0, 160_000)
   })
 }
 
@@ -149,9 +120,9 @@ test "correcting or reopening a settlement leaves the parts as they are" {
       Server.corrections.correct_amounts(as_it_is(meera, 1), 0, 900, "A typo")
     ) fails e and e.message == "Bought and returned come to ₹900, but the settlement is worth ₹600."
     meera.send(Server.corrections.correct_amounts(as_it_is(meera, 1), 0, 600, "A typo"))
-    expect shahs_figures(asha) == (2, 0, 100)
+    expect rung_held_bought(asha, "Shah") == (2, 0, 100)
     reopen_parcel(meera, 1)
-    expect shahs_figures(asha) == (1, 600, 100)
+    expect rung_held_bought(asha, "Shah") == (1, 600, 100)
   })
 }
 
@@ -165,10 +136,10 @@ test "of two parts that are sent at once from the same screen, just one is saved
       expect replies.count(reply => reply.contains("changed_elsewhere")) == 1
     })
 
-    expect shahs_figures(asha) == (1, 40_000, 0)
+    expect rung_held_bought(asha, "Shah") == (1, 40_000, 0)
     kill()
     start([])
-    expect shahs_figures(asha) == (1, 40_000, 0)
+    expect rung_held_bought(asha, "Shah") == (1, 40_000, 0)
   })
 }
 
@@ -219,7 +190,7 @@ test "a part that's struck out neither holds back a settlement's day nor makes i
     record_part(asha, 1, 200, 0)
     strike_out_part(meera, 1, 2)
     _ = settle_parcel(meera, 1, 0, day: 2)
-    expect shahs_figures(asha) == (1, 0, 0)
+    expect rung_held_bought(asha, "Shah") == (1, 0, 0)
     expect strike_out_part(meera, 1, 1) fails e
       and e.message == "That parcel has already been settled."
   })

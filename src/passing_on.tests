@@ -1,13 +1,14 @@
 // These call the server directly, as anyone could. passing_on_screens.tests goes through the page.
 import tasks
 import server/scenarios { TestClient, kill, start, wait }
-import ./corrections { correct_bought, reopen_parcel, void_parcel }
-import ./jewelers { add_jeweler }
 import ./main { play }
 import ./overview { Total }
-import ./parcels { as_it_is, lend_parcel }
-import ./parts { record_part, shahs_figures }
+import ./parcels
 import ./testing/records { march }
+import ./testing/requests {
+  add_jeweler, as_it_is, correct_bought, lend_parcel, pass_on, passing, record_part, reopen_parcel,
+  rung_held_bought, void_parcel, whole_book,
+}
 import ./testing/team { Team, new_team }
 
 with scenarios
@@ -23,36 +24,6 @@ pub fn new_book() -> (Team, Shops) {
   }
 
   (team, shops)
-}
-
-// `due` and `day` are in March.
-pub fn passing(
-  seen: Seen<Version>,
-  bought: Int,
-  returned: Int,
-  to: Str,
-  due: Int = 17,
-  day: Int? = none,
-) -> calls.ExportCall<PassedOn> {
-  onward = Onward { jeweler_id: to, stones: "Five ovals", due: march(due) }
-  Server.passing_on.record(seen, bought, returned, day.map(march), onward)
-}
-
-pub fn pass_on(client: TestClient, number: Int, bought: Int, returned: Int, to: Str) -> PassedOn {
-  client.send(passing(as_it_is(client, number), bought, returned, to))
-}
-
-// Each parcel's jeweler, value and stage, in order.
-pub fn whole_book(client: TestClient) -> List<Text> {
-  var lines = List<Text>()
-  loop {
-    record = client.send(Server.parcels.one(lines.size + 1)) catch refusal {
-      expect refusal.kind is :not_found
-      return lines
-    }
-
-    lines.push("{record.parcel.jeweler} {record.parcel.value} {record.parcel.stage.name}")
-  }
 }
 
 fn out_now(client: TestClient) -> Total { client.send(Server.overview.get(:everyone)).out }
@@ -90,7 +61,7 @@ test "correcting the first parcel leaves the second alone, and voiding that leav
     expect whole_book(team.asha) == ["Shah 80000 bought", "Mehta 50000 out"]
     void_parcel(team.asha, 2)
     expect whole_book(team.asha) == ["Shah 80000 bought", "Mehta 50000 voided"]
-    expect shahs_figures(team.asha) == (2, 0, 35_000)
+    expect rung_held_bought(team.asha, "Shah") == (2, 0, 35_000)
     expect out_now(team.asha) == Total { value: 0, parcel_count: 0 }
   })
 }
@@ -161,7 +132,7 @@ test "stones aren't passed on over the next jeweler's limit, or to one who is ov
       and e.message.starts_with("There's room for only ₹50,000. Mehta holds")
     expect pass_on(client, 1, 30_000, 50_000, shops.kothari) fails e
       and e.message.starts_with("Kothari has an overdue parcel")
-    expect shahs_figures(client) == (1, 80_000, 0)
+    expect rung_held_bought(client, "Shah") == (1, 80_000, 0)
     expect pass_on(client, 1, 30_000, 50_000, shops.mehta).number == 4
   })
 }

@@ -1,15 +1,13 @@
 // Passing returned stones on, through the page.
 import test_tabs { BrowserTab, css }
 import server/scenarios { TestClient, kill, start, wait }
-import ./jewelers { add_jeweler }
 import ./main { play }
 import ./overview
-import ./parcels { lend_parcel }
-import ./parts { record_part }
-import ./passing_on { new_book, pass_ovals_to_mehta, whole_book }
-import ./sample_book { find_jeweler }
+import ./parcels
+import ./passing_on { new_book, pass_ovals_to_mehta }
 import ./trail
 import ./testing/records { march }
+import ./testing/requests { add_jeweler, lend_parcel, record_part, rung_held_bought, whole_book }
 
 with scenarios, test_tabs
 
@@ -26,12 +24,6 @@ fn fill_in(tab: BrowserTab, number: Int, bought: Str, to: Str) {
   tab.click("Pass the returned stones on")
   tab.type("Next jeweler", to)
   tab.click(css("[role=option]"))
-}
-
-// Their rung, what they hold and what they've bought.
-fn figures(client: TestClient, name: Str) -> (Int, Int, Int) {
-  row = find_jeweler(client, name)
-  (row.rung, row.held, row.bought)
 }
 
 // What's out and what's been bought this month, each with its count of parcels.
@@ -59,8 +51,8 @@ test "a rep settles a parcel and passes the rest on, from any screen" {
       "Shah climbs to Trial, with a limit of ₹2,50,000. Parcel #2 is out with Mehta."
     )
 
-    expect figures(team.asha, "Shah") == (2, 0, 30_000)
-    expect figures(team.asha, "Mehta") == (1, 50_000, 0)
+    expect rung_held_bought(team.asha, "Shah") == (2, 0, 30_000)
+    expect rung_held_bought(team.asha, "Mehta") == (1, 50_000, 0)
     tab.visit("/")
     expect totals(tab) == "₹50,000 in 1 parcel, ₹30,000 in 1 parcel"
     tab.visit("/parcels/2")
@@ -77,7 +69,7 @@ test "after a part, just the rest is passed on" {
     record_part(asha, 2, 10_000, 15_000)
     tab = begin_passing(asha, 2, "0", "Kothari")
     tab.click("Settle and pass on")
-    expect figures(asha, "Mehta") == (2, 0, 10_000)
+    expect rung_held_bought(asha, "Mehta") == (2, 0, 10_000)
     tab.visit("/parcels/3")
     expect tab.texts(css(".memo dd"))[3..] == ["₹25,000", "5 Mar 2027, by Asha", "12 Mar 2027"]
     expect tab.attribute(css("main ol a"), "href") == "/parcels/2"
@@ -94,7 +86,7 @@ test "a late parcel that a manager passes on becomes hers" {
     expect not team.asha.open_tab("/parcels/1").is_visible("Settle #1")
     tab = begin_passing(team.meera, 1, "0", "Mehta")
     tab.click("Settle and pass on")
-    expect tab.is_visible("2 days late") and figures(team.meera, "Shah") == (1, 0, 0)
+    expect tab.is_visible("2 days late") and rung_held_bought(team.meera, "Shah") == (1, 0, 0)
     mine = team.meera.send(Server.overview.get(:mine)).due_this_week
     expect mine.map(row => (row.number, row.value, row.rep, row.due))
       == [(2, 40_000, "Meera", march(11))]

@@ -1,12 +1,11 @@
 import test_tabs
 import server/scenarios { TestClient, wait }
-import ./jewelers { add_jeweler }
 import ./main { play }
 import ./parcel_row { Stage }
 import ./parcels
-import ./parts { record_part }
 import ./sample_book { fill_book, table_rows }
 import ./testing/records { march }
+import ./testing/requests { add_jeweler, record_part }
 
 with scenarios
 

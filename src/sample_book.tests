@@ -1,9 +1,7 @@
 // A small book with a jeweler in each kind of standing, for the page's tests to read back.
 import test_tabs { BrowserTab, css }
 import server/scenarios { TestClient, wait }
-import ./jeweler_row { JewelerRow }
-import ./jewelers { add_jeweler }
-import ./parcels { lend_parcel, settle_parcel }
+import ./testing/requests { add_jeweler, lend_parcel, settle_parcel }
 import ./testing/team { Team, new_team }
 
 // Leaves the clock at 4 March.
@@ -38,11 +36,6 @@ pub fn open_jeweler(client: TestClient, name: Str) -> BrowserTab {
   tab = client.open_tab("/jewelers")
   tab.click(name)
   tab
-}
-
-pub fn find_jeweler(client: TestClient, first_word: Str) -> JewelerRow {
-  rows = client.send(Server.jewelers.list())
-  rows.first_where(row => row.details.name.starts_with(first_word)) else panic("not in the book")
 }
 
 pub fn table_rows(tab: BrowserTab) -> List<Text> {

@@ -1,15 +1,18 @@
 import test_tabs { BrowserTab, css }
 import server/scenarios { move_clock, wait }
-import ./corrections { correct_bought, move_due_date, reopen_parcel, void_parcel }
-import ./jewelers { add_jeweler }
+import ./corrections
 import ./main { play }
 import ./overview { settle_across_two_months }
 import ./parcel_row { Stage }
-import ./parcels { as_it_is, lend_parcel, settle_parcel }
-import ./parts { lend_to_shah, record_part }
-import ./passing_on { pass_on, pass_ovals_to_mehta }
-import ./sample_book { fill_book, find_jeweler }
+import ./parcels
+import ./parts { lend_to_shah }
+import ./passing_on { pass_ovals_to_mehta }
+import ./sample_book { fill_book }
 import ./testing/records { march }
+import ./testing/requests {
+  add_jeweler, as_it_is, correct_bought, find_jeweler, lend_parcel, move_due_date, pass_on,
+  record_part, reopen_parcel, rung_held_bought, settle_parcel, void_parcel,
+}
 import ./testing/team { new_team, signed_in }
 
 with scenarios, test_tabs
@@ -130,8 +133,7 @@ test "a manager mends a typo a month later, and the trail keeps all that the set
     tab.type("Reason", "Left out a zero")
     tab.click("Correct the amounts")
     expect tab.texts(css(".memo dd"))[6..] == ["₹1,20,000", "₹80,000"]
-    row = find_jeweler(meera, "Shah")
-    expect (row.rung, row.held, row.bought) == (3, 0, 130_000)
+    expect rung_held_bought(meera, "Shah") == (3, 0, 130_000)
     expect meera.send(Server.overview.get(:everyone)).bought_this_month.value == 0
 
     for (bought, rung) in [(0, 2), (1, 3)] {
