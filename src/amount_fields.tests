@@ -2,17 +2,13 @@
 import test_tabs { BrowserTab, css }
 import server/scenarios
 import ./main { play }
-import ./parts { lend_to_shah }
+import ./testing/books { lend_to_shah }
 import ./testing/requests { record_part, rung_held_bought, settle_parcel }
+import ./testing/screens { begin_correcting, choose_part, memo_values }
 
 with scenarios, test_tabs
 
 fn amounts(tab: BrowserTab) -> (Text, Text) { (tab.value("Bought (₹)"), tab.value("Returned (₹)")) }
-
-fn begin_correcting(tab: BrowserTab) {
-  tab.click("Correct")
-  tab.click("Correct the amounts…")
-}
 
 test "a slip in Bought leaves the Returned that was typed, and so is refused" {
   play(() => {
@@ -28,11 +24,10 @@ test "a slip in Bought leaves the Returned that was typed, and so is refused" {
     expect rung_held_bought(team.asha, "Shah") == (1, 60_000, 0)
     asha.type("Bought (₹)", "20000")
     asha.click("Record the settlement")
-    expect asha.texts(css(".memo dd"))[6..] == ["₹20,000", "₹40,000"]
+    expect memo_values(asha)[6..] == ["₹20,000", "₹40,000"]
 
     meera = team.meera.open_tab("/parcels/1")
-    begin_correcting(meera)
-    meera.type("Reason", "A slip")
+    begin_correcting(meera, "Correct the amounts")
     meera.type("Returned (₹)", "35000")
     meera.type("Bought (₹)", "2500")
     meera.click("Correct the amounts")
@@ -40,7 +35,7 @@ test "a slip in Bought leaves the Returned that was typed, and so is refused" {
     expect rung_held_bought(team.asha, "Shah") == (2, 0, 20_000)
     meera.type("Bought (₹)", "25000")
     meera.click("Correct the amounts")
-    expect meera.texts(css(".memo dd"))[6..] == ["₹25,000", "₹35,000"]
+    expect memo_values(meera)[6..] == ["₹25,000", "₹35,000"]
   })
 }
 
@@ -87,11 +82,16 @@ fn open_dialog(place: Place) -> BrowserTab {
   record_part(meera, 1, 300, 300)
   if place is not :settling { _ = settle_parcel(meera, 1, 300) }
   tab = meera.open_tab("/parcels/1")
-  if place is :settling { tab.click("Settle #1") } else { begin_correcting(tab) }
+  if place is :settling {
+    tab.click("Settle #1")
+  } else {
+    begin_correcting(tab, "Correct the amounts")
+  }
+
   if place is :correcting_a_part {
     // What was typed for the settlement goes when the part is chosen.
     tab.type("Returned (₹)", "1")
-    tab.type(css("dialog select"), "1")
+    choose_part(tab, "1")
   }
 
   tab

@@ -3,7 +3,7 @@ import server/scenarios { TestClient, move_clock, wait }
 import ./jewelers
 import ./main { play }
 import ./parcels
-import ./sample_book { fill_book }
+import ./testing/books { fill_book }
 import ./testing/records { march }
 import ./testing/requests {
   add_jeweler, as_it_is, correct_bought, find_jeweler, lend_parcel, move_due_date, reopen_parcel,

@@ -4,9 +4,10 @@ import server/scenarios { TestClient }
 import ./main { play }
 import ./parcel { Parcel }
 import ./parcels
-import ./sample_book { fill_book, open_jeweler, table_rows }
+import ./testing/books { fill_book }
 import ./testing/records { lent, march }
 import ./testing/requests { add_jeweler, find_jeweler, lend_parcel, settle_parcel }
+import ./testing/screens { limit_held_room_bought, open_jeweler, table_rows }
 import ./testing/team { joined }
 
 test "a rep adds a jeweler, and the rest of the team sees them" with scenarios, test_tabs {
@@ -59,7 +60,7 @@ test "the book shows each jeweler's rung, holding, room and purchases" with scen
     ]
 
     tab.click("Shah & Sons")
-    expect tab.texts(css(".stats dt + dd")) == ["₹5,00,000", "₹3,75,000", "₹1,25,000", "₹1,50,000"]
+    expect limit_held_room_bought(tab) == ["₹5,00,000", "₹3,75,000", "₹1,25,000", "₹1,50,000"]
     expect tab.count(css(".pips i")) == 5 and tab.count(css(".pips .reached")) == 3
   })
 }

@@ -1,15 +1,13 @@
-// Lending and settling through the page. sample_book.tests has the figures that these start from.
+// Lending and settling through the page. The figures are those of `fill_book`.
 import test_tabs { BrowserTab, css }
 import server/scenarios { becomes_true, wait }
 import ./main { play }
 import ./parcels
-import ./sample_book { fill_book, open_jeweler }
+import ./testing/books { fill_book }
 import ./testing/records { march }
+import ./testing/screens { any_screen, limit_held_room_bought, open_jeweler, open_screen }
 
 with scenarios, test_tabs
-
-// The limit, the holding, the room and the purchases.
-fn figures(tab: BrowserTab) -> List<Text> { tab.texts(css(".stats dt + dd")) }
 
 fn fill_in_parcel(tab: BrowserTab, value: Str) {
   tab.click("Lend a parcel")
@@ -26,7 +24,7 @@ test "a rep is told that a parcel is too large, and lends a smaller one" {
     expect tab.has_text(css("dialog"), "There's room for only ₹1,25,000.")
     tab.type("Value (₹)", "25000")
     tab.click("Lend the parcel")
-    expect figures(tab) == ["₹5,00,000", "₹4,00,000", "₹1,00,000", "₹1,50,000"]
+    expect limit_held_room_bought(tab) == ["₹5,00,000", "₹4,00,000", "₹1,00,000", "₹1,50,000"]
     expect tab.texts(css("#out li")) == [
       "Rounds #4 · Lent by Vikram ₹1,00,000 Due in 7 days",
       "Six ovals #11 · Lent by Asha ₹25,000 Due in 7 days Settle Record a part",
@@ -46,7 +44,7 @@ test "of two reps who both see room, the slower is told that it's gone" {
     vikram.click("Lend the parcel")
     asha.click("Lend the parcel")
     expect becomes_true(10s, () => vikram.has_text(css("dialog"), "room for only ₹50,000"))
-    expect becomes_true(10s, () => figures(vikram)[1] == "₹2,00,000")
+    expect becomes_true(10s, () => limit_held_room_bought(vikram)[1] == "₹2,00,000")
   })
 }
 
@@ -57,7 +55,7 @@ test "a parcel is lent once, whatever the network does" {
     tab.set_network(each(:lost_request(1), :lost_reply(1), :repeat(5s)))
     tab.click("Lend the parcel")
     wait(45s)
-    expect figures(tab)[1] == "₹1,000" and not tab.is_visible("Lend the parcel")
+    expect limit_held_room_bought(tab)[1] == "₹1,000" and not tab.is_visible("Lend the parcel")
   })
 }
 
@@ -85,7 +83,7 @@ test "a rep settles on time, after a slip in the sum, and the jeweler climbs" {
     tab.type("Returned (₹)", "2,00,000")
     tab.click("Record the settlement")
     expect tab.is_visible("Shah & Sons climbs to Trusted, with a limit of ₹12,00,000.")
-    expect figures(tab) == ["₹12,00,000", "₹1,00,000", "₹11,00,000", "₹2,25,000"]
+    expect limit_held_room_bought(tab) == ["₹12,00,000", "₹1,00,000", "₹11,00,000", "₹2,25,000"]
   })
 }
 
@@ -123,18 +121,13 @@ test "a screen that lost its signal before midnight doesn't make a late settleme
 }
 
 test "a settlement that nobody dated is of the day that it's recorded, from any screen" {
-  (is_manager, screen) = (each(false, true), each("today", "jeweler", "parcel"))
+  (is_manager, screen) = (each(false, true), any_screen())
   (outage, day) = each((1s, 4), (8s, 5))
   play(() => {
     team = fill_book()
     client = if is_manager { team.meera } else { team.vikram }
     wait(9h + 29m + 55s)
-    tab = match screen {
-      "today" => client.open_tab("/")
-      "jeweler" => open_jeweler(client, "Shah & Sons")
-      else => client.open_tab("/parcels/4")
-    }
-
+    tab = open_screen(client, screen, 4)
     tab.click("Settle #4")
     tab.click("Returned it all")
     tab.set_network(:offline)
@@ -180,6 +173,6 @@ test "amounts that make no sense are explained, and nothing is saved" {
     tab.click("Record the settlement")
     expect tab.is_visible("That's more than the parcel is worth.")
     tab.click("Cancel")
-    expect figures(tab)[1] == "₹3,75,000"
+    expect limit_held_room_bought(tab)[1] == "₹3,75,000"
   })
 }

@@ -1,7 +1,7 @@
 import test_tabs { css }
 import server/scenarios { wait }
 import ./main { play }
-import ./sample_book { fill_book }
+import ./testing/books { fill_book }
 import ./testing/requests { find_jeweler, ladder_of, lend_parcel, set_limits }
 import ./testing/team { signed_in }
 

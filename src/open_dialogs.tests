@@ -1,26 +1,20 @@
-// The book changes while someone is typing in a dialog. sample_book.tests has the figures.
+// The book changes while someone is typing in a dialog. The figures are those of `fill_book`.
 import test_tabs { BrowserTab, css }
 import server/scenarios { TestClient, wait }
 import ./main { play }
 import ./parcels
-import ./sample_book { fill_book, open_jeweler }
+import ./testing/books { fill_book }
 import ./testing/requests {
   add_jeweler, correct_bought, find_jeweler, lend_parcel, move_due_date, reopen_parcel,
   settle_parcel, void_parcel,
 }
+import ./testing/screens { Screen, any_screen, open_screen }
 
 with scenarios, test_tabs
 
-type Screen = today | jeweler | parcel
-
 // Bhima's parcel 10 is due today.
 fn begin_settling(client: TestClient, screen: Screen) -> BrowserTab {
-  tab = match screen {
-    :today => client.open_tab("/")
-    :jeweler => open_jeweler(client, "Bhima Gold House")
-    :parcel => client.open_tab("/parcels/10")
-  }
-
+  tab = open_screen(client, screen, 10)
   tab.click("Settle #10")
   tab.type("Bought (₹)", "777")
   tab.type("Settled on, if not today", "2027-03-03")
@@ -28,7 +22,7 @@ fn begin_settling(client: TestClient, screen: Screen) -> BrowserTab {
 }
 
 test "a settlement that's being typed outlasts its parcel's move to another list" {
-  (screen, is_extended) = (each(Screen.today, :jeweler, :parcel), each(false, true))
+  (screen, is_extended) = (any_screen(), each(false, true))
   play(() => {
     meera = fill_book().meera
     wait(9h + 28m)
@@ -48,7 +42,7 @@ test "a settlement that's being typed outlasts its parcel's move to another list
 }
 
 test "a settlement that can no longer be recorded stays, and says why, until it's cancelled" {
-  (screen, is_voided) = (each(Screen.today, :jeweler, :parcel), each(false, true))
+  (screen, is_voided) = (any_screen(), each(false, true))
   play(() => {
     team = fill_book()
     tab = begin_settling(team.meera, screen)

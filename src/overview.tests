@@ -1,25 +1,18 @@
-import test_tabs { BrowserTab, css }
+import test_tabs { css }
 import server/scenarios { wait }
 import ./jewelers { Details }
 import ./main { play }
-import ./parcels
-import ./sample_book { fill_book }
-import ./testing/requests {
-  add_jeweler, as_it_is, lend_parcel, record_part, rung_held_bought, settle_parcel,
-}
-import ./testing/team { joined, new_team, signed_in }
+import ./testing/books { fill_book, settle_across_two_months }
+import ./testing/requests { add_jeweler, lend_parcel, record_part, rung_held_bought, settle_parcel }
+import ./testing/screens { todays_totals }
+import ./testing/team { joined, signed_in }
 
 with scenarios, test_tabs
-
-// What's out, overdue, due within a week and bought this month.
-fn figures(tab: BrowserTab) -> List<Text> {
-  tab.texts(css(".stats dd")).chunks(2).map(pair => pair.join(" in "))
-}
 
 test "the first screen lists who is overdue, due soon and ready, for the team or one rep" {
   play(() => {
     tab = fill_book().asha.open_tab("/")
-    expect figures(tab) == [
+    expect todays_totals(tab) == [
       "₹5,95,000 in 4 parcels",
       "₹70,000 in 1 parcel",
       "₹2,50,000 in 2 parcels",
@@ -35,7 +28,7 @@ test "the first screen lists who is overdue, due soon and ready, for the team or
       == ["Mehta Jewels Mumbai Trial Up to ₹2,50,000 Last had ₹90,000 Lend"]
 
     tab.click("Mine")
-    expect figures(tab) == [
+    expect todays_totals(tab) == [
       "₹3,45,000 in 2 parcels",
       "₹70,000 in 1 parcel",
       "₹0 in 0 parcels",
@@ -76,7 +69,7 @@ test "a new month's purchases start from nothing" {
   play(() => {
     _ = fill_book()
     wait(24h * 28)
-    expect figures(signed_in("Asha").open_tab("/"))[3] == "₹0 in 0 parcels"
+    expect todays_totals(signed_in("Asha").open_tab("/"))[3] == "₹0 in 0 parcels"
   })
 }
 
@@ -149,7 +142,7 @@ test "the totals count what's still out, and a part is the lender's whoever reco
     record_part(team.meera, 7, 9_000, 60_999)
     record_part(team.vikram, 4, 0, 30_000)
     tab = team.asha.open_tab("/")
-    expect figures(tab) == [
+    expect todays_totals(tab) == [
       "₹4,95,001 in 4 parcels",
       "₹1 in 1 parcel",
       "₹2,20,000 in 2 parcels",
@@ -159,26 +152,10 @@ test "the totals count what's still out, and a part is the lender's whoever reco
     expect tab.texts(css("#due-soon .number")) == ["₹1,50,000", "₹70,000 of ₹1,00,000"]
 
     tab.click("Mine")
-    expect figures(tab)
+    expect todays_totals(tab)
       == ["₹2,75,001 in 2 parcels", "₹1 in 1 parcel", "₹0 in 0 parcels", "₹1,77,000 in 5 parcels"]
     expect team.meera.send(Server.overview.get(:mine)).bought_this_month.value == 0
   })
-}
-
-// Parcel 1 gets parts of 31 March, 2 April and then 30 March, and is settled on 2 April.
-pub fn settle_across_two_months() {
-  lender = new_team().asha
-  due = Date.of(2027, 4, 10) else never
-  _ = lender.send(Server.parcels.lend(add_jeweler(lender, "Shah"), "Rounds", 90_000, due))
-  wait(24h * 30)
-  (asha, meera) = (signed_in("Asha"), signed_in("Meera"))
-  record_part(asha, 1, 30_000, 0)
-  wait(48h)
-  record_part(asha, 1, 10_000, 0)
-  expect record_part(asha, 1, 5_000, 0, day: 30) fails e
-    and e.message.starts_with("Only a manager can date")
-  record_part(meera, 1, 5_000, 0, day: 30)
-  _ = asha.send(Server.parcels.settle(as_it_is(asha, 1), 15_000, 30_000, none))
 }
 
 test "each part and settlement is bought in its own month, and their parcel counts once" {
@@ -186,6 +163,6 @@ test "each part and settlement is bought in its own month, and their parcel coun
     settle_across_two_months()
     asha = signed_in("Asha")
     expect rung_held_bought(asha, "Shah") == (2, 0, 60_000)
-    expect figures(asha.open_tab("/"))[3] == "₹25,000 in 1 parcel"
+    expect todays_totals(asha.open_tab("/"))[3] == "₹25,000 in 1 parcel"
   })
 }

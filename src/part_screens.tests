@@ -3,10 +3,13 @@ import test_tabs { BrowserTab, css }
 import server/scenarios { wait }
 import ./jewelers { Details }
 import ./main { play }
-import ./parts { lend_to_shah }
-import ./sample_book { table_rows }
+import ./testing/books { lend_to_shah }
 import ./testing/requests {
   lend_parcel, record_part, rung_held_bought, settle_parcel, strike_out_part, void_parcel,
+}
+import ./testing/screens {
+  any_screen, begin_correcting, choose_part, limit_held_room_bought, open_screen, table_rows,
+  todays_totals, trail_lines,
 }
 
 with scenarios, test_tabs
@@ -26,11 +29,11 @@ test "a rep records a part, and later settles just the rest" {
     fill_in_part(tab, "20,000", "70000", "All but the two pears")
     tab.click("Record the part")
     expect tab.count(css("dialog")) == 0
-    expect tab.texts(css(".stats dt + dd")) == ["₹1,00,000", "₹10,000", "₹90,000", "₹20,000"]
+    expect limit_held_room_bought(tab) == ["₹1,00,000", "₹10,000", "₹90,000", "₹20,000"]
     expect tab.texts(css("#out .number")) == ["₹10,000 of ₹1,00,000"]
     tab.visit("/")
-    totals = tab.texts(css(".stats dd"))
-    expect totals[..2] == ["₹10,000", "1 parcel"] and totals[6..] == ["₹20,000", "1 parcel"]
+    expect todays_totals(tab)
+      == ["₹10,000 in 1 parcel", "₹0 in 0 parcels", "₹0 in 0 parcels", "₹20,000 in 1 parcel"]
     tab.close()
     _ = lend_parcel(team.vikram, shah, 90_000, due: 20)
 
@@ -163,12 +166,11 @@ test "a part is recorded once, whatever the network does" {
 type Meanwhile = overdue | settled | voided
 
 test "a part that's being typed outlasts its row, on any screen, and says if it's no longer allowed" {
-  (screen, meanwhile) = (each(0..3), each(Meanwhile.overdue, :settled, :voided))
+  (screen, meanwhile) = (any_screen(), each(Meanwhile.overdue, :settled, :voided))
   play(() => {
-    (team, shah) = lend_to_shah(900, due: 1)
-    addresses: List<Text> = ["/", "/jewelers/{shah}", "/parcels/1"]
+    (team, _) = lend_to_shah(900, due: 1)
     wait(9h + 29m)
-    tab = team.meera.open_tab(addresses[screen])
+    tab = open_screen(team.meera, screen, 1)
     fill_in_part(tab, "100", "200")
     tab.type("Its day, if not today", "2027-03-01")
     if meanwhile is :settled { _ = settle_parcel(team.asha, 1, 0) }
@@ -211,13 +213,6 @@ test "a row with two numbers, a part and both buttons fits a phone, or a narrow 
 
 // ## Mistakes
 
-fn begin_correcting(tab: BrowserTab, title: Str, part: Int? = none) {
-  tab.click("Correct")
-  tab.click("{title}…")
-  if part is some(number) { tab.type(css("dialog select"), "{number}") }
-  tab.type("Reason", "A slip")
-}
-
 test "a manager corrects a settled parcel's part, reopens the parcel and strikes the part out" {
   play(() => {
     (team, shah) = lend_to_shah(100_000, due: 15)
@@ -231,12 +226,14 @@ test "a manager corrects a settled parcel's part, reopens the parcel and strikes
     tab.click("Correct")
     expect tab.texts(css("[role=menuitem]")) == ["Correct the amounts…", "Reopen the settlement…"]
     tab.press("escape")
-    begin_correcting(tab, "Correct the amounts", part: 1)
+    begin_correcting(tab, "Correct the amounts")
+    choose_part(tab, "1")
     tab.click("Returned it all")
     tab.click("Correct the amounts")
     expect rung_held_bought(team.meera, "Shah") == (1, 90_000, 0)
 
-    begin_correcting(tab, "Correct the amounts", part: 1)
+    begin_correcting(tab, "Correct the amounts")
+    choose_part(tab, "1")
     tab.type("Bought (₹)", "5000")
     tab.type("Returned (₹)", "80000")
     tab.click("Correct the amounts")
@@ -245,17 +242,17 @@ test "a manager corrects a settled parcel's part, reopens the parcel and strikes
     tab.click("Correct the amounts")
     expect rung_held_bought(team.meera, "Shah") == (2, 90_000, 5_000)
 
-    for (title, figures) in [
+    for (title, expected) in [
       ("Reopen the settlement", (1, 100_000, 5_000)),
       ("Strike out a part", (1, 190_000, 0)),
     ] {
       begin_correcting(tab, title)
       tab.click(title)
-      expect rung_held_bought(team.meera, "Shah") == figures
+      expect rung_held_bought(team.meera, "Shah") == expected
     }
 
     expect tab.count(css(".memo li")) == 0 and not tab.has_text(css(".memo"), "Bought")
-    expect tab.texts(css("main ol li")) == [
+    expect trail_lines(tab) == [
       "Lent ₹1,00,000 Asha · 1 Mar 2027",
       "Part 1, 3 Mar 2027: ₹20,000 bought, ₹70,000 returned, “All but the two pears” Asha · 3 Mar 2027",
       "Settled on 15 Mar 2027: ₹0 bought, ₹10,000 returned Asha · 15 Mar 2027",
@@ -275,9 +272,10 @@ test "correcting a settlement that follows a part starts from the settlement's o
     record_part(meera, 1, 100, 200)
     _ = settle_parcel(meera, 1, 50)
     tab = meera.open_tab("/parcels/1")
-    begin_correcting(tab, "Correct the amounts", part: 1)
+    begin_correcting(tab, "Correct the amounts")
+    choose_part(tab, "1")
     expect tab.is_visible("The book has ₹100 bought, ₹200 returned.")
-    tab.type(css("dialog select"), "The settlement")
+    choose_part(tab, "The settlement")
     expect tab.is_visible("The book has ₹50 bought, ₹550 returned.")
     tab.click("Bought it all")
     tab.click("Correct the amounts")
@@ -295,7 +293,7 @@ test "a manager never strikes out a part that they didn't choose, and a rep isn'
     tab.click("Strike out a part")
     expect rung_held_bought(team.asha, "Shah").1 == 600
 
-    tab.type(css("dialog select"), "1")
+    choose_part(tab, "1")
     strike_out_part(team.meera, 1, 1)
     wait(5s)
     for answer in ["changed since", "That part has been struck out"] {

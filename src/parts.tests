@@ -5,21 +5,14 @@ import ./corrections
 import ./main { play }
 import ./parcels
 import ./trail
+import ./testing/books { lend_to_shah }
 import ./testing/requests {
-  add_jeweler, as_it_is, correct_part, find_jeweler, lend_parcel, record_part, reopen_parcel,
-  rung_held_bought, settle_parcel, strike_out_part, void_parcel,
+  as_it_is, correct_part, find_jeweler, lend_parcel, record_part, reopen_parcel, rung_held_bought,
+  settle_parcel, strike_out_part, void_parcel,
 }
-import ./testing/team { Team, new_team }
+import ./testing/team { Team }
 
 with scenarios
-
-// Starts a book in which Asha has lent parcel 1 to Shah. Also returns Shah's id.
-pub fn lend_to_shah(value: Int, due: Int) -> (Team, Text) {
-  team = new_team()
-  shah = add_jeweler(team.asha, "Shah")
-  _ = lend_parcel(team.asha, shah, value, due)
-  (team, shah)
-}
 
 test "a part frees room for another rep, and its purchase climbs one rung when the rest is settled" {
   play(() => {

@@ -4,43 +4,16 @@ import server/scenarios { TestClient, kill, start, wait }
 import ./main { play }
 import ./overview { Total }
 import ./parcels
+import ./testing/books { add_three_shops, pass_ovals_to_mehta }
 import ./testing/records { march }
 import ./testing/requests {
-  add_jeweler, as_it_is, correct_bought, lend_parcel, pass_on, passing, record_part, reopen_parcel,
+  as_it_is, correct_bought, lend_parcel, pass_on, passing, record_part, reopen_parcel,
   rung_held_bought, void_parcel, whole_book,
 }
-import ./testing/team { Team, new_team }
 
 with scenarios
 
-pub data Shops { shah: Text, mehta: Text, kothari: Text }
-
-pub fn new_book() -> (Team, Shops) {
-  team = new_team()
-  shops = Shops {
-    shah: add_jeweler(team.asha, "Shah", city: "Pune"),
-    mehta: add_jeweler(team.asha, "Mehta", city: "Mumbai"),
-    kothari: add_jeweler(team.asha, "Kothari", city: "Jaipur"),
-  }
-
-  (team, shops)
-}
-
 fn out_now(client: TestClient) -> Total { client.send(Server.overview.get(:everyone)).out }
-
-// Leaves the clock at 3 March, with parcel 2 just passed on from Shah to Mehta.
-pub fn pass_ovals_to_mehta() -> (Team, Shops) {
-  (team, shops) = new_book()
-  _ = lend_parcel(team.asha, shops.shah, 80_000)
-  wait(48h)
-  expect pass_on(team.asha, 1, 30_000, 50_000, shops.mehta) == PassedOn {
-    settled: Settled { old_rung: 1, rung: 2, rung_name: "Trial", limit: 250_000 },
-    number: 2,
-    jeweler: "Mehta",
-  }
-
-  (team, shops)
-}
 
 test "what came back in earlier parts isn't passed on" {
   play(() => {
@@ -81,7 +54,7 @@ test "reopening the first parcel leaves the second alone, and it can be passed o
 
 test "only its lender or a manager passes a parcel on" {
   play(() => {
-    (team, shops) = new_book()
+    (team, shops) = add_three_shops()
     _ = lend_parcel(team.vikram, shops.shah, 40_000, due: 2)
     wait(72h)
     expect pass_on(team.asha, 1, 0, 40_000, shops.mehta) fails e and e.kind is :forbidden
@@ -92,7 +65,7 @@ test "only its lender or a manager passes a parcel on" {
 
 test "a refusal says why, saves neither half, and uses up no number" {
   play(() => {
-    (team, shops) = new_book()
+    (team, shops) = add_three_shops()
     seen = as_it_is(team.asha, lend_parcel(team.asha, shops.shah, 60_000))
     wait(24h)
     fair = Onward {
@@ -122,7 +95,7 @@ test "a refusal says why, saves neither half, and uses up no number" {
 
 test "stones aren't passed on over the next jeweler's limit, or to one who is overdue" {
   play(() => {
-    (team, shops) = new_book()
+    (team, shops) = add_three_shops()
     _ = lend_parcel(team.asha, shops.shah, 80_000)
     _ = lend_parcel(team.vikram, shops.mehta, 50_000)
     _ = lend_parcel(team.vikram, shops.kothari, 100, due: 1)
@@ -139,7 +112,7 @@ test "stones aren't passed on over the next jeweler's limit, or to one who is ov
 
 test "of two people who pass one parcel on at once, just one is saved, also after a restart" {
   play(() => {
-    (team, shops) = new_book()
+    (team, shops) = add_three_shops()
     seen = as_it_is(team.asha, lend_parcel(team.asha, shops.shah, 60_000))
     tries = [(team.asha, shops.mehta), (team.meera, shops.kothari)]
     replies = simulate(only: [], () => {
@@ -157,7 +130,7 @@ test "of two people who pass one parcel on at once, just one is saved, also afte
 
 test "a loan and a passing on can't both take the same room" {
   play(() => {
-    (team, shops) = new_book()
+    (team, shops) = add_three_shops()
     seen = as_it_is(team.asha, lend_parcel(team.asha, shops.shah, 60_000))
     lending = Server.parcels.lend(shops.mehta, "Pears", 50_000, march(10))
     replies = simulate(only: [], () => tasks.map_index(2, i => match i {
@@ -178,7 +151,7 @@ test "a loan and a passing on can't both take the same room" {
 test "both halves are saved or neither, through a crash, a failing disk and a restart" {
   set_time_limit(120s)
   play(() => {
-    (team, shops) = new_book()
+    (team, shops) = add_three_shops()
     seen = as_it_is(team.asha, lend_parcel(team.asha, shops.shah, 60_000))
     (call, retrier) =
       (passing(seen, 0, 60_000, shops.mehta), team.asha.with_header("idempotency-key", "first"))

@@ -4,10 +4,11 @@ import server/scenarios { TestClient, kill, start, wait }
 import ./main { play }
 import ./overview
 import ./parcels
-import ./passing_on { new_book, pass_ovals_to_mehta }
 import ./trail
+import ./testing/books { add_three_shops, pass_ovals_to_mehta }
 import ./testing/records { march }
 import ./testing/requests { add_jeweler, lend_parcel, record_part, rung_held_bought, whole_book }
+import ./testing/screens { any_screen, memo_values, open_screen, todays_totals }
 
 with scenarios, test_tabs
 
@@ -26,20 +27,13 @@ fn fill_in(tab: BrowserTab, number: Int, bought: Str, to: Str) {
   tab.click(css("[role=option]"))
 }
 
-// What's out and what's been bought this month, each with its count of parcels.
-fn totals(tab: BrowserTab) -> Text {
-  shown = tab.texts(css(".stats dd"))
-  "{shown[0]} in {shown[1]}, {shown[6]} in {shown[7]}"
-}
-
 test "a rep settles a parcel and passes the rest on, from any screen" {
-  screen = each(0..3)
+  screen = any_screen()
   play(() => {
-    (team, shops) = new_book()
+    (team, shops) = add_three_shops()
     _ = team.asha.send(Server.parcels.lend(shops.shah, "Eight ovals", 80_000, march(10)))
     wait(48h)
-    addresses: List<Text> = ["/", "/jewelers/{shops.shah}", "/parcels/1"]
-    tab = team.asha.open_tab(addresses[screen])
+    tab = open_screen(team.asha, screen, 1)
     fill_in(tab, 1, "30000", "mum")
     expect tab.value("Next jeweler") == "Mehta, Mumbai" and tab.value("Returned (₹)") == "50000"
     expect tab.value("Stones") == "Eight ovals" and tab.value("Due date") == "2027-03-10"
@@ -54,9 +48,10 @@ test "a rep settles a parcel and passes the rest on, from any screen" {
     expect rung_held_bought(team.asha, "Shah") == (2, 0, 30_000)
     expect rung_held_bought(team.asha, "Mehta") == (1, 50_000, 0)
     tab.visit("/")
-    expect totals(tab) == "₹50,000 in 1 parcel, ₹30,000 in 1 parcel"
+    expect todays_totals(tab)
+      == ["₹50,000 in 1 parcel", "₹0 in 0 parcels", "₹0 in 0 parcels", "₹30,000 in 1 parcel"]
     tab.visit("/parcels/2")
-    expect tab.texts(css(".memo dd"))
+    expect memo_values(tab)
       == ["Mehta", "Mumbai", "Five ovals", "₹50,000", "3 Mar 2027, by Asha", "17 Mar 2027"]
     expect tab.attribute(css("main ol a"), "href") == "/parcels/1"
   })
@@ -71,16 +66,17 @@ test "after a part, just the rest is passed on" {
     tab.click("Settle and pass on")
     expect rung_held_bought(asha, "Mehta") == (2, 0, 10_000)
     tab.visit("/parcels/3")
-    expect tab.texts(css(".memo dd"))[3..] == ["₹25,000", "5 Mar 2027, by Asha", "12 Mar 2027"]
+    expect memo_values(tab)[3..] == ["₹25,000", "5 Mar 2027, by Asha", "12 Mar 2027"]
     expect tab.attribute(css("main ol a"), "href") == "/parcels/2"
     tab.visit("/")
-    expect totals(tab) == "₹25,000 in 1 parcel, ₹40,000 in 2 parcels"
+    expect todays_totals(tab)
+      == ["₹25,000 in 1 parcel", "₹0 in 0 parcels", "₹25,000 in 1 parcel", "₹40,000 in 2 parcels"]
   })
 }
 
 test "a late parcel that a manager passes on becomes hers" {
   play(() => {
-    (team, shops) = new_book()
+    (team, shops) = add_three_shops()
     _ = lend_parcel(team.vikram, shops.shah, 40_000, due: 2)
     wait(72h)
     expect not team.asha.open_tab("/parcels/1").is_visible("Settle #1")
@@ -96,7 +92,7 @@ test "a late parcel that a manager passes on becomes hers" {
 
 test "the list has every other jeweler, by name and city, and a namesake gets their own parcel" {
   play(() => {
-    (team, shops) = new_book()
+    (team, shops) = add_three_shops()
     namesake = add_jeweler(team.vikram, "Shah", city: "Surat")
     tab = team.asha.open_tab("/parcels/{lend_parcel(team.asha, shops.shah, 900)}")
     tab.click("Settle #1")
@@ -124,7 +120,7 @@ table Slip     | field: Str                 | typed: Str   | answer: Str {
 test "each refusal says why and keeps what was typed, and the mended form goes through" {
   set_time_limit(120s)
   play(() => {
-    (team, shops) = new_book()
+    (team, shops) = add_three_shops()
     _ = lend_parcel(team.asha, shops.shah, 60_000)
     wait(24h)
     is_manager = each(false, true)
@@ -149,7 +145,7 @@ test "each refusal says why and keeps what was typed, and the mended form goes t
 test "the next parcel's dialog starts afresh" {
   ending = each("Settle and pass on", "Cancel", "a reload")
   play(() => {
-    (team, shops) = new_book()
+    (team, shops) = add_three_shops()
     _ = lend_parcel(team.asha, shops.shah, 900, due: 2)
     _ = team.asha.send(Server.parcels.lend(shops.shah, "Pears", 500, march(2)))
     tab = team.asha.open_tab("/")
@@ -168,7 +164,7 @@ test "the next parcel's dialog starts afresh" {
 
 test "someone who changes their mind just settles" {
   play(() => {
-    (team, shops) = new_book()
+    (team, shops) = add_three_shops()
     tab = begin_passing(team.asha, lend_parcel(team.asha, shops.shah, 900), "0", "Mehta")
     tab.type("Stones", "")
     tab.click("Pass the returned stones on")
@@ -182,7 +178,7 @@ test "a rep who is told that the next jeweler has no room picks another, or mend
   set_time_limit(120s)
   is_picking = each(false, true)
   play(() => {
-    (team, shops) = new_book()
+    (team, shops) = add_three_shops()
     tab = begin_passing(team.asha, lend_parcel(team.asha, shops.shah, 60_000), "0", "Mehta")
     _ = lend_parcel(team.vikram, shops.mehta, 50_000)
     wait(5s)
@@ -202,7 +198,7 @@ test "a rep who is told that the next jeweler has no room picks another, or mend
 
 test "of two people who pass it on at once, the slower keeps what they typed, and is told why" {
   play(() => {
-    (team, shops) = new_book()
+    (team, shops) = add_three_shops()
     _ = lend_parcel(team.asha, shops.shah, 60_000)
     asha = begin_passing(team.asha, 1, "0", "Mehta")
     meera = team.meera.open_tab("/jewelers/{shops.shah}")
@@ -223,7 +219,7 @@ test "of two people who pass it on at once, the slower keeps what they typed, an
 
 test "stones are passed on once, whatever the network does" {
   play(() => {
-    (team, shops) = new_book()
+    (team, shops) = add_three_shops()
     tab = begin_passing(team.asha, lend_parcel(team.asha, shops.shah, 60_000), "0", "Mehta")
     tab.set_network(each(:lost_request(1), :lost_reply(1), :lost_reply(3), :repeat(5s)))
     tab.click("Settle and pass on")
@@ -241,7 +237,7 @@ test "stones are passed on once, whatever the network does" {
 test "a reply that's lost in a long outage makes one parcel, even if she presses again" {
   is_pressed_again = each(false, true)
   play(() => {
-    (team, shops) = new_book()
+    (team, shops) = add_three_shops()
     tab = begin_passing(team.asha, lend_parcel(team.asha, shops.shah, 40_000), "0", "Mehta")
     tab.set_network(:lost_reply(1))
     tab.click("Settle and pass on")
@@ -260,7 +256,7 @@ test "the dialog fits a phone, even with the longest names" {
   test_tabs.browser_only()
   set_time_limit(120s)
   play(() => {
-    (team, shops) = new_book()
+    (team, shops) = add_three_shops()
     _ = add_jeweler(team.asha, "W".repeat(80), city: "W".repeat(40))
     _ = team.asha.send(Server.parcels.lend(shops.shah, "W".repeat(200), 80_000, march(10)))
     tab = begin_passing(team.meera, 1, "30000", "WWW")
@@ -284,7 +280,7 @@ test "the dialog fits a phone, even with the longest names" {
 test "a memo that's printed at once shows neither the trail nor the message about the first shop" {
   test_tabs.browser_only()
   play(() => {
-    (team, shops) = new_book()
+    (team, shops) = add_three_shops()
     tab = begin_passing(team.asha, lend_parcel(team.asha, shops.shah, 900), "0", "Mehta")
     tab.click("Settle and pass on")
     tab.click("Today")

@@ -3,9 +3,10 @@ import server/scenarios { TestClient, wait }
 import ./main { play }
 import ./parcel_row { Stage }
 import ./parcels
-import ./sample_book { fill_book, table_rows }
+import ./testing/books { fill_book }
 import ./testing/records { march }
 import ./testing/requests { add_jeweler, record_part }
+import ./testing/screens { table_rows }
 
 with scenarios
 

@@ -1,34 +1,25 @@
-import test_tabs { BrowserTab, css }
+import test_tabs { css }
 import server/scenarios { move_clock, wait }
 import ./corrections
 import ./main { play }
-import ./overview { settle_across_two_months }
+import ./overview
 import ./parcel_row { Stage }
 import ./parcels
-import ./parts { lend_to_shah }
-import ./passing_on { pass_ovals_to_mehta }
-import ./sample_book { fill_book }
+import ./testing/books { fill_book, lend_to_shah, pass_ovals_to_mehta, settle_across_two_months }
 import ./testing/records { march }
 import ./testing/requests {
   add_jeweler, as_it_is, correct_bought, find_jeweler, lend_parcel, move_due_date, pass_on,
   record_part, reopen_parcel, rung_held_bought, settle_parcel, void_parcel,
 }
+import ./testing/screens { begin_correcting, memo_values, trail_lines }
 import ./testing/team { new_team, signed_in }
 
 with scenarios, test_tabs
 
-fn correct(tab: BrowserTab, title: Str, reason: Str, due: Str? = none) {
-  tab.click("Correct")
-  tab.click("{title}…")
-  if due is some(day) { tab.type("New due date", day) }
-  tab.type("Reason", reason)
-  tab.click(title)
-}
-
 test "a parcel's page has its memo, and every correction in order" {
   play(() => {
     tab = fill_book().meera.open_tab("/parcels/9")
-    expect tab.texts(css(".memo dd")) == [
+    expect memo_values(tab) == [
       "Bhima Gold House",
       "Kochi",
       "Rounds",
@@ -40,13 +31,17 @@ test "a parcel's page has its memo, and every correction in order" {
     ]
     expect tab.is_visible("1 day late")
 
-    correct(tab, "Reopen the settlement", "Wrong parcel")
-    correct(tab, "Move the due date", "Holi", due: "2027-03-02")
+    begin_correcting(tab, "Reopen the settlement", "Wrong parcel")
+    tab.click("Reopen the settlement")
+    begin_correcting(tab, "Move the due date", "Holi")
+    tab.type("New due date", "2027-03-02")
+    tab.click("Move the due date")
     expect tab.is_visible("That due date has already passed.")
     tab.type("New due date", "2027-03-24")
     tab.click("Move the due date")
-    correct(tab, "Void this parcel", "Entered twice")
-    expect tab.texts(css("main ol li")) == [
+    begin_correcting(tab, "Void this parcel", "Entered twice")
+    tab.click("Void this parcel")
+    expect trail_lines(tab) == [
       "Lent ₹40,000 Asha · 1 Mar 2027",
       "Settled on 4 Mar 2027: ₹8,000 bought, ₹32,000 returned Asha · 4 Mar 2027",
       "Settlement reopened Meera · 4 Mar 2027 · “Wrong parcel”",
@@ -60,7 +55,7 @@ test "a settlement that a manager backdates is in their name, with the day that 
   play(() => {
     team = fill_book()
     _ = settle_parcel(team.meera, 7, 500, day: 2)
-    expect team.asha.open_tab("/parcels/7").texts(css("main ol li")) == [
+    expect trail_lines(team.asha.open_tab("/parcels/7")) == [
       "Lent ₹70,000 Asha · 1 Mar 2027",
       "Settled on 2 Mar 2027: ₹500 bought, ₹69,500 returned Meera · 4 Mar 2027",
     ]
@@ -88,7 +83,7 @@ test "a rep is stopped once if the due date moves while they're settling" {
     expect tab.has_text(css("body"), "changed since")
     tab.click("Record the settlement")
     expect tab.is_visible("Bought on time")
-    expect tab.texts(css("main ol li")).last()
+    expect trail_lines(tab).last()
       == "Settled on 4 Mar 2027: ₹70,000 bought, ₹0 returned Asha · 4 Mar 2027"
   })
 }
@@ -126,13 +121,11 @@ test "a manager mends a typo a month later, and the trail keeps all that the set
 
     meera = signed_in("Meera")
     tab = meera.open_tab("/parcels/2")
-    tab.click("Correct")
-    tab.click("Correct the amounts…")
+    begin_correcting(tab, "Correct the amounts", "Left out a zero")
     expect tab.is_visible("The book has ₹12,000 bought, ₹1,88,000 returned.")
     tab.type("Bought (₹)", "1,20,000")
-    tab.type("Reason", "Left out a zero")
     tab.click("Correct the amounts")
-    expect tab.texts(css(".memo dd"))[6..] == ["₹1,20,000", "₹80,000"]
+    expect memo_values(tab)[6..] == ["₹1,20,000", "₹80,000"]
     expect rung_held_bought(meera, "Shah") == (3, 0, 130_000)
     expect meera.send(Server.overview.get(:everyone)).bought_this_month.value == 0
 
@@ -149,10 +142,10 @@ test "a manager mends a typo a month later, and the trail keeps all that the set
       "Amounts corrected from ₹0 bought, ₹2,00,000 returned to ₹1 bought, ₹1,99,999 returned Meera · 2 Apr 2027 · “A typo”",
     ]
     tab.reload()
-    expect tab.texts(css("main ol li")) == trail
-    correct(tab, "Reopen the settlement", "Wrong parcel")
-    expect tab.texts(css("main ol li"))
-      == trail + ["Settlement reopened Meera · 2 Apr 2027 · “Wrong parcel”"]
+    expect trail_lines(tab) == trail
+    begin_correcting(tab, "Reopen the settlement", "Wrong parcel")
+    tab.click("Reopen the settlement")
+    expect trail_lines(tab) == trail + ["Settlement reopened Meera · 2 Apr 2027 · “Wrong parcel”"]
   })
 }
 
@@ -187,10 +180,8 @@ test "the dialog for correcting amounts says what's wrong with them" {
   )
   play(() => {
     tab = fill_book().meera.open_tab("/parcels/9")
-    tab.click("Correct")
-    tab.click("Correct the amounts…")
+    begin_correcting(tab, "Correct the amounts", reason)
     tab.type("Bought (₹)", bought)
-    tab.type("Reason", reason)
     tab.click("Correct the amounts")
     expect tab.has_text(css("dialog"), message)
   })
@@ -199,11 +190,9 @@ test "the dialog for correcting amounts says what's wrong with them" {
 test "a manager who leaves a space for an amount is asked for it" {
   play(() => {
     tab = fill_book().meera.open_tab("/parcels/9")
-    tab.click("Correct")
-    tab.click("Correct the amounts…")
+    begin_correcting(tab, "Correct the amounts", "A typo")
     tab.type("Bought (₹)", "9000")
     tab.type("Returned (₹)", " ")
-    tab.type("Reason", "A typo")
     tab.click("Correct the amounts")
     expect tab.has_text(css("dialog"), "Enter both amounts.")
   })
@@ -216,9 +205,7 @@ test "either dialog answers an amount that isn't one, and saves nothing" {
     number = if is_correcting { 9 } else { 10 }
     (tab, seen) = (meera.open_tab("/parcels/{number}"), as_it_is(meera, number))
     if is_correcting {
-      tab.click("Correct")
-      tab.click("Correct the amounts…")
-      tab.type("Reason", "A typo")
+      begin_correcting(tab, "Correct the amounts", "A typo")
     } else {
       tab.click("Settle #10")
     }
@@ -237,8 +224,7 @@ test "either dialog answers an amount that isn't one, and saves nothing" {
 test "the dialog for reopening says what it's for, and points to correcting the amounts" {
   play(() => {
     tab = fill_book().meera.open_tab("/parcels/9")
-    tab.click("Correct")
-    tab.click("Reopen the settlement…")
+    begin_correcting(tab, "Reopen the settlement")
     for advice in [
       "didn't happen or has the wrong day",
       "counts as new",
@@ -269,8 +255,8 @@ test "the memo has the parts by day, and the trail has them as they were recorde
     tab = signed_in("Asha").open_tab("/parcels/1")
     expect tab.texts(css(".memo li small"))
       == ["Part 3, 30 Mar 2027", "Part 1, 31 Mar 2027", "Part 2, 2 Apr 2027"]
-    expect tab.texts(css(".memo dd"))[6..] == ["₹60,000", "₹30,000"]
-    expect tab.texts(css("main ol li")) == [
+    expect memo_values(tab)[6..] == ["₹60,000", "₹30,000"]
+    expect trail_lines(tab) == [
       "Lent ₹90,000 Asha · 1 Mar 2027",
       "Part 1, 31 Mar 2027: ₹30,000 bought, ₹0 returned Asha · 31 Mar 2027",
       "Part 2, 2 Apr 2027: ₹10,000 bought, ₹0 returned Asha · 2 Apr 2027",
@@ -294,9 +280,7 @@ test "parts keep their places among the corrections, even if the clock keeps goi
       move_clock(-10m)
     }
 
-    expect meera.open_tab("/parcels/1")
-        .texts(css("main ol li"))[1..]
-        .map(line => Text(line.first_bytes(7)))
+    expect trail_lines(meera.open_tab("/parcels/1"))[1..].map(line => Text(line.first_bytes(7)))
       == ["Part 1,", "Due dat", "Part 2,", "Part 3,", "Settled", "Settlem", "Part 4,", "Settled"]
   })
 }
@@ -310,12 +294,12 @@ test "a parcel that was passed on links to the last in its trail, and its memo k
     expect not tab.has_text(css(".memo"), each("Shah", "#1", "Pune", "assed"))
     _ = pass_on(team.meera, 2, 0, 25_000, shops.kothari)
     tab.visit("/parcels/3")
-    expect tab.texts(css(".memo dd"))
+    expect memo_values(tab)
       == ["Kothari", "Jaipur", "Five ovals", "₹25,000", "5 Mar 2027, by Meera", "17 Mar 2027"]
-    expect tab.texts(css("main ol li"))
+    expect trail_lines(tab)
       == ["Lent ₹25,000 Meera · 5 Mar 2027", "Passed on from #2 Meera · 5 Mar 2027"]
     tab.click("#2")
-    expect tab.texts(css("main ol li")) == [
+    expect trail_lines(tab) == [
       "Lent ₹50,000 Asha · 3 Mar 2027",
       "Passed on from #1 Asha · 3 Mar 2027",
       "Part 1, 5 Mar 2027: ₹10,000 bought, ₹15,000 returned Asha · 5 Mar 2027",
