@@ -2,8 +2,8 @@
 import test_tabs { BrowserTab, css }
 import server/scenarios
 import ./main { play }
-import ./testing/books { lend_to_shah }
-import ./testing/requests { record_part, rung_held_bought, settle_parcel }
+import ./testing/books { fill_book, lend_to_shah }
+import ./testing/requests { as_it_is, record_part, rung_held_bought, settle_parcel }
 import ./testing/screens { begin_correcting, choose_part, memo_values }
 
 with scenarios, test_tabs
@@ -139,5 +139,28 @@ test "whatever is typed as returned stays, even the app's own figure or a slip" 
       :bought(:blank),
       :returned_it_all,
     ]))
+  })
+}
+
+test "either dialog answers an amount that isn't one, and saves nothing" {
+  (is_correcting, typed) = (each(false, true), each("", " ", "half", "1.5", "-1"))
+  play(() => {
+    meera = fill_book().meera
+    number = if is_correcting { 9 } else { 10 }
+    (tab, seen) = (meera.open_tab("/parcels/{number}"), as_it_is(meera, number))
+    if is_correcting {
+      begin_correcting(tab, "Correct the amounts", "A typo")
+    } else {
+      tab.click("Settle #10")
+    }
+
+    tab.type("Bought (₹)", typed)
+    tab.type("Returned (₹)", "40000")
+    before = tab.texts(css("dialog"))
+    tab.click(if is_correcting { "Correct the amounts" } else { "Record the settlement" })
+
+    // A browser's own message isn't part of the page, but it puts the focus back in the field.
+    expect tab.texts(css("dialog")) != before or tab.is_focused("Bought (₹)")
+    expect as_it_is(meera, number).value == seen.value
   })
 }

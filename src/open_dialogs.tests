@@ -1,14 +1,16 @@
 // The book changes while someone is typing in a dialog. The figures are those of `fill_book`.
 import test_tabs { BrowserTab, css }
 import server/scenarios { TestClient, wait }
+import ./corrections
 import ./main { play }
 import ./parcels
 import ./testing/books { fill_book }
+import ./testing/records { march }
 import ./testing/requests {
-  add_jeweler, correct_bought, find_jeweler, lend_parcel, move_due_date, reopen_parcel,
+  add_jeweler, as_it_is, correct_bought, find_jeweler, lend_parcel, move_due_date, reopen_parcel,
   settle_parcel, void_parcel,
 }
-import ./testing/screens { Screen, any_screen, open_screen }
+import ./testing/screens { Screen, any_screen, open_screen, trail_lines }
 
 with scenarios, test_tabs
 
@@ -122,5 +124,21 @@ test "a parcel that's being typed outlasts each way of leaving the ready list" {
     is_lent = departure is :purchase_undone | :crowded_out
     expect tab.has_text(if is_lent { css("body") } else { css("dialog") }, departure.answer)
     expect tab.is_visible("Lend the parcel") != is_lent
+  })
+}
+
+test "a rep is stopped once if the due date moves while they're settling" {
+  play(() => {
+    team = fill_book()
+    tab = team.asha.open_tab("/parcels/7")
+    tab.click("Settle #7")
+    tab.click("Bought it all")
+    team.meera.send(Server.corrections.move_due(as_it_is(team.meera, 7), march(9), "Holi"))
+    tab.click("Record the settlement")
+    expect tab.has_text(css("body"), "changed since")
+    tab.click("Record the settlement")
+    expect tab.is_visible("Bought on time")
+    expect trail_lines(tab).last()
+      == "Settled on 4 Mar 2027: ₹70,000 bought, ₹0 returned Asha · 4 Mar 2027"
   })
 }
