@@ -1,14 +1,103 @@
 // A parcel's Correct menu, and its dialogs.
-import test_tabs { css }
-import server/scenarios { wait }
+import test_tabs { BrowserTab, css }
+import server/scenarios { TestClient, wait }
 import ./main { play }
 import ./testing/books { fill_book, lend_to_shah }
 import ./testing/requests {
-  lend_parcel, record_part, rung_held_bought, settle_parcel, strike_out_part,
+  lend_parcel, move_due_date, record_part, reopen_parcel, rung_held_bought, settle_parcel,
+  strike_out_part, whole_book,
 }
 import ./testing/screens { begin_correcting, choose_part, trail_lines }
+import ./testing/team { Team }
 
 with scenarios, test_tabs
+
+fn menu_items(client: TestClient) -> List<Text> {
+  tab = client.open_tab("/parcels/1")
+  if tab.is_visible("Correct") { tab.click("Correct") }
+  items = tab.texts(css("[role=menuitem]"))
+  tab.close()
+  items
+}
+
+// Which amounts the dialog is correcting, and what it says that the book has.
+fn being_corrected(tab: BrowserTab) -> List<Text> {
+  tab.texts(css("dialog option:checked, dialog form > p:not(.form-error)"))
+}
+
+test "the menu offers each person just the corrections that they may make" {
+  play(() => {
+    Team { asha, meera, .. } = lend_to_shah(60_000, due: 10).0
+    expect menu_items(asha) == ["Void this parcel…"]
+    expect menu_items(meera) == ["Move the due date…", "Void this parcel…"]
+    record_part(asha, 1, 4_000, 6_000)
+    expect not asha.open_tab("/parcels/1").is_visible("Correct")
+    expect menu_items(meera) == ["Move the due date…", "Correct the amounts…", "Strike out a part…"]
+  })
+}
+
+test "correcting the amounts opens on the only part, on no choice, or on the settlement" {
+  play(() => {
+    Team { asha, meera, .. } = lend_to_shah(60_000, due: 10).0
+    record_part(asha, 1, 4_000, 6_000)
+    tab = meera.open_tab("/parcels/1")
+    begin_correcting(tab, "Correct the amounts")
+    expect being_corrected(tab) == [
+      "Part 1, 1 Mar 2027: ₹4,000 bought, ₹6,000 returned",
+      "The book has ₹4,000 bought, ₹6,000 returned.",
+    ]
+
+    tab.click("Cancel")
+    record_part(asha, 1, 0, 20_000)
+    wait(5s)
+    begin_correcting(tab, "Correct the amounts")
+    expect being_corrected(tab) == ["Choose a part"]
+
+    tab.click("Cancel")
+    _ = settle_parcel(asha, 1, 5_000)
+    wait(5s)
+    begin_correcting(tab, "Correct the amounts")
+    expect being_corrected(tab)
+      == ["The settlement", "The book has ₹5,000 bought, ₹25,000 returned."]
+  })
+}
+
+test "a dialog with no part picked follows the settlement as that comes and goes" {
+  play(() => {
+    meera = lend_to_shah(900, due: 10).0.meera
+    for returned in [100, 200] { record_part(meera, 1, 0, returned) }
+    tab = meera.open_tab("/parcels/1")
+    begin_correcting(tab, "Correct the amounts")
+    tab.type("Bought (₹)", "70")
+    _ = settle_parcel(meera, 1, 50)
+    wait(5s)
+    expect being_corrected(tab) == ["The settlement", "The book has ₹50 bought, ₹550 returned."]
+    reopen_parcel(meera, 1)
+    wait(5s)
+    expect being_corrected(tab) == ["Choose a part"] and tab.value("Returned (₹)") == "530"
+
+    for part in [1, 2] { strike_out_part(meera, 1, part) }
+    wait(5s)
+    for answer in ["changed since", "That parcel isn't settled."] {
+      tab.click("Correct the amounts")
+      expect tab.has_text(css("dialog"), answer)
+    }
+  })
+}
+
+test "a correction is stopped once by a change that came even before its dialog was opened" {
+  play(() => {
+    meera = lend_to_shah(900, due: 10).0.meera
+    tab = meera.open_tab("/parcels/1")
+    move_due_date(meera, 1, 20)
+    wait(5s)
+    begin_correcting(tab, "Void this parcel")
+    tab.click("Void this parcel")
+    expect tab.has_text(css("dialog"), "changed since")
+    tab.click("Void this parcel")
+    expect whole_book(meera) == ["Shah 900 voided"] and tab.count(css("dialog")) == 0
+  })
+}
 
 test "the dialog for correcting amounts says what's wrong with them" {
   (bought, reason, message) = each(

@@ -193,6 +193,29 @@ test "a shop that was entered with an apostrophe gets no second limit without it
   })
 }
 
+test "of two jewelers whom a name matches, the refusal names the same one in either order"
+    with scenarios {
+  (other, named, typed) =
+    each(("M. S. Shah", "Shah", "M/s Shah"), ("Shah Sons", "Shahandsons", "Shah & Sons"))
+  listed = each([other, named], [named, other])
+  play(() => {
+    asha = joined("Asha")
+    for name in listed { _ = add_jeweler(asha, name) }
+    expect add_jeweler(asha, typed) fails e
+      and e.message == "{named} of Jaipur is already in the book."
+  })
+}
+
+test "an ending that's run into the trade isn't left out" with scenarios {
+  play(() => {
+    asha = joined("Asha")
+    for name in ["Soni Jewellers", "Soni JewellersLtd"] { _ = add_jeweler(asha, name) }
+    _ = add_jeweler(asha, "Soni Jewellers Ltd", city: "Pune")
+    expect add_jeweler(asha, "Soni JewellersLtd", city: "Pune") fails e
+      and e.message == "Soni Jewellers Ltd of Pune is already in the book."
+  })
+}
+
 test "a pair that's already in the book can have a phone changed, but can't be joined by a third" {
   (first, second, third) = each(
     ("Shah Jewellers", "M/s Shah Jewelers", "Shah Jewellers LLP"),

@@ -1,16 +1,22 @@
 // The book changes while someone is typing in a dialog. The figures are those of `fill_book`.
+import calls { Edit }
 import test_tabs { BrowserTab, css }
 import server/scenarios { TestClient, wait }
 import ./corrections
+import ./jewelers { Details }
 import ./main { play }
 import ./parcels
-import ./testing/books { fill_book }
+import ./people
+import ./testing/books { add_three_shops, fill_book }
 import ./testing/records { march }
 import ./testing/requests {
   add_jeweler, as_it_is, correct_bought, find_jeweler, lend_parcel, move_due_date, reopen_parcel,
   settle_parcel, void_parcel,
 }
-import ./testing/screens { Screen, any_screen, open_screen, trail_lines }
+import ./testing/screens {
+  Screen, any_screen, memo_values, open_jeweler, open_screen, table_rows, trail_lines,
+}
+import ./testing/team { Team, invited, signed_in }
 
 with scenarios, test_tabs
 
@@ -140,5 +146,61 @@ test "a rep is stopped once if the due date moves while they're settling" {
     expect tab.is_visible("Bought on time")
     expect trail_lines(tab).last()
       == "Settled on 4 Mar 2027: ₹70,000 bought, ₹0 returned Asha · 4 Mar 2027"
+  })
+}
+
+test "a manager who is made a rep keeps the date that she typed, and can clear it" {
+  (button, day_field, accept) = each(
+    ("Settle #1", "Settled on, if not today", "Record the settlement"),
+    ("Record a part of #1", "Its day, if not today", "Record the part"),
+  )
+  play(() => {
+    (meera, id) = invited("Meera", :manager)
+    _ = lend_parcel(meera, add_jeweler(meera, "Shah"), 60_000)
+    wait(24h)
+    tab = meera.open_tab("/parcels/1")
+    tab.click(button)
+    tab.type("Bought (₹)", "10000")
+    tab.type(day_field, "2027-03-01")
+    signed_in("admin").send(Server.people.set_role(id, :rep))
+    wait(5s)
+    expect tab.value(day_field) == "2027-03-01"
+    tab.click(accept)
+    expect tab.has_text(
+      css("dialog"),
+      "Only a manager can date a settlement or a part before today.",
+    )
+    tab.type(day_field, "")
+    tab.click(accept)
+    expect trail_lines(tab)[1].contains("2 Mar 2027: ₹10,000 bought")
+  })
+}
+
+test "Lend's dialog and each open screen follow a jeweler's city and room" {
+  play(() => {
+    (Team { asha, meera, .. }, shops) = add_three_shops()
+    _ = lend_parcel(asha, shops.shah, 60_000, due: 5)
+    (memo, today, parcels) =
+      (asha.open_tab("/parcels/1"), asha.open_tab("/"), asha.open_tab("/parcels"))
+    lending = open_jeweler(asha, "Shah")
+    lending.click("Lend a parcel")
+    lending.type("Stones", "Six ovals")
+
+    was = find_jeweler(meera, "Shah").details
+    _ = meera.send(Server.jewelers.update(shops.shah, Edit.of(was, Details {
+      ..was,
+      city: "Surat",
+    })))
+
+    _ = lend_parcel(meera, shops.shah, 40_000)
+    wait(5s)
+    expect memo_values(memo)[1] == "Surat" and today.texts(css("#due-soon .city")) == ["Surat"]
+    expect table_rows(parcels).count(row => row.starts_with("Shah, Surat")) == 2
+    expect lending.texts(css("dialog :is(h2, p)")) == [
+      "Lend to Shah of Surat",
+      "There's room for ₹0 of their ₹1,00,000 limit.",
+      "They hold all that their limit allows.",
+    ]
+    expect lending.value("Stones") == "Six ovals"
   })
 }

@@ -1,14 +1,15 @@
 import tasks
 import test_tabs { css }
-import server/scenarios { kill, start, wait }
+import server/scenarios { TestClient, kill, start, wait }
 import ./corrections
 import ./main { play }
 import ./parcels
 import ./trail
 import ./testing/books { lend_to_shah }
+import ./testing/records { march }
 import ./testing/requests {
-  as_it_is, correct_part, find_jeweler, lend_parcel, record_part, reopen_parcel, rung_held_bought,
-  settle_parcel, strike_out_part, void_parcel,
+  as_it_is, correct_part, find_jeweler, lend_parcel, move_due_date, record_part, reopen_parcel,
+  rung_held_bought, settle_parcel, strike_out_part, void_parcel,
 }
 import ./testing/team { Team }
 
@@ -64,6 +65,28 @@ test "a part that's refused saves nothing, and nobody voids a parcel that has on
     }
 
     expect asha.send(Server.parcels.one(1)) == before
+  })
+}
+
+test "a settlement and a part that have two things wrong are refused for the same one" {
+  play(() => {
+    Team { asha, vikram, meera } = lend_to_shah(60_000, due: 10).0
+    stale = as_it_is(asha, 1)
+    wait(24h)
+    move_due_date(meera, 1, 20)
+    fresh = as_it_is(asha, 1)
+    requests: [(TestClient, Seen<Version>, Int, Date?, Str)] = [
+      (vikram, fresh, 60_000, march(1), "Only a manager can date a settlement or a part before"),
+      (vikram, stale, 60_000, none, "Only the rep who lent it, or a manager, can settle it."),
+      (asha, stale, 70_000, none, "changed since"),
+      (meera, fresh, 70_000, march(3), "Bought and returned come to ₹70,000"),
+    ]
+    for (client, seen, returned, day, answer) in requests {
+      expect client.send(Server.parcels.settle(seen, 0, returned, day)) fails e
+        and e.message.contains(answer)
+      expect client.send(Server.parts.record(seen, 0, returned, "", day)) fails e
+        and e.message.contains(answer)
+    }
   })
 }
 

@@ -5,11 +5,11 @@ import ./overview
 import ./testing/books { fill_book, lend_to_shah, pass_ovals_to_mehta }
 import ./testing/records { march }
 import ./testing/requests {
-  add_jeweler, correct_bought, find_jeweler, lend_parcel, move_due_date, pass_on, record_part,
-  reopen_parcel, rung_held_bought, settle_parcel,
+  add_jeweler, correct_bought, correct_part, find_jeweler, lend_parcel, move_due_date, pass_on,
+  record_part, reopen_parcel, rung_held_bought, settle_parcel, strike_out_part,
 }
 import ./testing/screens { begin_correcting, memo_values, trail_lines }
-import ./testing/team { new_team, signed_in }
+import ./testing/team { Team, new_team, signed_in }
 
 with scenarios, test_tabs
 
@@ -82,6 +82,36 @@ test "a settlement that follows a corrected and reopened one has its own place i
         Amounts { bought: 0, returned: 40_000 },
       ),
     ]
+  })
+}
+
+test "each part and settlement is listed once, as first typed, whatever is done to it later" {
+  play(() => {
+    Team { asha, meera, .. } = lend_to_shah(60_000, due: 10).0
+    record_part(asha, 1, 0, 10_000)
+    _ = settle_parcel(asha, 1, 0)
+    correct_part(meera, 1, 1, 4_000, 6_000)
+    correct_bought(meera, 1, 5_000)
+    reopen_parcel(meera, 1)
+    record_part(asha, 1, 0, 20_000)
+    strike_out_part(meera, 1, 1)
+    _ = settle_parcel(asha, 1, 0)
+
+    tab = asha.open_tab("/parcels/1")
+    expect trail_lines(tab) == [
+      "Lent ₹60,000 Asha · 1 Mar 2027",
+      "Part 1, 1 Mar 2027: ₹0 bought, ₹10,000 returned Asha · 1 Mar 2027",
+      "Settled on 1 Mar 2027: ₹0 bought, ₹50,000 returned Asha · 1 Mar 2027",
+      "Part 1 corrected from ₹0 bought, ₹10,000 returned to ₹4,000 bought, ₹6,000 returned Meera · 1 Mar 2027 · “A typo”",
+      "Amounts corrected from ₹0 bought, ₹50,000 returned to ₹5,000 bought, ₹45,000 returned Meera · 1 Mar 2027 · “A typo”",
+      "Settlement reopened Meera · 1 Mar 2027 · “Wrong parcel”",
+      "Part 2, 1 Mar 2027: ₹0 bought, ₹20,000 returned Asha · 1 Mar 2027",
+      "Part 1 struck out, so ₹10,000 is out again Meera · 1 Mar 2027 · “Wrong parcel”",
+      "Settled on 1 Mar 2027: ₹0 bought, ₹40,000 returned Asha · 1 Mar 2027",
+    ]
+    expect memo_values(tab)[6..] == ["₹0", "₹60,000"]
+    expect tab.texts(css(".memo li small")) == ["Part 2, 1 Mar 2027"]
+    expect find_jeweler(asha, "Shah").rung == 1
   })
 }
 
