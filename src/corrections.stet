@@ -8,10 +8,10 @@ import ../share/india
 import ../share/rupees { Share }
 import ../share/terms
 import ./access
+import ./checks { check_amounts }
 import ./mending
 import ./parcel { Change, Correction, Parcel, Part, Settlement }
 import ./parcel_row { Version }
-import ./parcels { check_amounts }
 import ./roles { Role }
 import ./state { State }
 

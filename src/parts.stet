@@ -5,9 +5,9 @@ import server/backend { Tx, User }
 import ../share/india
 import ../share/rupees { Share, rupees }
 import ./access
+import ./checks { check_day }
 import ./parcel { Parcel, Part }
 import ./parcel_row { Version }
-import ./parcels { check_day }
 import ./roles { Role }
 import ./state { State }
 

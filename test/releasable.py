@@ -4,6 +4,7 @@
 Under `must only panic explicitly`, a release won't use claims to prove a guard in a file that the
 page imports. Code with such a guard goes in a file of its own, as src/mending.stet does.
 """
+import os
 import pathlib
 import re
 import subprocess
@@ -18,5 +19,9 @@ report = subprocess.run(
 left_to_claims = re.findall(
     r"^([\w/]+)\.stet:(\d+):.* left to the prover of claims", report.stdout + report.stderr, re.MULTILINE
 )
-refused = [f"{module}.stet:{line}" for module, line in left_to_claims if module in imported]
+
+# The parts of src/parcels.stet are in src/parcels/, and are imported with it.
+refused = [
+    f"{file}.stet:{line}" for file, line in left_to_claims if {file, os.path.dirname(file)} & imported
+]
 assert not refused, f"a release would refuse the guards at {', '.join(refused)}"
