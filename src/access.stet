@@ -1,6 +1,6 @@
 // Who may see and do what. Queries and mutations get their rows from these functions, and don't
 // test the user themselves.
-import calls
+import calls { Seen }
 import time { Date }
 import server/backend { User }
 import server/members { Member, Members }
@@ -8,6 +8,7 @@ import server/private_rows
 import ./jeweler { Jeweler }
 import ./note { Note }
 import ./parcel { Parcel, Status }
+import ./parcel_row { Version }
 import ./roles { Role }
 import ./state { State }
 
@@ -122,6 +123,30 @@ pub fn parcel(db: State, user: User, number: Int, action: ParcelAction, today: D
   saved = db.parcels.get(number) else fail calls.not_found("There's no such parcel.")
   if parcel_refusal(user, saved, action, today) is some(reason) { fail calls.forbidden(reason) }
   saved
+}
+
+// Returns the parcel if `user` may do `action` to it, and it hasn't changed since they saw it.
+pub fn parcel_to_change(
+  db: State,
+  user: User,
+  seen: Seen<Version>,
+  action: ParcelAction,
+  today: Date,
+) -> Parcel {
+  saved = parcel(db, user, seen.value.number, action, today)
+  seen.check_unchanged(Version(saved))
+  saved
+}
+
+// For a settlement or a part that's dated `day`.
+pub fn parcel_to_settle(
+  db: State,
+  user: User,
+  seen: Seen<Version>,
+  day: Date,
+  today: Date,
+) -> Parcel {
+  parcel_to_change(db, user, seen, if day < today { :backdate } else { :settle }, today)
 }
 
 // This is the only way to look inside a note, as main.stet claims.

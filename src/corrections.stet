@@ -27,8 +27,7 @@ export mutation void(user: User, edit db: State, edit tx: Tx, seen: Seen<Version
         or (was.rep_id == user.id and was.lent_on == india.date(tx.now))))
   claim if succeeds { corrected(old db, db, seen, reason)?.status == :voided }
 
-  var saved = access.parcel(db, user, seen.value.number, :void, india.date(tx.now))
-  seen.check_unchanged(Version(saved))
+  var saved = access.parcel_to_change(db, user, seen, :void, india.date(tx.now))
   mending.void(edit saved)
   saved.corrections.push(correction(tx, :voided, reason))
   db.parcels.put(seen.value.number, saved)
@@ -52,8 +51,7 @@ export mutation move_due(
   claim if succeeds { corrected(old db, db, seen, reason)?.due == due }
 
   today = india.date(tx.now)
-  var saved = access.parcel(db, user, seen.value.number, :move_due, today)
-  seen.check_unchanged(Version(saved))
+  var saved = access.parcel_to_change(db, user, seen, :move_due, today)
   terms.check_due(due, today)
   if due < saved.lent_on {
     fail calls.invalid("That's before the parcel was lent.", field: "due")
@@ -95,8 +93,7 @@ export mutation correct_amounts(
       and counts_the_same(was, now)
   }
 
-  var saved = access.parcel(db, user, seen.value.number, :correct_amounts, india.date(tx.now))
-  seen.check_unchanged(Version(saved))
+  var saved = access.parcel_to_change(db, user, seen, :correct_amounts, india.date(tx.now))
   wrong = saved.settlement() else panic("only a settled parcel has amounts to correct")
   whole = if saved.parts.is_empty() { "the parcel" } else { "the settlement" }
   check_amounts(bought, returned, whole, worth: Int(wrong.bought) + wrong.returned)
@@ -134,8 +131,7 @@ export mutation reopen(
     corrected(old db, db, seen, reason)?.parts == as_seen(old db, seen)?.parts
   }
 
-  var saved = access.parcel(db, user, seen.value.number, :reopen, india.date(tx.now))
-  seen.check_unchanged(Version(saved))
+  var saved = access.parcel_to_change(db, user, seen, :reopen, india.date(tx.now))
   wrong = saved.settlement() else panic("only a settled parcel may be reopened")
   saved.status = :out
   saved.corrections.push(correction(tx, :reopened(wrong), reason))
@@ -172,8 +168,7 @@ export mutation correct_part(
       and now.due == was.due
   }
 
-  var saved = access.parcel(db, user, seen.value.number, :correct_part, india.date(tx.now))
-  seen.check_unchanged(Version(saved))
+  var saved = access.parcel_to_change(db, user, seen, :correct_part, india.date(tx.now))
   position = position_of(saved, part_number)
   wrong = saved.parts[position]
   check_amounts(bought, returned, "the part", worth: wrong.total())
@@ -207,8 +202,7 @@ export mutation strike_out_part(
       and now.still_out() == was.still_out() + struck.bought + struck.returned
   }
 
-  var saved = access.parcel(db, user, seen.value.number, :strike_out_part, india.date(tx.now))
-  seen.check_unchanged(Version(saved))
+  var saved = access.parcel_to_change(db, user, seen, :strike_out_part, india.date(tx.now))
   position = position_of(saved, part_number)
   saved.corrections.push(correction(tx, :part_struck_out(saved.parts[position]), reason))
   mending.remove_part(edit saved, position)

@@ -45,11 +45,9 @@ export mutation record(
       and db.parcels.differs_only_at(old db.parcels, seen.value.number)
   }
 
-  (number, today) = (seen.value.number, india.date(tx.now))
+  today = india.date(tx.now)
   back_on = day else today
-  var saved =
-    access.parcel(db, user, number, if back_on < today { :backdate } else { :settle }, today)
-  seen.check_unchanged(Version(saved))
+  var saved = access.parcel_to_settle(db, user, seen, back_on, today)
   check_total(Int(bought) + returned, still_out: saved.held())
   check_day(saved, back_on, today)
   part = Part {
@@ -64,7 +62,7 @@ export mutation record(
   }
 
   saved.parts.push(part)
-  db.parcels.put(number, saved)
+  db.parcels.put(seen.value.number, saved)
 }
 
 fn check_total(total: Int, still_out: Int) {

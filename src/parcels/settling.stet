@@ -45,11 +45,9 @@ pub fn checked_settlement(
   returned: Share,
   day: Date?,
 ) -> Parcel {
-  (number, today) = (seen.value.number, india.date(tx.now))
+  today = india.date(tx.now)
   settled_on = day else today
-  saved =
-    access.parcel(db, user, number, if settled_on < today { :backdate } else { :settle }, today)
-  seen.check_unchanged(Version(saved))
+  saved = access.parcel_to_settle(db, user, seen, settled_on, today)
   recorded_at = db.recording_time(saved.jeweler_id, settled_on, tx.now)
   settlement = Settlement {
     day: settled_on,
