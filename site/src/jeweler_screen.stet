@@ -81,7 +81,7 @@ view JewelerScreen(id: Text) at "/jewelers/{id}" in Shell {
     <SettleDialog chosen={parcel} today={@record.today} on.close={@settling = none}/>
   }
   if @is_lending {
-    <LendDialog jeweler={@jeweler} today={@record.today} on.close={@is_lending = false}/>
+    <LendDialog chosen={@jeweler} today={@record.today} on.close={@is_lending = false}/>
   }
 }
 

@@ -5,8 +5,8 @@ import widgets/dialog { Dialog }
 import widgets/toasts
 import ../../share/rupees { Share, rupees }
 import ../../src/parcel_row { ParcelRow }
-import ../../src/parcels
 import ../../src/parts { PartStones }
+import ./following { following_parcel }
 import ./forms { Buttons, Field, RupeeField }
 import ./wording
 
@@ -16,19 +16,15 @@ pub view PartButton(number: Int, ...button) {
 
 // Draw this from the screen, and not from the parcel's row, which may go while someone is typing.
 pub view PartDialog(chosen: ParcelRow, on.close) {
-  live latest = Server.parcels.to_settle(chosen.number)
-  live parcel = @latest?.parcel else chosen
-  live decision = calls.deciding_on(@parcel.version)
-
-  // Until its reply has come, their part may have been saved ahead of whatever would now refuse it.
-  live refusal = if Server.parts.record.pending.is_empty() { @latest?.refusal } else { none }
+  live latest = following_parcel(chosen, is_sending: not Server.parts.record.pending.is_empty())
+  live parcel = @latest.parcel
   var earlier_day: Date? = none
 
   action save(bought: Share?, returned: Share?, stones: PartStones) {
     skip if running
 
     await Server.parts.record(
-      @decision.seen,
+      @latest.seen,
       bought else 0,
       returned else 0,
       stones,
@@ -66,12 +62,16 @@ pub view PartDialog(chosen: ParcelRow, on.close) {
       if @parcel.may_backdate or @earlier_day is not none {
         <Field label="Its day, if not today" type="date" value={edit @earlier_day}/>
       }
-      if @refusal is some(reason) {
+      if @latest.refusal is some(reason) {
         <p class="alert danger" role="alert">{reason}</p>
       } else {
         <p class="alert">"The rest stays out, and their rung doesn't change until it's settled."</p>
       }
-      <Buttons accept="Record the part" is_refused={@refusal is not none} on.cancel={on.close()}/>
+      <Buttons
+        accept="Record the part"
+        is_refused={@latest.refusal is not none}
+        on.cancel={on.close()}
+      />
     </form>
   </Dialog>
 }

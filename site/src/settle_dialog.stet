@@ -1,5 +1,4 @@
 // Recording what a jeweler bought from a parcel, and what they returned.
-import calls
 import time { Date }
 import widgets/dialog { Dialog }
 import widgets/toasts
@@ -9,6 +8,7 @@ import ../../src/parcel_row { ParcelRow }
 import ../../src/parcels { Settled }
 import ../../src/passing_on { Onward }
 import ./amount_fields { AmountFields, entered }
+import ./following { following_parcel }
 import ./forms { Buttons, Field }
 import ./onward_fields { OnwardFields }
 import ./wording
@@ -21,30 +21,25 @@ pub view SettleButton(number: Int, ...button) {
 
 // Draw this from the screen, and not from the parcel's row, which may go while someone is typing.
 pub view SettleDialog(chosen: ParcelRow, today: Date, on.close) {
-  live latest = Server.parcels.to_settle(chosen.number)
-  live parcel = @latest?.parcel else chosen
-  live decision = calls.deciding_on(@parcel.version)
-
-  // Until its reply has come, their own settlement would look like someone else's.
   live is_idle =
     Server.parcels.settle.pending.is_empty() and Server.passing_on.record.pending.is_empty()
-  live refusal = if @is_idle { @latest?.refusal } else { none }
+  live latest = following_parcel(chosen, is_sending: not @is_idle)
 
   <Dialog aria-label="Settle a parcel" on.close={on.close()}>
     <SettleForm
-      parcel={@parcel}
+      parcel={@latest.parcel}
       today={today}
-      refusal={@refusal}
+      refusal={@latest.refusal}
       on.cancel={on.close()}
       on.settle={
-        name = copy @parcel.jeweler
+        name = copy @latest.parcel.jeweler
         Entry { bought, returned, day, onward } = value
         if onward is some(next) {
-          passed = await Server.passing_on.record(@decision.seen, bought, returned, day, next)
+          passed = await Server.passing_on.record(@latest.seen, bought, returned, day, next)
           lent = "Parcel #{passed.number} is out with {passed.jeweler}."
           toasts.show("{news(name, passed.settled)} {lent}", duration: 8s)
         } else {
-          settled = await Server.parcels.settle(@decision.seen, bought, returned, day)
+          settled = await Server.parcels.settle(@latest.seen, bought, returned, day)
           toasts.show(news(name, settled), duration: 8s)
         }
 

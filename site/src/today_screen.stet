@@ -1,9 +1,7 @@
 // The first screen: whom to chase today, and whom to offer more.
-import time { Date }
 import widgets/tabs
 import ../../share/rupees { rupees }
 import ../../src/jeweler_row { JewelerRow }
-import ../../src/jewelers
 import ../../src/notes
 import ../../src/overview { Overview, Scope, Total }
 import ../../src/parcel_row { ParcelRow }
@@ -56,7 +54,7 @@ view TodayScreen(edit scope: Scope = :everyone) at "/" in Shell {
     </div>
   </tabs.Panel>
   if @lending_to is some(jeweler) {
-    <LiveLendDialog chosen={jeweler} today={@book.today} on.close={@lending_to = none}/>
+    <LendDialog chosen={jeweler} today={@book.today} on.close={@lending_to = none}/>
   }
   if @recording_part_of is some(parcel) {
     <PartDialog chosen={parcel} on.close={@recording_part_of = none}/>
@@ -64,13 +62,6 @@ view TodayScreen(edit scope: Scope = :everyone) at "/" in Shell {
   if @settling is some(parcel) {
     <SettleDialog chosen={parcel} today={@book.today} on.close={@settling = none}/>
   }
-}
-
-// Follows the jeweler's room, whether or not they're still listed.
-view LiveLendDialog(chosen: JewelerRow, today: Date, on.close) {
-  live latest = Server.jewelers.one(chosen.id)
-
-  <LendDialog jeweler={@latest?.jeweler else chosen} today={today} on.close={on.close()}/>
 }
 
 view Figures(book: Overview) {
