@@ -4,18 +4,16 @@ import ../../share/rupees { rupees }
 import ../../src/jeweler_row { JewelerRow }
 import ../../src/jewelers
 import ../../src/notes
-import ../../src/parcel_row { ParcelRow }
 import ./history_table { HistoryTable }
 import ./jeweler_forms { EditJewelerDialog }
 import ./layout { Shell }
 import ./lend_dialog { LendDialog }
 import ./marks { MarkBadge, RungMark, WhyNoRoom }
 import ./note_lists { JewelerNotes }
+import ./parcel_dialogs { ParcelDialogs, parcel_dialogs }
 import ./parcel_list { ParcelList }
-import ./part_dialog { PartDialog }
 import ./phone_links { PhoneLinks }
 import ./rung_chart { RungChart }
-import ./settle_dialog { SettleDialog }
 
 view JewelerScreen(id: Text) at "/jewelers/{id}" in Shell {
   live record = await Server.jewelers.one(id)
@@ -24,8 +22,7 @@ view JewelerScreen(id: Text) at "/jewelers/{id}" in Shell {
   live details = @jeweler.details
   var is_lending = false
   var is_editing = false
-  var settling: ParcelRow? = none
-  var recording_part_of: ParcelRow? = none
+  live dialogs = parcel_dialogs()
 
   <title>{@details.name}</title>
   <header>
@@ -44,13 +41,7 @@ view JewelerScreen(id: Text) at "/jewelers/{id}" in Shell {
   <div class="columns">
     <section id="out">
       <h2>"Out on approval"</h2>
-      <ParcelList
-        parcels={@record.out}
-        today={@record.today}
-        empty="They aren't holding any stones."
-        on.settle={@settling = value}
-        on.record_part={@recording_part_of = value}
-      >
+      <ParcelList parcels={@record.out} dialogs={@dialogs} empty="They aren't holding any stones.">
         view title(parcel) {
           <a class="name" href="/parcels/{parcel.number}">{parcel.stones}</a>
         }
@@ -74,12 +65,7 @@ view JewelerScreen(id: Text) at "/jewelers/{id}" in Shell {
       on.close={@is_editing = false}
     />
   }
-  if @recording_part_of is some(parcel) {
-    <PartDialog chosen={parcel} on.close={@recording_part_of = none}/>
-  }
-  if @settling is some(parcel) {
-    <SettleDialog chosen={parcel} today={@record.today} on.close={@settling = none}/>
-  }
+  <ParcelDialogs dialogs={@dialogs} today={@record.today}/>
   if @is_lending {
     <LendDialog chosen={@jeweler} today={@record.today} on.close={@is_lending = false}/>
   }

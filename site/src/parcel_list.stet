@@ -1,19 +1,15 @@
 // A list of parcels that are out, each with its buttons for settling it or recording a part.
-import time { Date }
 import ../../share/rupees { rupees }
 import ../../src/parcel_row { ParcelRow }
 import ./marks { StageBadge }
-import ./part_dialog { PartButton }
-import ./settle_dialog { SettleButton }
+import ./parcel_dialogs { PartButton, SettleButton, parcel_dialogs }
 
 // `title` draws what each row begins with.
 pub view ParcelList(
   parcels: [ParcelRow],
-  today: Date,
+  dialogs: parcel_dialogs,
   title: view(ParcelRow),
   empty: Str,
-  on.settle: ParcelRow,
-  on.record_part: ParcelRow,
 ) {
   if parcels.is_empty() { <p class="empty">{empty}</p> }
   <ul class="list entries parcels">
@@ -34,8 +30,8 @@ pub view ParcelList(
         </div>
         <div class="action">
           if parcel.may_settle {
-            <SettleButton number={parcel.number} class="small" on.click={on.settle(parcel)}/>
-            <PartButton number={parcel.number} class="small" on.click={on.record_part(parcel)}/>
+            <SettleButton dialogs={dialogs} parcel={parcel} class="small"/>
+            <PartButton dialogs={dialogs} parcel={parcel} class="small"/>
           }
         </div>
       </li>

@@ -7,8 +7,7 @@ import ../../src/trail { Deed, Entry }
 import ./correction_menu { CorrectionMenu }
 import ./layout { Shell }
 import ./marks { StageBadge }
-import ./part_dialog { PartButton, PartDialog }
-import ./settle_dialog { SettleButton, SettleDialog }
+import ./parcel_dialogs { ParcelDialogs, PartButton, SettleButton, parcel_dialogs }
 import ./wording
 
 view ParcelScreen(number: Int) at "/parcels/{number}" in Shell {
@@ -16,8 +15,7 @@ view ParcelScreen(number: Int) at "/parcels/{number}" in Shell {
   live entries = await Server.trail.of_parcel(number)
   live today = await Server.parcels.todays_date()
   live parcel = @record.parcel
-  var is_settling = false
-  var is_recording_part = false
+  live dialogs = parcel_dialogs()
 
   <title>"Parcel #{number}"</title>
   <header>
@@ -30,8 +28,8 @@ view ParcelScreen(number: Int) at "/parcels/{number}" in Shell {
       }
       <CorrectionMenu parcel={@parcel} parts={@record.parts}/>
       if @parcel.may_settle {
-        <PartButton number={number} on.click={@is_recording_part = true}/>
-        <SettleButton number={number} class="primary" on.click={@is_settling = true}/>
+        <PartButton dialogs={@dialogs} parcel={@parcel}/>
+        <SettleButton dialogs={@dialogs} parcel={@parcel} class="primary"/>
       }
     </div>
   </header>
@@ -39,12 +37,7 @@ view ParcelScreen(number: Int) at "/parcels/{number}" in Shell {
     <Memo record={@record}/>
     <Trail parcel={@parcel} entries={@entries}/>
   </div>
-  if @is_recording_part {
-    <PartDialog chosen={@parcel} on.close={@is_recording_part = false}/>
-  }
-  if @is_settling {
-    <SettleDialog chosen={@parcel} today={@today} on.close={@is_settling = false}/>
-  }
+  <ParcelDialogs dialogs={@dialogs} today={@today}/>
 }
 
 view Memo(record: ParcelRecord) {

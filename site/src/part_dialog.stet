@@ -10,11 +10,6 @@ import ./following { following_parcel }
 import ./forms { Buttons, Field, RupeeField }
 import ./wording
 
-pub view PartButton(number: Int, ...button) {
-  <button aria-label="Record a part of #{number}" ...>"Record a part"</button>
-}
-
-// Draw this from the screen, and not from the parcel's row, which may go while someone is typing.
 pub view PartDialog(chosen: ParcelRow, on.close) {
   live latest = following_parcel(chosen, is_sending: not Server.parts.record.pending.is_empty())
   live parcel = @latest.parcel

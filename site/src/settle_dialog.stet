@@ -15,11 +15,6 @@ import ./wording
 
 data Entry { bought: Share, returned: Share, day: Date?, onward: Onward? }
 
-pub view SettleButton(number: Int, ...button) {
-  <button aria-label="Settle #{number}" ...>"Settle"</button>
-}
-
-// Draw this from the screen, and not from the parcel's row, which may go while someone is typing.
 pub view SettleDialog(chosen: ParcelRow, today: Date, on.close) {
   live is_idle =
     Server.parcels.settle.pending.is_empty() and Server.passing_on.record.pending.is_empty()

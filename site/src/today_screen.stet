@@ -9,10 +9,9 @@ import ./layout { Shell }
 import ./lend_dialog { LendDialog }
 import ./marks { RungMark }
 import ./note_lists { FollowUps }
+import ./parcel_dialogs { ParcelDialogs, parcel_dialogs }
 import ./parcel_list { ParcelList }
-import ./part_dialog { PartDialog }
 import ./phone_links { PhoneLinks }
-import ./settle_dialog { SettleDialog }
 import ./wording
 
 view TodayScreen(edit scope: Scope = :everyone) at "/" in Shell {
@@ -21,8 +20,7 @@ view TodayScreen(edit scope: Scope = :everyone) at "/" in Shell {
 
   // The dialogs are drawn here, since a row may leave its list while someone is typing.
   var lending_to: JewelerRow? = none
-  var settling: ParcelRow? = none
-  var recording_part_of: ParcelRow? = none
+  live dialogs = parcel_dialogs()
 
   <title>"Today"</title>
   <header>
@@ -42,11 +40,7 @@ view TodayScreen(edit scope: Scope = :everyone) at "/" in Shell {
   <tabs.Panel id="scope" class="stack overview">
     <Figures book={@book}/>
     <div class="columns">
-      <ParcelsToChase
-        book={@book}
-        on.settle={@settling = value}
-        on.record_part={@recording_part_of = value}
-      />
+      <ParcelsToChase book={@book} dialogs={@dialogs}/>
       <div class="stack overview">
         if not @follow_ups.is_empty() { <FollowUps rows={@follow_ups}/> }
         <ReadyList jewelers={@book.ready} on.lend={@lending_to = value}/>
@@ -56,12 +50,7 @@ view TodayScreen(edit scope: Scope = :everyone) at "/" in Shell {
   if @lending_to is some(jeweler) {
     <LendDialog chosen={jeweler} today={@book.today} on.close={@lending_to = none}/>
   }
-  if @recording_part_of is some(parcel) {
-    <PartDialog chosen={parcel} on.close={@recording_part_of = none}/>
-  }
-  if @settling is some(parcel) {
-    <SettleDialog chosen={parcel} today={@book.today} on.close={@settling = none}/>
-  }
+  <ParcelDialogs dialogs={@dialogs} today={@book.today}/>
 }
 
 view Figures(book: Overview) {
@@ -85,28 +74,24 @@ view Figure(label: Str, total: Total, is_urgent: Bool = false) {
   </div>
 }
 
-view ParcelsToChase(book: Overview, on.settle: ParcelRow, on.record_part: ParcelRow) {
+view ParcelsToChase(book: Overview, dialogs: parcel_dialogs) {
   <div class="stack overview">
     <section id="overdue">
       <h2>"Overdue"</h2>
       <ParcelList
         parcels={book.overdue}
-        today={book.today}
+        dialogs={dialogs}
         title={WhomToCall}
         empty="Nobody is overdue."
-        on.settle={on.settle(value)}
-        on.record_part={on.record_part(value)}
       />
     </section>
     <section id="due-soon">
       <h2>"Due within a week"</h2>
       <ParcelList
         parcels={book.due_this_week}
-        today={book.today}
+        dialogs={dialogs}
         title={WhomToCall}
         empty="Nothing falls due in the next seven days."
-        on.settle={on.settle(value)}
-        on.record_part={on.record_part(value)}
       />
     </section>
   </div>
