@@ -8,6 +8,11 @@ pub type Value = Int where 1 <= it <= hundred_crore, "Enter whole rupees, from �
 // The part of a parcel that was bought or returned, which may be none of it.
 pub type Share = Int where 0 <= it <= hundred_crore, "Enter whole rupees, from ₹0 to ₹100 crore."
 
+// How a part or a settlement is split.
+pub data Amounts { bought: Int, returned: Int }
+
+pub fn Amounts.total(self) -> Int { @bought + @returned }
+
 // Groups the digits in thousands, lakhs and crores, whatever the reader's language.
 pub fn rupees(amount: Int) -> Text {
   digits = "{amount.abs()}"

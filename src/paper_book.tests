@@ -234,19 +234,21 @@ fn expect_same_memo_and_trail(line: Line, client: TestClient) {
   memo = client.send(Server.parcels.one(line.number))
   expect memo.parts.map(part => Slip {
     day: part.day.day,
-    bought: part.bought,
-    returned: part.returned,
+    bought: part.amounts.bought,
+    returned: part.amounts.returned,
   }) == line.parts().sorted_by(slip => slip.day)
 
+  expect memo.settlement.map(amounts => (amounts.bought, amounts.returned))
+    == if line.fate is :settled(_, bought) { some((bought, line.rest() - bought)) } else { none }
   expect (memo.parcel.bought else 0) + (memo.parcel.returned else 0) + memo.parcel.still_out
     == if line.fate == :voided { 0 } else { line.value }
 
   var entries = client.send(Server.trail.of_parcel(line.number))
   if line.came_from is some(first) { expect entries.remove(0).deed == :passed_on_from(first) }
   told = entries.map(entry => match entry.deed {
-    :settled(day, bought, _) => Deed.settle(day.day, bought)
-    :part_recorded(part) => :part(part.day.day, part.bought, part.returned)
-    :part_corrected(_, to) => :correct_part(to.number, to.bought, to.returned)
+    :settled(day, amounts) => Deed.settle(day.day, amounts.bought)
+    :part_recorded(part) => :part(part.day.day, part.amounts.bought, part.amounts.returned)
+    :part_corrected(_, to) => :correct_part(to.number, to.amounts.bought, to.amounts.returned)
     :part_struck_out(part) => :strike_out(part.number)
     :amounts_corrected(_, to) => :correct(to.bought)
     :due_moved(_, to) => :move_due(to.day)

@@ -2,9 +2,10 @@
 import fields
 import time { Date }
 import server/backend { User }
+import ../share/rupees { Amounts }
 import ./access
 import ./account
-import ./parcel { Parcel, Part }
+import ./parcel { Parcel, Part, Settlement }
 import ./state { State }
 
 pub type Stage = overdue | out | bought | all_returned | late | voided
@@ -45,11 +46,15 @@ pub data ParcelRow {
 
 pub ParcelRow is fields.Fields
 
-pub data PartRow { key number: Int, day: Date, bought: Int, returned: Int, stones: Text }
+pub data PartRow { key number: Int, day: Date, amounts: Amounts, stones: Text }
 
 pub fn PartRow.new(saved: Part) -> PartRow {
   Part { number, day, bought, returned, stones, .. } = saved
-  PartRow { number, day, bought, returned, stones }
+  PartRow { number, day, amounts: Amounts { bought, returned }, stones }
+}
+
+pub fn amounts_of(settlement: Settlement) -> Amounts {
+  Amounts { bought: settlement.bought, returned: settlement.returned }
 }
 
 pub fn Version.new(saved: Parcel) -> Version {

@@ -4,12 +4,12 @@ import calls { Seen }
 import time { Date }
 import server/backend { Now, Tx, User }
 import ../share/india
-import ../share/rupees { Share, Value, rupees }
+import ../share/rupees { Amounts, Share, Value, rupees }
 import ../share/terms
 import ./access
 import ./checks { check_amounts, check_day }
 import ./parcel { Parcel, Settlement }
-import ./parcel_row { ParcelRow, PartRow, Version }
+import ./parcel_row { ParcelRow, PartRow, Version, amounts_of }
 import ./roles { Role }
 import ./standing { Standing }
 import ./state { State }
@@ -19,16 +19,16 @@ part parcels/lending, parcels/settling
 // Forms start from this, since a device's own date may be another.
 export query todays_date(_: User, now: Now, _db: State) -> Date { india.date(now) }
 
-// A parcel, and what else its memo shows. The parts are by day, and then in the order recorded.
-pub data ParcelRecord { parcel: ParcelRow, city: Text, parts: List<PartRow> }
+// A parcel, and what else its page shows. The parts are by day, and then in the order recorded.
+pub data ParcelRecord { parcel: ParcelRow, parts: List<PartRow>, settlement: Amounts? }
 
 export query one(user: User, now: Now, db: State, number: Int) -> ParcelRecord {
   today = india.date(now)
   saved = access.parcel(db, user, number, :read, today)
   ParcelRecord {
     parcel: ParcelRow(db, user, saved, today),
-    city: access.jeweler(db, user, saved.jeweler_id).details.city,
     parts: saved.parts.map(part => PartRow(part)).sorted_by(row => row.day),
+    settlement: saved.settlement().map(amounts_of),
   }
 }
 

@@ -222,7 +222,7 @@ test "striking out a part leaves the others their numbers, and an old screen sti
     expect meera.send(Server.parts.record(stale, 0, 1, "", none)) fails e
       and e.code == "changed_elsewhere"
     correct_part(meera, 1, 2, 5, 15)
-    expect meera.send(Server.parcels.one(1)).parts.map(part => (part.number, part.returned))
+    expect meera.send(Server.parcels.one(1)).parts.map(part => (part.number, part.amounts.returned))
       == [(2, 15), (3, 30)]
 
     deeds = meera.send(Server.trail.of_parcel(1)).map(entry => entry.deed)
@@ -232,6 +232,6 @@ test "striking out a part leaves the others their numbers, and an old screen sti
       :part_struck_out(_),
       :part_recorded(third),
       :part_corrected(_, _),
-    ] and (first.returned, second.returned, third.returned) == (10, 20, 30)
+    ] and [first, second, third].map(part => part.amounts.returned) == [10, 20, 30]
   })
 }

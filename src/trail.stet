@@ -2,18 +2,17 @@
 import time { Date }
 import server/backend { Now, User }
 import ../share/india
+import ../share/rupees { Amounts }
 import ./access
 import ./account { name_of }
 import ./parcel { Change, Parcel, Part, Settlement }
-import ./parcel_row { PartRow }
+import ./parcel_row { PartRow, amounts_of }
 import ./state { State }
-
-pub data Amounts { bought: Int, returned: Int }
 
 pub type Deed =
   | passed_on_from(number: Int)
   | part_recorded(PartRow)
-  | settled(day: Date, bought: Int, returned: Int)
+  | settled(day: Date, amounts: Amounts)
   | amounts_corrected(from: Amounts, to: Amounts)
   | part_corrected(from: PartRow, to: PartRow)
   | part_struck_out(PartRow)
@@ -96,10 +95,6 @@ fn settling(db: State, settlement: Settlement) -> Entry {
   Entry {
     recorded_on: india.date(settlement.recorded_at),
     person: name_of(db, settlement.recorded_by),
-    deed: :settled(settlement.day, settlement.bought, settlement.returned),
+    deed: :settled(settlement.day, amounts_of(settlement)),
   }
-}
-
-fn amounts_of(settlement: Settlement) -> Amounts {
-  Amounts { bought: settlement.bought, returned: settlement.returned }
 }

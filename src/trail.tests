@@ -70,13 +70,13 @@ test "a settlement that follows a corrected and reopened one has its own place i
     _ = settle_parcel(meera, 9, 7_000, day: 3)
     correct_bought(meera, 9, 0)
     expect meera.send(Server.trail.of_parcel(9)).map(entry => entry.deed) == [
-      :settled(march(4), 8_000, 32_000),
+      :settled(march(4), Amounts { bought: 8_000, returned: 32_000 }),
       :amounts_corrected(
         Amounts { bought: 8_000, returned: 32_000 },
         Amounts { bought: 9_000, returned: 31_000 },
       ),
       :reopened,
-      :settled(march(3), 7_000, 33_000),
+      :settled(march(3), Amounts { bought: 7_000, returned: 33_000 }),
       :amounts_corrected(
         Amounts { bought: 7_000, returned: 33_000 },
         Amounts { bought: 0, returned: 40_000 },

@@ -4,9 +4,10 @@ import icons { Icon }
 import time { Date }
 import widgets/dialog { Dialog }
 import widgets/menus { Menu, MenuItem }
-import ../../share/rupees { Share }
+import ../../share/rupees { Amounts, Share }
 import ../../src/corrections { Reason }
 import ../../src/parcel_row { ParcelRow, PartRow, Version }
+import ../../src/parcels { ParcelRecord }
 import ./amount_fields { AmountFields, entered }
 import ./forms { Buttons, Field }
 import ./wording
@@ -19,20 +20,22 @@ table Kind   | title: Str              | effect: Str {
   reopen     | "Reopen the settlement" | "This is for a settlement that didn't happen or has the wrong day. The parcel is out again, less any parts, and its next settlement counts as new, which can change their rung. For a mistyped amount, use “Correct the amounts” instead."
 }
 
-pub view CorrectionMenu(parcel: ParcelRow, parts: [PartRow]) {
-  live decision = calls.deciding_on(parcel.version)
-  live offered = Kind.all.filter(kind => is_allowed(parcel, kind))
+pub view CorrectionMenu(record: ParcelRecord) {
+  live decision = calls.deciding_on(record.parcel.version)
+  live offered = Kind.all.filter(kind => is_allowed(record.parcel, kind))
   var chosen: Kind? = none
   var bought: Share? = none
   var returned: Share? = none
 
   // With none, it's the settlement whose amounts are corrected.
   var part_number: Int? = none
-  live amounts = amounts_in_book(parcel, parts, @part_number)
+  live amounts = amounts_in_book(record, @part_number)
 
   fn choose(kind: Kind) {
     @chosen = kind
-    choose_part(if parcel.version.is_out and parts is [only] { only.number } else { none })
+    choose_part(
+      if record.parcel.version.is_out and record.parts is [only] { only.number } else { none }
+    )
   }
 
   fn choose_part(number: Int?) {
@@ -84,24 +87,25 @@ pub view CorrectionMenu(parcel: ParcelRow, parts: [PartRow]) {
   }
   if @chosen is some(kind) {
     <Dialog aria-label="Correct a parcel" on.close={@chosen = none}>
-      <form key={parcel.number} on.submit={correct(kind, form)}>
+      <form key={record.parcel.number} on.submit={correct(kind, form)}>
         <hgroup><h2>{kind.title}</h2><p>{kind.effect}</p></hgroup>
         if kind is :move_due {
-          <Field label="New due date" name="due" type="date" value={parcel.due} required/>
+          <Field label="New due date" name="due" type="date" value={record.parcel.due} required/>
         }
-        if kind is :amounts | :strike_out and (not parts.is_empty() or @part_number is not none) {
+        if kind is :amounts | :strike_out
+            and (not record.parts.is_empty() or @part_number is not none) {
           <PartPicker
-            parts={parts}
+            parts={record.parts}
             chosen={@part_number}
-            offers_settlement={kind is :amounts and parcel.may_correct_amounts}
+            offers_settlement={kind is :amounts and record.parcel.may_correct_amounts}
             on.choose={choose_part(value)}
           />
         }
-        if kind is :amounts and @amounts is some((was_bought, was_returned)) {
-          <p>"The book has {wording.amounts(was_bought, was_returned)}."</p>
+        if kind is :amounts and @amounts is some(in_book) {
+          <p>"The book has {wording.amounts(in_book)}."</p>
         }
         if kind is :amounts {
-          total = @amounts.map(pair => pair.0 + pair.1) else parcel.still_out
+          total = @amounts?.total() else record.parcel.still_out
           <AmountFields
             key={@part_number}
             total={total}
@@ -125,7 +129,7 @@ view PartPicker(parts: [PartRow], chosen: Int?, offers_settlement: Bool, on.choo
       </option>
       for part in parts {
         <option value={part.number}>
-          "{wording.part_title(part)}: {wording.amounts(part.bought, part.returned)}"
+          "{wording.part_title(part)}: {wording.amounts(part.amounts)}"
         </option>
       }
       // If someone else strikes it out meanwhile, another part mustn't seem to be chosen.
@@ -139,18 +143,6 @@ view PartPicker(parts: [PartRow], chosen: Int?, offers_settlement: Bool, on.choo
   </label>
 }
 
-// What was bought and returned in that part, or else in the settlement.
-fn amounts_in_book(parcel: ParcelRow, parts: [PartRow], part_number: Int?) -> (Int, Int)? {
-  if part_number is some(number) {
-    found = try parts.first_where(part => part.number == number)
-    return (found.bought, found.returned)
-  }
-
-  if parcel.version.is_out { return none }
-  (bought, returned) = (try parcel.bought, try parcel.returned)
-  (bought - parts.sum(part => part.bought), returned - parts.sum(part => part.returned))
-}
-
 fn is_allowed(parcel: ParcelRow, kind: Kind) -> Bool {
   match kind {
     :move_due => parcel.may_move_due
@@ -159,4 +151,10 @@ fn is_allowed(parcel: ParcelRow, kind: Kind) -> Bool {
     :strike_out => parcel.may_strike_out_part
     :reopen => parcel.may_reopen
   }
+}
+
+// What was bought and returned in that part, or else in the settlement.
+fn amounts_in_book(record: ParcelRecord, part_number: Int?) -> Amounts? {
+  number = part_number else return record.settlement
+  record.parts.first_where(part => part.number == number)?.amounts
 }

@@ -1,6 +1,6 @@
 // One parcel: its approval memo, which can be printed and signed, and what has happened to it.
 import icons { Icon }
-import ../../share/rupees { rupees }
+import ../../share/rupees { Amounts, rupees }
 import ../../src/parcel_row { ParcelRow, PartRow }
 import ../../src/parcels { ParcelRecord }
 import ../../src/trail { Deed, Entry }
@@ -26,7 +26,7 @@ view ParcelScreen(number: Int) at "/parcels/{number}" in Shell {
       if @parcel.version.is_out {
         <button class="ghost" on.click={Window.print()}><Icon name={icons.printer}/>"Print"</button>
       }
-      <CorrectionMenu parcel={@parcel} parts={@record.parts}/>
+      <CorrectionMenu record={@record}/>
       if @parcel.may_settle {
         <PartButton dialogs={@dialogs} parcel={@parcel}/>
         <SettleButton dialogs={@dialogs} parcel={@parcel} class="primary"/>
@@ -48,7 +48,7 @@ view Memo(record: ParcelRecord) {
     <h2><Icon name={icons.gem}/>"Approval memo"</h2>
     <dl>
       <dt>"Jeweler"</dt><dd><a href="/jewelers/{parcel.jeweler_id}">{parcel.jeweler}</a></dd>
-      <dt>"City"</dt><dd>{record.city}</dd>
+      <dt>"City"</dt><dd>{parcel.city}</dd>
       <dt>"Stones"</dt><dd>{parcel.stones}</dd>
       <dt>"Value"</dt><dd class.value={not is_partly_back}>{rupees(parcel.value)}</dd>
       <dt>"Lent"</dt><dd>"{wording.date(parcel.lent_on)}, by {parcel.rep}"</dd>
@@ -81,7 +81,7 @@ view Parts(parts: [PartRow]) {
       <li>
         <div>
           <small>{wording.part_title(part)}</small>
-          {wording.amounts(part.bought, part.returned)}
+          {wording.amounts(part.amounts)}
           if not part.stones.is_blank() { <p>{part.stones}</p> }
         </div>
       </li>
@@ -121,22 +121,22 @@ view Description(deed: Deed) {
     }
     :part_recorded(part) => {
       stones: Text = if part.stones.is_blank() { "" } else { ", “{part.stones}”" }
-      "{wording.part_title(part)}: {wording.amounts(part.bought, part.returned)}{stones}"
+      "{wording.part_title(part)}: {wording.amounts(part.amounts)}{stones}"
     }
-    :settled(
-      day, bought, returned,
-    ) => "Settled on {wording.date(day)}: {wording.amounts(bought, returned)}"
-    :amounts_corrected(
-      from, to,
-    ) => "Amounts corrected from {wording.amounts(from.bought, from.returned)} to {wording.amounts(to.bought, to.returned)}"
+    :settled(day, amounts) => "Settled on {wording.date(day)}: {wording.amounts(amounts)}"
+    :amounts_corrected(from, to) => "Amounts corrected {from_and_to(from, to)}"
     :part_corrected(
       from, to,
-    ) => "Part {from.number} corrected from {wording.amounts(from.bought, from.returned)} to {wording.amounts(to.bought, to.returned)}"
+    ) => "Part {from.number} corrected {from_and_to(from.amounts, to.amounts)}"
     :part_struck_out(
       part
-    ) => "Part {part.number} struck out, so {rupees(part.bought + part.returned)} is out again"
+    ) => "Part {part.number} struck out, so {rupees(part.amounts.total())} is out again"
     :due_moved(from, to) => "Due date moved from {wording.date(from)} to {wording.date(to)}"
     :reopened => "Settlement reopened"
     :voided => "Voided"
   }
+}
+
+fn from_and_to(from: Amounts, to: Amounts) -> Text {
+  "from {wording.amounts(from)} to {wording.amounts(to)}"
 }

@@ -1,6 +1,6 @@
 // How the screens put dates and amounts into words.
 import time { Date }
-import ../../share/rupees { rupees }
+import ../../share/rupees { Amounts, rupees }
 import ../../src/parcel_row { PartRow }
 
 // The day comes first, as it does in India, whatever the device's language.
@@ -20,8 +20,8 @@ pub fn due(days_late: Int) -> Text {
 
 expect due(-2) == "Due in 2 days" and due(-1) == "Due tomorrow" and due(1) == "1 day overdue"
 
-pub fn amounts(bought: Int, returned: Int) -> Text {
-  "{rupees(bought)} bought, {rupees(returned)} returned"
+pub fn amounts(split: Amounts) -> Text {
+  "{rupees(split.bought)} bought, {rupees(split.returned)} returned"
 }
 
 pub fn part_title(part: PartRow) -> Text { "Part {part.number}, {date(part.day)}" }

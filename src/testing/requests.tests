@@ -118,7 +118,7 @@ pub fn reopen_parcel(client: TestClient, number: Int) {
 // Whatever isn't bought is returned.
 pub fn correct_bought(client: TestClient, number: Int, bought: Int) {
   shown = client.send(Server.parcels.one(number))
-  total = shown.parcel.value - shown.parts.sum(part => part.bought + part.returned)
+  total = shown.parcel.value - shown.parts.sum(part => part.amounts.bought + part.amounts.returned)
   seen = Seen.of(shown.parcel.version)
   client.send(Server.corrections.correct_amounts(seen, bought, total - bought, "A typo"))
 }
