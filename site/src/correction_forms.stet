@@ -127,6 +127,7 @@ pub view AmountsForm(seen: Seen<Version>, record: ParcelRecord, on.close) {
     await on.close()
   }
 
+  // allow(unchecked-edit): its one named field is the reason, which starts blank.
   <CorrectionForm kind={:amounts} on.submit={await save(form)} on.cancel={on.close()}>
     <PartPicker
       parts={record.parts}
