@@ -4,6 +4,7 @@ import time { Date }
 import server/backend { User }
 import ./access
 import ./jeweler { Details, Jeweler }
+import ./matching
 import ./parcel { Parcel }
 import ./standing { Standing, latest_value }
 import ./state { State }
@@ -41,7 +42,7 @@ pub fn JewelerRow.new(db: State, user: User, id: Str, saved: Jeweler, today: Dat
   JewelerRow {
     id,
     details: saved.details,
-    city_key: saved.details.city_key(),
+    city_key: matching.city_key(saved.details.city),
     mark: mark_of(standing, parcels),
     rung: standing.rung,
     top_rung: db.ladder.top(),

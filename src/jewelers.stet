@@ -7,8 +7,9 @@ import ../share/india
 import ../share/ladder { Ladder }
 import ./access
 import ./account
-import ./jeweler { Jeweler, Reading }
+import ./jeweler { Jeweler }
 import ./jeweler_row { JewelerRow }
+import ./matching { Reading }
 import ./parcel_row { ParcelRow }
 import ./standing { Move }
 import ./state { State }
@@ -87,19 +88,17 @@ export mutation update(user: User, edit db: State, id: Text, change: Edit<Detail
   details
 }
 
+// If several jewelers match, the refusal names the one that's found by the earliest reading.
 fn check_not_listed(db: State, details: Details, was: Details?) {
-  listed = namesake(db, details, was, :short_with_and)
-    else namesake(db, details, was, :short_without_and)
-    else namesake(db, details, was, :with_and)
-    else namesake(db, details, was, :without_and)
-    else return
+  namesakes = Reading.all.filter_map(reading => namesake(db, details, was, reading))
+  listed = namesakes.first() else return
   Details { name, city, .. } = listed.details
   fail calls.invalid("{name} of {city} is already in the book.", field: "name")
 }
 
 // A jeweler may keep an identity that they already had.
 fn namesake(db: State, details: Details, was: Details?, reading: Reading) -> Jeweler? {
-  identity = details.identity(reading)
-  if was?.identity(reading) == identity { return none }
+  identity = matching.identity(details, reading)
+  if was is some(earlier) and matching.identity(earlier, reading) == identity { return none }
   try db.jewelers.all_with_key(it => it.identity, identity).values().first()
 }

@@ -3,7 +3,7 @@ import time
 import server/saved_state { Tx }
 import ../share/india
 import ../share/terms
-import ./jeweler { Reading }
+import ./matching { Reading }
 import ./parcel { Change, Parcel, Part }
 import ./parcel_row { Version }
 import ./roles { Role }
@@ -207,16 +207,13 @@ fn swaps_one_part(was: Parcel, now: Parcel, gone: Part, in_its_place: [Part]) ->
 
 // A second entry for one business would give it a second limit.
 pub fn jewelers_are_distinct(before: State, after: State) -> Bool {
-  names_are_distinct(before, after, :with_and)
-    and names_are_distinct(before, after, :without_and)
-    and names_are_distinct(before, after, :short_with_and)
-    and names_are_distinct(before, after, :short_without_and)
+  Reading.all.all(reading => names_are_distinct(before, after, reading))
 }
 
 fn names_are_distinct(before: State, after: State, reading: Reading) -> Bool {
   after.jewelers.all_new_values(
     before.jewelers,
-    jeweler => jeweler.details.identity(reading),
+    jeweler => matching.identity(jeweler.details, reading),
     identity => after.jewelers.count_by(it => it.identity, identity) <= 1,
   )
 }

@@ -7,7 +7,8 @@ import server/saved_state
 import server/store
 import ../share/ladder { Ladder, Rung }
 import ./access
-import ./jeweler { Identity, Jeweler, Reading }
+import ./jeweler { Jeweler }
+import ./matching { Identity, Reading }
 import ./note { Note }
 import ./parcel { Parcel }
 import ./roles { Role }
@@ -24,12 +25,16 @@ pub JewelerIndexes is store.Indexes<Text, Jeweler> {
   // A rule keeps these apart. With `add_unique`, a book wouldn't open if it already had two names
   // that an earlier release told apart.
   fn add_keys(edit self, _id: Text, saved: Jeweler) {
-    claim every reading: Reading { @identity.has(saved.details.identity(reading)) }
+    claim every reading: Reading { @identity.has(matching.identity(saved.details, reading)) }
 
-    @identity.add(saved.details.identity(:with_and))
-    @identity.add(saved.details.identity(:without_and))
-    @identity.add(saved.details.identity(:short_with_and))
-    @identity.add(saved.details.identity(:short_without_and))
+    // The prover has to be told that the loop adds nothing else.
+    claim every key: Identity {
+      @identity.has(key)
+        == ((old @identity).has(key)
+          or any reading: Reading { key == matching.identity(saved.details, reading) })
+    }
+
+    for reading in Reading.all { @identity.add(matching.identity(saved.details, reading)) }
   }
 }
 
@@ -97,8 +102,8 @@ pub proof fn namesakes_are_counted(book: State, first: Text, second: Text, readi
   claim if first != second
       and book.jewelers.row(first) is some(one)
       and book.jewelers.row(second) is some(other)
-      and one.details.identity(reading) == other.details.identity(reading) {
-    book.jewelers.count_by(it => it.identity, one.details.identity(reading)) > 1
+      and matching.identity(one.details, reading) == matching.identity(other.details, reading) {
+    book.jewelers.count_by(it => it.identity, matching.identity(one.details, reading)) > 1
   }
 }
 

@@ -69,7 +69,7 @@ fn Typist.enter(self, shop: Shop) -> Details {
 }
 
 fn are_same(a: Details, b: Details) -> Bool {
-  Reading.all.any(reading => a.identity(reading) == b.identity(reading))
+  Reading.all.any(reading => identity(a, reading) == identity(b, reading))
 }
 
 fn names_match(a: Str, b: Str) -> Bool {
