@@ -114,11 +114,6 @@ pub fn Standing.new(ladder: Ladder, parcels: [Parcel], today: Date) -> Standing 
   claim (result.overdue_count > 0)
     == any parcel in parcels { parcel.status is :out and today > parcel.due }
 
-  // Nobody is trusted with more than the first limit until they've bought something on time.
-  claim if result.rung > 1 {
-    any parcel in parcels { was_bought_on_time(parcel) }
-  }
-
   rung = history(ladder, parcels).last()?.rung else 1
   Standing {
     rung,
