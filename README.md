@@ -1,17 +1,23 @@
 # Diamonds Out on Approval
 
-A prospect book for a lab-grown diamond seller's sales team. Reps lend parcels of stones to jewelers, and record how much was bought or returned, all at once or in parts. What a settlement returns can be passed straight on to the next jeweler. A manager sets a ladder of limits, and the app works out each jeweler's rung from their history. It opens on who is overdue and who is ready for a larger parcel.
+This is a prospect book for the sales team of a lab-grown diamond seller. Reps lend parcels of stones to jewelers, and record how much of each was bought or returned. A manager sets a ladder of limits on the value that a jeweler may hold. A jeweler climbs a rung by settling on time with a purchase, and drops one by settling late. The first screen, Today, shows who is overdue and who is ready for a larger parcel.
 
-NOTES.md has the rules, and who may do what.
+## Trying it
 
-## Starting it
+You need Stet, and Node 22.15 or later. Build the server and start it. It keeps the book in the folder data/.
 
     stet build
     ADMIN_EMAIL=you@example.com ADMIN_PASSWORD='a long password' SMTP=log tmp/main
 
-Open http://127.0.0.1:8080 and sign in. Set your limits under Ladder, and invite the team under People. `SMTP=log` prints each invitation's link in place of mailing it. The server also starts with no settings, but nobody can sign in until it has been given an admin. Any admin can demote or disable another.
+1. Open http://127.0.0.1:8080, and sign in with that address and password.
+2. Go to **Jewelers**, and press **Add a jeweler**. Enter `Shah Jewellers` as the business name and `Jaipur` as the city, and press **Add to the book**. Their page opens. They're on the first rung, First look, with a limit of ₹1,00,000.
+3. Press **Lend a parcel**. Enter `Six ovals` as the stones and `60000` as the value, leave the due date at a week from today, and press **Lend the parcel**. They now hold ₹60,000, and there's room to lend them ₹40,000.
+4. Press **Settle** beside the parcel, and enter `20000` as bought. The app fills in 40000 as returned. Press **Record the settlement**, and it says "Shah Jewellers climbs to Trial, with a limit of ₹2,50,000."
+5. Go to **Today**. Shah Jewellers is under "Ready for a larger parcel", with "Up to ₹2,50,000" and "Last had ₹60,000". Out on approval is ₹0, and Bought this month is ₹20,000.
 
-To work on it, use `stet run --watch`, `stet test` and `stet prove`, with Node 22.15 or later. Start reading at src/state.stet for the data and its rules, src/standing.stet for the rungs, and src/access.stet for who may do what. The page is in site/, and share/ has what both sides use.
+If only some of a parcel comes back, use **Record a part**. Settle's dialog can also pass the returned stones straight on to another jeweler. A parcel's own page has its memo to print, the trail of what has happened to it, and a **Correct** menu for mistakes.
+
+Set your own limits under **Ladder**, and invite the team under **People**. `SMTP=log` prints each invitation's link in place of mailing it. Nobody can sign in until the server has been given an admin, and any admin can demote or disable another. NOTES.md has the full rules, and says who may do what.
 
 ## Limits
 
@@ -40,78 +46,39 @@ To work on it, use `stet run --watch`, `stet test` and `stet prove`, with Node 2
 
 ## What's proved
 
-These hold for every change that the server can make. They're also checked on every save.
+These rules are proved for every change that the server can make, and are also checked on every save.
 
-- No parcel is lent that takes a jeweler over their limit, counting what's still out of every rep's parcels, or to a jeweler who has one overdue. That includes one that's passed on.
-- When stones are passed on, the settlement and the new parcel are saved together. Both are dated that day, and the new parcel goes to a different jeweler. It's worth exactly what the settlement returned when it was recorded.
-- A parcel is never deleted. Its jeweler, rep, stones, value and day of lending never change, and nor does which parcel it was passed on from.
-- A due date is never set in the past, or more than 90 days ahead.
-- A settlement is never dated in the future. It says who recorded it and when, and counts after the jeweler's earlier ones of that day, even if the clock has been set back. While it stands, only its amounts can change.
-- A part is only added to a parcel that's out, which stays out with its due date. It's dated from the day of lending to today, and says who recorded it and when. While it stands, only the split between its bought and returned can change. It's only struck out while its parcel is out.
-- A rep can only settle their own parcels or record their parts, as of today, and only void what they lent today. Only a manager can move a due date, correct or reopen a settlement, correct or strike out a part, set the ladder, or rename a jeweler who has had a parcel.
-- Apart from a settlement or a new part, every edit to a parcel is kept as a correction, which says exactly what was done, by whom and when. A voided parcel never comes back, and a settlement or a part that's corrected or undone stays on record.
-- No jeweler is given a name and city that match another's, unless the two matched already.
-- Nobody can record an invitation as sent by someone else.
-- Only its author can change or delete a note.
+- **Lending.** No parcel is lent that takes a jeweler over their limit, counting what's still out from every rep, or to a jeweler who has one overdue. A due date is never set in the past, or more than 90 days ahead. Stones that are passed on go to another jeweler, are saved together with their settlement, and are worth just what it returned.
+- **Amounts.** Unless a parcel is voided, what's bought, returned and still out add up to its value, and it's settled exactly when nothing is still out. A voided parcel has no parts.
+- **Dates.** A settlement or a part is dated from the day of lending to today, and says who recorded it and when. A settlement is never dated before one of its parcel's parts, and counts after the jeweler's earlier ones of that day.
+- **The record.** A parcel is never deleted, and what was lent, when, by whom and to whom never changes. Every edit but a settlement or a new part is kept as a correction, which says what was done, by whom and when. What a settlement or a part once said stays on record, and a voided parcel never comes back.
+- **Who may do what.** A rep can only settle or record a part of their own parcels, as of today, and void what they lent today. Only a manager can make any other correction, set the ladder, or rename a jeweler who has had a parcel. Only its author can change a note, and nobody can invite in another's name.
+- **Names.** No jeweler is given a name and city that match another's, unless the two matched already.
 
-These are proved of every parcel, and the saved type can't hold anything else.
+These are proved of the server's answers.
 
-- Unless it's voided, what's bought, returned and still out add up to its value, and it's settled exactly when nothing is still out.
-- Its settlement isn't dated before any of its parts.
-- If it's voided, it has no parts.
+- **Requests.** A request to lend, settle, record a part, pass on or correct is accepted if it keeps the rules, is about the parcel as it now is, and would change something. It saves the amounts and dates that were sent, and changes no other parcel. Correcting amounts changes neither what's still out nor whether a settlement was late.
+- **Rungs.** A jeweler's rung is where their settlements lead from the first rung, in order of date and then of recording. Each settled parcel counts once, however many parts it has. Each rung above the first takes an on-time purchase of its own, and no settlement but a late one costs a rung.
+- **Today.** It lists every overdue parcel and every jeweler who is ready for more, and no others. It gives an overdue parcel's jeweler, what's still out and days overdue, and a ready jeweler's rung and room, as the book has them.
+- **Notes.** A rep's lists of notes have only their own, and miss none that belongs there.
 
-These are proved of lending, recording a part, settling, passing on and each kind of correction.
+The proofs end at the server's reply, so they don't cover the page. They take Stet's store and sign-in on trust, including that a change is saved whole or not at all. They say nothing of a request that panics, which saves nothing, and the rules about changes don't look at rows that an earlier release saved.
 
-- A request that keeps the rules in NOTES.md isn't refused, unless its jeweler, parcel or part isn't in the book, the parcel has changed since it was shown, or it would change nothing.
-- Each saves what the page sent, and changes no other parcel.
-- Passing on moves all that was still out to the new parcel, less what was bought. It's refused if nothing is returned.
-- Recording a part takes just its total off what's still out, and striking it out puts just that back. Correcting one changes neither what's still out, the due date nor any settlement.
-- Correcting a settlement's amounts doesn't change whether it was on time, or its place among the jeweler's settlements. The parcel stays settled, and makes the same step on the ladder, unless an on-time purchase appears or vanishes.
-
-These are proved of a jeweler's rung, of Today and of the lists of notes.
-
-- A jeweler's rung is where their settlements lead from the first rung, taken in order of date and then of recording. An on-time purchase climbs one, a late settlement drops one, a full return on time does neither, and nobody goes off the ladder.
-- However many parts it has, a parcel counts on the ladder once when it's settled, and not before. The settlement's day decides whether it's late, and a purchase in any part counts as its purchase.
-- Each rung above the first takes an on-time purchase of its own, and no settlement but a late one costs a rung.
-- Today lists every overdue parcel and no other, and every jeweler who is ready for more and no other, for the team or for one rep. It gives an overdue parcel's jeweler, city, value, what's still out and days overdue, and a ready jeweler's rung and room, as the book has them.
-- A rep's lists of notes have only their own, and miss none that's about that jeweler or due a follow-up.
-
-### Where the proofs stop
-
-- They take Stet's store and sign-in on trust, including that a change is saved whole or not at all. They say nothing of a request that panics, which saves nothing.
-- The rules about changes don't look at rows that an earlier release saved.
-- Which day it is in India is only tested.
-- Which names match is only tested too. The rules hold for each entry in the book, so a shop that gets in under two names has two limits, and can borrow on one while it's overdue on the other.
-- The limit is proved only at the moment of lending. A late settlement, a new ladder or a manager's correction can leave a jeweler over it. A new ladder or a correction can also change a rung that they'd earned.
-- Once stones are passed on, nothing keeps the two parcels in step. Correcting the first doesn't change the second's value, and reopening the first counts the same stones as out twice.
-- The proofs end at the server's reply, and don't cover the page.
-
-## What's checked on every save
-
-- A ladder's limits rise. The saved type can't hold anything else.
-- Only a manager can set someone else's name.
-- No invitation is left waiting whose known sender could no longer send it. This is checked on managers' and admins' saves, since only they can invite, disable or give a role. It reads every invitation, which added 9 ms with 5,000 of them.
+Three more rules aren't proved, but are checked on every save that could break them. A ladder's limits rise, only a manager sets someone else's name, and no invitation is left waiting whose known sender could no longer send it.
 
 ## What's only tested
 
-- The totals, the order of each list, that Today lists nothing twice, the other lists, a parcel's memo and trail, and the chart. They're compared with figures worked out by hand.
-- That it all works together. Random runs of lending, recording parts, settling, passing on and correcting are compared with a book kept by hand, in src/paper_book.tests.
-- That a parcel's parts never share a number, which is what keeps one that's struck out from being corrected or struck out again.
-- That a fair change to a jeweler, a note or the ladder is accepted, who may invite people and give out roles, and that each invitation's sender is recorded.
-- That a dialog stays open when its row goes, and which numbers a phone field dials.
-- That the memo of a parcel that was passed on mentions neither the first parcel nor its jeweler.
-- That typing one amount never changes another that was typed, that each row and Lend's dialog show the right city, and the City filter.
-- The list of jewelers in Settle's dialog, and the message afterwards.
-- That Today, Parcels and the dialogs for lending and settling fit a phone, that a printed memo leaves out the trail and any message, and that People lines up. These five tests need a layout, so only `stet test --browser` runs them.
-- That a visitor sees nothing, and that no reply tells anyone else what a note says, or that it was written. The compiler also checks that just one function can open a note.
-- Two people acting at once, lost replies, crashes and restarts.
-- That a backup is whole, and has the book as it was at one moment. slow/put_online.py follows "Putting it online" in a fresh clone, and starts the server on backups that were taken while it was lending. It takes minutes, so the gate doesn't run it. Nothing builds the Dockerfile's image.
-- A book of 1,000 jewelers and 10,000 parcels, on the built server. Its lists took under a tenth of a second each. They read every parcel, so they'll slow as the book grows, and each screen that's in view reruns its own every 2 seconds.
-- One lot passed through 500 shops of that book, which took about 2 ms each time.
-- A parcel with 500 parts, on the built server. Each change logs its whole parcel, so the log grows with the square of one parcel's parts. By hand, 3,000 parts with the longest stones took about 20 ms each at the end, and over 3 GB of disk.
-- That no query is slowed by a very long text. Nothing limits how many jewelers, parcels, parts or notes one account can add.
+- **Two things that the proofs rely on** are only tested: which day it is in India, and which names match.
+- **The page** is tested by using it, and comparing what it shows with figures worked out by hand. That covers the totals, the order of the lists, the memo, the trail, the dialogs and the example above. Five tests of layout and printing only run under `stet test --browser`.
+- **The rules working together** are tested by comparing random runs of business with a book kept by hand. Those runs also check a parcel's trail, and the numbering of its parts.
+- **Accounts and privacy** are tested for who may invite people and give roles, that a visitor sees nothing, and that no reply gives away someone else's note. So is accepting a fair change to a jeweler, a note or the ladder.
+- **Failures** are simulated, including two people acting at once, lost replies, crashes and restarts.
+- **Size** is tested on the built server, with 10,000 parcels, 500 parts of one parcel, one lot passed through 500 shops, and very long texts.
+- **Releasing and backing up** are tested by slow/put_online.py, which follows "Putting it online" in a fresh clone. It takes minutes, so `stet test` doesn't run it. Nothing builds the Dockerfile's image.
 
-## Stet's parts
+## Working on it
+
+Use `stet run --watch`, `stet test` and `stet prove`. The server is in src/, the page is in site/, and share/ has what both use. AGENTS.md says where to start reading.
 
 The page uses Stet's look, data tables, dialogs, menus, tabs, toasts and icons, and its combobox to pick the jeweler that stones are passed on to. The short lists on Today, a jeweler's open parcels, a memo's parts and People are the look's lists and not data tables, since they have one order and no columns. Nothing else needs a combobox, since lending starts from a jeweler's own row or page, and a parcel's few parts fit a plain select. The rung chart is drawn by hand, as there's no part for charts.
 
