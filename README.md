@@ -57,7 +57,7 @@ These rules are proved for every change that the server can make, and are also c
 
 These are proved of the server's answers.
 
-- **Requests.** A request to lend, settle, record a part, pass on or correct is accepted if it keeps the rules, is about the parcel as it now is, and would change something. It saves the amounts and dates that were sent, and changes no other parcel. Correcting amounts changes neither what's still out nor whether a settlement was late.
+- **Requests.** A request to lend, settle, record a part, pass on or correct is accepted if it keeps the rules, unless what it's about isn't in the book, the parcel has changed since it was shown, or it would change nothing. It saves the amounts and dates that were sent, and changes no other parcel. Correcting amounts changes neither what's still out nor whether a settlement was late.
 - **Rungs.** A jeweler's rung is where their settlements lead from the first rung, in order of date and then of recording. Each settled parcel counts once, however many parts it has. Each rung above the first takes an on-time purchase of its own, and no settlement but a late one costs a rung.
 - **Today.** It lists every overdue parcel and every jeweler who is ready for more, and no others. It gives an overdue parcel's jeweler, what's still out and days overdue, and a ready jeweler's rung and room, as the book has them.
 - **Notes.** A rep's lists of notes have only their own, and miss none that belongs there.

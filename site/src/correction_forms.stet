@@ -87,7 +87,8 @@ pub view StrikeOutForm(seen: Seen<Version>, record: ParcelRecord, on.close) {
 // Whose amounts are being corrected.
 type Target = not_chosen | settlement | part(number: Int)
 
-// This follows the parcel, which someone else may settle or reopen while the form is open.
+// This follows the parcel, which someone else may settle or reopen while the form is open. With no
+// part to choose, it's still the settlement, so that the server can say why that's refused.
 fn target_of(record: ParcelRecord, picked_part: Int?) -> Target {
   if picked_part is some(number) { return :part(number) }
   if record.settlement is none and not record.parts.is_empty() { :not_chosen } else { :settlement }
